@@ -1,0 +1,19 @@
+# Notes
+
+## Open questions
+SPEC.md leaves these open. Each has the answer that the package gives today.
+
+- **Is a field that a record leaves out "missing"?** No, it's unanswered, and the record is unfinished. A missing value has to be marked as missing. Otherwise a misspelled field would quietly get past a knockout.
+- **Does a cap apply before or after the weight?** Before. It's in the same whole points as the bands.
+- **What's the baseline?** Each characteristic has one. It's the best band's points, unless the card gives another.
+- **Are points lost if the cap would have taken them anyway?** No. A reason never shows more than its whole section lost after its cap, so a section at its cap gives no reasons.
+- **Which of several knockouts decides the grade?** The first on the card, and not the harshest, since a knockout may force a grade that isn't on the scale.
+
+## Rules that must always hold
+1. The contributions and cap adjustments that I'm shown add up exactly to my score.
+2. A missing value gets the points that the card gives for missing. It's never read as zero.
+3. A knockout decides my grade whatever my points, and is my first reason.
+4. My other reasons come largest loss first, and none blames me for points that I didn't lose.
+5. However I finish my record, its score is within the bounds that I was given.
+6. No section counts for more than its cap.
+7. A value that the card has no band for is refused, and never guessed at.
