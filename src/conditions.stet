@@ -1,0 +1,97 @@
+// The values that a record holds, and the conditions that bands and knockouts put on them.
+
+// What a record says about one field. `missing` is an answer: there's no value to be had.
+pub type Value = number(F64) | text(Text) | flag(Bool) | missing
+
+pub type Kind = number | text | flag
+
+// The numbers that are within every edge that's given.
+pub data Range {
+  at_least: F64? = none,
+  above: F64? = none,
+  at_most: F64? = none,
+  below: F64? = none,
+}
+
+// Text is compared exactly, so case and spaces matter.
+pub type Condition = range(Range) | one_of(List<Text>) | none_of(List<Text>) | flag(Bool)
+
+pub fn Value.kind(self) -> Kind? {
+  match self {
+    :number(_) => :number
+    :text(_) => :text
+    :flag(_) => :flag
+    :missing => none
+  }
+}
+
+pub fn Condition.kind(self) -> Kind {
+  match self {
+    :range(_) => :number
+    :one_of(_) | :none_of(_) => :text
+    :flag(_) => :flag
+  }
+}
+
+pub fn Condition.matches(self, value: Value) -> Bool {
+  // A missing value isn't read as 0, as empty text or as false.
+  claim if value is :missing { not result }
+
+  match self {
+    :range(range) => value is :number(number) and range.has(number)
+    :one_of(texts) => value is :text(text) and texts.has(text)
+    :none_of(texts) => value is :text(text) and not texts.has(text)
+    :flag(wanted) => value is :flag(flag) and flag == wanted
+  }
+}
+
+// Whether some value matches, and every edge is a finite number.
+internal fn Condition.is_usable(self) -> Bool {
+  match self {
+    :range(range) => range.has_finite_edges() and range.least() <= range.greatest()
+    :one_of(texts) => not texts.is_empty()
+    :none_of(_) | :flag(_) => true
+  }
+}
+
+// Whether some value matches both. Both have to be usable.
+internal fn Condition.overlaps(self, other: Condition) -> Bool {
+  match self {
+    :range(a) => other is :range(b) and a.least() <= b.greatest() and b.least() <= a.greatest()
+    :one_of(texts) => other.matches_any_text(texts)
+    :none_of(_) => other is :none_of(_) or (other is :one_of(texts) and @matches_any_text(texts))
+    :flag(a) => other is :flag(b) and a == b
+  }
+}
+
+// It goes by a Set, since a band may list thousands of codes.
+fn Condition.matches_any_text(self, texts: [Text]) -> Bool {
+  match self {
+    :one_of(listed) => Set.of(listed).has_any(Set.of(texts))
+    :none_of(listed) => not Set.of(listed).has_all(Set.of(texts))
+    :range(_) | :flag(_) => false
+  }
+}
+
+fn Range.has(self, number: F64) -> Bool {
+  if @at_least is some(edge) and number < edge { return false }
+  if @above is some(edge) and number <= edge { return false }
+  if @at_most is some(edge) and number > edge { return false }
+  if @below is some(edge) and number >= edge { return false }
+  number.is_finite()
+}
+
+fn Range.has_finite_edges(self) -> Bool {
+  [@at_least, @above, @at_most, @below].all(edge => edge is not some(number) or number.is_finite())
+}
+
+// The least finite number that the lower edges allow, or infinity if there's none.
+fn Range.least(self) -> F64 {
+  least = @at_least else -F64.max_value()
+  if @above is some(edge) and edge >= least { edge.nextafter(F64.infinity()) } else { least }
+}
+
+fn Range.greatest(self) -> F64 {
+  greatest = @at_most else F64.max_value()
+  if @below is some(edge) and edge <= greatest { edge.nextafter(-F64.infinity()) } else { greatest }
+}
