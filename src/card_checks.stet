@@ -1,0 +1,84 @@
+// Refuses a definition that's ambiguous, or has a part that could never apply.
+
+import ./definitions { Characteristic, Definition, Grade, Section }
+
+pub type CardError =
+  | duplicate_section(Text)
+  | duplicate_field(Text)
+  | negative_weight(section: Text)
+  | floor_above_cap(section: Text)
+  | no_bands(field: Text)
+  | duplicate_band(field: Text, band: Text)
+  | unusable_band(field: Text, band: Text)
+  | mixed_kinds(field: Text)
+  | overlapping_bands(field: Text, first: Text, second: Text)
+  | grade_out_of_order(Text)
+
+CardError is Shown {
+  fn text(self) -> Text {
+    match self {
+      :duplicate_section(name) => "two sections are named {name}"
+      :duplicate_field(field) => "two characteristics score {field}"
+      :negative_weight(section) => "the weight of {section} is negative"
+      :floor_above_cap(section) => "the floor of {section} is above its cap"
+      :no_bands(field) => "{field} has no bands"
+      :duplicate_band(field, band) => "{field} has two bands labeled {band}"
+      :unusable_band(field, band) =>
+        "the band {band} of {field} matches nothing, or has an edge that isn't finite"
+      :mixed_kinds(field) => "{field} is compared with more than one kind of value"
+      :overlapping_bands(field, first, second) =>
+        "the bands {first} and {second} of {field} overlap"
+      :grade_out_of_order(name) => "the cutoff of grade {name} isn't below the one before it"
+    }
+  }
+}
+
+pub fn check_definition(definition: Definition) {
+  var names = Set<Text>(), fields = Set<Text>()
+  for section in definition.sections {
+    if names.has(section.name) { fail CardError.duplicate_section(section.name) }
+    names.add(section.name)
+    check_section(section)
+
+    for characteristic in section.characteristics {
+      // If two characteristics shared a field, no record might reach the bounds of its score.
+      if fields.has(characteristic.field) { fail CardError.duplicate_field(characteristic.field) }
+      fields.add(characteristic.field)
+      check_bands(characteristic)
+    }
+  }
+
+  check_grades(definition.grades)
+}
+
+fn check_section(section: Section) {
+  if section.weight < 0 { fail CardError.negative_weight(section.name) }
+  if section.floor is some(floor) and section.cap is some(cap) and floor > cap {
+    fail CardError.floor_above_cap(section.name)
+  }
+}
+
+// Gaps between bands are allowed, since they're how a card says that a value makes no sense.
+fn check_bands(characteristic: Characteristic) {
+  field = characteristic.field
+  first = characteristic.bands.first() else fail CardError.no_bands(field)
+  for at, band in characteristic.bands {
+    if not band.when.is_usable() { fail CardError.unusable_band(field, band.label) }
+    if band.when.kind() != first.when.kind() { fail CardError.mixed_kinds(field) }
+
+    for earlier in characteristic.bands[..at] {
+      if earlier.label == band.label { fail CardError.duplicate_band(field, band.label) }
+      if earlier.when.overlaps(band.when) {
+        fail CardError.overlapping_bands(field, earlier.label, band.label)
+      }
+    }
+  }
+}
+
+fn check_grades(grades: [Grade]) {
+  for at in 1..grades.size {
+    if grades[at].at_least >= grades[at - 1].at_least {
+      fail CardError.grade_out_of_order(grades[at].name)
+    }
+  }
+}

@@ -1,0 +1,39 @@
+// A card as its author writes it. None of this is checked until it's made into a Card.
+
+import ./conditions { Condition }
+
+// Whole points times a weight, which is exact, so nothing is ever rounded.
+pub type Score = Decimal(4)
+pub type Weight = Score
+
+pub data Band { label: Text, when: Condition, points: Int }
+
+pub fn Band.new(take label: Text, take when: Condition, points: Int) -> Band {
+  Band { label, when, points }
+}
+
+pub data Characteristic {
+  field: Text,
+  bands: List<Band>,
+  // This has no default, so that a missing value is worth 0 only if the card says so.
+  if_missing: Int,
+}
+
+// The cap and the floor limit the sum of the section's points, before it's weighted.
+pub data Section {
+  name: Text,
+  weight: Weight = 1,
+  cap: Int? = none,
+  floor: Int? = none,
+  characteristics: List<Characteristic>,
+}
+
+pub data Grade { name: Text, at_least: Score }
+
+pub data Definition {
+  sections: List<Section>,
+  // From the highest cutoff down.
+  grades: List<Grade>,
+  // The grade of a score that's below every cutoff.
+  lowest_grade: Text,
+}

@@ -1,0 +1,60 @@
+import scorecard { Band, Card, Definition, Range }
+import ./suppliers
+
+fn changed(change: fn(edit Definition)) -> Card {
+  var definition = suppliers.definition()
+  change(edit definition)
+  Card(definition)
+}
+
+// Adds a band to on_time, whose own bands cover 0 to 100.
+fn with_band(band: Band) -> Card {
+  changed(card => card.sections[0].characteristics[0].bands.push(band))
+}
+
+test "a card keeps its definition" {
+  expect Card(suppliers.definition()).definition == suppliers.definition()
+}
+
+test "sections and fields can't share a name" {
+  expect changed(card => card.sections[1].name = "Delivery") fails :duplicate_section("Delivery")
+  expect changed(
+    card => card.sections[1].characteristics[0].field = "on_time"
+  ) fails :duplicate_field("on_time")
+}
+
+test "a weight can be zero, but not negative" {
+  _ = changed(card => card.sections[0].weight = 0)
+  expect changed(card => card.sections[0].weight = -0.0001) fails :negative_weight("Delivery")
+}
+
+test "a floor can equal its cap, but not pass it" {
+  _ = changed(card => card.sections[0].floor = 50)
+  expect changed(card => card.sections[0].floor = 51) fails :floor_above_cap("Delivery")
+}
+
+test "bands can touch, but not overlap" {
+  _ = with_band(Band("over", :range(Range { above: 100.0 }), 1))
+  expect with_band(Band("over", :range(Range { at_least: 100.0 }), 1)) fails :overlapping_bands(
+    "on_time",
+    "good",
+    "over",
+  )
+}
+
+test "a characteristic needs usable bands of one kind, with different labels" {
+  expect changed(card => card.sections[0].characteristics[0].bands = []) fails :no_bands("on_time")
+  expect with_band(
+    Band("odd", :range(Range { above: 200.0, below: 200.0 }), 1)
+  ) fails :unusable_band("on_time", "odd")
+  expect with_band(Band("odd", :flag(true), 1)) fails :mixed_kinds("on_time")
+  expect with_band(Band("good", :range(Range { below: 0.0 }), 1)) fails :duplicate_band(
+    "on_time",
+    "good",
+  )
+}
+
+test "each cutoff is below the one before it" {
+  expect changed(card => card.grades[1].at_least = 80) fails :grade_out_of_order("B")
+  expect changed(card => card.grades.reverse()) fails :grade_out_of_order("A")
+}

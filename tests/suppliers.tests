@@ -1,0 +1,55 @@
+// The card that the example tests share.
+
+import scorecard { Band, Characteristic, Definition, Grade, Range, Section }
+
+pub fn definition() -> Definition {
+  Definition {
+    sections: [delivery(), standing()],
+    grades: [Grade { name: "A", at_least: 80 }, Grade { name: "B", at_least: 50 }],
+    lowest_grade: "C",
+  }
+}
+
+// Its best bands add up to 60, which is 10 over its cap.
+fn delivery() -> Section {
+  on_time = Characteristic {
+    field: "on_time",
+    bands: [
+      Band("poor", :range(Range { at_least: 0.0, below: 80.0 }), 0),
+      Band("fair", :range(Range { at_least: 80.0, below: 95.0 }), 25),
+      Band("good", :range(Range { at_least: 95.0, at_most: 100.0 }), 40),
+    ],
+    if_missing: 10,
+  }
+
+  tracking = Characteristic {
+    field: "tracking",
+    bands: [Band("yes", :flag(true), 20), Band("no", :flag(false), 0)],
+    if_missing: 0,
+  }
+
+  Section { name: "Delivery", weight: 1.25, cap: 50, characteristics: [on_time, tracking] }
+}
+
+// Its worst bands add up to -30, which is 20 under its floor.
+fn standing() -> Section {
+  audit = Characteristic {
+    field: "audit",
+    bands: [
+      Band("passed", :one_of(["gold", "silver"]), 20),
+      Band("failed", :one_of(["failed"]), -10),
+    ],
+    if_missing: 5,
+  }
+
+  recalls = Characteristic {
+    field: "recalls",
+    bands: [
+      Band("none", :range(Range { at_least: 0.0, at_most: 0.0 }), 10),
+      Band("some", :range(Range { at_least: 1.0 }), -20),
+    ],
+    if_missing: -5,
+  }
+
+  Section { name: "Standing", floor: -10, characteristics: [audit, recalls] }
+}
