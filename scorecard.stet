@@ -5,6 +5,8 @@ pub module
 import ./src/card_checks
 import ./src/conditions
 import ./src/definitions
+import ./src/ratings
+import ./src/records
 
 pub type Value = conditions.Value
 pub type Kind = conditions.Kind
@@ -20,10 +22,30 @@ pub type Grade = definitions.Grade
 pub type Definition = definitions.Definition
 pub type CardError = card_checks.CardError
 
+pub type Record = records.Record
+pub type RecordError = records.RecordError
+
+pub type Rating = ratings.Rating
+pub type Contribution = ratings.Contribution
+pub type Adjustment = ratings.Adjustment
+
 // A definition that has been checked, and can't be changed.
 pub type Card { pub readonly definition: Definition }
 
 pub fn Card.new(take definition: Definition) -> Card fails CardError {
   card_checks.check_definition(definition)
   Card { definition }
+}
+
+// Scores a finished record, which has a value or `:missing` for every field that the card uses.
+pub fn Card.rate(self, record: Record) -> Rating fails RecordError {
+  records.check_values(@definition, record)
+  if records.unanswered(@definition, record).first() is some(field) { fail :unanswered(field) }
+  ratings.rate(@definition, record)
+}
+
+// Returns the record with every unanswered field marked as missing.
+pub fn Card.finish(self, take record: Record) -> Record {
+  for field in records.unanswered(@definition, record) { record[field] = :missing }
+  record
 }

@@ -13,6 +13,7 @@ pub type CardError =
   | mixed_kinds(field: Text)
   | overlapping_bands(field: Text, first: Text, second: Text)
   | grade_out_of_order(Text)
+  | too_many_points(section: Text)
 
 CardError is Shown {
   fn text(self) -> Text {
@@ -29,6 +30,7 @@ CardError is Shown {
       :overlapping_bands(field, first, second) =>
         "the bands {first} and {second} of {field} overlap"
       :grade_out_of_order(name) => "the cutoff of grade {name} isn't below the one before it"
+      :too_many_points(section) => "with {section}, a score could be too large to hold"
     }
   }
 }
@@ -49,6 +51,7 @@ pub fn check_definition(definition: Definition) {
   }
 
   check_grades(definition.grades)
+  check_scores_fit(definition.sections)
 }
 
 fn check_section(section: Section) {
@@ -82,3 +85,30 @@ fn check_grades(grades: [Grade]) {
     }
   }
 }
+
+// Refusing the card here means that no record can make scoring overflow.
+fn check_scores_fit(sections: [Section]) {
+  var room = i128(Int.max_value())
+  for section in sections {
+    // An adjustment can run from one extreme to the other. A section's points are added up even if
+    // its weight is zero.
+    span = 2 * furthest_from_zero(section)
+    units = i128(max(section.weight.units, 1))
+    if span > room / units { fail CardError.too_many_points(section.name) }
+    room -= span * units
+  }
+}
+
+// No sum of the section's points is further from zero than this, before or after it's capped.
+fn furthest_from_zero(section: Section) -> i128 {
+  var total: i128 = 0
+  for characteristic in section.characteristics {
+    var furthest = magnitude(characteristic.if_missing)
+    for band in characteristic.bands { furthest = max(furthest, magnitude(band.points)) }
+    total += furthest
+  }
+
+  max(total, magnitude(section.capped(0)))
+}
+
+fn magnitude(points: Int) -> i128 { max(i128(points), -i128(points)) }

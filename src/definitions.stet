@@ -1,6 +1,6 @@
 // A card as its author writes it. None of this is checked until it's made into a Card.
 
-import ./conditions { Condition }
+import ./conditions { Condition, Value }
 
 // Whole points times a weight, which is exact, so nothing is ever rounded.
 pub type Score = Decimal(4)
@@ -36,4 +36,24 @@ pub data Definition {
   grades: List<Grade>,
   // The grade of a score that's below every cutoff.
   lowest_grade: Text,
+}
+
+internal fn Characteristic.band_for(self, value: Value) -> read Band? {
+  @bands.first_where(band => band.when.matches(value))
+}
+
+// Returns none for a value that's in no band.
+internal fn Characteristic.points_for(self, value: Value) -> Int? {
+  if value is :missing { @if_missing } else { @band_for(value)?.points }
+}
+
+// What a sum of the section's points counts for, before it's weighted.
+internal fn Section.capped(self, points: Int) -> Int {
+  if @cap is some(cap) and points > cap { return cap }
+  if @floor is some(floor) and points < floor { return floor }
+  points
+}
+
+internal fn Definition.grade_for(self, score: Score) -> Text {
+  @grades.first_where(grade => score >= grade.at_least)?.name else @lowest_grade
 }

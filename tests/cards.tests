@@ -58,3 +58,18 @@ test "each cutoff is below the one before it" {
   expect changed(card => card.grades[1].at_least = 80) fails :grade_out_of_order("B")
   expect changed(card => card.grades.reverse()) fails :grade_out_of_order("A")
 }
+
+test "a card whose scores might overflow is refused" {
+  expect changed(card => card.sections[1].weight = 900_000_000_000_000) fails :too_many_points(
+    "Standing"
+  )
+  expect changed(card => card.sections[1].floor = Int.max_value()) fails :too_many_points(
+    "Standing"
+  )
+  expect with_band(
+    Band("vast", :range(Range { below: 0.0 }), Int.min_value())
+  ) fails :too_many_points("Delivery")
+
+  // No score gets near this cap, so it does no harm.
+  _ = changed(card => card.sections[1].cap = Int.max_value())
+}

@@ -1,6 +1,19 @@
 // The card that the example tests share.
 
-import scorecard { Band, Characteristic, Definition, Grade, Range, Section }
+import scorecard { Band, Card, Characteristic, Definition, Grade, Range, Record, Section, Value }
+
+pub fn card() -> Card { Card(definition()) }
+
+// The best record, with some of its values changed.
+pub fn record(changes: [(Text, Value)]) -> Record {
+  var values = Record()
+  values["on_time"] = :number(99.0)
+  values["tracking"] = :flag(true)
+  values["audit"] = :text("gold")
+  values["recalls"] = :number(0.0)
+  for (field, value) in changes { values[field] = value }
+  values
+}
 
 pub fn definition() -> Definition {
   Definition {

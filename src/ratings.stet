@@ -1,0 +1,63 @@
+// Scores a finished record, and keeps the lines that add up to its score.
+
+import ./conditions { Value }
+import ./definitions { Characteristic, Definition, Score, Section }
+import ./records { Record }
+
+pub data Contribution {
+  section: Text,
+  field: Text,
+  value: Value,
+  // The band's label, or none if the value is missing.
+  band: Text?,
+  points: Int,
+  weighted: Score,
+}
+
+// What a section's cap took away, which is negative, or what its floor gave back.
+pub data Adjustment { section: Text, points: Int, weighted: Score }
+
+pub type Rating {
+  pub readonly score: Score,
+  pub readonly grade: Text,
+  // One for each characteristic, in the card's order.
+  pub readonly contributions: List<Contribution>,
+  // One for each section whose points were over its cap or under its floor.
+  pub readonly adjustments: List<Adjustment>,
+}
+
+// The record has to be finished, and its values checked.
+pub fn rate(definition: Definition, record: Record) -> Rating {
+  var score: Score = 0, contributions = List<Contribution>(), adjustments = List<Adjustment>()
+  for section in definition.sections {
+    lines = section.characteristics.map(each => contribution(section, each, record))
+    earned = lines.sum(line => line.points)
+    counted = section.capped(earned)
+    score += section.weight * counted
+    contributions.append(lines)
+
+    if counted != earned {
+      points = counted - earned
+      adjustments.push(Adjustment {
+        section: section.name,
+        points,
+        weighted: section.weight * points,
+      })
+    }
+  }
+
+  Rating { score, grade: definition.grade_for(score), contributions, adjustments }
+}
+
+fn contribution(section: Section, characteristic: Characteristic, record: Record) -> Contribution {
+  value = record.get(characteristic.field) else panic("the record is finished")
+  points = characteristic.points_for(value) else panic("the value has a band")
+  Contribution {
+    section: section.name,
+    field: characteristic.field,
+    value,
+    band: characteristic.band_for(value)?.label,
+    points,
+    weighted: section.weight * points,
+  }
+}

@@ -1,0 +1,64 @@
+// Records, and the checks that one has to pass before it's scored.
+
+import ./conditions { Kind, Value }
+import ./definitions { Characteristic, Definition }
+
+// A value for each field that has been answered. Fields that the card doesn't use are ignored.
+pub type Record = Map<Text, Value>
+
+// None of these holds the value, which may be private and so shouldn't reach a log.
+pub type RecordError =
+  | unanswered(field: Text)
+  | wrong_kind(field: Text, expected: Kind)
+  | not_finite(field: Text)
+  | no_band(field: Text)
+
+RecordError is Shown {
+  fn text(self) -> Text {
+    match self {
+      :unanswered(field) => "{field} has no value, and isn't marked as missing"
+      :wrong_kind(field, expected) => "{field} has to be a {expected.name} value"
+      :not_finite(field) => "{field} isn't a finite number"
+      :no_band(field) => "no band of {field} has its value"
+    }
+  }
+}
+
+// The fields that the card uses and the record doesn't have, in the card's order.
+pub fn unanswered(definition: Definition, record: Record) -> List<Text> {
+  var fields = List<Text>()
+  for section in definition.sections {
+    for characteristic in section.characteristics {
+      if not record.has(characteristic.field) { fields.push(characteristic.field) }
+    }
+  }
+
+  fields
+}
+
+pub fn check_values(definition: Definition, record: Record) {
+  for section in definition.sections {
+    for characteristic in section.characteristics {
+      if record.get(characteristic.field) is some(value) { check_has_band(characteristic, value) }
+    }
+  }
+}
+
+fn check_has_band(characteristic: Characteristic, value: Value) {
+  if characteristic.points_for(value) is not none { return }
+
+  // Any band will do for the kind, since a card's check has made them all the same.
+  if characteristic.bands.first() is some(band) {
+    check_kind(characteristic.field, value, band.when.kind())
+  }
+
+  fail RecordError.no_band(characteristic.field)
+}
+
+fn check_kind(field: Str, value: Value, expected: Kind) {
+  if value.kind() is some(kind) and kind != expected {
+    fail RecordError.wrong_kind(field, expected)
+  }
+
+  if value is :number(number) and not number.is_finite() { fail RecordError.not_finite(field) }
+}
