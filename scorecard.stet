@@ -6,6 +6,7 @@ import ./src/card_checks
 import ./src/conditions
 import ./src/definitions
 import ./src/ratings
+import ./src/reasons
 import ./src/records
 
 pub type Value = conditions.Value
@@ -28,6 +29,7 @@ pub type RecordError = records.RecordError
 pub type Rating = ratings.Rating
 pub type Contribution = ratings.Contribution
 pub type Adjustment = ratings.Adjustment
+pub type Loss = reasons.Loss
 
 // A definition that has been checked, and can't be changed.
 pub type Card { pub readonly definition: Definition }

@@ -12,6 +12,7 @@ pub type CardError =
   | unusable_band(field: Text, band: Text)
   | mixed_kinds(field: Text)
   | overlapping_bands(field: Text, first: Text, second: Text)
+  | baseline_out_of_reach(field: Text)
   | grade_out_of_order(Text)
   | too_many_points(section: Text)
 
@@ -29,6 +30,7 @@ CardError is Shown {
       :mixed_kinds(field) => "{field} is compared with more than one kind of value"
       :overlapping_bands(field, first, second) =>
         "the bands {first} and {second} of {field} overlap"
+      :baseline_out_of_reach(field) => "the baseline of {field} is more than any answer earns"
       :grade_out_of_order(name) => "the cutoff of grade {name} isn't below the one before it"
       :too_many_points(section) => "with {section}, a score could be too large to hold"
     }
@@ -47,6 +49,7 @@ pub fn check_definition(definition: Definition) {
       if fields.has(characteristic.field) { fail CardError.duplicate_field(characteristic.field) }
       fields.add(characteristic.field)
       check_bands(characteristic)
+      check_baseline(characteristic)
     }
   }
 
@@ -78,6 +81,13 @@ fn check_bands(characteristic: Characteristic) {
   }
 }
 
+// Otherwise every record would be blamed for points that nobody can earn.
+fn check_baseline(characteristic: Characteristic) {
+  if characteristic.baseline is some(baseline) and baseline > characteristic.most_points() {
+    fail CardError.baseline_out_of_reach(characteristic.field)
+  }
+}
+
 fn check_grades(grades: [Grade]) {
   for at in 1..grades.size {
     if grades[at].at_least >= grades[at - 1].at_least {
@@ -90,8 +100,8 @@ fn check_grades(grades: [Grade]) {
 fn check_scores_fit(sections: [Section]) {
   var room = i128(Int.max_value())
   for section in sections {
-    // An adjustment can run from one extreme to the other. A section's points are added up even if
-    // its weight is zero.
+    // An adjustment or a loss can run from one extreme to the other. A section's points are added
+    // up even if its weight is zero.
     span = 2 * furthest_from_zero(section)
     units = i128(max(section.weight.units, 1))
     if span > room / units { fail CardError.too_many_points(section.name) }

@@ -14,9 +14,13 @@ pub fn Band.new(take label: Text, take when: Condition, points: Int) -> Band {
 
 pub data Characteristic {
   field: Text,
+  // What to say when points are lost here, such as "Too many late deliveries".
+  reason: Text,
   bands: List<Band>,
   // This has no default, so that a missing value is worth 0 only if the card says so.
   if_missing: Int,
+  // Points are lost by earning less than this. If it's none, it's the best band's points.
+  baseline: Int? = none,
 }
 
 // The cap and the floor limit the sum of the section's points, before it's weighted.
@@ -46,6 +50,13 @@ internal fn Characteristic.band_for(self, value: Value) -> read Band? {
 internal fn Characteristic.points_for(self, value: Value) -> Int? {
   if value is :missing { @if_missing } else { @band_for(value)?.points }
 }
+
+internal fn Characteristic.best_band_points(self) -> Int {
+  @bands.map(band => band.points).max() else panic("a characteristic has a band")
+}
+
+// The most that any answer earns.
+internal fn Characteristic.most_points(self) -> Int { max(@best_band_points(), @if_missing) }
 
 // What a sum of the section's points counts for, before it's weighted.
 internal fn Section.capped(self, points: Int) -> Int {

@@ -2,6 +2,7 @@
 
 import ./conditions { Value }
 import ./definitions { Characteristic, Definition, Score, Section }
+import ./reasons { Loss }
 import ./records { Record }
 
 pub data Contribution {
@@ -24,16 +25,20 @@ pub type Rating {
   pub readonly contributions: List<Contribution>,
   // One for each section whose points were over its cap or under its floor.
   pub readonly adjustments: List<Adjustment>,
+  // The largest loss is first.
+  pub readonly reasons: List<Loss>,
 }
 
 // The record has to be finished, and its values checked.
 pub fn rate(definition: Definition, record: Record) -> Rating {
   var score: Score = 0, contributions = List<Contribution>(), adjustments = List<Adjustment>()
+  var losses = List<Loss>()
   for section in definition.sections {
     lines = section.characteristics.map(each => contribution(section, each, record))
     earned = lines.sum(line => line.points)
     counted = section.capped(earned)
     score += section.weight * counted
+    losses.append(reasons.losses_in(section, lines.map(line => line.points)))
     contributions.append(lines)
 
     if counted != earned {
@@ -46,7 +51,13 @@ pub fn rate(definition: Definition, record: Record) -> Rating {
     }
   }
 
-  Rating { score, grade: definition.grade_for(score), contributions, adjustments }
+  Rating {
+    score,
+    grade: definition.grade_for(score),
+    contributions,
+    adjustments,
+    reasons: reasons.rank(losses),
+  }
 }
 
 fn contribution(section: Section, characteristic: Characteristic, record: Record) -> Contribution {

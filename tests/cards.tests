@@ -54,6 +54,13 @@ test "a characteristic needs usable bands of one kind, with different labels" {
   )
 }
 
+test "some answer has to reach the baseline" {
+  _ = changed(card => card.sections[0].characteristics[0].baseline = 40)
+  expect changed(
+    card => card.sections[0].characteristics[0].baseline = 41
+  ) fails :baseline_out_of_reach("on_time")
+}
+
 test "each cutoff is below the one before it" {
   expect changed(card => card.grades[1].at_least = 80) fails :grade_out_of_order("B")
   expect changed(card => card.grades.reverse()) fails :grade_out_of_order("A")

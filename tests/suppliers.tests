@@ -27,6 +27,7 @@ pub fn definition() -> Definition {
 fn delivery() -> Section {
   on_time = Characteristic {
     field: "on_time",
+    reason: "Late deliveries",
     bands: [
       Band("poor", :range(Range { at_least: 0.0, below: 80.0 }), 0),
       Band("fair", :range(Range { at_least: 80.0, below: 95.0 }), 25),
@@ -37,6 +38,7 @@ fn delivery() -> Section {
 
   tracking = Characteristic {
     field: "tracking",
+    reason: "No tracking",
     bands: [Band("yes", :flag(true), 20), Band("no", :flag(false), 0)],
     if_missing: 0,
   }
@@ -48,6 +50,7 @@ fn delivery() -> Section {
 fn standing() -> Section {
   audit = Characteristic {
     field: "audit",
+    reason: "No clean audit",
     bands: [
       Band("passed", :one_of(["gold", "silver"]), 20),
       Band("failed", :one_of(["failed"]), -10),
@@ -57,6 +60,7 @@ fn standing() -> Section {
 
   recalls = Characteristic {
     field: "recalls",
+    reason: "Recalls",
     bands: [
       Band("none", :range(Range { at_least: 0.0, at_most: 0.0 }), 10),
       Band("some", :range(Range { at_least: 1.0 }), -20),

@@ -1,0 +1,43 @@
+// Works out where points were lost, and ranks those losses.
+
+import ./definitions { Characteristic, Score, Section }
+
+// `lost` is weighted, so losses from different sections can be compared.
+pub data Loss { section: Text, field: Text, reason: Text, lost: Score }
+
+// `points` has what each of the section's characteristics earned.
+pub fn losses_in(section: Section, points: [Int]) -> List<Loss> {
+  require points.size == section.characteristics.size
+
+  shortfalls = List.filled_by(points.size, at => shortfall(section.characteristics[at], points[at]))
+  earned = points.sum()
+
+  // Points that the cap would have taken anyway, or that the floor gave back, weren't lost.
+  section_loss = section.capped(earned + shortfalls.sum()) - section.capped(earned)
+
+  var losses = List<Loss>()
+  for at, characteristic in section.characteristics {
+    lost = section.weight * min(shortfalls[at], section_loss)
+    if lost > 0 {
+      losses.push(Loss {
+        section: section.name,
+        field: characteristic.field,
+        reason: characteristic.reason,
+        lost,
+      })
+    }
+  }
+
+  losses
+}
+
+fn shortfall(characteristic: Characteristic, points: Int) -> Int {
+  baseline = characteristic.baseline else characteristic.best_band_points()
+  if points < baseline { baseline - points } else { 0 }
+}
+
+// Puts the largest loss first. Equal losses stay in the card's order.
+pub fn rank(take losses: List<Loss>) -> List<Loss> {
+  losses.sort_with((a, b) => a.lost > b.lost)
+  losses
+}
