@@ -20,6 +20,7 @@ pub type Band = definitions.Band
 pub type Characteristic = definitions.Characteristic
 pub type Section = definitions.Section
 pub type Grade = definitions.Grade
+pub type Knockout = definitions.Knockout
 pub type Definition = definitions.Definition
 pub type CardError = card_checks.CardError
 
@@ -29,6 +30,7 @@ pub type RecordError = records.RecordError
 pub type Rating = ratings.Rating
 pub type Contribution = ratings.Contribution
 pub type Adjustment = ratings.Adjustment
+pub type Reason = reasons.Reason
 pub type Loss = reasons.Loss
 
 // A definition that has been checked, and can't be changed.

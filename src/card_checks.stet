@@ -1,6 +1,7 @@
 // Refuses a definition that's ambiguous, or has a part that could never apply.
 
-import ./definitions { Characteristic, Definition, Grade, Section }
+import ./conditions { Condition, Kind }
+import ./definitions { Band, Characteristic, Definition, Grade, Knockout, Section }
 
 pub type CardError =
   | duplicate_section(Text)
@@ -13,6 +14,7 @@ pub type CardError =
   | mixed_kinds(field: Text)
   | overlapping_bands(field: Text, first: Text, second: Text)
   | baseline_out_of_reach(field: Text)
+  | unusable_knockout(field: Text)
   | grade_out_of_order(Text)
   | too_many_points(section: Text)
 
@@ -31,6 +33,7 @@ CardError is Shown {
       :overlapping_bands(field, first, second) =>
         "the bands {first} and {second} of {field} overlap"
       :baseline_out_of_reach(field) => "the baseline of {field} is more than any answer earns"
+      :unusable_knockout(field) => "a knockout on {field} tests for a value that it can't have"
       :grade_out_of_order(name) => "the cutoff of grade {name} isn't below the one before it"
       :too_many_points(section) => "with {section}, a score could be too large to hold"
     }
@@ -53,6 +56,7 @@ pub fn check_definition(definition: Definition) {
     }
   }
 
+  check_knockouts(definition)
   check_grades(definition.grades)
   check_scores_fit(definition.sections)
 }
@@ -86,6 +90,43 @@ fn check_baseline(characteristic: Characteristic) {
   if characteristic.baseline is some(baseline) and baseline > characteristic.most_points() {
     fail CardError.baseline_out_of_reach(characteristic.field)
   }
+}
+
+// A knockout that can't apply is a slip that would let the records it's meant for through.
+fn check_knockouts(definition: Definition) {
+  var kinds = Map<Text, Kind>()
+  for knockout in definition.knockouts {
+    field = knockout.field
+    when = knockout.when else {
+      if knockout.if_missing { continue }
+      fail CardError.unusable_knockout(field)
+    }
+
+    if not when.is_usable() { fail CardError.unusable_knockout(field) }
+    if kinds.get_or_insert(field, when.kind()) != when.kind() { fail CardError.mixed_kinds(field) }
+
+    for section in definition.sections {
+      if section.characteristics.first_where(each => each.field == field) is some(characteristic) {
+        check_within_bands(when, characteristic)
+      }
+    }
+  }
+}
+
+fn check_within_bands(when: Condition, characteristic: Characteristic) {
+  bands = characteristic.bands
+  if bands.any(band => band.when.kind() != when.kind()) {
+    fail CardError.mixed_kinds(characteristic.field)
+  }
+
+  // One misspelled text in a list is as bad as a list with nothing right.
+  can_apply = if when is :one_of(texts) {
+    texts.all(text => characteristic.band_for(:text(text)) is not none)
+  } else {
+    bands.any(band => band.when.overlaps(when))
+  }
+
+  if not can_apply { fail CardError.unusable_knockout(characteristic.field) }
 }
 
 fn check_grades(grades: [Grade]) {

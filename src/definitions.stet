@@ -34,8 +34,21 @@ pub data Section {
 
 pub data Grade { name: Text, at_least: Score }
 
+// Forces a grade, which needn't be one that points can earn. Its field needn't earn points either.
+pub data Knockout {
+  field: Text,
+  // If this is none, only a missing value knocks out.
+  when: Condition? = none,
+  // Whether a missing value knocks out. It has no default, since either could do harm.
+  if_missing: Bool,
+  grade: Text,
+  reason: Text,
+}
+
 pub data Definition {
   sections: List<Section>,
+  // If several apply, the first decides the grade.
+  knockouts: List<Knockout> = [],
   // From the highest cutoff down.
   grades: List<Grade>,
   // The grade of a score that's below every cutoff.
@@ -63,6 +76,10 @@ internal fn Section.capped(self, points: Int) -> Int {
   if @cap is some(cap) and points > cap { return cap }
   if @floor is some(floor) and points < floor { return floor }
   points
+}
+
+internal fn Knockout.applies_to(self, value: Value) -> Bool {
+  if value is :missing { @if_missing } else { @when is some(when) and when.matches(value) }
 }
 
 internal fn Definition.grade_for(self, score: Score) -> Text {

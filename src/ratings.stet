@@ -2,7 +2,7 @@
 
 import ./conditions { Value }
 import ./definitions { Characteristic, Definition, Score, Section }
-import ./reasons { Loss }
+import ./reasons { Loss, Reason }
 import ./records { Record }
 
 pub data Contribution {
@@ -21,12 +21,14 @@ pub data Adjustment { section: Text, points: Int, weighted: Score }
 pub type Rating {
   pub readonly score: Score,
   pub readonly grade: Text,
+  // The grade that the score alone earns, which `grade` is too unless a knockout applies.
+  pub readonly grade_by_points: Text,
   // One for each characteristic, in the card's order.
   pub readonly contributions: List<Contribution>,
   // One for each section whose points were over its cap or under its floor.
   pub readonly adjustments: List<Adjustment>,
-  // The largest loss is first.
-  pub readonly reasons: List<Loss>,
+  // The knockouts that apply, in the card's order, and then the losses, from the largest down.
+  pub readonly reasons: List<Reason>,
 }
 
 // The record has to be finished, and its values checked.
@@ -51,12 +53,15 @@ pub fn rate(definition: Definition, record: Record) -> Rating {
     }
   }
 
+  knockouts = definition.knockouts.filter(knockout => records.is_knocked_out(knockout, record))
+  grade_by_points = definition.grade_for(score)
   Rating {
     score,
-    grade: definition.grade_for(score),
+    grade: knockouts.first()?.grade else grade_by_points,
+    grade_by_points,
     contributions,
     adjustments,
-    reasons: reasons.rank(losses),
+    reasons: reasons.rank(knockouts, losses),
   }
 }
 

@@ -1,9 +1,19 @@
-// Works out where points were lost, and ranks those losses.
+// Works out where points were lost, and ranks the reasons for a grade.
 
-import ./definitions { Characteristic, Score, Section }
+import ./definitions { Characteristic, Knockout, Score, Section }
 
 // `lost` is weighted, so losses from different sections can be compared.
 pub data Loss { section: Text, field: Text, reason: Text, lost: Score }
+
+pub type Reason = knockout(Knockout) | loss(Loss)
+
+// The card's own words for this reason.
+pub fn Reason.wording(self) -> Text {
+  match self {
+    :knockout(knockout) => knockout.reason
+    :loss(loss) => loss.reason
+  }
+}
 
 // `points` has what each of the section's characteristics earned.
 pub fn losses_in(section: Section, points: [Int]) -> List<Loss> {
@@ -36,8 +46,8 @@ fn shortfall(characteristic: Characteristic, points: Int) -> Int {
   if points < baseline { baseline - points } else { 0 }
 }
 
-// Puts the largest loss first. Equal losses stay in the card's order.
-pub fn rank(take losses: List<Loss>) -> List<Loss> {
+// Puts the knockouts first, and then the largest loss. Equal losses stay in the card's order.
+pub fn rank(knockouts: [Knockout], take losses: List<Loss>) -> List<Reason> {
   losses.sort_with((a, b) => a.lost > b.lost)
-  losses
+  knockouts.map(knockout => Reason.knockout(knockout)) + losses.map(loss => Reason.loss(loss))
 }

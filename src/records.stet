@@ -1,7 +1,7 @@
 // Records, and the checks that one has to pass before it's scored.
 
 import ./conditions { Kind, Value }
-import ./definitions { Characteristic, Definition }
+import ./definitions { Characteristic, Definition, Knockout }
 
 // A value for each field that has been answered. Fields that the card doesn't use are ignored.
 pub type Record = Map<Text, Value>
@@ -24,16 +24,15 @@ RecordError is Shown {
   }
 }
 
-// The fields that the card uses and the record doesn't have, in the card's order.
+// The fields that the card uses and the record doesn't have: those that earn points first.
 pub fn unanswered(definition: Definition, record: Record) -> List<Text> {
-  var fields = List<Text>()
+  var fields = Set<Text>()
   for section in definition.sections {
-    for characteristic in section.characteristics {
-      if not record.has(characteristic.field) { fields.push(characteristic.field) }
-    }
+    for characteristic in section.characteristics { fields.add(characteristic.field) }
   }
 
-  fields
+  for knockout in definition.knockouts { fields.add(knockout.field) }
+  fields.keys().filter(field => not record.has(field))
 }
 
 pub fn check_values(definition: Definition, record: Record) {
@@ -42,6 +41,18 @@ pub fn check_values(definition: Definition, record: Record) {
       if record.get(characteristic.field) is some(value) { check_has_band(characteristic, value) }
     }
   }
+
+  // Otherwise the text "true" would get past a knockout on a flag.
+  for knockout in definition.knockouts {
+    if record.get(knockout.field) is some(value) and knockout.when is some(when) {
+      check_kind(knockout.field, value, when.kind())
+    }
+  }
+}
+
+// Whether the record has an answer that the knockout applies to.
+pub fn is_knocked_out(knockout: Knockout, record: Record) -> Bool {
+  record.get(knockout.field) is some(value) and knockout.applies_to(value)
 }
 
 fn check_has_band(characteristic: Characteristic, value: Value) {

@@ -5,7 +5,10 @@ fn losses(
   changes: [(Text, Value)],
   definition: Definition = suppliers.definition(),
 ) -> List<(Text, Score)> {
-  Card(definition).rate(suppliers.record(changes)).reasons.map(loss => (loss.field, loss.lost))
+  Card(definition).rate(suppliers.record(changes)).reasons.map(reason => {
+    :loss(loss) = reason else panic("these records aren't knocked out")
+    (loss.field, loss.lost)
+  })
 }
 
 test "the best record has no reasons" { expect losses([]).is_empty() }
@@ -13,7 +16,7 @@ test "the best record has no reasons" { expect losses([]).is_empty() }
 test "a reason has the card's wording" {
   rating = suppliers.card().rate(suppliers.record([("audit", :missing)]))
   expect rating.reasons
-    == [Loss { section: "Standing", field: "audit", reason: "No clean audit", lost: 15 }]
+    == [:loss(Loss { section: "Standing", field: "audit", reason: "No clean audit", lost: 15 })]
 }
 
 test "reasons are ranked by weighted points" {

@@ -1,6 +1,8 @@
 // The card that the example tests share.
 
-import scorecard { Band, Card, Characteristic, Definition, Grade, Range, Record, Section, Value }
+import scorecard {
+  Band, Card, Characteristic, Definition, Grade, Knockout, Range, Record, Section, Value,
+}
 
 pub fn card() -> Card { Card(definition()) }
 
@@ -11,6 +13,7 @@ pub fn record(changes: [(Text, Value)]) -> Record {
   values["tracking"] = :flag(true)
   values["audit"] = :text("gold")
   values["recalls"] = :number(0.0)
+  values["sanctioned"] = :flag(false)
   for (field, value) in changes { values[field] = value }
   values
 }
@@ -18,6 +21,22 @@ pub fn record(changes: [(Text, Value)]) -> Record {
 pub fn definition() -> Definition {
   Definition {
     sections: [delivery(), standing()],
+    knockouts: [
+      Knockout {
+        field: "sanctioned",
+        when: :flag(true),
+        if_missing: true,
+        grade: "Barred",
+        reason: "Not cleared of sanctions",
+      },
+      Knockout {
+        field: "recalls",
+        when: :range(Range { at_least: 3.0 }),
+        if_missing: false,
+        grade: "C",
+        reason: "Three or more recalls",
+      },
+    ],
     grades: [Grade { name: "A", at_least: 80 }, Grade { name: "B", at_least: 50 }],
     lowest_grade: "C",
   }

@@ -1,0 +1,64 @@
+import scorecard { Card, Condition, Knockout, Range, Rating, Reason, Value }
+import ./suppliers
+
+fn rate(changes: [(Text, Value)]) -> Rating { suppliers.card().rate(suppliers.record(changes)) }
+
+fn wording(rating: Rating) -> List<Text> { rating.reasons.map(reason => reason.wording()) }
+
+fn with_knockout(field: Str, when: Condition?, if_missing: Bool = false) -> Card {
+  var definition = suppliers.definition()
+  definition.knockouts.push(Knockout { field, when, if_missing, grade: "A", reason: "Extra" })
+  Card(definition)
+}
+
+test "a knockout decides the grade, and leaves the score alone" {
+  rating = rate([("sanctioned", :flag(true))])
+  expect rating.grade == "Barred" and rating.grade_by_points == "A" and rating.score == 92.5
+  expect rating.reasons == [Reason.knockout(suppliers.definition().knockouts[0])]
+}
+
+test "knockouts come before any loss, and the card's first one decides" {
+  changes: List<(Text, Value)> = [("recalls", :number(3.0))]
+  expect rate(changes).grade == "C"
+  expect wording(rate(changes)) == ["Three or more recalls", "Recalls"]
+
+  both = rate(changes + [("sanctioned", :flag(true))])
+  expect both.grade == "Barred"
+  expect wording(both) == ["Not cleared of sanctions", "Three or more recalls", "Recalls"]
+}
+
+test "a knockout can raise a grade" {
+  rating =
+    with_knockout("audit", :one_of(["failed"])).rate(suppliers.record([("audit", :text("failed"))]))
+  expect rating.grade == "A" and rating.grade_by_points == "B"
+}
+
+test "a missing value knocks out only if the card says so" {
+  expect rate([("sanctioned", :missing)]).grade == "Barred"
+
+  record = suppliers.record([("years", :missing)])
+  expect with_knockout("years", :range(Range { below: 1.0 })).rate(record).reasons.is_empty()
+  expect wording(with_knockout("years", none, true).rate(record)) == ["Extra"]
+}
+
+test "a knockout can't be dodged with a bad value, or by leaving its field out" {
+  expect rate([("sanctioned", :text("true"))]) fails :wrong_kind("sanctioned", :flag)
+
+  card = with_knockout("years", :range(Range { below: 1.0 }))
+  expect card.rate(suppliers.record([("years", :number(F64.nan()))])) fails :not_finite("years")
+  expect card.rate(suppliers.record([])) fails :unanswered("years")
+}
+
+test "a knockout that could never apply is refused" {
+  expect with_knockout("years", none) fails :unusable_knockout("years")
+  expect with_knockout("years", :one_of([]), true) fails :unusable_knockout("years")
+  expect with_knockout("on_time", :range(Range { above: 100.0 })) fails :unusable_knockout(
+    "on_time"
+  )
+  expect with_knockout("audit", :one_of(["gold", "faild"])) fails :unusable_knockout("audit")
+}
+
+test "a field has one kind of value throughout the card" {
+  expect with_knockout("audit", :flag(true)) fails :mixed_kinds("audit")
+  expect with_knockout("sanctioned", :one_of(["yes"])) fails :mixed_kinds("sanctioned")
+}
