@@ -2,6 +2,7 @@
 
 pub module
 
+import ./src/bounds
 import ./src/card_checks
 import ./src/conditions
 import ./src/definitions
@@ -32,6 +33,7 @@ pub type Contribution = ratings.Contribution
 pub type Adjustment = ratings.Adjustment
 pub type Reason = reasons.Reason
 pub type Loss = reasons.Loss
+pub type Bounds = bounds.Bounds
 
 // A definition that has been checked, and can't be changed.
 pub type Card { pub readonly definition: Definition }
@@ -46,6 +48,12 @@ pub fn Card.rate(self, record: Record) -> Rating fails RecordError {
   records.check_values(@definition, record)
   if records.unanswered(@definition, record).first() is some(field) { fail :unanswered(field) }
   ratings.rate(@definition, record)
+}
+
+// Says what the score and the grade could be, once the record's unanswered fields are filled in.
+pub fn Card.bounds(self, record: Record) -> Bounds fails RecordError {
+  records.check_values(@definition, record)
+  bounds.of_record(@definition, record)
 }
 
 // Returns the record with every unanswered field marked as missing.

@@ -71,6 +71,11 @@ internal fn Characteristic.best_band_points(self) -> Int {
 // The most that any answer earns.
 internal fn Characteristic.most_points(self) -> Int { max(@best_band_points(), @if_missing) }
 
+// The least that any answer earns.
+internal fn Characteristic.least_points(self) -> Int {
+  min(@bands.map(band => band.points).min() else panic("a characteristic has a band"), @if_missing)
+}
+
 // What a sum of the section's points counts for, before it's weighted.
 internal fn Section.capped(self, points: Int) -> Int {
   if @cap is some(cap) and points > cap { return cap }
