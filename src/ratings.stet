@@ -30,13 +30,28 @@ pub type Rating {
   // The knockouts that apply, in the card's order, and then the losses, from the largest down.
   pub readonly reasons: List<Reason>,
 }
+  // The lines add up exactly to the score.
+  claim @score
+    == @contributions.sum(line => line.weighted) + @adjustments.sum(line => line.weighted)
+  // Knockouts come first, and then losses from the largest down.
+  claim every j in 0..@reasons.size {
+    every i in 0..j { reasons.may_precede(@reasons[i], @reasons[j]) }
+  }
+  claim every reason in @reasons {
+    if reason is :loss(loss) { loss.lost > 0 }
+  }
 
 // The record has to be finished, and its values checked.
 pub fn rate(definition: Definition, record: Record) -> Rating {
   var score: Score = 0, contributions = List<Contribution>(), adjustments = List<Adjustment>()
   var losses = List<Loss>()
   for section in definition.sections {
+    invariant score
+      == contributions.sum(line => line.weighted) + adjustments.sum(line => line.weighted)
+    invariant every loss in losses { loss.lost > 0 }
+
     lines = section.characteristics.map(each => contribution(section, each, record))
+    proof sum_scaled(lines, section.weight.units, line => line.points, line => line.weighted.units)
     earned = lines.sum(line => line.points)
     counted = section.capped(earned)
     score += section.weight * counted

@@ -51,3 +51,7 @@ pub fn rank(knockouts: [Knockout], take losses: List<Loss>) -> List<Reason> {
   losses.sort_with((a, b) => a.lost > b.lost)
   knockouts.map(knockout => Reason.knockout(knockout)) + losses.map(loss => Reason.loss(loss))
 }
+
+pub spec fn may_precede(first: Reason, second: Reason) -> Bool {
+  if first is :loss(earlier) { second is :loss(later) and earlier.lost >= later.lost } else { true }
+}
