@@ -9,6 +9,7 @@ import ./src/definitions
 import ./src/ratings
 import ./src/reasons
 import ./src/records
+import ./src/rules
 
 pub type Value = conditions.Value
 pub type Kind = conditions.Kind
@@ -37,6 +38,7 @@ pub type Bounds = bounds.Bounds
 
 // A definition that has been checked, and can't be changed.
 pub type Card { pub readonly definition: Definition }
+  claim rules.is_well_formed(@definition)
 
 pub fn Card.new(take definition: Definition) -> Card fails CardError {
   card_checks.check_definition(definition)
@@ -45,6 +47,27 @@ pub fn Card.new(take definition: Definition) -> Card fails CardError {
 
 // Scores a finished record, which has a value or `:missing` for every field that the card uses.
 pub fn Card.rate(self, record: Record) -> Rating fails RecordError {
+  claim if succeeds {
+    result.score.units == rules.score_units(@definition.sections, record)
+  }
+
+  claim if succeeds {
+    result.grade_by_points == rules.grade_by_points(@definition, result.score.units)
+  }
+
+  // The first knockout that applies decides the grade, and is the first reason.
+  claim if succeeds {
+    if @definition.knockouts.find_where(knockout => rules.knocks_out(knockout, record))
+        is some(at) {
+      result.grade == @definition.knockouts[at].grade
+        and result.reasons.size > 0
+        and identical(result.reasons[0], :knockout(@definition.knockouts[at]))
+    } else {
+      result.grade == result.grade_by_points
+        and every reason in result.reasons { reason is :loss(_) }
+    }
+  }
+
   records.check_values(@definition, record)
   if records.unanswered(@definition, record).first() is some(field) { fail :unanswered(field) }
   ratings.rate(@definition, record)

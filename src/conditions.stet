@@ -1,5 +1,7 @@
 // The values that a record holds, and the conditions that bands and knockouts put on them.
 
+import ./rules
+
 // What a record says about one field. `missing` is an answer: there's no value to be had.
 pub type Value = number(F64) | text(Text) | flag(Bool) | missing
 
@@ -34,6 +36,8 @@ pub fn Condition.kind(self) -> Kind {
 }
 
 pub fn Condition.matches(self, value: Value) -> Bool {
+  claim result == rules.meets(value, self)
+
   // A missing value isn't read as 0, as empty text or as false.
   claim if value is :missing { not result }
 

@@ -1,6 +1,7 @@
 // A card as its author writes it. None of this is checked until it's made into a Card.
 
 import ./conditions { Condition, Value }
+import ./rules
 
 // Whole points times a weight, which is exact, so nothing is ever rounded.
 pub type Score = Decimal(4)
@@ -61,6 +62,8 @@ internal fn Characteristic.band_for(self, value: Value) -> read Band? {
 
 // Returns none for a value that's in no band.
 internal fn Characteristic.points_for(self, value: Value) -> Int? {
+  claim result == rules.points(self, value)
+
   if value is :missing { @if_missing } else { @band_for(value)?.points }
 }
 

@@ -4,6 +4,7 @@ import ./conditions { Value }
 import ./definitions { Characteristic, Definition, Score, Section }
 import ./reasons { Loss, Reason }
 import ./records { Record }
+import ./rules
 
 pub data Contribution {
   section: Text,
@@ -43,9 +44,13 @@ pub type Rating {
 
 // The record has to be finished, and its values checked.
 pub fn rate(definition: Definition, record: Record) -> Rating {
+  proved require rules.is_well_formed(definition)
+  claim result.score.units == rules.score_units(definition.sections, record)
+
   var score: Score = 0, contributions = List<Contribution>(), adjustments = List<Adjustment>()
   var losses = List<Loss>()
-  for section in definition.sections {
+  for at, section in definition.sections {
+    invariant score.units == rules.score_units(definition.sections[..at], record)
     invariant score
       == contributions.sum(line => line.weighted) + adjustments.sum(line => line.weighted)
     invariant every loss in losses { loss.lost > 0 }
@@ -81,6 +86,8 @@ pub fn rate(definition: Definition, record: Record) -> Rating {
 }
 
 fn contribution(section: Section, characteristic: Characteristic, record: Record) -> Contribution {
+  claim result.points == rules.earned(characteristic, record)
+
   value = record.get(characteristic.field) else panic("the record is finished")
   points = characteristic.points_for(value) else panic("the value has a band")
   Contribution {

@@ -1,0 +1,68 @@
+// The rules that the claims are stated in. They're never compiled, and they call none of the code
+// that they judge, so that one slip can't change both.
+
+import ./conditions { Condition, Value }
+import ./definitions { Characteristic, Definition, Knockout, Section }
+import ./records { Record }
+
+pub spec fn meets(value: Value, condition: Condition) -> Bool {
+  match value {
+    :number(number) => condition is :range(range)
+      and number.is_finite()
+      and not (range.at_least is some(edge) and number < edge)
+      and not (range.above is some(edge) and number <= edge)
+      and not (range.at_most is some(edge) and number > edge)
+      and not (range.below is some(edge) and number >= edge)
+    :text(text) => (condition is :one_of(listed) and listed.has(text))
+      or (condition is :none_of(excluded) and not excluded.has(text))
+    :flag(flag) => condition is :flag(wanted) and flag == wanted
+    :missing => false
+  }
+}
+
+// What a value earns, or none if it's in no band.
+pub spec fn points(characteristic: Characteristic, value: Value) -> Int? {
+  if value is :missing { return characteristic.if_missing }
+  at = characteristic.bands.find_where(band => meets(value, band.when)) else return none
+  characteristic.bands[at].points
+}
+
+// A record that's rated has points for every characteristic, so neither 0 here is ever counted.
+pub spec fn earned(characteristic: Characteristic, record: Record) -> Int {
+  value = record.get(characteristic.field) else return 0
+  points(characteristic, value) else 0
+}
+
+pub spec fn within_limits(section: Section, total: Int) -> Int {
+  raised = max(total, section.floor else total)
+  min(raised, section.cap else raised)
+}
+
+pub spec fn section_points(section: Section, record: Record) -> Int {
+  within_limits(section, section.characteristics.sum(each => earned(each, record)))
+}
+
+// The score, in a Score's smallest units.
+pub spec fn score_units(sections: [Section], record: Record) -> Int {
+  sections.sum(section => section.weight.units * section_points(section, record))
+}
+
+pub spec fn is_well_formed(definition: Definition) -> Bool {
+  every section in definition.sections {
+    section.weight >= 0
+      and not (section.floor is some(floor) and section.cap is some(cap) and floor > cap)
+  }
+}
+
+pub spec fn knocks_out(knockout: Knockout, record: Record) -> Bool {
+  value = record.get(knockout.field) else return false
+  (value is :missing and knockout.if_missing)
+    or (knockout.when is some(when) and meets(value, when))
+}
+
+// The name of the first grade whose cutoff the score reaches.
+pub spec fn grade_by_points(definition: Definition, units: Int) -> Str {
+  at = definition.grades.find_where(grade => grade.at_least.units <= units)
+    else return definition.lowest_grade
+  definition.grades[at].name
+}
