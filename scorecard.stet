@@ -47,6 +47,13 @@ pub fn Card.new(take definition: Definition) -> Card fails CardError {
 
 // Scores a finished record, which has a value or `:missing` for every field that the card uses.
 pub fn Card.rate(self, record: Record) -> Rating fails RecordError {
+  claim succeeds
+    == (rules.is_finished(@definition, record) and rules.has_valid_values(@definition, record))
+  claim if succeeds {
+    result.contributions.map(line => (line.field, line.points, line.weighted.units))
+      == rules.lines(@definition.sections, record)
+  }
+
   claim if succeeds {
     result.score.units == rules.score_units(@definition.sections, record)
   }
@@ -75,6 +82,8 @@ pub fn Card.rate(self, record: Record) -> Rating fails RecordError {
 
 // Says what the score and the grade could be, once the record's unanswered fields are filled in.
 pub fn Card.bounds(self, record: Record) -> Bounds fails RecordError {
+  claim succeeds == rules.has_valid_values(@definition, record)
+
   records.check_values(@definition, record)
   bounds.of_record(@definition, record)
 }

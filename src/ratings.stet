@@ -46,6 +46,8 @@ pub type Rating {
 pub fn rate(definition: Definition, record: Record) -> Rating {
   proved require rules.is_well_formed(definition)
   claim result.score.units == rules.score_units(definition.sections, record)
+  claim result.contributions.map(line => (line.field, line.points, line.weighted.units))
+    == rules.lines(definition.sections, record)
 
   var score: Score = 0, contributions = List<Contribution>(), adjustments = List<Adjustment>()
   var losses = List<Loss>()
@@ -53,6 +55,8 @@ pub fn rate(definition: Definition, record: Record) -> Rating {
     invariant score.units == rules.score_units(definition.sections[..at], record)
     invariant score
       == contributions.sum(line => line.weighted) + adjustments.sum(line => line.weighted)
+    invariant contributions.map(line => (line.field, line.points, line.weighted.units))
+      == rules.lines(definition.sections[..at], record)
     invariant every loss in losses { loss.lost > 0 }
 
     lines = section.characteristics.map(each => contribution(section, each, record))

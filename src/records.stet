@@ -2,6 +2,7 @@
 
 import ./conditions { Kind, Value }
 import ./definitions { Characteristic, Definition, Knockout }
+import ./rules
 
 // A value for each field that has been answered. Fields that the card doesn't use are ignored.
 pub type Record = Map<Text, Value>
@@ -26,16 +27,33 @@ RecordError is Shown {
 
 // The fields that the card uses and the record doesn't have: those that earn points first.
 pub fn unanswered(definition: Definition, record: Record) -> List<Text> {
+  claim result.is_empty() == rules.is_finished(definition, record)
+
   var fields = Set<Text>()
-  for section in definition.sections {
-    for characteristic in section.characteristics { fields.add(characteristic.field) }
+  for at, section in definition.sections {
+    invariant fields.is_empty()
+      == every done in definition.sections[..at] { rules.is_answered(done, record) }
+
+    for characteristic in section.characteristics {
+      if not record.has(characteristic.field) { fields.add(characteristic.field) }
+    }
   }
 
-  for knockout in definition.knockouts { fields.add(knockout.field) }
-  fields.keys().filter(field => not record.has(field))
+  spec sections_are_answered = fields.is_empty()
+  for at, knockout in definition.knockouts {
+    invariant fields.is_empty()
+      == (sections_are_answered
+        and every done in definition.knockouts[..at] { record.has(done.field) })
+
+    if not record.has(knockout.field) { fields.add(knockout.field) }
+  }
+
+  fields.keys()
 }
 
 pub fn check_values(definition: Definition, record: Record) {
+  claim succeeds == rules.has_valid_values(definition, record)
+
   for section in definition.sections {
     for characteristic in section.characteristics {
       if record.get(characteristic.field) is some(value) { check_has_band(characteristic, value) }

@@ -66,3 +66,46 @@ pub spec fn grade_by_points(definition: Definition, units: Int) -> Str {
     else return definition.lowest_grade
   definition.grades[at].name
 }
+
+// The field, points and weighted units of each contribution that a rating has to list.
+pub spec fn lines(sections: [Section], record: Record) -> [(Text, Int, Int)] {
+  sections.flat_map(section => section_lines(section, record))
+}
+
+pub spec fn section_lines(section: Section, record: Record) -> [(Text, Int, Int)] {
+  section.characteristics.map(
+    each => (each.field, earned(each, record), section.weight.units * earned(each, record))
+  )
+}
+
+pub spec fn is_answered(section: Section, record: Record) -> Bool {
+  every each in section.characteristics { record.has(each.field) }
+}
+
+pub spec fn is_finished(definition: Definition, record: Record) -> Bool {
+  (every section in definition.sections { is_answered(section, record) })
+    and every knockout in definition.knockouts { record.has(knockout.field) }
+}
+
+// Every answer has a band, or is missing, and is of the kind that its knockouts test.
+pub spec fn has_valid_values(definition: Definition, record: Record) -> Bool {
+  (every section in definition.sections {
+    every each in section.characteristics {
+      if record.get(each.field) is some(value) { points(each, value) is not none }
+    }
+  })
+    and every knockout in definition.knockouts {
+      if record.get(knockout.field) is some(value) and knockout.when is some(when) {
+        can_test(value, when)
+      }
+    }
+}
+
+pub spec fn can_test(value: Value, condition: Condition) -> Bool {
+  match value {
+    :number(number) => condition is :range(_) and number.is_finite()
+    :text(_) => condition is :one_of(_) | :none_of(_)
+    :flag(_) => condition is :flag(_)
+    :missing => true
+  }
+}
