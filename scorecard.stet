@@ -84,6 +84,22 @@ pub fn Card.rate(self, record: Record) -> Rating fails RecordError {
 pub fn Card.bounds(self, record: Record) -> Bounds fails RecordError {
   claim succeeds == rules.has_valid_values(@definition, record)
 
+  // proved.stet shows from these that no way of finishing the record gets outside its bounds.
+  claim if succeeds {
+    result.lowest.units
+        == @definition.sections.sum(section => rules.section_extreme(section, record, false))
+      and result.highest.units
+        == @definition.sections.sum(section => rules.section_extreme(section, record, true))
+  }
+
+  claim if succeeds {
+    rules.has_forced_grades(result.grades, @definition.knockouts, record)
+  }
+
+  claim if succeeds and rules.none_knocks_out(@definition.knockouts, record) {
+    rules.has_earned_grades(result.grades, @definition, result.lowest, result.highest)
+  }
+
   records.check_values(@definition, record)
   bounds.of_record(@definition, record)
 }

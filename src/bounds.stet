@@ -2,6 +2,7 @@
 
 import ./definitions { Characteristic, Definition, Score, Section }
 import ./records { Record }
+import ./rules
 
 pub data Bounds {
   // Some way of finishing the record reaches each of these. A field may turn out to be missing.
@@ -15,6 +16,8 @@ pub data Bounds {
 
 // The record's values have to be checked.
 pub fn of_record(definition: Definition, record: Record) -> Bounds {
+  proved require rules.is_well_formed(definition)
+
   lowest = score_with(definition, record, :worst)
   highest = score_with(definition, record, :best)
   Bounds {
@@ -30,6 +33,11 @@ pub fn of_record(definition: Definition, record: Record) -> Bounds {
 type Assumption = worst | best
 
 fn score_with(definition: Definition, record: Record, assumption: Assumption) -> Score {
+  proved require rules.is_well_formed(definition)
+  claim result.units == definition.sections.sum(
+    section => rules.section_extreme(section, record, assumption == :best)
+  )
+
   definition.sections.sum(section => section_score_with(section, record, assumption))
 }
 
@@ -55,8 +63,18 @@ fn possible_grades(
   lowest: Score,
   highest: Score,
 ) -> List<Text> {
+  claim rules.has_forced_grades(result, definition.knockouts, record)
+  claim if rules.none_knocks_out(definition.knockouts, record) {
+    rules.has_earned_grades(result, definition, lowest, highest)
+  }
+
   var grades = List<Text>()
-  for knockout in definition.knockouts {
+  for at, knockout in definition.knockouts {
+    invariant rules.none_knocks_out(definition.knockouts[..at], record)
+    invariant every done in definition.knockouts[..at] {
+      record.has(done.field) or grades.has(done.grade)
+    }
+
     if not record.has(knockout.field) {
       grades.push_unique(knockout.grade)
     } else if records.is_knocked_out(knockout, record) {
@@ -66,7 +84,15 @@ fn possible_grades(
     }
   }
 
-  for grade in definition.grades {
+  for at, grade in definition.grades {
+    invariant every knockout in definition.knockouts {
+      record.has(knockout.field) or grades.has(knockout.grade)
+    }
+
+    invariant every done in definition.grades[..at] {
+      if lowest < done.at_least <= highest { grades.has(done.name) }
+    }
+
     if lowest < grade.at_least <= highest { grades.push_unique(grade.name) }
   }
 

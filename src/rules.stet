@@ -2,7 +2,7 @@
 // that they judge, so that one slip can't change both.
 
 import ./conditions { Condition, Value }
-import ./definitions { Characteristic, Definition, Knockout, Section }
+import ./definitions { Characteristic, Definition, Knockout, Score, Section }
 import ./records { Record }
 
 pub spec fn meets(value: Value, condition: Condition) -> Bool {
@@ -108,4 +108,49 @@ pub spec fn can_test(value: Value, condition: Condition) -> Bool {
     :flag(_) => condition is :flag(_)
     :missing => true
   }
+}
+
+// What a characteristic earns, if an unanswered field gets its best answer, or else its worst.
+pub spec fn extreme(characteristic: Characteristic, record: Record, is_best: Bool) -> Int {
+  if record.has(characteristic.field) { return earned(characteristic, record) }
+  worth = characteristic.bands.map(band => band.points)
+  if_missing = characteristic.if_missing
+  if is_best {
+    max(worth.max() else if_missing, if_missing)
+  } else {
+    min(worth.min() else if_missing, if_missing)
+  }
+}
+
+pub spec fn section_extreme(section: Section, record: Record, is_best: Bool) -> Int {
+  section.weight.units
+    * within_limits(section, section.characteristics.sum(each => extreme(each, record, is_best)))
+}
+
+// Whether `grades` has that of each knockout that could be the first to apply.
+pub spec fn has_forced_grades(grades: [Text], knockouts: [Knockout], record: Record) -> Bool {
+  every at, knockout in knockouts {
+    if (not record.has(knockout.field) or knocks_out(knockout, record))
+        and none_knocks_out(knockouts[..at], record) {
+      grades.has(knockout.grade)
+    }
+  }
+}
+
+pub spec fn none_knocks_out(knockouts: [Knockout], record: Record) -> Bool {
+  every knockout in knockouts { not knocks_out(knockout, record) }
+}
+
+// Whether `grades` has that of the lowest score, and each whose cutoff is on the way to the
+// highest.
+pub spec fn has_earned_grades(
+  grades: [Text],
+  definition: Definition,
+  lowest: Score,
+  highest: Score,
+) -> Bool {
+  (any name in grades { name == grade_by_points(definition, lowest.units) })
+    and every grade in definition.grades {
+      if lowest < grade.at_least <= highest { grades.has(grade.name) }
+    }
 }

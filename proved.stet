@@ -1,0 +1,85 @@
+// The rules that span several calls, or that say what harm can't happen. This file is only here for
+// its proofs, and the package's users can't import it.
+
+import ./scorecard { Card, Characteristic, Record, Section }
+import ./src/rules
+
+// However a record is finished, its score and its grade are within the bounds that it was given.
+pub proof fn bounds_hold(card: Card, partial: Record, finished: Record) {
+  require extends(finished, partial)
+  claim if card.bounds(partial) returns bounds and card.rate(finished) returns rating {
+    bounds.lowest <= rating.score <= bounds.highest
+  }
+
+  claim if card.bounds(partial) returns bounds and card.rate(finished) returns rating {
+    bounds.grades.has(rating.grade)
+  }
+
+  sections = card.definition.sections
+  if rules.is_finished(card.definition, finished)
+      and rules.has_valid_values(card.definition, finished) {
+    prove every section in sections {
+      rules.section_extreme(section, partial, false)
+        <= section.weight.units * rules.section_points(section, finished)
+        <= rules.section_extreme(section, partial, true)
+    } by {
+      section_is_bounded(section, partial, finished)
+    }
+
+    sum_le(
+      sections,
+      section => rules.section_extreme(section, partial, false),
+      section => section.weight.units * rules.section_points(section, finished),
+    )
+    sum_le(
+      sections,
+      section => section.weight.units * rules.section_points(section, finished),
+      section => rules.section_extreme(section, partial, true),
+    )
+  }
+}
+
+pub spec fn extends(finished: Record, partial: Record) -> Bool {
+  every field: Text {
+    if partial.has(field) { identical(finished.get(field), partial.get(field)) }
+  }
+}
+
+proof fn section_is_bounded(section: Section, partial: Record, finished: Record) {
+  require extends(finished, partial), section.weight >= 0
+  require every each in section.characteristics {
+    finished.get(each.field) is some(value) and rules.points(each, value) is not none
+  }
+
+  claim rules.section_extreme(section, partial, false)
+    <= section.weight.units * rules.section_points(section, finished)
+    <= rules.section_extreme(section, partial, true)
+
+  prove every each in section.characteristics {
+    rules.extreme(each, partial, false)
+      <= rules.earned(each, finished)
+      <= rules.extreme(each, partial, true)
+  } by {
+    points_are_bounded(each, partial, finished)
+  }
+
+  sum_le(
+    section.characteristics,
+    each => rules.extreme(each, partial, false),
+    each => rules.earned(each, finished),
+  )
+  sum_le(
+    section.characteristics,
+    each => rules.earned(each, finished),
+    each => rules.extreme(each, partial, true),
+  )
+}
+
+proof fn points_are_bounded(characteristic: Characteristic, partial: Record, finished: Record) {
+  require extends(finished, partial)
+  require finished.get(characteristic.field) is some(value)
+    and rules.points(characteristic, value) is not none
+  claim rules.extreme(characteristic, partial, false)
+    <= rules.earned(characteristic, finished)
+    <= rules.extreme(characteristic, partial, true)
+}
