@@ -4,6 +4,32 @@
 import ./scorecard { Card, Characteristic, Record, Section }
 import ./src/rules
 
+// A missing value is listed with the card's points for a missing value, whatever its bands are.
+pub proof fn missing_gets_its_own_points(
+  card: Card,
+  record: Record,
+  section: Section,
+  characteristic: Characteristic,
+) {
+  require any each in card.definition.sections { identical(each, section) }
+  require any each in section.characteristics { identical(each, characteristic) }
+  require record.get(characteristic.field) is some(:missing)
+  claim if card.rate(record) returns rating {
+    any line in rating.contributions {
+      line.field == characteristic.field and line.points == characteristic.if_missing
+    }
+  }
+}
+
+// No answers, however good, score more than the caps allow.
+pub proof fn caps_limit_the_score(card: Card, record: Record) {
+  require every section in card.definition.sections { section.cap is not none }
+  claim if card.rate(record) returns rating {
+    rating.score.units
+      <= card.definition.sections.sum(section => section.weight.units * (section.cap else 0))
+  }
+}
+
 // However a record is finished, its score and its grade are within the bounds that it was given.
 pub proof fn bounds_hold(card: Card, partial: Record, finished: Record) {
   require extends(finished, partial)
