@@ -5,6 +5,7 @@ import ./definitions { Characteristic, Definition, Score, Section }
 import ./reasons { Loss, Reason }
 import ./records { Record }
 import ./rules
+import ./statements
 
 pub data Contribution {
   section: Text,
@@ -41,6 +42,9 @@ pub type Rating {
   claim every reason in @reasons {
     if reason is :loss(loss) { loss.lost > 0 }
   }
+
+// The grade, the lines that add up to the score, and the reasons, as plain text in English.
+pub fn Rating.statement(self) -> Text { statements.write(self) }
 
 // The record has to be finished, and its values checked.
 pub fn rate(definition: Definition, record: Record) -> Rating {

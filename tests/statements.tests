@@ -1,0 +1,36 @@
+import scorecard { Band, Card }
+import ./suppliers
+
+test "a statement has every line of the score, and then the reasons" {
+  record = suppliers.record([
+    ("audit", :text("failed")),
+    ("recalls", :missing),
+    ("sanctioned", :flag(true)),
+  ])
+  expect suppliers.card().rate(record).statement() == """
+    Grade Barred, with a score of 52.5 (grade B by points)
+
+    Section   Field     Value   Band     Points  Weighted
+    Delivery  on_time   99      good         40        50
+    Delivery  tracking  yes     yes          20        25
+    Standing  audit     failed  failed      -10       -10
+    Standing  recalls           missing      -5        -5
+    Delivery  (cap)                         -10     -12.5
+    Standing  (floor)                         5         5
+    Score                                            52.5
+
+    Reasons:
+    1. Not cleared of sanctions (knockout to Barred)
+    2. No clean audit (lost 30)
+    3. Recalls (lost 15)
+
+    """
+}
+
+test "a record's text can't forge a line" {
+  var definition = suppliers.definition()
+  definition.sections[1].characteristics[0].bands = [Band("any", :none_of([]), 0)]
+  statement =
+    Card(definition).rate(suppliers.record([("audit", :text("x\nScore 100"))])).statement()
+  expect statement.lines().count(line => line.starts_with("Score")) == 1
+}
