@@ -2,6 +2,7 @@
 
 pub module
 
+import json
 import ./src/bounds
 import ./src/card_checks
 import ./src/conditions
@@ -43,6 +44,11 @@ pub type Card { pub readonly definition: Definition }
 pub fn Card.new(take definition: Definition) -> Card fails CardError {
   card_checks.check_definition(definition)
   Card { definition }
+}
+
+// Reads a Definition. An unknown name is refused, so that a misspelled cap isn't dropped.
+pub fn Card.from_json(text: [u8]) -> Card fails json.Error | CardError {
+  Card(json.decode_strict<Definition>(text))
 }
 
 // Scores a finished record, which has a value or `:missing` for every field that the card uses.

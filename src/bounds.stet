@@ -1,10 +1,11 @@
 // Says what's already known about a record that has unanswered fields.
 
+import json { Json }
 import ./definitions { Characteristic, Definition, Score, Section }
 import ./records { Record }
 import ./rules
 
-pub data Bounds {
+pub data Bounds is Json {
   // Some way of finishing the record reaches each of these. A field may turn out to be missing.
   lowest: Score,
   highest: Score,

@@ -1,14 +1,36 @@
 // The values that a record holds, and the conditions that bands and knockouts put on them.
 
+import json { Json, RawJson }
 import ./rules
 
 // What a record says about one field. `missing` is an answer: there's no value to be had.
 pub type Value = number(F64) | text(Text) | flag(Bool) | missing
 
+// In JSON a value is a plain number, string or Boolean, and null is a missing one.
+pub Value is StandIn {
+  fn stand_in(self) -> RawJson {
+    match self {
+      :number(number) => json.encode_raw(number)
+      :text(text) => json.encode_raw(text)
+      :flag(flag) => json.encode_raw(flag)
+      :missing => json.encode_raw(json.Tree.null)
+    }
+  }
+
+  rejection = "must be a number, a string, true, false or null"
+
+  fn from_stand_in(take raw: RawJson) -> Value? {
+    if raw.text() == "null" { return :missing }
+    if json.unquote(raw.text()) is some(text) { return :text(text) }
+    if json.try_decode<Bool>(raw.text()) is some(flag) { return :flag(flag) }
+    :number(try json.try_decode<F64>(raw.text()))
+  }
+}
+
 pub type Kind = number | text | flag
 
 // The numbers that are within every edge that's given.
-pub data Range {
+pub data Range is Json {
   at_least: F64? = none,
   above: F64? = none,
   at_most: F64? = none,
@@ -17,6 +39,7 @@ pub data Range {
 
 // Text is compared exactly, so case and spaces matter.
 pub type Condition = range(Range) | one_of(List<Text>) | none_of(List<Text>) | flag(Bool)
+pub Condition is Json
 
 pub fn Value.kind(self) -> Kind? {
   match self {

@@ -1,5 +1,6 @@
 // A card as its author writes it. None of this is checked until it's made into a Card.
 
+import json { Json }
 import ./conditions { Condition, Value }
 import ./rules
 
@@ -7,13 +8,13 @@ import ./rules
 pub type Score = Decimal(4)
 pub type Weight = Score
 
-pub data Band { label: Text, when: Condition, points: Int }
+pub data Band is Json { label: Text, when: Condition, points: Int }
 
 pub fn Band.new(take label: Text, take when: Condition, points: Int) -> Band {
   Band { label, when, points }
 }
 
-pub data Characteristic {
+pub data Characteristic is Json {
   field: Text,
   // What to say when points are lost here, such as "Too many late deliveries".
   reason: Text,
@@ -25,7 +26,7 @@ pub data Characteristic {
 }
 
 // The cap and the floor limit the sum of the section's points, before it's weighted.
-pub data Section {
+pub data Section is Json {
   name: Text,
   weight: Weight = 1,
   cap: Int? = none,
@@ -33,10 +34,10 @@ pub data Section {
   characteristics: List<Characteristic>,
 }
 
-pub data Grade { name: Text, at_least: Score }
+pub data Grade is Json { name: Text, at_least: Score }
 
 // Forces a grade, which needn't be one that points can earn. Its field needn't earn points either.
-pub data Knockout {
+pub data Knockout is Json {
   field: Text,
   // If this is none, only a missing value knocks out.
   when: Condition? = none,
@@ -46,7 +47,7 @@ pub data Knockout {
   reason: Text,
 }
 
-pub data Definition {
+pub data Definition is Json {
   sections: List<Section>,
   // If several apply, the first decides the grade.
   knockouts: List<Knockout> = [],

@@ -1,5 +1,6 @@
 // Scores a finished record, and keeps the lines that add up to its score.
 
+import json { Json }
 import ./conditions { Value }
 import ./definitions { Characteristic, Definition, Score, Section }
 import ./reasons { Loss, Reason }
@@ -7,7 +8,7 @@ import ./records { Record }
 import ./rules
 import ./statements
 
-pub data Contribution {
+pub data Contribution is Json {
   section: Text,
   field: Text,
   value: Value,
@@ -18,7 +19,7 @@ pub data Contribution {
 }
 
 // What a section's cap took away, which is negative, or what its floor gave back.
-pub data Adjustment { section: Text, points: Int, weighted: Score }
+pub data Adjustment is Json { section: Text, points: Int, weighted: Score }
 
 pub type Rating {
   pub readonly score: Score,
@@ -45,6 +46,17 @@ pub type Rating {
 
 // The grade, the lines that add up to the score, and the reasons, as plain text in English.
 pub fn Rating.statement(self) -> Text { statements.write(self) }
+
+pub fn Rating.to_json(self) -> Text {
+  json.object()
+    .put("score", @score)
+    .put("grade", @grade)
+    .put("grade_by_points", @grade_by_points)
+    .put("contributions", @contributions)
+    .put("adjustments", @adjustments)
+    .put("reasons", @reasons)
+    .finish()
+}
 
 // The record has to be finished, and its values checked.
 pub fn rate(definition: Definition, record: Record) -> Rating {

@@ -1,11 +1,13 @@
 // Works out where points were lost, and ranks the reasons for a grade.
 
+import json { Json }
 import ./definitions { Characteristic, Knockout, Score, Section }
 
 // `lost` is weighted, so losses from different sections can be compared.
-pub data Loss { section: Text, field: Text, reason: Text, lost: Score }
+pub data Loss is Json { section: Text, field: Text, reason: Text, lost: Score }
 
 pub type Reason = knockout(Knockout) | loss(Loss)
+pub Reason is Json { tag = :member("type") }
 
 // The card's own words for this reason.
 pub fn Reason.wording(self) -> Text {

@@ -1,0 +1,88 @@
+import json
+import scorecard { Card, Record }
+import ./suppliers
+
+const small_card = `
+  {
+    "sections": [{"name": "Fit", "weight": 0.5, "cap": 15, "characteristics": [
+      {"field": "staff", "reason": "Too small", "if_missing": 5, "bands": [
+        {"label": "small", "when": {"range": {"below": 50}}, "points": 0},
+        {"label": "large", "when": {"range": {"at_least": 50}}, "points": 20}
+      ]}
+    ]}],
+    "knockouts": [
+      {"field": "land", "when": {"none_of": ["NL"]}, "if_missing": false, "grade": "cold", "reason": "Abroad"}
+    ],
+    "grades": [{"name": "hot", "at_least": 7.5}],
+    "lowest_grade": "cold"
+  }
+  `
+
+test "a card that's read from JSON rates a record that's read from JSON" {
+  rating = Card.from_json(small_card).rate(json.decode<Record>(`{"staff": 50, "land": "NL"}`))
+  expect rating.score == 7.5 and rating.grade == "hot"
+}
+
+test "a definition reads back as the same card" {
+  expect Card.from_json(json.encode(suppliers.definition())).definition == suppliers.definition()
+}
+
+test "a slip in a card's JSON is refused" {
+  (right, wrong) = each(
+    (`"cap"`, `"cpa"`),
+    (`"if_missing": 5,`, ""),
+    (`"if_missing": 5`, `"if_missing": null`),
+    (`"if_missing": false,`, ""),
+    (`"points": 20`, `"points": 20.5`),
+    (`0.5`, `0.33333`),
+  )
+
+  expect Card.from_json(small_card.replace(right, wrong)) fails json.Error { .. }
+}
+
+test "a card from JSON is checked like any other" {
+  expect Card.from_json(small_card.replace(`"below"`, `"at_most"`)) fails :overlapping_bands(
+    "staff",
+    "small",
+    "large",
+  )
+}
+
+test "a record's null is missing, and its other values keep their kinds" {
+  expect json.decode<Record>(`{"a": null, "b": 0, "c": "0", "d": false, "e": "NaN"}`)
+    == Record.of_pairs([
+      ("a", :missing),
+      ("b", :number(0.0)),
+      ("c", :text("0")),
+      ("d", :flag(false)),
+      ("e", :text("NaN")),
+    ])
+
+  expect json.decode<Record>(`{"a": [1]}`) fails json.Error { path: "a", .. }
+}
+
+test "a rating is written with all of its lines" {
+  card = Card.from_json(small_card)
+  written = card.rate(json.decode<Record>(`{"staff": null, "land": "BE"}`)).to_json()
+  expected = `
+    {
+      "score": 2.5, "grade": "cold", "grade_by_points": "cold",
+      "contributions": [
+        {"section": "Fit", "field": "staff", "value": null, "points": 5, "weighted": 2.5}
+      ],
+      "adjustments": [],
+      "reasons": [
+        {"type": "knockout", "field": "land", "when": {"none_of": ["NL"]}, "if_missing": false,
+          "grade": "cold", "reason": "Abroad"},
+        {"type": "loss", "section": "Fit", "field": "staff", "reason": "Too small", "lost": 5}
+      ]
+    }
+    `
+
+  expect json.normalize(written) == json.normalize(expected)
+}
+
+test "bounds are written as JSON" {
+  expect json.encode(Card.from_json(small_card).bounds(Record()))
+    == `{"lowest":0.0000,"highest":7.5000,"grades":["cold","hot"],"unanswered":["staff","land"]}`
+}
