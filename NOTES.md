@@ -17,3 +17,16 @@ SPEC.md leaves these open. Each has the answer that the package gives today.
 5. However I finish my record, its score is within the bounds that I was given.
 6. No section counts for more than its cap.
 7. A value that the card has no band for is refused, and never guessed at.
+
+## Other rules
+- Points may be negative. A weight may be zero, but not negative, and one with more than four decimal places is refused.
+- Sections need different names, a field is scored by at most one characteristic, and a characteristic's bands need different labels and one kind of value.
+- Bands may leave gaps. A value in a gap is refused, even if a knockout applies to the record.
+- Cutoffs have to fall strictly from the first grade to the last, and a floor can't be above its cap.
+- A baseline above what any answer earns is refused.
+- Equal losses are in the card's order.
+- A knockout may raise a grade as well as lower it.
+- If a knockout lists texts for a field that's also scored, each of them has to be in a band.
+- Bounds allow for an unanswered field turning out to be missing. Their list of grades may include one that no answers reach.
+- A card is refused if its weighted points could add up to more than about 460 trillion, either way from zero.
+- A `RecordError` names the field and never its value.

@@ -1,4 +1,5 @@
-// Scorecards with reasons.
+// Scorecards with reasons. Make a Card from a Definition, and then call `rate` with a finished
+// record for its score, grade and ranked reasons, or `bounds` with an unfinished one.
 
 pub module
 
