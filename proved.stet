@@ -51,17 +51,6 @@ pub proof fn bounds_hold(card: Card, partial: Record, finished: Record) {
     } by {
       section_is_bounded(section, partial, finished)
     }
-
-    sum_le(
-      sections,
-      section => rules.section_extreme(section, partial, false),
-      section => section.weight.units * rules.section_points(section, finished),
-    )
-    sum_le(
-      sections,
-      section => section.weight.units * rules.section_points(section, finished),
-      section => rules.section_extreme(section, partial, true),
-    )
   }
 }
 
@@ -85,27 +74,5 @@ proof fn section_is_bounded(section: Section, partial: Record, finished: Record)
     rules.extreme(each, partial, false)
       <= rules.earned(each, finished)
       <= rules.extreme(each, partial, true)
-  } by {
-    points_are_bounded(each, partial, finished)
   }
-
-  sum_le(
-    section.characteristics,
-    each => rules.extreme(each, partial, false),
-    each => rules.earned(each, finished),
-  )
-  sum_le(
-    section.characteristics,
-    each => rules.earned(each, finished),
-    each => rules.extreme(each, partial, true),
-  )
-}
-
-proof fn points_are_bounded(characteristic: Characteristic, partial: Record, finished: Record) {
-  require extends(finished, partial)
-  require finished.get(characteristic.field) is some(value)
-    and rules.points(characteristic, value) is not none
-  claim rules.extreme(characteristic, partial, false)
-    <= rules.earned(characteristic, finished)
-    <= rules.extreme(characteristic, partial, true)
 }
