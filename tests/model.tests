@@ -1,135 +1,22 @@
 // Compares the package with a plain model on random cards, and its bounds with every way of
-// finishing a record. Each field is 0, 1, 2 or missing, and each of those numbers has its own band.
+// finishing a record.
 
 import random
-import scorecard {
-  Band, Card, Characteristic, Definition, Grade, Knockout, Range, Record, Score, Section, Value,
-  Weight,
-}
-
-const answers: List<Value> = [:number(0.0), :number(1.0), :number(2.0), :missing]
-
-fn random_points(edit rng: random.Rng, scale: Int) -> Int { (rng.below(13) - 4) * scale }
-
-fn maybe_points(edit rng: random.Rng, scale: Int) -> Int? {
-  if rng.below(2) == 0 { random_points(edit rng, scale) } else { none }
-}
-
-fn random_characteristic(edit rng: random.Rng, field: Str, scale: Int) -> Characteristic {
-  var bands = List<Band>()
-  for n in 0..3 {
-    bands.push(
-      Band(
-        "{n}",
-        :range(Range { at_least: F64(n), below: F64(n + 1) }),
-        random_points(edit rng, scale),
-      )
-    )
-  }
-
-  baseline = maybe_points(edit rng, scale).map(points => min(points, bands[0].points))
-  Characteristic {
-    field,
-    reason: field,
-    bands,
-    if_missing: random_points(edit rng, scale),
-    baseline,
-  }
-}
-
-fn random_definition(edit rng: random.Rng, scale: Int = 1) -> Definition {
-  var sections = List<Section>(), fields: List<Text> = ["unscored"]
-  for n in 0..1 + rng.below(3) {
-    var characteristics = List<Characteristic>()
-    for _ in 0..rng.below(4) {
-      field = "field {fields.size}"
-      characteristics.push(random_characteristic(edit rng, field, scale))
-      fields.push(field)
-    }
-
-    cap = maybe_points(edit rng, scale)
-    floor = maybe_points(edit rng, scale).map(points => min(points, cap else points))
-    weight = Weight.units([0, 1, 3333, 10_000, 10_000, 25_000][rng.below(6)])
-    sections.push(Section { name: "section {n}", weight, cap, floor, characteristics })
-  }
-
-  var knockouts = List<Knockout>()
-  for n in 0..rng.below(3) {
-    knockouts.push(Knockout {
-      field: fields[rng.below(fields.size)],
-      when: :range(Range { below: 1.0 }),
-      if_missing: rng.below(2) == 0,
-      grade: "forced {n}",
-      reason: "knockout {n}",
-    })
-  }
-
-  grades: List<Grade> = [Grade { name: "A", at_least: 8 }, Grade { name: "B", at_least: 2 }]
-  Definition { sections, knockouts, grades, lowest_grade: "C" }
-}
-
-fn random_record(edit rng: random.Rng, card: Card) -> Record {
-  var record = Record()
-  for field in card.bounds(record).unanswered { record[field] = answers[rng.below(4)] }
-  record
-}
-
-fn model_points(characteristic: Characteristic, record: Record) -> Int {
-  :number(n) = record[characteristic.field] else return characteristic.if_missing
-  characteristic.bands[n.to_int() else panic("it's 0, 1 or 2")].points
-}
-
-fn model_section_score(section: Section, points: [Int]) -> Score {
-  section.weight
-    * points.sum().clamp(section.floor else Int.min_value(), section.cap else Int.max_value())
-}
-
-data Expected { score: Score, grade: Text, reasons: List<(Text, Score?)> }
-
-fn model(definition: Definition, record: Record) -> Expected {
-  var score: Score = 0, losses = List<(Text, Score)>()
-  for section in definition.sections {
-    points = section.characteristics.map(each => model_points(each, record))
-    score += model_section_score(section, points)
-
-    var mended = List<Int>()
-    for at, each in section.characteristics {
-      best = max(each.bands[0].points, max(each.bands[1].points, each.bands[2].points))
-      mended.push(max(points[at], each.baseline else best))
-    }
-
-    section_loss = model_section_score(section, mended) - model_section_score(section, points)
-    for at, each in section.characteristics {
-      lost = min(section.weight * (mended[at] - points[at]), section_loss)
-      if lost > 0 { losses.push((each.reason, lost)) }
-    }
-  }
-
-  var grade: Text? = none, reasons = List<(Text, Score?)>()
-  for knockout in definition.knockouts {
-    value = record[knockout.field]
-    if value == :number(0.0) or (value == :missing and knockout.if_missing) {
-      if grade is none { grade = knockout.grade }
-      reasons.push((knockout.reason, none))
-    }
-  }
-
-  while losses.find_min_by(((_, lost)) => -lost) is some(at) {
-    (reason, lost) = losses.remove(at)
-    reasons.push((reason, lost))
-  }
-
-  by_points: Text = if score >= 8 { "A" } else if score >= 2 { "B" } else { "C" }
-  Expected { score, grade: grade else by_points, reasons }
-}
+import scorecard { Card, Definition, Record, Score, Value }
+import ./plain { Outcome }
+import ./random_cards
 
 fn expect_as_modeled(card: Card, record: Record) {
   rating = card.rate(record)
-  reasons = rating.reasons.map(
-    reason => (reason.wording(), if reason is :loss(loss) { some(loss.lost) } else { none })
-  )
-  expect Expected { score: rating.score, grade: rating.grade, reasons }
-    == model(card.definition, record)
+  expect plain.rate(card.definition, record) == Outcome {
+    score: rating.score,
+    grade: rating.grade,
+    grade_by_points: rating.grade_by_points,
+    contributions: rating.contributions,
+    adjustments: rating.adjustments,
+    reasons: rating.reasons,
+  }
+
   expect rating.score
     == rating.contributions.sum(line => line.weighted)
       + rating.adjustments.sum(line => line.weighted)
@@ -138,28 +25,33 @@ fn expect_as_modeled(card: Card, record: Record) {
 test "ratings agree with the model" {
   var rng = random.new(1)
   for _ in 0..3000 {
-    card = Card(random_definition(edit rng))
-    expect_as_modeled(card, random_record(edit rng, card))
+    card = Card(random_cards.definition(edit rng))
+    expect_as_modeled(card, random_cards.record(edit rng, card.definition))
   }
 }
 
 test "without a floor, a loss is what raising that one answer to its baseline would gain" {
   var rng = random.new(2)
   for _ in 0..1000 {
-    var definition = random_definition(edit rng)
+    var definition = random_cards.definition(edit rng)
+    for edit section in definition.sections { section.floor = none }
+
+    // Each baseline is set to what this record's answer earns.
+    ideal = random_cards.record(edit rng, definition)
+    lines = plain.rate(definition, ideal).contributions
     for edit section in definition.sections {
-      section.floor = none
       for edit characteristic in section.characteristics {
-        characteristic.baseline = characteristic.bands[0].points
+        characteristic.baseline =
+          lines.first_where(line => line.field == characteristic.field)?.points
       }
     }
 
     card = Card(definition)
-    record = random_record(edit rng, card)
+    record = random_cards.record(edit rng, card.definition)
     rating = card.rate(record)
     for field in record.keys() {
       var mended = copy record
-      mended[field] = :number(0.0)
+      mended[field] = ideal[field]
       lost = rating.reasons.sum(reason => if reason is :loss(loss) and loss.field == field {
         loss.lost
       } else {
@@ -171,24 +63,26 @@ test "without a floor, a loss is what raising that one answer to its baseline wo
   }
 }
 
-fn completions(record: Record, unanswered: [Text]) -> List<Record> {
+fn completions(definition: Definition, record: Record, unanswered: [Text]) -> List<Record> {
   field = unanswered.first() else return [record]
-  answers.flat_map(answer => {
+  plain.answers(definition, field).flat_map(answer => {
     var answered = copy record
     answered[field] = answer
-    completions(answered, unanswered[1..])
+    completions(definition, answered, unanswered[1..])
   })
 }
 
 fn expect_exact_bounds(edit rng: random.Rng, card: Card) {
-  var record = random_record(edit rng, card)
+  var record = random_cards.record(edit rng, card.definition)
   for _ in 0..rng.below(4) {
     if rng.choice(record.keys()) is some(field) { _ = record.swap_remove(field) }
   }
 
   bounds = card.bounds(record)
-  outcomes =
-    completions(record, bounds.unanswered).map(finished => model(card.definition, finished))
+  expect bounds.unanswered == plain.fields(card.definition).filter(field => not record.has(field))
+
+  outcomes = completions(card.definition, record, bounds.unanswered)
+    .map(finished => plain.rate(card.definition, finished))
   expect outcomes.map(outcome => outcome.score).min() == bounds.lowest
   expect outcomes.map(outcome => outcome.score).max() == bounds.highest
   expect outcomes.all(outcome => bounds.grades.has(outcome.grade))
@@ -198,7 +92,7 @@ fn expect_exact_bounds(edit rng: random.Rng, card: Card) {
 test "bounds are the least and the most that finishing a record can score" {
   var rng = random.new(3)
   for _ in 0..1000 {
-    card = Card(random_definition(edit rng))
+    card = Card(random_cards.definition(edit rng))
     expect_exact_bounds(edit rng, card)
   }
 }
@@ -209,12 +103,12 @@ test "a card with the most points that are accepted is still scored exactly" {
     var scale = 1 << 59
     loop {
       var same_card = random.new(seed)
-      card = Card(random_definition(edit same_card, scale)) catch :too_many_points(_) {
+      card = Card(random_cards.definition(edit same_card, scale)) catch :too_many_points(_) {
         scale -= scale / 4
         continue
       }
 
-      expect_as_modeled(card, random_record(edit rng, card))
+      expect_as_modeled(card, random_cards.record(edit rng, card.definition))
       expect_exact_bounds(edit rng, card)
       break
     }
