@@ -60,10 +60,12 @@ pub fn check_values(definition: Definition, record: Record) {
     }
   }
 
-  // Otherwise the text "true" would get past a knockout on a flag.
+  // Otherwise the text "true" would get past a knockout on a flag, and a NaN past one on a missing
+  // value.
   for knockout in definition.knockouts {
-    if record.get(knockout.field) is some(value) and knockout.when is some(when) {
-      check_kind(knockout.field, value, when.kind())
+    if record.get(knockout.field) is some(value) {
+      if knockout.when is some(when) { check_kind(knockout.field, value, when.kind()) }
+      check_finite(knockout.field, value)
     }
   }
 }
@@ -81,6 +83,7 @@ fn check_has_band(characteristic: Characteristic, value: Value) {
     check_kind(characteristic.field, value, band.when.kind())
   }
 
+  check_finite(characteristic.field, value)
   fail RecordError.no_band(characteristic.field)
 }
 
@@ -88,6 +91,8 @@ fn check_kind(field: Str, value: Value, expected: Kind) {
   if value.kind() is some(kind) and kind != expected {
     fail RecordError.wrong_kind(field, expected)
   }
+}
 
+fn check_finite(field: Str, value: Value) {
   if value is :number(number) and not number.is_finite() { fail RecordError.not_finite(field) }
 }

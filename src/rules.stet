@@ -87,7 +87,7 @@ pub spec fn is_finished(definition: Definition, record: Record) -> Bool {
     and every knockout in definition.knockouts { record.has(knockout.field) }
 }
 
-// Every answer has a band, or is missing, and is of the kind that its knockouts test.
+// Every answer has a band, or is missing, and is finite and of the kind that its knockouts test.
 pub spec fn has_valid_values(definition: Definition, record: Record) -> Bool {
   (every section in definition.sections {
     every each in section.characteristics {
@@ -95,17 +95,15 @@ pub spec fn has_valid_values(definition: Definition, record: Record) -> Bool {
     }
   })
     and every knockout in definition.knockouts {
-      if record.get(knockout.field) is some(value) and knockout.when is some(when) {
-        can_test(value, when)
-      }
+      if record.get(knockout.field) is some(value) { can_test(value, knockout.when) }
     }
 }
 
-pub spec fn can_test(value: Value, condition: Condition) -> Bool {
+pub spec fn can_test(value: Value, condition: Condition?) -> Bool {
   match value {
-    :number(number) => condition is :range(_) and number.is_finite()
-    :text(_) => condition is :one_of(_) | :none_of(_)
-    :flag(_) => condition is :flag(_)
+    :number(number) => condition is none | some(:range(_)) and number.is_finite()
+    :text(_) => condition is none | some(:one_of(_)) | some(:none_of(_))
+    :flag(_) => condition is none | some(:flag(_))
     :missing => true
   }
 }

@@ -49,6 +49,13 @@ test "a knockout can't be dodged with a bad value, or by leaving its field out" 
   expect card.rate(suppliers.record([])) fails :unanswered("years")
 }
 
+test "a number that isn't finite can't get past a knockout on a missing value" {
+  record = suppliers.record([("years", :number(each(F64.nan(), F64.infinity())))])
+  card = with_knockout("years", none, true)
+  expect card.rate(record) fails :not_finite("years")
+  expect card.bounds(record) fails :not_finite("years")
+}
+
 test "a knockout that could never apply is refused" {
   expect with_knockout("years", none) fails :unusable_knockout("years")
   expect with_knockout("years", :one_of([]), true) fails :unusable_knockout("years")

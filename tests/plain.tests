@@ -54,6 +54,7 @@ fn is_of_kind(value: Value, condition: Condition) -> Bool {
 
 pub fn accepts(definition: Definition, field: Str, value: Value) -> Bool {
   if value is :missing { return true }
+  if value is :number(n) and not n.is_finite() { return false }
   for section in definition.sections {
     if section.characteristics.any(
       each => each.field == field and bands_of(each, value).size != 1

@@ -52,6 +52,20 @@ test "a value that the card can't place is refused" {
   expect rate([("recalls", :number(each(F64.nan(), F64.infinity())))]) fails :not_finite("recalls")
 }
 
+fn refusal(record: Record) -> Text {
+  _ = suppliers.card().rate(record) catch e { return "{e}" }
+  "accepted"
+}
+
+test "a refusal names the field, and never its value" {
+  expect refusal(Record()) == "on_time has no value, and isn't marked as missing"
+  expect refusal(suppliers.record([("audit", :text("secret"))])) == "no band of audit has its value"
+  expect refusal(suppliers.record([("recalls", :text("secret"))]))
+    == "recalls has to be a number value"
+  expect refusal(suppliers.record([("recalls", :number(F64.nan()))]))
+    == "recalls isn't a finite number"
+}
+
 test "a misspelled field isn't taken for a missing value" {
   var record = suppliers.record([("audti", :text("failed"))])
   _ = record.swap_remove("audit")

@@ -1,0 +1,49 @@
+// Compares what's refused with the plain model, on random cards and records that have slips.
+
+import random
+import scorecard { Card, Record, RecordError, Value }
+import ./plain
+import ./random_cards
+
+const odd_values: List<Value> =
+  plain.values + [F64.nan(), F64.infinity(), -F64.infinity()].map(n => Value.number(n))
+
+fn field_of(error: RecordError) -> Text {
+  match error {
+    :unanswered(field) | :wrong_kind(field, _) | :not_finite(field) | :no_band(field) => field
+  }
+}
+
+test "a record is refused exactly when the model can't place a value, and the field is named" {
+  var rng = random.new(5)
+  for _ in 0..500 {
+    card = Card(random_cards.definition(edit rng))
+    good = random_cards.record(edit rng, card.definition)
+    field = rng.choice(good.keys()) else continue
+    for value in odd_values {
+      var record = copy good
+      record[field] = value
+      expected: Text? = if plain.accepts(card.definition, field, value) { none } else { field }
+
+      var by_rate: Text? = none, by_bounds: Text? = none
+      _ = card.rate(record) catch e { by_rate = field_of(e) }
+      _ = card.bounds(record) catch e { by_bounds = field_of(e) }
+      expect by_rate == expected and by_bounds == expected
+    }
+
+    var unfinished = copy good
+    _ = unfinished.swap_remove(field)
+    expect card.rate(unfinished) fails :unanswered(field)
+  }
+}
+
+test "a field that the card doesn't use is ignored, whatever its value" {
+  var rng = random.new(6)
+  for value in odd_values {
+    card = Card(random_cards.definition(edit rng))
+    var record = random_cards.record(edit rng, card.definition)
+    before = card.rate(record).to_json()
+    record["unused"] = value
+    expect card.rate(record).to_json() == before
+  }
+}
