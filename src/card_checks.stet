@@ -119,14 +119,12 @@ fn check_within_bands(when: Condition, characteristic: Characteristic) {
     fail CardError.mixed_kinds(characteristic.field)
   }
 
-  // One misspelled text in a list is as bad as a list with nothing right.
-  can_apply = if when is :one_of(texts) {
-    texts.all(text => characteristic.band_for(:text(text)) is not none)
-  } else {
-    bands.any(band => band.when.overlaps(when))
+  // One misspelled text lets through records that should be knocked out, or the other way round.
+  is_misspelled = when is :one_of(texts) | :none_of(texts)
+    and texts.any(text => characteristic.band_for(:text(text)) is none)
+  if is_misspelled or not bands.any(band => band.when.overlaps(when)) {
+    fail CardError.unusable_knockout(characteristic.field)
   }
-
-  if not can_apply { fail CardError.unusable_knockout(characteristic.field) }
 }
 
 fn check_grades(grades: [Grade]) {

@@ -65,6 +65,11 @@ test "a knockout that could never apply is refused" {
   expect with_knockout("audit", :one_of(["gold", "faild"])) fails :unusable_knockout("audit")
 }
 
+test "a misspelled text among those that a knockout lets through is refused" {
+  _ = with_knockout("audit", :none_of(["gold", "silver"]))
+  expect with_knockout("audit", :none_of(["gold", "silvr"])) fails :unusable_knockout("audit")
+}
+
 test "a field has one kind of value throughout the card" {
   expect with_knockout("audit", :flag(true)) fails :mixed_kinds("audit")
   expect with_knockout("sanctioned", :one_of(["yes"])) fails :mixed_kinds("sanctioned")

@@ -75,6 +75,45 @@ pub fn answers(definition: Definition, field: Str) -> List<Value> {
   values.filter(value => accepts(definition, field, value)) + [Value.missing]
 }
 
+// Some answer meets the condition, and every text that it lists is an answer.
+pub fn can_apply(definition: Definition, field: Str, when: Condition) -> Bool {
+  if when is :one_of(texts) | :none_of(texts)
+      and not texts.all(text => accepts(definition, field, :text(text))) {
+    return false
+  }
+
+  answers(definition, field).any(value => holds(when, value))
+}
+
+fn are_different(names: [Text]) -> Bool { Set.of(names).size == names.size }
+
+fn has_sound_bands(characteristic: Characteristic) -> Bool {
+  bands = characteristic.bands
+  worth = bands.map(band => band.points) + [characteristic.if_missing]
+  are_different(bands.map(band => band.label))
+    and values.any(value => bands.all(band => is_of_kind(value, band.when)))
+    and not bands.is_empty()
+    and bands.all(band => values.any(value => holds(band.when, value)))
+    and values.all(value => bands_of(characteristic, value).size <= 1)
+    and (characteristic.baseline is not some(baseline) or worth.any(points => points >= baseline))
+}
+
+// Whether a definition with small points makes a card.
+pub fn is_sound(definition: Definition) -> Bool {
+  cutoffs = definition.grades.map(grade => grade.at_least)
+  are_different(definition.sections.map(section => section.name))
+    and are_different(characteristics(definition).map(each => each.field))
+    and definition.sections.all(section => section.weight >= 0)
+    and definition.sections.all(section => (section.floor else -1000) <= (section.cap else 1000))
+    and characteristics(definition).all(has_sound_bands)
+    and cutoffs == Set.of(cutoffs).keys().sorted().reversed()
+    and definition.knockouts.all(knockout => if knockout.when is some(when) {
+      can_apply(definition, knockout.field, when)
+    } else {
+      knockout.if_missing
+    })
+}
+
 fn applies(knockout: Knockout, value: Value) -> Bool {
   if value is :missing { return knockout.if_missing }
   knockout.when is some(when) and holds(when, value)

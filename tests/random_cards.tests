@@ -58,15 +58,6 @@ fn characteristic(edit rng: Rng, field: Str, kind: Kind, scale: Int) -> Characte
   Characteristic { field, reason: "low {field}", bands, if_missing, baseline }
 }
 
-fn can_apply(definition: Definition, field: Str, when: Condition) -> Bool {
-  if when is :one_of(texts) | :none_of(texts)
-      and not texts.all(text => plain.accepts(definition, field, :text(text))) {
-    return false
-  }
-
-  plain.answers(definition, field).any(value => plain.holds(when, value))
-}
-
 fn grades(edit rng: Rng) -> List<Grade> {
   var scale = List<Grade>(), cutoff = Score(2) * rng.below(8)
   for _ in 0..rng.below(5) {
@@ -101,13 +92,58 @@ pub fn definition(edit rng: Rng, scale: Int = 1) -> Definition {
   for n in 0..rng.below(4) {
     (field, kind) = pick(edit rng, fields)
     wanted = condition(edit rng, kind)
-    when: Condition? = if can_apply(made, field, wanted) { wanted } else { none }
+    when: Condition? = if plain.can_apply(made, field, wanted) { wanted } else { none }
     if_missing = when is none or rng.chance(0.5)
     grade = pick(edit rng, grade_names)
     made.knockouts.push(Knockout { field, when, if_missing, grade, reason: "knockout {n}" })
   }
 
   made
+}
+
+// Changes one thing at random, which may or may not spoil the definition.
+pub fn slip(edit rng: Rng, edit card: Definition) {
+  field = pick(edit rng, plain.fields(card) + ["new"])
+  kind = pick(edit rng, Kind.all)
+  when = condition(edit rng, kind)
+  match rng.below(4) {
+    0 => {
+      maybe: Condition? = if rng.chance(0.9) { when } else { none }
+      if_missing = rng.chance(0.5)
+      card.knockouts.push(Knockout { field, when: maybe, if_missing, grade: "F", reason: "new" })
+    }
+    1 => {
+      at = rng.below(card.grades.size + 1)
+      card.grades.insert(at, Grade { name: "new", at_least: Score(2) * rng.below(8) })
+    }
+    else => {
+      at = rng.below(card.sections.size)
+      slip_in_section(edit rng, edit card.sections[at], field, when)
+    }
+  }
+}
+
+fn slip_in_section(edit rng: Rng, edit section: Section, field: Str, when: Condition) {
+  if section.characteristics.is_empty() or rng.chance(0.2) {
+    match rng.below(3) {
+      0 => section.name = "section {rng.below(3)}"
+      1 => section.weight = Weight.units(rng.below(3) - 1)
+      else => section.floor = points(edit rng, 1)
+    }
+
+    return
+  }
+
+  edit changed = section.characteristics[rng.below(section.characteristics.size)]
+  match rng.below(6) {
+    0 => changed.field = field
+    1 => changed.baseline = points(edit rng, 1)
+    2 => _ = changed.bands.pop()
+    else => {
+      at = rng.below(changed.bands.size + 1)
+      changed.bands.insert(at, Band("band {rng.below(12)}", when, points(edit rng, 1)))
+    }
+  }
 }
 
 // A finished record that the card accepts.

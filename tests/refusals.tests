@@ -47,3 +47,35 @@ test "a field that the card doesn't use is ignored, whatever its value" {
     expect card.rate(record).to_json() == before
   }
 }
+
+test "a definition is refused exactly when the model finds a fault in it" {
+  var rng = random.new(7), messages = Set<Text>()
+  for _ in 0..5000 {
+    var definition = random_cards.definition(edit rng)
+    random_cards.slip(edit rng, edit definition)
+
+    var is_refused = false
+    _ = Card(definition) catch e {
+      is_refused = true
+      _ = messages.add("{e}")
+    }
+
+    expect is_refused == not plain.is_sound(definition)
+  }
+
+  // The slips reach each check but that of size, which has its own tests.
+  expect messages.has_all(Set.of([
+    "two sections are named section 0",
+    "two characteristics score field 1",
+    "the weight of section 0 is negative",
+    "the floor of section 0 is above its cap",
+    "field 1 has no bands",
+    "field 1 has two bands labeled band 0",
+    "the band band 5 of field 1 matches nothing, or has an edge that isn't finite",
+    "field 1 is compared with more than one kind of value",
+    "the bands band 0 and band 5 of field 1 overlap",
+    "the baseline of field 1 is more than any answer earns",
+    "a knockout on field 1 tests for a value that it can't have",
+    "the cutoff of grade new isn't below the one before it",
+  ]))
+}
