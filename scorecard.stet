@@ -69,17 +69,24 @@ pub fn Card.rate(self, record: Record) -> Rating fails RecordError {
     result.grade_by_points == rules.grade_by_points(@definition, result.score.units)
   }
 
-  // The first knockout that applies decides the grade, and is the first reason.
+  // The reasons are all the knockouts that apply and all the losses, each once. A Rating's own
+  // claims put them in order.
   claim if succeeds {
-    if @definition.knockouts.find_where(knockout => rules.knocks_out(knockout, record))
-        is some(at) {
-      result.grade == @definition.knockouts[at].grade
-        and result.reasons.size > 0
-        and identical(result.reasons[0], :knockout(@definition.knockouts[at]))
-    } else {
-      result.grade == result.grade_by_points
-        and every reason in result.reasons { reason is :loss(_) }
-    }
+    identical(
+      rules.knockouts_among(result.reasons),
+      @definition.knockouts.filter(knockout => rules.knocks_out(knockout, record)),
+    )
+  }
+
+  claim if succeeds {
+    rules.lists_losses(
+      rules.losses_among(result.reasons),
+      rules.losses(@definition.sections, record),
+    )
+  }
+
+  claim if succeeds {
+    rules.follows_first_knockout(result, @definition.knockouts, record)
   }
 
   records.check_values(@definition, record)

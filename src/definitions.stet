@@ -92,5 +92,7 @@ internal fn Knockout.applies_to(self, value: Value) -> Bool {
 }
 
 internal fn Definition.grade_for(self, score: Score) -> Text {
+  claim result == rules.grade_by_points(self, score.units)
+
   @grades.first_where(grade => score >= grade.at_least)?.name else @lowest_grade
 }

@@ -64,6 +64,16 @@ pub fn rate(definition: Definition, record: Record) -> Rating {
   claim result.score.units == rules.score_units(definition.sections, record)
   claim result.contributions.map(line => (line.field, line.points, line.weighted.units))
     == rules.lines(definition.sections, record)
+  claim rules.lists_losses(
+    rules.losses_among(result.reasons),
+    rules.losses(definition.sections, record),
+  )
+  claim identical(
+    rules.knockouts_among(result.reasons),
+    definition.knockouts.filter(knockout => rules.knocks_out(knockout, record)),
+  )
+  claim result.grade_by_points == rules.grade_by_points(definition, result.score.units)
+  claim rules.follows_first_knockout(result, definition.knockouts, record)
 
   var score: Score = 0, contributions = List<Contribution>(), adjustments = List<Adjustment>()
   var losses = List<Loss>()
@@ -73,6 +83,8 @@ pub fn rate(definition: Definition, record: Record) -> Rating {
       == contributions.sum(line => line.weighted) + adjustments.sum(line => line.weighted)
     invariant contributions.map(line => (line.field, line.points, line.weighted.units))
       == rules.lines(definition.sections[..at], record)
+    invariant losses.map(loss => rules.loss_line(loss))
+      == rules.losses(definition.sections[..at], record)
     invariant every loss in losses { loss.lost > 0 }
 
     lines = section.characteristics.map(each => contribution(section, each, record))
@@ -80,7 +92,7 @@ pub fn rate(definition: Definition, record: Record) -> Rating {
     earned = lines.sum(line => line.points)
     counted = section.capped(earned)
     score += section.weight * counted
-    losses.append(reasons.losses_in(section, lines.map(line => line.points)))
+    losses.append(reasons.losses_in(section, lines.map(line => line.points), proof_only(record)))
     contributions.append(lines)
 
     if counted != earned {

@@ -2,6 +2,8 @@
 
 import json { Json }
 import ./definitions { Characteristic, Knockout, Score, Section }
+import ./records { Record }
+import ./rules
 
 // `lost` is weighted, so losses from different sections can be compared.
 pub data Loss is Json { section: Text, field: Text, reason: Text, lost: Score }
@@ -18,17 +20,28 @@ pub fn Reason.wording(self) -> Text {
 }
 
 // `points` has what each of the section's characteristics earned.
-pub fn losses_in(section: Section, points: [Int]) -> List<Loss> {
+pub fn losses_in(section: Section, points: [Int], record: ProofOnly<Record>) -> List<Loss> {
   require points.size == section.characteristics.size
+  proved require rules.has_sound_limits(section)
+  proved require points == section.characteristics.map(each => rules.earned(each, record))
+  claim result.map(loss => rules.loss_line(loss)) == rules.section_losses(section, record)
 
   shortfalls = List.filled_by(points.size, at => shortfall(section.characteristics[at], points[at]))
   earned = points.sum()
+  prove shortfalls == section.characteristics.map(each => rules.shortfall(each, record))
 
   // Points that the cap would have taken anyway, or that the floor gave back, weren't lost.
   section_loss = section.capped(earned + shortfalls.sum()) - section.capped(earned)
 
+  prove section_loss == rules.section_shortfall(section, record)
+
   var losses = List<Loss>()
   for at, characteristic in section.characteristics {
+    invariant losses.map(loss => rules.loss_line(loss))
+      == section.characteristics[..at]
+        .map(each => rules.loss_on(section, each, record))
+        .filter(line => line.units > 0)
+
     lost = section.weight * min(shortfalls[at], section_loss)
     if lost > 0 {
       losses.push(Loss {
@@ -44,14 +57,43 @@ pub fn losses_in(section: Section, points: [Int]) -> List<Loss> {
 }
 
 fn shortfall(characteristic: Characteristic, points: Int) -> Int {
+  claim result == max(rules.baseline(characteristic) - points, 0)
+
   baseline = characteristic.baseline else characteristic.best_band_points()
   if points < baseline { baseline - points } else { 0 }
 }
 
 // Puts the knockouts first, and then the largest loss. Equal losses stay in the card's order.
 pub fn rank(knockouts: [Knockout], take losses: List<Loss>) -> List<Reason> {
+  claim identical(rules.knockouts_among(result), knockouts)
+  claim rules.lists_losses(
+    rules.losses_among(result),
+    (old losses).map(loss => rules.loss_line(loss)),
+  )
+
   losses.sort_with((a, b) => a.lost > b.lost)
-  knockouts.map(knockout => Reason.knockout(knockout)) + losses.map(loss => Reason.loss(loss))
+  proof sorting_keeps_losses(losses, old losses)
+  ranked =
+    knockouts.map(knockout => Reason.knockout(knockout)) + losses.map(loss => Reason.loss(loss))
+  prove rules.losses_among(ranked) == losses.map(loss => rules.loss_line(loss))
+  ranked
+}
+
+proof fn sorting_keeps_losses(sorted: [Loss], losses: [Loss]) {
+  require keeps_ties(sorted, losses, (a, b) => a.lost > b.lost)
+
+  spec listed = sorted.map(loss => rules.loss_line(loss))
+  spec due = losses.map(loss => rules.loss_line(loss))
+  claim rules.lists_losses(listed, due)
+
+  permutation_map(sorted, losses, loss => rules.loss_line(loss))
+  prove every j in 0..listed.size {
+    every i in 0..j {
+      if listed[i].units == listed[j].units { appears_before(due, listed[i], listed[j]) }
+    }
+  } by {
+    tied_items_kept_order(sorted, losses, i, j, (a, b) => a.lost > b.lost)
+  }
 }
 
 pub spec fn may_precede(first: Reason, second: Reason) -> Bool {

@@ -3,6 +3,8 @@
 
 import ./conditions { Condition, Value }
 import ./definitions { Characteristic, Definition, Knockout, Score, Section }
+import ./ratings { Rating }
+import ./reasons { Loss, Reason }
 import ./records { Record }
 
 pub spec fn meets(value: Value, condition: Condition) -> Bool {
@@ -48,16 +50,29 @@ pub spec fn score_units(sections: [Section], record: Record) -> Int {
 }
 
 pub spec fn is_well_formed(definition: Definition) -> Bool {
-  every section in definition.sections {
-    section.weight >= 0
-      and not (section.floor is some(floor) and section.cap is some(cap) and floor > cap)
-  }
+  every section in definition.sections { has_sound_limits(section) }
+}
+
+pub spec fn has_sound_limits(section: Section) -> Bool {
+  section.weight >= 0
+    and not (section.floor is some(floor) and section.cap is some(cap) and floor > cap)
 }
 
 pub spec fn knocks_out(knockout: Knockout, record: Record) -> Bool {
   value = record.get(knockout.field) else return false
   (value is :missing and knockout.if_missing)
     or (knockout.when is some(when) and meets(value, when))
+}
+
+// The first knockout that applies decides the grade, and is the first reason.
+pub spec fn follows_first_knockout(rating: Rating, knockouts: [Knockout], record: Record) -> Bool {
+  if knockouts.find_where(knockout => knocks_out(knockout, record)) is some(at) {
+    rating.grade == knockouts[at].grade
+      and rating.reasons.size > 0
+      and identical(rating.reasons[0], :knockout(knockouts[at]))
+  } else {
+    rating.grade == rating.grade_by_points and every reason in rating.reasons { reason is :loss(_) }
+  }
 }
 
 // The name of the first grade whose cutoff the score reaches.
@@ -76,6 +91,67 @@ pub spec fn section_lines(section: Section, record: Record) -> [(Text, Int, Int)
   section.characteristics.map(
     each => (each.field, earned(each, record), section.weight.units * earned(each, record))
   )
+}
+
+// A card's characteristic has a band, so the 0 here is never counted.
+pub spec fn baseline(characteristic: Characteristic) -> Int {
+  characteristic.baseline else (characteristic.bands.map(band => band.points).max() else 0)
+}
+
+pub spec fn shortfall(characteristic: Characteristic, record: Record) -> Int {
+  max(baseline(characteristic) - earned(characteristic, record), 0)
+}
+
+// What the section would gain, within its cap and floor, if all of its shortfalls were made up.
+pub spec fn section_shortfall(section: Section, record: Record) -> Int {
+  mended = section.characteristics.sum(each => earned(each, record))
+    + section.characteristics.sum(each => shortfall(each, record))
+  within_limits(section, mended) - section_points(section, record)
+}
+
+// A Loss, with an amount that has no limit.
+pub spec data LossLine { section: Text, field: Text, reason: Text, units: Int }
+
+pub spec fn loss_line(loss: Loss) -> LossLine {
+  LossLine { section: loss.section, field: loss.field, reason: loss.reason, units: loss.lost.units }
+}
+
+pub spec fn loss_on(section: Section, characteristic: Characteristic, record: Record) -> LossLine {
+  LossLine {
+    section: section.name,
+    field: characteristic.field,
+    reason: characteristic.reason,
+    units: section.weight.units
+      * min(shortfall(characteristic, record), section_shortfall(section, record)),
+  }
+}
+
+pub spec fn section_losses(section: Section, record: Record) -> [LossLine] {
+  section.characteristics.map(each => loss_on(section, each, record)).filter(line => line.units > 0)
+}
+
+// The losses that a rating has to list, in the card's order.
+pub spec fn losses(sections: [Section], record: Record) -> [LossLine] {
+  sections.flat_map(section => section_losses(section, record))
+}
+
+// The losses among some reasons.
+pub spec fn losses_among(reasons: [Reason]) -> [LossLine] {
+  reasons.flat_map(reason => if reason is :loss(loss) { [loss_line(loss)] } else { [] })
+}
+
+pub spec fn knockouts_among(reasons: [Reason]) -> [Knockout] {
+  reasons.flat_map(reason => if reason is :knockout(knockout) { [knockout] } else { [] })
+}
+
+// Whether `listed` has each of `due` once and nothing else, with equal losses in the same order.
+pub spec fn lists_losses(listed: [LossLine], due: [LossLine]) -> Bool {
+  opaque
+  is_permutation(listed, due) and every j in 0..listed.size {
+    every i in 0..j {
+      if listed[i].units == listed[j].units { appears_before(due, listed[i], listed[j]) }
+    }
+  }
 }
 
 pub spec fn is_answered(section: Section, record: Record) -> Bool {
