@@ -2,7 +2,7 @@
 // its proofs, and the package's users can't import it.
 
 import ./scorecard { Card, Characteristic, Record, Section }
-import ./src/rules
+import ./src/rules { LossLine }
 
 // A missing value is listed with the card's points for a missing value, whatever its bands are.
 pub proof fn missing_gets_its_own_points(
@@ -18,6 +18,114 @@ pub proof fn missing_gets_its_own_points(
     any line in rating.contributions {
       line.field == characteristic.field and line.points == characteristic.if_missing
     }
+  }
+}
+
+// No loss blames a characteristic that earned its baseline, or for more than it fell short, or for
+// points that its section's cap would have taken anyway.
+pub proof fn no_false_blame(card: Card, record: Record) {
+  claim if card.rate(record) returns rating {
+    every reason in rating.reasons {
+      if reason is :loss(loss) {
+        any section in card.definition.sections { is_fair(rules.loss_line(loss), section, record) }
+      }
+    }
+  }
+
+  sections = card.definition.sections
+  losses_are_fair(sections, record)
+  if card.rate(record) returns rating {
+    listed = rules.losses_among(rating.reasons)
+    prove is_permutation(listed, rules.losses(sections, record))
+    prove every line in listed {
+      any section in sections { is_fair(line, section, record) }
+    }
+
+    prove every reason in rating.reasons {
+      if reason is :loss(loss) { listed.has(rules.loss_line(loss)) }
+    }
+  }
+}
+
+pub spec fn is_fair(loss: LossLine, section: Section, record: Record) -> Bool {
+  weight = section.weight.units
+  loss.section == section.name
+    and (any each in section.characteristics {
+      loss.field == each.field
+        and loss.reason == each.reason
+        and 0 < loss.units <= weight * (rules.baseline(each) - rules.earned(each, record))
+    })
+    and if section.cap is some(cap) {
+      loss.units <= weight * (cap - rules.section_points(section, record))
+    }
+}
+
+proof fn losses_are_fair(sections: [Section], record: Record) {
+  require every section in sections { rules.has_sound_limits(section) }
+  claim every line in rules.losses(sections, record) {
+    any section in sections { is_fair(line, section, record) }
+  }
+
+  prove every section in sections {
+    every line in rules.section_losses(section, record) { is_fair(line, section, record) }
+  } by {
+    prove every each in section.characteristics {
+      if rules.loss_on(section, each, record).units > 0 {
+        is_fair(rules.loss_on(section, each, record), section, record)
+      }
+    }
+  }
+}
+
+// If reaching some baselines would raise a record's score, it's given a loss as a reason.
+pub proof fn no_silent_loss(card: Card, record: Record, better: Record) {
+  require every section in card.definition.sections {
+    stays_within_baselines(section, record, better)
+  }
+
+  claim if card.rate(record) returns rating
+      and card.rate(better) returns raised
+      and raised.score > rating.score {
+    any reason in rating.reasons { reason is :loss(_) }
+  }
+
+  sections = card.definition.sections
+  if card.rate(record) returns rating
+      and every reason in rating.reasons { reason is not :loss(_) } {
+    prove rules.losses_among(rating.reasons).size == 0
+    prove rules.losses(sections, record).size == 0
+    prove every section in sections { rules.section_losses(section, record).size == 0 }
+    prove every section in sections {
+      section.weight.units * rules.section_points(section, better)
+        <= section.weight.units * rules.section_points(section, record)
+    } by {
+      nothing_to_gain(section, record, better)
+    }
+
+    prove rules.score_units(sections, better) <= rules.score_units(sections, record)
+  }
+}
+
+// Where `better` earns more than `record`, it earns no more than the baseline.
+pub spec fn stays_within_baselines(section: Section, record: Record, better: Record) -> Bool {
+  every each in section.characteristics {
+    rules.earned(each, better) <= max(rules.earned(each, record), rules.baseline(each))
+  }
+}
+
+proof fn nothing_to_gain(section: Section, record: Record, better: Record) {
+  require rules.has_sound_limits(section), stays_within_baselines(section, record, better)
+  require rules.section_losses(section, record).size == 0
+  claim section.weight.units * rules.section_points(section, better)
+    <= section.weight.units * rules.section_points(section, record)
+
+  all = section.characteristics
+  prove every each in all { rules.loss_on(section, each, record).units <= 0 }
+  prove all.sum(each => rules.earned(each, better))
+    <= all.sum(each => rules.earned(each, record)) + all.sum(each => rules.shortfall(each, record))
+  if section.weight > 0 and rules.section_shortfall(section, record) > 0 {
+    prove every each in all { rules.shortfall(each, record) == 0 }
+    prove all.sum(each => rules.shortfall(each, record)) == 0
   }
 }
 
