@@ -1,7 +1,7 @@
 // The rules that span several calls, or that say what harm can't happen. This file is only here for
 // its proofs, and the package's users can't import it.
 
-import ./scorecard { Card, Characteristic, Record, Section }
+import ./scorecard { Band, Card, Characteristic, Grade, Record, Section }
 import ./src/rules { LossLine }
 
 // A missing value is listed with the card's points for a missing value, whatever its bands are.
@@ -18,6 +18,40 @@ pub proof fn missing_gets_its_own_points(
     any line in rating.contributions {
       line.field == characteristic.field and line.points == characteristic.if_missing
     }
+  }
+}
+
+// A value is listed with the points of any band that it's in, and not only of the first.
+pub proof fn value_gets_its_band(
+  card: Card,
+  record: Record,
+  section: Section,
+  characteristic: Characteristic,
+  band: Band,
+) {
+  require any each in card.definition.sections { identical(each, section) }
+  require any each in section.characteristics { identical(each, characteristic) }
+  require any each in characteristic.bands { identical(each, band) }
+  require record.get(characteristic.field) is some(value) and rules.meets(value, band.when)
+  claim if card.rate(record) returns rating {
+    any line in rating.contributions {
+      line.field == characteristic.field and line.points == band.points
+    }
+  }
+
+  prove rules.are_separate(characteristic.bands)
+  prove rules.earned(characteristic, record) == band.points
+}
+
+// A score earns the grade with the highest cutoff that it reaches.
+pub proof fn score_gets_its_best_grade(card: Card, record: Record, grade: Grade) {
+  require card.definition.grades.has(grade)
+  claim if card.rate(record) returns rating
+      and grade.at_least <= rating.score
+      and every other in card.definition.grades {
+        other.at_least <= grade.at_least or rating.score < other.at_least
+      } {
+    rating.grade_by_points == grade.name
   }
 }
 

@@ -41,6 +41,7 @@ pub type Bounds = bounds.Bounds
 // A definition that has been checked, and can't be changed.
 pub type Card { pub readonly definition: Definition }
   claim rules.is_well_formed(@definition)
+  claim rules.is_unambiguous(@definition)
 
 pub fn Card.new(take definition: Definition) -> Card fails CardError {
   card_checks.check_definition(definition)

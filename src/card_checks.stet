@@ -2,6 +2,7 @@
 
 import ./conditions { Condition, Kind }
 import ./definitions { Band, Characteristic, Definition, Grade, Knockout, Section }
+import ./rules
 
 pub type CardError =
   | duplicate_section(Text)
@@ -41,13 +42,30 @@ CardError is Shown {
 }
 
 pub fn check_definition(definition: Definition) {
+  claim if succeeds {
+    rules.is_well_formed(definition) and rules.is_unambiguous(definition)
+  }
+
   var names = Set<Text>(), fields = Set<Text>()
-  for section in definition.sections {
+  for at, section in definition.sections {
+    invariant every done in definition.sections[..at] { names.has(done.name) }
+    invariant fields.keys() == rules.scored_fields(definition.sections[..at])
+    invariant definition.sections[..at].all_distinct(done => done.name)
+    invariant every done in definition.sections[..at] { rules.has_sound_limits(done) }
+    invariant every done in definition.sections[..at] {
+      every each in done.characteristics { rules.are_separate(each.bands) }
+    }
+
     if names.has(section.name) { fail CardError.duplicate_section(section.name) }
     names.add(section.name)
     check_section(section)
 
-    for characteristic in section.characteristics {
+    for index, characteristic in section.characteristics {
+      invariant fields.keys()
+        == rules.scored_fields(definition.sections[..at])
+          + section.characteristics[..index].map(each => each.field)
+      invariant every each in section.characteristics[..index] { rules.are_separate(each.bands) }
+
       // If two characteristics shared a field, no record might reach the bounds of its score.
       if fields.has(characteristic.field) { fail CardError.duplicate_field(characteristic.field) }
       fields.add(characteristic.field)
@@ -70,9 +88,14 @@ fn check_section(section: Section) {
 
 // Gaps between bands are allowed, since they're how a card says that a value makes no sense.
 fn check_bands(characteristic: Characteristic) {
+  claim if succeeds { rules.are_separate(characteristic.bands) }
+
   field = characteristic.field
   first = characteristic.bands.first() else fail CardError.no_bands(field)
   for at, band in characteristic.bands {
+    invariant rules.are_separate(characteristic.bands[..at])
+    invariant every done in characteristic.bands[..at] { rules.has_finite_edges(done.when) }
+
     if not band.when.is_usable() { fail CardError.unusable_band(field, band.label) }
     if band.when.kind() != first.when.kind() { fail CardError.mixed_kinds(field) }
 
@@ -128,7 +151,11 @@ fn check_within_bands(when: Condition, characteristic: Characteristic) {
 }
 
 fn check_grades(grades: [Grade]) {
+  claim if succeeds { grades.strictly_sorted((a, b) => a.at_least > b.at_least) }
+
   for at in 1..grades.size {
+    invariant grades[..min(at, grades.size)].strictly_sorted((a, b) => a.at_least > b.at_least)
+
     if grades[at].at_least >= grades[at - 1].at_least {
       fail CardError.grade_out_of_order(grades[at].name)
     }

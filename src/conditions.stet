@@ -74,6 +74,8 @@ pub fn Condition.matches(self, value: Value) -> Bool {
 
 // Whether some value matches, and every edge is a finite number.
 internal fn Condition.is_usable(self) -> Bool {
+  claim if result { rules.has_finite_edges(self) }
+
   match self {
     :range(range) => range.has_finite_edges() and range.least() <= range.greatest()
     :one_of(texts) => not texts.is_empty()
@@ -83,6 +85,10 @@ internal fn Condition.is_usable(self) -> Bool {
 
 // Whether some value matches both. Both have to be usable.
 internal fn Condition.overlaps(self, other: Condition) -> Bool {
+  claim if rules.has_finite_edges(self) and rules.has_finite_edges(other) {
+    result or rules.are_apart(self, other)
+  }
+
   match self {
     :range(a) => other is :range(b) and a.least() <= b.greatest() and b.least() <= a.greatest()
     :one_of(texts) => other.matches_any_text(texts)
@@ -93,6 +99,8 @@ internal fn Condition.overlaps(self, other: Condition) -> Bool {
 
 // It goes by a Set, since a band may list thousands of codes.
 fn Condition.matches_any_text(self, texts: [Text]) -> Bool {
+  claim result or every text in texts { not rules.meets(:text(text), self) }
+
   match self {
     :one_of(listed) => Set.of(listed).has_any(Set.of(texts))
     :none_of(listed) => not Set.of(listed).has_all(Set.of(texts))
@@ -114,11 +122,19 @@ fn Range.has_finite_edges(self) -> Bool {
 
 // The least finite number that the lower edges allow, or infinity if there's none.
 fn Range.least(self) -> F64 {
+  claim every number: F64 {
+    if @has(number) { not (result > number) }
+  }
+
   least = @at_least else -F64.max_value()
   if @above is some(edge) and edge >= least { edge.nextafter(F64.infinity()) } else { least }
 }
 
 fn Range.greatest(self) -> F64 {
+  claim every number: F64 {
+    if @has(number) { not (result < number) }
+  }
+
   greatest = @at_most else F64.max_value()
   if @below is some(edge) and edge <= greatest { edge.nextafter(-F64.infinity()) } else { greatest }
 }

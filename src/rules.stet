@@ -2,7 +2,7 @@
 // that they judge, so that one slip can't change both.
 
 import ./conditions { Condition, Value }
-import ./definitions { Characteristic, Definition, Knockout, Score, Section }
+import ./definitions { Band, Characteristic, Definition, Knockout, Score, Section }
 import ./ratings { Rating }
 import ./reasons { Loss, Reason }
 import ./records { Record }
@@ -56,6 +56,45 @@ pub spec fn is_well_formed(definition: Definition) -> Bool {
 pub spec fn has_sound_limits(section: Section) -> Bool {
   section.weight >= 0
     and not (section.floor is some(floor) and section.cap is some(cap) and floor > cap)
+}
+
+pub spec fn has_finite_edges(condition: Condition) -> Bool {
+  if condition is :range(range) {
+    (range.at_least else 0.0).is_finite()
+      and (range.above else 0.0).is_finite()
+      and (range.at_most else 0.0).is_finite()
+      and (range.below else 0.0).is_finite()
+  }
+}
+
+// No value meets both.
+pub spec fn are_apart(a: Condition, b: Condition) -> Bool {
+  opaque
+  every value: Value { not (meets(value, a) and meets(value, b)) }
+}
+
+pub spec fn are_separate(bands: [Band]) -> Bool {
+  every j in 0..bands.size {
+    every i in 0..j {
+      are_apart(bands[i].when, bands[j].when) and bands[i].label != bands[j].label
+    }
+  }
+}
+
+pub spec fn scored_fields(sections: [Section]) -> [Text] {
+  sections.flat_map(section => section.characteristics.map(each => each.field))
+}
+
+// A value is in at most one band, a name picks out one section, characteristic or band, and the
+// first cutoff that a score reaches is the highest.
+pub spec fn is_unambiguous(definition: Definition) -> Bool {
+  opaque
+  definition.sections.all_distinct(section => section.name)
+    and scored_fields(definition.sections).all_distinct(field => field)
+    and (every section in definition.sections {
+      every each in section.characteristics { are_separate(each.bands) }
+    })
+    and definition.grades.strictly_sorted((a, b) => a.at_least > b.at_least)
 }
 
 pub spec fn knocks_out(knockout: Knockout, record: Record) -> Bool {
