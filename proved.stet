@@ -1,7 +1,9 @@
 // The rules that span several calls, or that say what harm can't happen. This file is only here for
 // its proofs, and the package's users can't import it.
 
-import ./scorecard { Band, Card, Characteristic, Grade, Record, Section }
+import ./scorecard {
+  Adjustment, Band, Card, Characteristic, Contribution, Grade, Rating, Record, Section,
+}
 import ./src/rules { LossLine }
 
 // A missing value is listed with the card's points for a missing value, whatever its bands are.
@@ -16,12 +18,18 @@ pub proof fn missing_gets_its_own_points(
   require record.get(characteristic.field) is some(:missing)
   claim if card.rate(record) returns rating {
     any line in rating.contributions {
-      line.field == characteristic.field and line.points == characteristic.if_missing
+      line.field == characteristic.field
+        and line.band is none
+        and line.points == characteristic.if_missing
     }
+  }
+
+  if card.rate(record) returns rating {
+    is_listed(rating.contributions, card.definition.sections, record, section, characteristic)
   }
 }
 
-// A value is listed with the points of any band that it's in, and not only of the first.
+// A value is listed with the label and points of any band that it's in, and not only of the first.
 pub proof fn value_gets_its_band(
   card: Card,
   record: Record,
@@ -35,12 +43,36 @@ pub proof fn value_gets_its_band(
   require record.get(characteristic.field) is some(value) and rules.meets(value, band.when)
   claim if card.rate(record) returns rating {
     any line in rating.contributions {
-      line.field == characteristic.field and line.points == band.points
+      line.field == characteristic.field and line.band == band.label and line.points == band.points
     }
   }
 
   prove rules.are_separate(characteristic.bands)
   prove rules.earned(characteristic, record) == band.points
+    and rules.band_label(characteristic, record) == band.label
+
+  if card.rate(record) returns rating {
+    is_listed(rating.contributions, card.definition.sections, record, section, characteristic)
+  }
+}
+
+proof fn is_listed(
+  listed: [Contribution],
+  sections: [Section],
+  record: Record,
+  section: Section,
+  characteristic: Characteristic,
+) {
+  require identical(listed.map(rules.line), rules.lines(sections, record))
+  require any each in sections { identical(each, section) }
+  require any each in section.characteristics { identical(each, characteristic) }
+  claim any line in listed {
+    identical(rules.line(line), rules.line_for(section, characteristic, record))
+  }
+
+  spec due = rules.line_for(section, characteristic, record)
+  prove any line in rules.section_lines(section, record) { identical(line, due) }
+  prove any line in rules.lines(sections, record) { identical(line, due) }
 }
 
 // A score earns the grade with the highest cutoff that it reaches.
@@ -160,6 +192,99 @@ proof fn nothing_to_gain(section: Section, record: Record, better: Record) {
   if section.weight > 0 and rules.section_shortfall(section, record) > 0 {
     prove every each in all { rules.shortfall(each, record) == 0 }
     prove all.sum(each => rules.shortfall(each, record)) == 0
+  }
+}
+
+// What's listed under a section's name adds up to what the section counts for, which is within its
+// cap and its floor.
+pub proof fn listed_section_keeps_its_limits(card: Card, record: Record, at: Int) {
+  require 0 <= at < card.definition.sections.size
+
+  spec section = card.definition.sections[at]
+  claim if card.rate(record) returns rating {
+    points = listed_points(rating, section.name)
+    points == rules.section_points(section, record)
+      and (section.floor else points) <= points <= (section.cap else points)
+      and listed_units(rating, section.name) == section.weight.units * points
+  }
+
+  sections = card.definition.sections
+  prove sections.all_distinct(each => each.name)
+  only_its_own_lines(sections, record, section.name)
+  only_one(sections, at)
+  prove identical(
+    rules.lines(sections, record).filter(line => line.section == section.name),
+    rules.section_lines(section, record),
+  )
+  prove rules.adjustments(sections, record).filter(line => line.section == section.name)
+    == rules.section_adjustments(section, record)
+  if card.rate(record) returns rating {
+    sums_go_by_lines(rating.contributions, rating.adjustments, section.name)
+    section_lines_add_up(section, record)
+  }
+}
+
+proof fn section_lines_add_up(section: Section, record: Record) {
+  spec lines = rules.section_lines(section, record)
+  spec adjustments = rules.section_adjustments(section, record)
+  claim lines.sum(line => line.points) + adjustments.sum(line => line.points)
+    == rules.section_points(section, record)
+  claim lines.sum(line => line.units) + adjustments.sum(line => line.units)
+    == section.weight.units * rules.section_points(section, record)
+
+  sum_scaled(lines, section.weight.units, line => line.points, line => line.units)
+}
+
+proof fn sums_go_by_lines(contributions: [Contribution], adjustments: [Adjustment], name: Text) {
+  spec lines = contributions.map(rules.line).filter(line => line.section == name)
+  spec changes = adjustments.map(rules.adjustment_line).filter(line => line.section == name)
+  claim contributions.filter(line => line.section == name).sum(line => line.points)
+    == lines.sum(line => line.points)
+  claim contributions.filter(line => line.section == name).sum(line => line.weighted.units)
+    == lines.sum(line => line.units)
+  claim adjustments.filter(line => line.section == name).sum(line => line.points)
+    == changes.sum(line => line.points)
+  claim adjustments.filter(line => line.section == name).sum(line => line.weighted.units)
+    == changes.sum(line => line.units)
+}
+
+pub spec fn listed_points(rating: Rating, section: Text) -> Int {
+  rating.contributions.filter(line => line.section == section).sum(line => line.points)
+    + rating.adjustments.filter(line => line.section == section).sum(line => line.points)
+}
+
+pub spec fn listed_units(rating: Rating, section: Text) -> Int {
+  rating.contributions.filter(line => line.section == section).sum(line => line.weighted.units)
+    + rating.adjustments.filter(line => line.section == section).sum(line => line.weighted.units)
+}
+
+proof fn only_one(sections: [Section], at: Int) {
+  require 0 <= at < sections.size, sections.all_distinct(each => each.name)
+  claim identical(sections.filter(each => each.name == sections[at].name), [sections[at]])
+
+  prove identical(sections, sections[..at] + [sections[at]] + sections[at + 1..])
+
+  filter_none(sections[..at], each => each.name == sections[at].name)
+  filter_none(sections[at + 1..], each => each.name == sections[at].name)
+}
+
+proof fn only_its_own_lines(sections: [Section], record: Record, name: Text) {
+  spec named = sections.filter(each => each.name == name)
+  claim identical(
+    rules.lines(sections, record).filter(line => line.section == name),
+    rules.lines(named, record),
+  )
+  claim rules.adjustments(sections, record).filter(line => line.section == name)
+    == rules.adjustments(named, record)
+
+  if sections.last() is some(last) {
+    only_its_own_lines(sections[..sections.size - 1], record, name)
+    prove identical(sections, sections[..sections.size - 1] + [last])
+    if last.name == name {
+      filter_all(rules.section_lines(last, record), line => line.section == name)
+    } else {
+      filter_none(rules.section_lines(last, record), line => line.section == name)
+    }
   }
 }
 

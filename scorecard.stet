@@ -58,8 +58,11 @@ pub fn Card.rate(self, record: Record) -> Rating fails RecordError {
   claim succeeds
     == (rules.is_finished(@definition, record) and rules.has_valid_values(@definition, record))
   claim if succeeds {
-    result.contributions.map(line => (line.field, line.points, line.weighted.units))
-      == rules.lines(@definition.sections, record)
+    identical(result.contributions.map(rules.line), rules.lines(@definition.sections, record))
+  }
+
+  claim if succeeds {
+    result.adjustments.map(rules.adjustment_line) == rules.adjustments(@definition.sections, record)
   }
 
   claim if succeeds {

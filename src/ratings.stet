@@ -62,8 +62,9 @@ pub fn Rating.to_json(self) -> Text {
 pub fn rate(definition: Definition, record: Record) -> Rating {
   proved require rules.is_well_formed(definition)
   claim result.score.units == rules.score_units(definition.sections, record)
-  claim result.contributions.map(line => (line.field, line.points, line.weighted.units))
-    == rules.lines(definition.sections, record)
+  claim identical(result.contributions.map(rules.line), rules.lines(definition.sections, record))
+  claim result.adjustments.map(rules.adjustment_line)
+    == rules.adjustments(definition.sections, record)
   claim rules.lists_losses(
     rules.losses_among(result.reasons),
     rules.losses(definition.sections, record),
@@ -81,8 +82,12 @@ pub fn rate(definition: Definition, record: Record) -> Rating {
     invariant score.units == rules.score_units(definition.sections[..at], record)
     invariant score
       == contributions.sum(line => line.weighted) + adjustments.sum(line => line.weighted)
-    invariant contributions.map(line => (line.field, line.points, line.weighted.units))
-      == rules.lines(definition.sections[..at], record)
+    invariant identical(
+      contributions.map(rules.line),
+      rules.lines(definition.sections[..at], record),
+    )
+    invariant adjustments.map(rules.adjustment_line)
+      == rules.adjustments(definition.sections[..at], record)
     invariant losses.map(loss => rules.loss_line(loss))
       == rules.losses(definition.sections[..at], record)
     invariant every loss in losses { loss.lost > 0 }
@@ -118,7 +123,7 @@ pub fn rate(definition: Definition, record: Record) -> Rating {
 }
 
 fn contribution(section: Section, characteristic: Characteristic, record: Record) -> Contribution {
-  claim result.points == rules.earned(characteristic, record)
+  claim identical(rules.line(result), rules.line_for(section, characteristic, record))
 
   value = record.get(characteristic.field) else panic("the record is finished")
   points = characteristic.points_for(value) else panic("the value has a band")

@@ -3,7 +3,7 @@
 
 import ./conditions { Condition, Value }
 import ./definitions { Band, Characteristic, Definition, Knockout, Score, Section }
-import ./ratings { Rating }
+import ./ratings { Adjustment, Contribution, Rating }
 import ./reasons { Loss, Reason }
 import ./records { Record }
 
@@ -121,15 +121,69 @@ pub spec fn grade_by_points(definition: Definition, units: Int) -> Str {
   definition.grades[at].name
 }
 
-// The field, points and weighted units of each contribution that a rating has to list.
-pub spec fn lines(sections: [Section], record: Record) -> [(Text, Int, Int)] {
+// A Contribution or an Adjustment, with amounts that have no limit.
+pub spec data Line {
+  section: Text,
+  field: Text,
+  value: Value?,
+  band: Text?,
+  points: Int,
+  units: Int,
+}
+
+pub spec data AdjustmentLine { section: Text, points: Int, units: Int }
+
+pub spec fn line(listed: Contribution) -> Line {
+  Line {
+    section: listed.section,
+    field: listed.field,
+    value: listed.value,
+    band: listed.band,
+    points: listed.points,
+    units: listed.weighted.units,
+  }
+}
+
+pub spec fn adjustment_line(listed: Adjustment) -> AdjustmentLine {
+  AdjustmentLine { section: listed.section, points: listed.points, units: listed.weighted.units }
+}
+
+// The contributions that a rating has to list.
+pub spec fn lines(sections: [Section], record: Record) -> [Line] {
   sections.flat_map(section => section_lines(section, record))
 }
 
-pub spec fn section_lines(section: Section, record: Record) -> [(Text, Int, Int)] {
-  section.characteristics.map(
-    each => (each.field, earned(each, record), section.weight.units * earned(each, record))
-  )
+pub spec fn section_lines(section: Section, record: Record) -> [Line] {
+  section.characteristics.map(each => line_for(section, each, record))
+}
+
+pub spec fn line_for(section: Section, characteristic: Characteristic, record: Record) -> Line {
+  Line {
+    section: section.name,
+    field: characteristic.field,
+    value: record.get(characteristic.field),
+    band: band_label(characteristic, record),
+    points: earned(characteristic, record),
+    units: section.weight.units * earned(characteristic, record),
+  }
+}
+
+pub spec fn band_label(characteristic: Characteristic, record: Record) -> Text? {
+  value = record.get(characteristic.field) else return none
+  at = characteristic.bands.find_where(band => meets(value, band.when)) else return none
+  characteristic.bands[at].label
+}
+
+// The adjustments that a rating has to list.
+pub spec fn adjustments(sections: [Section], record: Record) -> [AdjustmentLine] {
+  sections.flat_map(section => section_adjustments(section, record))
+}
+
+pub spec fn section_adjustments(section: Section, record: Record) -> [AdjustmentLine] {
+  change =
+    section_points(section, record) - section.characteristics.sum(each => earned(each, record))
+  if change == 0 { return [] }
+  [AdjustmentLine { section: section.name, points: change, units: section.weight.units * change }]
 }
 
 // A card's characteristic has a band, so the 0 here is never counted.
