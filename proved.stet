@@ -321,6 +321,47 @@ pub proof fn bounds_hold(card: Card, partial: Record, finished: Record) {
   }
 }
 
+// Once a knockout applies, and those before it are answered and don't, its grade is the only one.
+pub proof fn knockout_settles_the_grade(card: Card, record: Record, at: Int) {
+  spec knockouts = card.definition.knockouts
+
+  require 0 <= at < knockouts.size and rules.knocks_out(knockouts[at], record)
+  require every earlier in knockouts[..at] {
+    record.has(earlier.field) and not rules.knocks_out(earlier, record)
+  }
+
+  claim if card.bounds(record) returns bounds { bounds.grades == [knockouts[at].grade] }
+
+  if card.bounds(record) returns bounds {
+    prove every name in bounds.grades { name == knockouts[at].grade }
+    prove bounds.grades.has(knockouts[at].grade)
+    prove bounds.grades.size == 1
+  }
+}
+
+// A finished record's bounds are just its score and its grade.
+pub proof fn finished_bounds_are_exact(card: Card, record: Record) {
+  claim if card.bounds(record) returns bounds and card.rate(record) returns rating {
+    bounds.lowest == rating.score
+      and bounds.highest == rating.score
+      and bounds.grades == [rating.grade]
+  }
+
+  if card.bounds(record) returns bounds and card.rate(record) returns rating {
+    prove every section in card.definition.sections {
+      rules.section_extreme(section, record, false)
+          == section.weight.units * rules.section_points(section, record)
+        and rules.section_extreme(section, record, true)
+          == section.weight.units * rules.section_points(section, record)
+    }
+
+    prove bounds.lowest == rating.score and bounds.highest == rating.score
+    prove every name in bounds.grades { name == rating.grade }
+    bounds_hold(card, record, record)
+    prove bounds.grades.size == 1
+  }
+}
+
 pub spec fn extends(finished: Record, partial: Record) -> Bool {
   every field: Text {
     if partial.has(field) { identical(finished.get(field), partial.get(field)) }

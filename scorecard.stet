@@ -118,6 +118,15 @@ pub fn Card.bounds(self, record: Record) -> Bounds fails RecordError {
     rules.has_earned_grades(result.grades, @definition, result.lowest, result.highest)
   }
 
+  // No grade is listed that's already ruled out, and none twice.
+  claim if succeeds {
+    every name in result.grades {
+      rules.is_open(name, @definition, record, result.lowest, result.highest)
+    }
+  }
+
+  claim if succeeds { result.grades.all_distinct(name => name) }
+
   records.check_values(@definition, record)
   bounds.of_record(@definition, record)
 }

@@ -69,8 +69,13 @@ fn possible_grades(
     rules.has_earned_grades(result, definition, lowest, highest)
   }
 
+  claim every name in result { rules.is_open(name, definition, record, lowest, highest) }
+  claim result.all_distinct(name => name)
+
   var grades = List<Text>()
   for at, knockout in definition.knockouts {
+    invariant every name in grades { rules.could_be_forced(name, definition.knockouts, record) }
+    invariant grades.all_distinct(name => name)
     invariant rules.none_knocks_out(definition.knockouts[..at], record)
     invariant every done in definition.knockouts[..at] {
       record.has(done.field) or grades.has(done.grade)
@@ -86,6 +91,8 @@ fn possible_grades(
   }
 
   for at, grade in definition.grades {
+    invariant every name in grades { rules.is_open(name, definition, record, lowest, highest) }
+    invariant grades.all_distinct(name => name)
     invariant every done in definition.grades[..at] {
       if lowest < done.at_least <= highest { grades.has(done.name) }
     }

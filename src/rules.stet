@@ -321,3 +321,34 @@ pub spec fn has_earned_grades(
       if lowest < grade.at_least <= highest { grades.has(grade.name) }
     }
 }
+
+// Whether a knockout could still force the grade, or else some score within the bounds earns it.
+pub spec fn is_open(
+  name: Text,
+  definition: Definition,
+  record: Record,
+  lowest: Score,
+  highest: Score,
+) -> Bool {
+  could_be_forced(name, definition.knockouts, record)
+    or (none_knocks_out(definition.knockouts, record)
+      and could_be_earned(name, definition, lowest, highest))
+}
+
+pub spec fn could_be_forced(name: Text, knockouts: [Knockout], record: Record) -> Bool {
+  any at, knockout in knockouts {
+    knockout.grade == name
+      and (not record.has(knockout.field) or knocks_out(knockout, record))
+      and none_knocks_out(knockouts[..at], record)
+  }
+}
+
+pub spec fn could_be_earned(
+  name: Text,
+  definition: Definition,
+  lowest: Score,
+  highest: Score,
+) -> Bool {
+  name == grade_by_points(definition, lowest.units)
+    or any grade in definition.grades { grade.name == name and lowest < grade.at_least <= highest }
+}

@@ -86,6 +86,7 @@ fn expect_exact_bounds(edit rng: random.Rng, card: Card) {
   expect outcomes.map(outcome => outcome.score).min() == bounds.lowest
   expect outcomes.map(outcome => outcome.score).max() == bounds.highest
   expect outcomes.all(outcome => bounds.grades.has(outcome.grade))
+  expect bounds.grades == plain.open_grades(card.definition, record, bounds.lowest, bounds.highest)
   if bounds.unanswered.is_empty() { expect bounds.grades.size == 1 }
 }
 

@@ -210,3 +210,25 @@ pub fn rate(definition: Definition, record: Record) -> Outcome {
   grade = forced else grade_by_points
   Outcome { score, grade, grade_by_points, contributions, adjustments, reasons }
 }
+
+// The grades that knockouts could force, and then those whose scores meet the bounds.
+pub fn open_grades(
+  definition: Definition,
+  record: Record,
+  lowest: Score,
+  highest: Score,
+) -> List<Text> {
+  var names = List<Text>()
+  for knockout in definition.knockouts {
+    is_settled = record.get(knockout.field) is some(value) and applies(knockout, value)
+    if is_settled or not record.has(knockout.field) { names.push_unique(knockout.grade) }
+    if is_settled { return names }
+  }
+
+  scores = [highest] + definition.grades.map(grade => grade.at_least) + [lowest]
+  for score in scores {
+    if lowest <= score <= highest { names.push_unique(grade_for(definition, score)) }
+  }
+
+  names
+}
