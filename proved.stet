@@ -362,6 +362,15 @@ pub proof fn finished_bounds_are_exact(card: Card, record: Record) {
   }
 }
 
+// A record that has bounds can always be rated, once `finish` has marked the rest as missing.
+pub proof fn finished_record_is_rated(card: Card, partial: Record) {
+  claim if card.bounds(partial) returns _ and card.finish(partial) returns finished {
+    extends(finished, partial)
+      and rules.is_finished(card.definition, finished)
+      and rules.has_valid_values(card.definition, finished)
+  }
+}
+
 pub spec fn extends(finished: Record, partial: Record) -> Bool {
   every field: Text {
     if partial.has(field) { identical(finished.get(field), partial.get(field)) }

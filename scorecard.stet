@@ -127,12 +127,37 @@ pub fn Card.bounds(self, record: Record) -> Bounds fails RecordError {
 
   claim if succeeds { result.grades.all_distinct(name => name) }
 
+  claim if succeeds {
+    rules.lists_unanswered(result.unanswered, @definition, record)
+  }
+
   records.check_values(@definition, record)
   bounds.of_record(@definition, record)
 }
 
 // Returns the record with every unanswered field marked as missing.
 pub fn Card.finish(self, take record: Record) -> Record {
-  for field in records.unanswered(@definition, record) { record[field] = :missing }
+  // No answer is changed, and only fields that the card uses are added.
+  claim every field: Text {
+    if (old record).has(field) or not rules.is_used(field, @definition) {
+      identical(result.get(field), (old record).get(field))
+    } else {
+      result.get(field) is some(:missing)
+    }
+  }
+
+  unanswered = records.unanswered(@definition, record)
+  for at, field in unanswered {
+    invariant every other: Text {
+      if unanswered[..at].has(other) {
+        record.get(other) is some(:missing)
+      } else {
+        identical(record.get(other), (old record).get(other))
+      }
+    }
+
+    record[field] = :missing
+  }
+
   record
 }

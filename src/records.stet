@@ -28,24 +28,42 @@ RecordError is Shown {
 // The fields that the card uses and the record doesn't have: those that earn points first.
 pub fn unanswered(definition: Definition, record: Record) -> List<Text> {
   claim result.is_empty() == rules.is_finished(definition, record)
+  claim rules.lists_unanswered(result, definition, record)
 
   var fields = Set<Text>()
   for at, section in definition.sections {
-    invariant fields.is_empty()
-      == every done in definition.sections[..at] { rules.is_answered(done, record) }
+    invariant every field: Text {
+      fields.has(field)
+        == (not record.has(field)
+          and any done in definition.sections[..at] { rules.is_scored_in(field, done) })
+    }
 
-    for characteristic in section.characteristics {
+    for index, characteristic in section.characteristics {
+      invariant every field: Text {
+        fields.has(field)
+          == (not record.has(field)
+            and ((any done in definition.sections[..at] { rules.is_scored_in(field, done) })
+              or any done in section.characteristics[..index] { done.field == field }))
+      }
+
       if not record.has(characteristic.field) { fields.add(characteristic.field) }
     }
   }
 
-  spec sections_are_answered = fields.is_empty()
+  spec scored = fields
   for at, knockout in definition.knockouts {
-    invariant fields.is_empty()
-      == (sections_are_answered
-        and every done in definition.knockouts[..at] { record.has(done.field) })
+    invariant every field: Text {
+      fields.has(field)
+        == (scored.has(field)
+          or (not record.has(field)
+            and any done in definition.knockouts[..at] { done.field == field }))
+    }
 
     if not record.has(knockout.field) { fields.add(knockout.field) }
+  }
+
+  prove every field: Text {
+    fields.has(field) == (rules.is_used(field, definition) and not record.has(field))
   }
 
   fields.keys()

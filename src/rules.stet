@@ -247,6 +247,22 @@ pub spec fn lists_losses(listed: [LossLine], due: [LossLine]) -> Bool {
   }
 }
 
+pub spec fn is_scored_in(field: Text, section: Section) -> Bool {
+  any each in section.characteristics { each.field == field }
+}
+
+pub spec fn is_used(field: Text, definition: Definition) -> Bool {
+  (any section in definition.sections { is_scored_in(field, section) })
+    or any knockout in definition.knockouts { knockout.field == field }
+}
+
+// Whether `fields` has each field that the card uses and the record lacks, once, and no others.
+pub spec fn lists_unanswered(fields: [Text], definition: Definition, record: Record) -> Bool {
+  fields.all_distinct(field => field) and every field: Text {
+    fields.has(field) == (is_used(field, definition) and not record.has(field))
+  }
+}
+
 pub spec fn is_answered(section: Section, record: Record) -> Bool {
   every each in section.characteristics { record.has(each.field) }
 }
