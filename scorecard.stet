@@ -8,6 +8,7 @@ import ./src/bounds
 import ./src/card_checks
 import ./src/conditions
 import ./src/definitions
+import ./src/headroom
 import ./src/ratings
 import ./src/reasons
 import ./src/records
@@ -42,8 +43,12 @@ pub type Bounds = bounds.Bounds
 pub type Card { pub readonly definition: Definition }
   claim rules.is_well_formed(@definition)
   claim rules.is_unambiguous(@definition)
+  claim headroom.scores_fit(@definition.sections)
 
 pub fn Card.new(take definition: Definition) -> Card fails CardError {
+  claim never panics
+  claim if succeeds { identical(result.definition, old definition) }
+
   card_checks.check_definition(definition)
   Card { definition }
 }
@@ -55,6 +60,7 @@ pub fn Card.from_json(text: [u8]) -> Card fails json.Error | CardError {
 
 // Scores a finished record, which has a value or `:missing` for every field that the card uses.
 pub fn Card.rate(self, record: Record) -> Rating fails RecordError {
+  claim never panics
   claim succeeds
     == (rules.is_finished(@definition, record) and rules.has_valid_values(@definition, record))
   claim if succeeds {
@@ -100,6 +106,7 @@ pub fn Card.rate(self, record: Record) -> Rating fails RecordError {
 
 // Says what the score and the grade could be, once the record's unanswered fields are filled in.
 pub fn Card.bounds(self, record: Record) -> Bounds fails RecordError {
+  claim never panics
   claim succeeds == rules.has_valid_values(@definition, record)
 
   // proved.stet shows from these that no way of finishing the record gets outside its bounds.
@@ -137,6 +144,8 @@ pub fn Card.bounds(self, record: Record) -> Bounds fails RecordError {
 
 // Returns the record with every unanswered field marked as missing.
 pub fn Card.finish(self, take record: Record) -> Record {
+  claim never panics
+
   // No answer is changed, and only fields that the card uses are added.
   claim every field: Text {
     if (old record).has(field) or not rules.is_used(field, @definition) {

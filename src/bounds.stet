@@ -2,6 +2,7 @@
 
 import json { Json }
 import ./definitions { Characteristic, Definition, Score, Section }
+import ./headroom
 import ./records { Record }
 import ./rules
 
@@ -17,7 +18,8 @@ pub data Bounds is Json {
 
 // The record's values have to be checked.
 pub fn of_record(definition: Definition, record: Record) -> Bounds {
-  proved require rules.is_well_formed(definition)
+  proved require rules.is_well_formed(definition), headroom.scores_fit(definition.sections)
+  proved require rules.has_valid_values(definition, record)
 
   lowest = score_with(definition, record, :worst)
   highest = score_with(definition, record, :best)
@@ -34,20 +36,61 @@ pub fn of_record(definition: Definition, record: Record) -> Bounds {
 type Assumption = worst | best
 
 fn score_with(definition: Definition, record: Record, assumption: Assumption) -> Score {
-  proved require rules.is_well_formed(definition)
+  proved require rules.is_well_formed(definition), headroom.scores_fit(definition.sections)
+  proved require rules.has_valid_values(definition, record)
+  claim never panics
   claim result.units == definition.sections.sum(
     section => rules.section_extreme(section, record, assumption == :best)
   )
 
-  definition.sections.sum(section => section_score_with(section, record, assumption))
+  var score: Score = 0
+  for at, section in definition.sections {
+    invariant score.units == definition.sections[..at].sum(
+      done => rules.section_extreme(done, record, assumption == :best)
+    )
+    invariant headroom.is_within(score.units, definition.sections[..at].sum(headroom.room))
+
+    proof headroom.extreme_fits(section, record, assumption == :best)
+    prove definition.sections[..at + 1].sum(headroom.room) <= definition.sections.sum(headroom.room)
+    score += section_score_with(section, record, assumption)
+  }
+
+  score
 }
 
 fn section_score_with(section: Section, record: Record, assumption: Assumption) -> Score {
+  proved require headroom.section_fits(section)
+  proved require every each in section.characteristics {
+    if record.get(each.field) is some(value) { rules.points(each, value) is not none }
+  }
+
+  claim never panics
+  claim result.units == rules.section_extreme(section, record, assumption == :best)
+
+  proof headroom.extreme_fits(section, record, assumption == :best)
+  proof headroom.earned_fits(section, record)
+  proof headroom.sum_fits(
+    section.characteristics,
+    each => points_with(each, record, assumption),
+    headroom.reach,
+  )
   earned = section.characteristics.sum(each => points_with(each, record, assumption))
+  prove earned
+    == section.characteristics.sum(each => rules.extreme(each, record, assumption == :best))
+  proof headroom.capped_fits(section, earned)
+  proof headroom.weighted_fits(section, section.capped(earned))
   section.weight * section.capped(earned)
 }
 
 fn points_with(characteristic: Characteristic, record: Record, assumption: Assumption) -> Int {
+  proved require characteristic.bands.size > 0
+  proved require if record.get(characteristic.field) is some(given) {
+    rules.points(characteristic, given) is not none
+  }
+
+  claim never panics
+  claim result == rules.extreme(characteristic, record, assumption == :best)
+
   if record.get(characteristic.field) is some(value) {
     return characteristic.points_for(value) else panic("the value has a band")
   }

@@ -2,6 +2,7 @@
 
 import ./conditions { Condition, Kind }
 import ./definitions { Band, Characteristic, Definition, Grade, Knockout, Section }
+import ./headroom
 import ./rules
 
 pub type CardError =
@@ -46,6 +47,8 @@ pub fn check_definition(definition: Definition) {
     rules.is_well_formed(definition) and rules.is_unambiguous(definition)
   }
 
+  claim if succeeds { headroom.scores_fit(definition.sections) }
+
   var names = Set<Text>(), fields = Set<Text>()
   for at, section in definition.sections {
     invariant every done in definition.sections[..at] { names.has(done.name) }
@@ -54,6 +57,10 @@ pub fn check_definition(definition: Definition) {
     invariant every done in definition.sections[..at] { rules.has_sound_limits(done) }
     invariant every done in definition.sections[..at] {
       every each in done.characteristics { rules.are_separate(each.bands) }
+    }
+
+    invariant every done in definition.sections[..at] {
+      every each in done.characteristics { headroom.has_sound_baseline(each) }
     }
 
     if names.has(section.name) { fail CardError.duplicate_section(section.name) }
@@ -65,6 +72,8 @@ pub fn check_definition(definition: Definition) {
         == rules.scored_fields(definition.sections[..at])
           + section.characteristics[..index].map(each => each.field)
       invariant every each in section.characteristics[..index] { rules.are_separate(each.bands) }
+
+      invariant every each in section.characteristics[..index] { headroom.has_sound_baseline(each) }
 
       // If two characteristics shared a field, no record might reach the bounds of its score.
       if fields.has(characteristic.field) { fail CardError.duplicate_field(characteristic.field) }
@@ -88,7 +97,9 @@ fn check_section(section: Section) {
 
 // Gaps between bands are allowed, since they're how a card says that a value makes no sense.
 fn check_bands(characteristic: Characteristic) {
-  claim if succeeds { rules.are_separate(characteristic.bands) }
+  claim if succeeds {
+    characteristic.bands.size > 0 and rules.are_separate(characteristic.bands)
+  }
 
   field = characteristic.field
   first = characteristic.bands.first() else fail CardError.no_bands(field)
@@ -110,6 +121,10 @@ fn check_bands(characteristic: Characteristic) {
 
 // Otherwise every record would be blamed for points that nobody can earn.
 fn check_baseline(characteristic: Characteristic) {
+  claim if succeeds and characteristic.bands.size > 0 {
+    headroom.has_sound_baseline(characteristic)
+  }
+
   if characteristic.baseline is some(baseline) and baseline > characteristic.most_points() {
     fail CardError.baseline_out_of_reach(characteristic.field)
   }
@@ -164,8 +179,13 @@ fn check_grades(grades: [Grade]) {
 
 // Refusing the card here means that no record can make scoring overflow.
 fn check_scores_fit(sections: [Section]) {
+  proved require every section in sections { rules.has_sound_limits(section) }
+  claim succeeds == (sections.sum(headroom.room) <= Int.max_value())
+
   var room = i128(Int.max_value())
-  for section in sections {
+  for at, section in sections {
+    invariant room >= 0 and room == Int.max_value() - sections[..at].sum(headroom.room)
+
     // An adjustment or a loss can run from one extreme to the other. A section's points are added
     // up even if its weight is zero.
     span = 2 * furthest_from_zero(section)
@@ -177,14 +197,35 @@ fn check_scores_fit(sections: [Section]) {
 
 // No sum of the section's points is further from zero than this, before or after it's capped.
 fn furthest_from_zero(section: Section) -> i128 {
+  proved require rules.has_sound_limits(section)
+  claim result == headroom.section_reach(section)
+
   var total: i128 = 0
-  for characteristic in section.characteristics {
-    var furthest = magnitude(characteristic.if_missing)
-    for band in characteristic.bands { furthest = max(furthest, magnitude(band.points)) }
-    total += furthest
+  for at, characteristic in section.characteristics {
+    invariant total == section.characteristics[..at].sum(headroom.reach)
+    invariant 0 <= total <= at * (1 << 63)
+
+    total += furthest_points(characteristic)
   }
 
   max(total, magnitude(section.capped(0)))
+}
+
+fn furthest_points(characteristic: Characteristic) -> i128 {
+  claim result == headroom.reach(characteristic)
+  claim 0 <= result <= 1 << 63
+
+  var furthest = magnitude(characteristic.if_missing)
+  for at, band in characteristic.bands {
+    invariant furthest == magnitude(characteristic.if_missing)
+      or any done in characteristic.bands[..at] { furthest == magnitude(done.points) }
+    invariant furthest >= magnitude(characteristic.if_missing)
+      and every done in characteristic.bands[..at] { furthest >= magnitude(done.points) }
+
+    furthest = max(furthest, magnitude(band.points))
+  }
+
+  furthest
 }
 
 fn magnitude(points: Int) -> i128 { max(i128(points), -i128(points)) }

@@ -3,6 +3,7 @@
 import json { Json }
 import ./conditions { Value }
 import ./definitions { Characteristic, Definition, Score, Section }
+import ./headroom
 import ./reasons { Loss, Reason }
 import ./records { Record }
 import ./rules
@@ -60,7 +61,9 @@ pub fn Rating.to_json(self) -> Text {
 
 // The record has to be finished, and its values checked.
 pub fn rate(definition: Definition, record: Record) -> Rating {
-  proved require rules.is_well_formed(definition)
+  proved require rules.is_well_formed(definition), headroom.scores_fit(definition.sections)
+  proved require rules.is_finished(definition, record), rules.has_valid_values(definition, record)
+  claim never panics
   claim result.score.units == rules.score_units(definition.sections, record)
   claim identical(result.contributions.map(rules.line), rules.lines(definition.sections, record))
   claim result.adjustments.map(rules.adjustment_line)
@@ -92,10 +95,27 @@ pub fn rate(definition: Definition, record: Record) -> Rating {
       == rules.losses(definition.sections[..at], record)
     invariant every loss in losses { loss.lost > 0 }
 
+    invariant headroom.is_within(score.units, definition.sections[..at].sum(headroom.room))
+
+    proof headroom.earned_fits(section, record)
     lines = section.characteristics.map(each => contribution(section, each, record))
+    proof headroom.sum_fits(
+      section.characteristics,
+      each => rules.earned(each, record),
+      headroom.reach,
+    )
+    prove every count in 0..=lines.size {
+      lines[..count].sum(line => line.points)
+        == section.characteristics[..count].sum(each => rules.earned(each, record))
+    }
+
     proof sum_scaled(lines, section.weight.units, line => line.points, line => line.weighted.units)
     earned = lines.sum(line => line.points)
     counted = section.capped(earned)
+    proof headroom.capped_fits(section, earned)
+    proof headroom.weighted_fits(section, counted)
+    proof headroom.weighted_fits(section, counted - earned)
+    prove definition.sections[..at + 1].sum(headroom.room) <= definition.sections.sum(headroom.room)
     score += section.weight * counted
     losses.append(reasons.losses_in(section, lines.map(line => line.points), proof_only(record)))
     contributions.append(lines)
@@ -123,10 +143,16 @@ pub fn rate(definition: Definition, record: Record) -> Rating {
 }
 
 fn contribution(section: Section, characteristic: Characteristic, record: Record) -> Contribution {
+  proved require headroom.section_fits(section),
+    headroom.reach(characteristic) <= headroom.section_reach(section)
+  proved require record.get(characteristic.field) is some(given)
+    and rules.points(characteristic, given) is not none
+  claim never panics
   claim identical(rules.line(result), rules.line_for(section, characteristic, record))
 
   value = record.get(characteristic.field) else panic("the record is finished")
   points = characteristic.points_for(value) else panic("the value has a band")
+  proof headroom.weighted_fits(section, points)
   Contribution {
     section: section.name,
     field: characteristic.field,

@@ -1,4 +1,4 @@
-import scorecard { Band, Card, Definition, Range }
+import scorecard { Band, Card, Definition, Range, Score, Section }
 import ./suppliers
 
 fn changed(change: fn(edit Definition)) -> Card {
@@ -79,4 +79,21 @@ test "a card whose scores might overflow is refused" {
 
   // No score gets near this cap, so it does no harm.
   _ = changed(card => card.sections[1].cap = Int.max_value())
+}
+
+fn worth(points: Int) -> Card {
+  changed(card => {
+    card.sections = [
+      Section { name: "Only", characteristics: [card.sections[0].characteristics[1]] },
+    ]
+    card.sections[0].characteristics[0].if_missing = points
+  })
+}
+
+test "a card's points may reach about 461 trillion, either way from zero" {
+  sign = each(1, -1)
+  card = worth(sign * 461_168_601_842_738)
+  rating = card.rate(suppliers.record([("tracking", :missing)]))
+  expect rating.score == Score(461_168_601_842_738) * sign
+  expect worth(sign * 461_168_601_842_739) fails :too_many_points("Only")
 }

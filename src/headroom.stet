@@ -1,0 +1,98 @@
+// Why scoring can't overflow: a card leaves room for the largest amounts that any record can give.
+// None of this is compiled.
+
+import ./definitions { Characteristic, Section }
+import ./records { Record }
+import ./rules
+
+// How far from zero the characteristic's points can be.
+pub spec fn reach(characteristic: Characteristic) -> Int {
+  claim result >= 0 and -result <= characteristic.if_missing <= result
+  claim every band in characteristic.bands { -result <= band.points <= result }
+
+  worth = characteristic.bands.map(band => band.points)
+  most = max(worth.max() else 0, characteristic.if_missing)
+  least = min(worth.min() else 0, characteristic.if_missing)
+  max(most, -least)
+}
+
+// How far from zero the section's points can be, before or after they're capped.
+pub spec fn section_reach(section: Section) -> Int {
+  claim result >= 0
+
+  nearest = rules.within_limits(section, 0)
+  max(section.characteristics.sum(reach), max(nearest, -nearest))
+}
+
+// Room for the section's points to run from one extreme to the other, weighted or not.
+pub spec fn room(section: Section) -> Int {
+  claim result >= 2 * section_reach(section)
+
+  2 * section_reach(section) * max(section.weight.units, 1)
+}
+
+pub spec fn has_sound_baseline(characteristic: Characteristic) -> Bool {
+  characteristic.bands.size > 0 and rules.baseline(characteristic) <= reach(characteristic)
+}
+
+pub spec fn section_fits(section: Section) -> Bool {
+  rules.has_sound_limits(section)
+    and room(section) <= Int.max_value()
+    and every each in section.characteristics { has_sound_baseline(each) }
+}
+
+pub spec fn scores_fit(sections: [Section]) -> Bool {
+  sections.sum(room) <= Int.max_value() and every section in sections { section_fits(section) }
+}
+
+pub spec fn is_within(amount: Int, limit: Int) -> Bool { -limit <= amount <= limit }
+
+// A sum stays within the sum of its terms' limits, all the way through.
+pub proof fn sum_fits<T: Exact>(items: [T], amount: fn(T) -> Int, limit: fn(T) -> Int) {
+  require every item in items { is_within(amount(item), limit(item)) }
+  claim is_within(items.sum(amount), items.sum(limit))
+  claim every count in 0..=items.size { is_within(items[..count].sum(amount), items.sum(limit)) }
+
+  prove every count in 0..=items.size {
+    is_within(items[..count].sum(amount), items.sum(limit))
+  } by {
+    prove is_within(items[..count].sum(amount), items[..count].sum(limit))
+    prove items[..count].sum(limit) <= items.sum(limit)
+  }
+}
+
+pub proof fn weighted_fits(section: Section, points: Int) {
+  require section_fits(section), is_within(points, 2 * section_reach(section))
+  claim is_within(section.weight.units * points, room(section))
+}
+
+pub proof fn capped_fits(section: Section, points: Int) {
+  require section_fits(section), is_within(points, section_reach(section))
+  claim is_within(rules.within_limits(section, points), section_reach(section))
+}
+
+pub proof fn earned_fits(section: Section, record: Record) {
+  claim every each in section.characteristics {
+    is_within(rules.earned(each, record), reach(each)) and reach(each) <= section_reach(section)
+  }
+}
+
+pub proof fn extreme_fits(section: Section, record: Record, is_best: Bool) {
+  require section_fits(section)
+
+  spec all = section.characteristics
+  claim every count in 0..=all.size {
+    is_within(
+      all[..count].sum(each => rules.extreme(each, record, is_best)),
+      section_reach(section),
+    )
+  }
+
+  claim is_within(rules.section_extreme(section, record, is_best), room(section))
+
+  earned_fits(section, record)
+  sum_fits(all, each => rules.extreme(each, record, is_best), reach)
+  spec total = all.sum(each => rules.extreme(each, record, is_best))
+  capped_fits(section, total)
+  weighted_fits(section, rules.within_limits(section, total))
+}
