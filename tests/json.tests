@@ -61,6 +61,11 @@ test "a record's null is missing, and its other values keep their kinds" {
   expect json.decode<Record>(`{"a": [1]}`) fails json.Error { path: "a", .. }
 }
 
+test "a record can't answer a field twice, or with a number that's too large" {
+  text = each(`{"a": true, "a": false}`, `{"a": 1e999}`)
+  expect json.decode<Record>(text) fails json.Error { path: "a", .. }
+}
+
 test "a rating is written with all of its lines" {
   card = Card.from_json(small_card)
   written = card.rate(json.decode<Record>(`{"staff": null, "land": "BE"}`)).to_json()

@@ -34,3 +34,9 @@ test "a record's text can't forge a line" {
     Card(definition).rate(suppliers.record([("audit", :text("x\nScore 100"))])).statement()
   expect statement.lines().count(line => line.starts_with("Score")) == 1
 }
+
+test "a statement with no knockout gives one grade, and shows a false flag" {
+  statement = suppliers.card().rate(suppliers.record([("tracking", :flag(false))])).statement()
+  expect statement.lines()[0] == "Grade A, with a score of 80"
+  expect statement.lines()[4].words().list() == ["Delivery", "tracking", "no", "no", "0", "0"]
+}

@@ -1,0 +1,81 @@
+// The proofs stop at a Rating, so these read back what's written from one, on random cards.
+
+import json { Json }
+import random
+import scorecard { Adjustment, Card, Contribution, Rating, Reason, Record, Score }
+import ./plain
+import ./random_cards
+
+data Written is Json {
+  score: Score,
+  grade: Text,
+  grade_by_points: Text,
+  contributions: List<Contribution>,
+  adjustments: List<Adjustment>,
+  reasons: List<Reason>,
+}
+
+test "a card, a record and a rating all keep their meaning in JSON" {
+  var rng = random.new(8)
+  for _ in 0..500 {
+    definition = random_cards.definition(edit rng)
+    record = random_cards.record(edit rng, definition)
+    card = Card.from_json(json.encode(definition))
+    expect card.definition == definition
+
+    rating = card.rate(json.decode<Record>(json.encode(record)))
+    expected = plain.rate(definition, record)
+    expect json.decode_strict<Written>(rating.to_json()) == Written {
+      score: expected.score,
+      grade: expected.grade,
+      grade_by_points: expected.grade_by_points,
+      contributions: expected.contributions,
+      adjustments: expected.adjustments,
+      reasons: expected.reasons,
+    }
+  }
+}
+
+fn last_amount(line: Str) -> Score {
+  word = line.trim_suffix(")").words().last() else panic("the line has words")
+  Score.read(word) else panic("the line ends with an amount")
+}
+
+fn expect_faithful_statement(rating: Rating) {
+  statement = rating.statement()
+  lines = statement.lines()
+  expect lines[0].starts_with("Grade {rating.grade}, with a score of ")
+  expect lines[0].ends_with("by points)") == (rating.grade != rating.grade_by_points)
+
+  rows = lines.filter(line => line.starts_with("section "))
+  expect rows.size == rating.contributions.size + rating.adjustments.size
+  expect rows.sum(row => last_amount(row)) == rating.score
+  expect last_amount(lines[3 + rows.size]) == rating.score
+  for at, adjustment in rating.adjustments {
+    row = rows[rating.contributions.size + at]
+    expect row.starts_with(adjustment.section) and last_amount(row) == adjustment.weighted
+    expect row.contains(if adjustment.points < 0 { "(cap)" } else { "(floor)" })
+  }
+
+  numbered = lines.filter(line => line.get(0) is some(first) and first.is_digit())
+  expect numbered.size == rating.reasons.size
+  for at, reason in rating.reasons {
+    match reason {
+      :knockout(knockout) => {
+        expect numbered[at] == "{at + 1}. {knockout.reason} (knockout to {knockout.grade})"
+      }
+      :loss(loss) => {
+        expect numbered[at].starts_with("{at + 1}. {loss.reason} (lost ")
+        expect last_amount(numbered[at]) == loss.lost
+      }
+    }
+  }
+}
+
+test "a statement's rows add up to its score, and it gives every reason in order" {
+  var rng = random.new(9)
+  for _ in 0..500 {
+    card = Card(random_cards.definition(edit rng))
+    expect_faithful_statement(card.rate(random_cards.record(edit rng, card.definition)))
+  }
+}
