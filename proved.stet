@@ -48,8 +48,6 @@ pub proof fn value_gets_its_band(
   }
 
   prove rules.are_separate(characteristic.bands)
-  prove rules.earned(characteristic, record) == band.points
-    and rules.band_label(characteristic, record) == band.label
 
   if card.rate(record) returns rating {
     is_listed(rating.contributions, card.definition.sections, record, section, characteristic)
@@ -69,10 +67,6 @@ proof fn is_listed(
   claim any line in listed {
     identical(rules.line(line), rules.line_for(section, characteristic, record))
   }
-
-  spec due = rules.line_for(section, characteristic, record)
-  prove any line in rules.section_lines(section, record) { identical(line, due) }
-  prove any line in rules.lines(sections, record) { identical(line, due) }
 }
 
 // A score earns the grade with the highest cutoff that it reaches.
@@ -134,12 +128,6 @@ proof fn losses_are_fair(sections: [Section], record: Record) {
 
   prove every section in sections {
     every line in rules.section_losses(section, record) { is_fair(line, section, record) }
-  } by {
-    prove every each in section.characteristics {
-      if rules.loss_on(section, each, record).units > 0 {
-        is_fair(rules.loss_on(section, each, record), section, record)
-      }
-    }
   }
 }
 
@@ -158,7 +146,6 @@ pub proof fn no_silent_loss(card: Card, record: Record, better: Record) {
   sections = card.definition.sections
   if card.rate(record) returns rating
       and every reason in rating.reasons { reason is not :loss(_) } {
-    prove rules.losses_among(rating.reasons).size == 0
     prove rules.losses(sections, record).size == 0
     prove every section in sections { rules.section_losses(section, record).size == 0 }
     prove every section in sections {
@@ -167,8 +154,6 @@ pub proof fn no_silent_loss(card: Card, record: Record, better: Record) {
     } by {
       nothing_to_gain(section, record, better)
     }
-
-    prove rules.score_units(sections, better) <= rules.score_units(sections, record)
   }
 }
 
@@ -189,10 +174,6 @@ proof fn nothing_to_gain(section: Section, record: Record, better: Record) {
   prove every each in all { rules.loss_on(section, each, record).units <= 0 }
   prove all.sum(each => rules.earned(each, better))
     <= all.sum(each => rules.earned(each, record)) + all.sum(each => rules.shortfall(each, record))
-  if section.weight > 0 and rules.section_shortfall(section, record) > 0 {
-    prove every each in all { rules.shortfall(each, record) == 0 }
-    prove all.sum(each => rules.shortfall(each, record)) == 0
-  }
 }
 
 // What's listed under a section's name adds up to what the section counts for, which is within its
@@ -262,10 +243,7 @@ proof fn only_one(sections: [Section], at: Int) {
   require 0 <= at < sections.size, sections.all_distinct(each => each.name)
   claim identical(sections.filter(each => each.name == sections[at].name), [sections[at]])
 
-  prove identical(sections, sections[..at] + [sections[at]] + sections[at + 1..])
-
   filter_none(sections[..at], each => each.name == sections[at].name)
-  filter_none(sections[at + 1..], each => each.name == sections[at].name)
 }
 
 proof fn only_its_own_lines(sections: [Section], record: Record, name: Text) {
@@ -355,7 +333,6 @@ pub proof fn finished_bounds_are_exact(card: Card, record: Record) {
           == section.weight.units * rules.section_points(section, record)
     }
 
-    prove bounds.lowest == rating.score and bounds.highest == rating.score
     prove every name in bounds.grades { name == rating.grade }
     bounds_hold(card, record, record)
     prove bounds.grades.size == 1

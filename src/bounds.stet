@@ -45,13 +45,9 @@ fn score_with(definition: Definition, record: Record, assumption: Assumption) ->
 
   var score: Score = 0
   for at, section in definition.sections {
-    invariant score.units == definition.sections[..at].sum(
-      done => rules.section_extreme(done, record, assumption == :best)
-    )
     invariant headroom.is_within(score.units, definition.sections[..at].sum(headroom.room))
 
     proof headroom.extreme_fits(section, record, assumption == :best)
-    prove definition.sections[..at + 1].sum(headroom.room) <= definition.sections.sum(headroom.room)
     score += section_score_with(section, record, assumption)
   }
 
@@ -68,17 +64,9 @@ fn section_score_with(section: Section, record: Record, assumption: Assumption) 
   claim result.units == rules.section_extreme(section, record, assumption == :best)
 
   proof headroom.extreme_fits(section, record, assumption == :best)
-  proof headroom.earned_fits(section, record)
-  proof headroom.sum_fits(
-    section.characteristics,
-    each => points_with(each, record, assumption),
-    headroom.reach,
-  )
   earned = section.characteristics.sum(each => points_with(each, record, assumption))
   prove earned
     == section.characteristics.sum(each => rules.extreme(each, record, assumption == :best))
-  proof headroom.capped_fits(section, earned)
-  proof headroom.weighted_fits(section, section.capped(earned))
   section.weight * section.capped(earned)
 }
 
@@ -117,8 +105,6 @@ fn possible_grades(
 
   var grades = List<Text>()
   for at, knockout in definition.knockouts {
-    invariant every name in grades { rules.could_be_forced(name, definition.knockouts, record) }
-    invariant grades.all_distinct(name => name)
     invariant rules.none_knocks_out(definition.knockouts[..at], record)
     invariant every done in definition.knockouts[..at] {
       record.has(done.field) or grades.has(done.grade)
@@ -135,7 +121,6 @@ fn possible_grades(
 
   for at, grade in definition.grades {
     invariant every name in grades { rules.is_open(name, definition, record, lowest, highest) }
-    invariant grades.all_distinct(name => name)
     invariant every done in definition.grades[..at] {
       if lowest < done.at_least <= highest { grades.has(done.name) }
     }

@@ -52,7 +52,6 @@ pub fn check_definition(definition: Definition) {
   var names = Set<Text>(), fields = Set<Text>()
   for at, section in definition.sections {
     invariant every done in definition.sections[..at] { names.has(done.name) }
-    invariant fields.keys() == rules.scored_fields(definition.sections[..at])
     invariant definition.sections[..at].all_distinct(done => done.name)
     invariant every done in definition.sections[..at] { rules.has_sound_limits(done) }
     invariant every done in definition.sections[..at] {
@@ -104,7 +103,6 @@ fn check_bands(characteristic: Characteristic) {
   field = characteristic.field
   first = characteristic.bands.first() else fail CardError.no_bands(field)
   for at, band in characteristic.bands {
-    invariant rules.are_separate(characteristic.bands[..at])
     invariant every done in characteristic.bands[..at] { rules.has_finite_edges(done.when) }
 
     if not band.when.is_usable() { fail CardError.unusable_band(field, band.label) }
@@ -169,8 +167,6 @@ fn check_grades(grades: [Grade]) {
   claim if succeeds { grades.strictly_sorted((a, b) => a.at_least > b.at_least) }
 
   for at in 1..grades.size {
-    invariant grades[..min(at, grades.size)].strictly_sorted((a, b) => a.at_least > b.at_least)
-
     if grades[at].at_least >= grades[at - 1].at_least {
       fail CardError.grade_out_of_order(grades[at].name)
     }
@@ -216,14 +212,7 @@ fn furthest_points(characteristic: Characteristic) -> i128 {
   claim 0 <= result <= 1 << 63
 
   var furthest = magnitude(characteristic.if_missing)
-  for at, band in characteristic.bands {
-    invariant furthest == magnitude(characteristic.if_missing)
-      or any done in characteristic.bands[..at] { furthest == magnitude(done.points) }
-    invariant furthest >= magnitude(characteristic.if_missing)
-      and every done in characteristic.bands[..at] { furthest >= magnitude(done.points) }
-
-    furthest = max(furthest, magnitude(band.points))
-  }
+  for band in characteristic.bands { furthest = max(furthest, magnitude(band.points)) }
 
   furthest
 }

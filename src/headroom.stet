@@ -90,9 +90,5 @@ pub proof fn extreme_fits(section: Section, record: Record, is_best: Bool) {
 
   claim is_within(rules.section_extreme(section, record, is_best), room(section))
 
-  earned_fits(section, record)
   sum_fits(all, each => rules.extreme(each, record, is_best), reach)
-  spec total = all.sum(each => rules.extreme(each, record, is_best))
-  capped_fits(section, total)
-  weighted_fits(section, rules.within_limits(section, total))
 }

@@ -152,7 +152,6 @@ fn contribution(section: Section, characteristic: Characteristic, record: Record
 
   value = record.get(characteristic.field) else panic("the record is finished")
   points = characteristic.points_for(value) else panic("the value has a band")
-  proof headroom.weighted_fits(section, points)
   Contribution {
     section: section.name,
     field: characteristic.field,

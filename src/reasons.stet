@@ -113,15 +113,6 @@ proof fn sorting_keeps_losses(sorted: [Loss], losses: [Loss]) {
   spec listed = sorted.map(loss => rules.loss_line(loss))
   spec due = losses.map(loss => rules.loss_line(loss))
   claim rules.lists_losses(listed, due)
-
-  permutation_map(sorted, losses, loss => rules.loss_line(loss))
-  prove every j in 0..listed.size {
-    every i in 0..j {
-      if listed[i].units == listed[j].units { appears_before(due, listed[i], listed[j]) }
-    }
-  } by {
-    tied_items_kept_order(sorted, losses, i, j, (a, b) => a.lost > b.lost)
-  }
 }
 
 pub spec fn may_precede(first: Reason, second: Reason) -> Bool {
