@@ -92,3 +92,67 @@ pub proof fn extreme_fits(section: Section, record: Record, is_best: Bool) {
 
   sum_fits(all, each => rules.extreme(each, record, is_best), reach)
 }
+
+// Adding up what a section earned, capping it and weighting it all stay in range.
+pub proof fn total_fits(section: Section, record: Record, points: [Int]) {
+  require section_fits(section)
+  require points == section.characteristics.map(each => rules.earned(each, record))
+
+  spec counted = rules.within_limits(section, points.sum())
+  claim every count in 0..=points.size { is_within(points[..count].sum(), section_reach(section)) }
+  claim is_within(points.sum(), section_reach(section))
+    and is_within(counted, section_reach(section))
+  claim is_within(section.weight.units * counted, room(section))
+  claim is_within(section.weight.units * (counted - points.sum()), room(section))
+
+  all = section.characteristics
+  earned_fits(section, record)
+  sum_fits(all, each => rules.earned(each, record), reach)
+  prove every count in 0..=points.size {
+    points[..count].sum() == all[..count].sum(each => rules.earned(each, record))
+  }
+
+  capped_fits(section, points.sum())
+  weighted_fits(section, counted)
+  weighted_fits(section, counted - points.sum())
+}
+
+// So do adding up its shortfalls, making them up, and weighting each loss.
+pub proof fn shortfalls_fit(section: Section, record: Record, shortfalls: [Int]) {
+  require section_fits(section)
+  require shortfalls == section.characteristics.map(each => rules.shortfall(each, record))
+
+  spec all = section.characteristics
+  spec mended = all.sum(each => rules.earned(each, record)) + shortfalls.sum()
+  claim every count in 0..=all.size {
+    is_within(shortfalls[..count].sum(), 2 * section_reach(section))
+  }
+
+  claim is_within(mended, section_reach(section))
+  claim 0 <= rules.section_shortfall(section, record) <= 2 * section_reach(section)
+  claim every each in all {
+    is_within(rules.loss_on(section, each, record).units, room(section))
+  }
+
+  earned_fits(section, record)
+  sum_fits(all, each => rules.earned(each, record), reach)
+  sum_fits(all, each => rules.shortfall(each, record), each => 2 * reach(each))
+  sum_fits(all, each => rules.earned(each, record) + rules.shortfall(each, record), reach)
+  prove all.sum(each => 2 * reach(each)) == 2 * all.sum(reach)
+  prove every count in 0..=all.size {
+    shortfalls[..count].sum() == all[..count].sum(each => rules.shortfall(each, record))
+  }
+
+  prove is_within(mended, section_reach(section))
+  capped_fits(section, all.sum(each => rules.earned(each, record)))
+  capped_fits(section, mended)
+  prove 0 <= rules.section_shortfall(section, record) <= 2 * section_reach(section)
+  prove every each in all {
+    is_within(rules.loss_on(section, each, record).units, room(section))
+  } by {
+    weighted_fits(
+      section,
+      min(rules.shortfall(each, record), rules.section_shortfall(section, record)),
+    )
+  }
+}

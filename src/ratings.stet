@@ -94,38 +94,27 @@ pub fn rate(definition: Definition, record: Record) -> Rating {
     invariant losses.map(loss => rules.loss_line(loss))
       == rules.losses(definition.sections[..at], record)
     invariant every loss in losses { loss.lost > 0 }
-
     invariant headroom.is_within(score.units, definition.sections[..at].sum(headroom.room))
 
     proof headroom.earned_fits(section, record)
     lines = section.characteristics.map(each => contribution(section, each, record))
-    proof headroom.sum_fits(
-      section.characteristics,
-      each => rules.earned(each, record),
-      headroom.reach,
-    )
-    prove every count in 0..=lines.size {
-      lines[..count].sum(line => line.points)
-        == section.characteristics[..count].sum(each => rules.earned(each, record))
-    }
-
+    points = lines.map(line => line.points)
+    proof headroom.total_fits(section, record, points)
     proof sum_scaled(lines, section.weight.units, line => line.points, line => line.weighted.units)
-    earned = lines.sum(line => line.points)
-    counted = section.capped(earned)
-    proof headroom.capped_fits(section, earned)
-    proof headroom.weighted_fits(section, counted)
-    proof headroom.weighted_fits(section, counted - earned)
     prove definition.sections[..at + 1].sum(headroom.room) <= definition.sections.sum(headroom.room)
+
+    earned = points.sum()
+    counted = section.capped(earned)
     score += section.weight * counted
-    losses.append(reasons.losses_in(section, lines.map(line => line.points), proof_only(record)))
+    losses.append(reasons.losses_in(section, points, proof_only(record)))
     contributions.append(lines)
 
     if counted != earned {
-      points = counted - earned
+      change = counted - earned
       adjustments.push(Adjustment {
         section: section.name,
-        points,
-        weighted: section.weight * points,
+        points: change,
+        weighted: section.weight * change,
       })
     }
   }

@@ -20,7 +20,7 @@ pub fn Reason.wording(self) -> Text {
   }
 }
 
-// `points` has what each of the section's characteristics earned.
+// `points` has what each of the section's characteristics earned in the record.
 pub fn losses_in(section: Section, points: [Int], record: ProofOnly<Record>) -> List<Loss> {
   require points.size == section.characteristics.size
   proved require headroom.section_fits(section)
@@ -28,38 +28,14 @@ pub fn losses_in(section: Section, points: [Int], record: ProofOnly<Record>) -> 
   claim never panics
   claim result.map(loss => rules.loss_line(loss)) == rules.section_losses(section, record)
 
-  spec all = section.characteristics
   proof headroom.earned_fits(section, record)
-  proof headroom.sum_fits(all, each => rules.earned(each, record), headroom.reach)
-  proof headroom.sum_fits(
-    all,
-    each => rules.shortfall(each, record),
-    each => 2 * headroom.reach(each),
-  )
-  proof headroom.sum_fits(
-    all,
-    each => rules.earned(each, record) + rules.shortfall(each, record),
-    headroom.reach,
-  )
-  prove all.sum(each => 2 * headroom.reach(each)) == 2 * all.sum(headroom.reach)
-  prove every count in 0..=points.size {
-    points[..count].sum() == all[..count].sum(each => rules.earned(each, record))
-  }
-
   shortfalls = List.filled_by(points.size, at => shortfall(section.characteristics[at], points[at]))
+  proof headroom.total_fits(section, record, points)
+  proof headroom.shortfalls_fit(section, record, shortfalls)
   earned = points.sum()
-  prove shortfalls == section.characteristics.map(each => rules.shortfall(each, record))
-  prove every count in 0..=points.size {
-    shortfalls[..count].sum() == all[..count].sum(each => rules.shortfall(each, record))
-  }
-
-  prove headroom.is_within(earned + shortfalls.sum(), headroom.section_reach(section))
-  proof headroom.capped_fits(section, earned)
-  proof headroom.capped_fits(section, earned + shortfalls.sum())
 
   // Points that the cap would have taken anyway, or that the floor gave back, weren't lost.
   section_loss = section.capped(earned + shortfalls.sum()) - section.capped(earned)
-
   prove section_loss == rules.section_shortfall(section, record)
 
   var losses = List<Loss>()
@@ -69,7 +45,6 @@ pub fn losses_in(section: Section, points: [Int], record: ProofOnly<Record>) -> 
         .map(each => rules.loss_on(section, each, record))
         .filter(line => line.units > 0)
 
-    proof headroom.weighted_fits(section, min(shortfalls[at], section_loss))
     lost = section.weight * min(shortfalls[at], section_loss)
     if lost > 0 {
       losses.push(Loss {
