@@ -7,6 +7,7 @@ SPEC.md leaves these open. Each has the answer that the package gives today.
 - **Does a cap apply before or after the weight?** Before. It's in the same whole points as the bands.
 - **What's the baseline?** Each characteristic has one. It's the best band's points, unless the card gives another.
 - **Are points lost if the cap would have taken them anyway?** No. A reason never shows more than its whole section lost after its cap, so a section at its cap gives no reasons.
+- **Are points lost in a section that's under its floor?** Yes, each up to what the whole section would gain if all its shortfalls were made up. Mending just one may then gain less than its reason shows, or nothing.
 - **Which of several knockouts decides the grade?** The first on the card, and not the harshest, since a knockout may force a grade that isn't on the scale.
 
 ## Rules that must always hold
@@ -26,7 +27,7 @@ SPEC.md leaves these open. Each has the answer that the package gives today.
 - A baseline above what any answer earns is refused.
 - Equal losses are in the card's order.
 - A knockout may raise a grade as well as lower it.
-- If a knockout lists texts for a field that's also scored, each of them has to be in a band.
+- If a knockout lists texts for a field that's also scored, by `one_of` or by `none_of`, each of them has to be in a band.
 - Bounds allow for an unanswered field turning out to be missing. Their list of grades may include one that no answers reach.
 - A card is refused if its weighted points could add up to more than about 460 trillion, either way from zero.
 - A `RecordError` names the field and never its value.

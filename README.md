@@ -67,21 +67,36 @@ demo/main.stet is a longer example.
 
 **Knockouts.** The first knockout that applies decides the grade, and leaves the score as it is. Text is compared exactly, so `:one_of(["KP"])` doesn't catch `"kp"`. If a field's spelling can't be trusted, knock out `:none_of` the values that you accept.
 
-**Reasons.** The knockouts that apply come first, and then the losses, from the largest down. A loss is how far a characteristic is under its `baseline`, which is its best band unless you give one, times the weight. It's never more than the section's score would gain if all of its shortfalls were made up. So a section at its cap gives no reasons, and losses rank what went wrong but needn't add up to anything.
+**Reasons.** The knockouts that apply come first, and then the losses, from the largest down. A loss is how far a characteristic is under its `baseline`, which is its best band unless you give one, times the weight. It's never more than the section's score would gain if all of its shortfalls were made up. So a section at its cap gives no reasons, and losses rank what went wrong but needn't add up to anything. In a section that's under its floor, mending one loss alone may gain less than it shows.
 
 ## What's proved
-For every card and record, if the call returns:
-- The listed contributions and adjustments add up exactly to the score.
-- The score is the weighted sum of the sections' points, each held to its cap and floor. Each characteristic is listed with the points of the band that its value is in, and a missing value with the card's points for missing.
-- The first knockout that applies decides the grade and is the first reason. If none applies, the score decides the grade.
-- Knockouts come before losses, and losses are positive and go from the largest down.
-- However a record is finished, its score is within its earlier bounds, and its grade is one of those listed.
-- `rate` refuses a record exactly when a field is unanswered or has a value that the card can't place, and `bounds` exactly when it has such a value.
+For every card and record:
 
-The claims are in scorecard.stet, proved.stet and on `Rating`, in the terms that src/rules.stet defines.
+**The score**
+- The listed contributions and adjustments add up exactly to the score, which is the weighted sum of the sections' points, each held to its cap and floor.
+- No value is in two bands. Each characteristic is listed once, under its own section, with its value and the label and points of the band that the value is in. A missing value is listed with no band, and the card's points for missing.
+- A section has an adjustment exactly when its cap or floor changed its points. What's listed under a section's name adds up to what it counts for, so it never passes the cap or the floor.
+
+**The grade and the reasons**
+- The first knockout that applies decides the grade and is the first reason. If none applies, the grade is that of the highest cutoff that the score reaches.
+- The reasons are every knockout that applies, in the card's order, and then every loss, from the largest down, with ties in the card's order. Each loss has its own section, field and wording, and the size that's given under Reasons above.
+- No loss blames a characteristic that earned its baseline, or is for more than it fell short, or for more than its section is under its cap. If reaching some baselines would raise the score, at least one loss is listed.
+
+**Bounds**
+- However a record is finished, its score is within its earlier bounds, and its grade is one of those listed. The bounds are the scores with the worst and the best points for each unanswered field.
+- A grade is listed, once, only if it belongs to a knockout that applies or is unanswered and that comes after none that applies, or if no knockout applies and a score within the bounds earns it. So a knockout that has settled the grade leaves only that grade, and a finished record's bounds are just its score and its grade.
+- `unanswered` has exactly the fields that the card uses and the record lacks. `finish` marks those as missing and changes nothing else, so any record that has bounds can then be rated.
+
+**Refusals**
+- `rate` refuses a record exactly when a field is unanswered or has a value that the card can't place, and `bounds` exactly when it has such a value.
+- A `Card` has the definition that it was given. Its sections and scored fields have different names, each characteristic's bands have different labels, its cutoffs fall, no weight is negative, and no floor is above its cap.
+- `Card(definition)`, `rate`, `bounds` and `finish` never overflow or panic, unless memory runs out.
+
+The claims are in scorecard.stet, proved.stet and on `Rating`, in the terms that src/rules.stet and src/headroom.stet define. They start from a `Definition` and a `Record`, and stop at a `Rating` or a `Bounds`.
 
 ## What's only tested
-- Which losses are listed, their sizes and the order of ties, and that some record reaches each bound. These are compared with a plain model on thousands of random cards.
-- Which section each adjustment is listed under, the labels on each line, and any knockouts listed after the first.
-- Which definitions are refused, `finish`, the list of unanswered fields, the statement and the JSON.
-- That scoring never overflows or panics. A card whose scores could be too large is refused when it's made, and the arithmetic is also checked at run time.
+These are tested by examples, and against a plain model (tests/plain.tests) on random cards that have every form of band and knockout, and their own scales of grades.
+- That a sound definition is accepted, and the checks on a definition that aren't listed above, such as that each band and knockout can apply and that a baseline is within reach.
+- That some real answers reach each bound, and the order of `grades` and `unanswered`.
+- Which error a refusal gives, and its wording.
+- Reading and writing JSON, and the statement. These aren't proved not to panic.
