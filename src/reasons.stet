@@ -73,6 +73,15 @@ pub fn rank(knockouts: [Knockout], take losses: List<Loss>) -> List<Reason> {
     rules.losses_among(result),
     (old losses).map(loss => rules.loss_line(loss)),
   )
+  claim every j in 0..result.size {
+    every i in 0..j { may_precede(result[i], result[j]) }
+  }
+
+  claim if every loss in old losses { loss.lost > 0 } {
+    every reason in result {
+      if reason is :loss(loss) { loss.lost > 0 }
+    }
+  }
 
   losses.sort_with((a, b) => a.lost > b.lost)
   proof sorting_keeps_losses(losses, old losses)
