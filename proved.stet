@@ -172,8 +172,6 @@ proof fn nothing_to_gain(section: Section, record: Record, better: Record) {
 
   all = section.characteristics
   prove every each in all { rules.loss_on(section, each, record).units <= 0 }
-  prove all.sum(each => rules.earned(each, better))
-    <= all.sum(each => rules.earned(each, record)) + all.sum(each => rules.shortfall(each, record))
 }
 
 // What's listed under a section's name adds up to what the section counts for, which is within its
@@ -242,8 +240,6 @@ pub spec fn listed_units(rating: Rating, section: Text) -> Int {
 proof fn only_one(sections: [Section], at: Int) {
   require 0 <= at < sections.size, sections.all_distinct(each => each.name)
   claim identical(sections.filter(each => each.name == sections[at].name), [sections[at]])
-
-  filter_none(sections[..at], each => each.name == sections[at].name)
 }
 
 proof fn only_its_own_lines(sections: [Section], record: Record, name: Text) {

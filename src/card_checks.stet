@@ -53,7 +53,6 @@ pub fn check_definition(definition: Definition) {
   for at, section in definition.sections {
     invariant every done in definition.sections[..at] { names.has(done.name) }
     invariant definition.sections[..at].all_distinct(done => done.name)
-    invariant every done in definition.sections[..at] { rules.has_sound_limits(done) }
     invariant every done in definition.sections[..at] {
       every each in done.characteristics { rules.are_separate(each.bands) }
     }

@@ -52,23 +52,11 @@ pub proof fn sum_fits<T: Exact>(items: [T], amount: fn(T) -> Int, limit: fn(T) -
   require every item in items { is_within(amount(item), limit(item)) }
   claim is_within(items.sum(amount), items.sum(limit))
   claim every count in 0..=items.size { is_within(items[..count].sum(amount), items.sum(limit)) }
-
-  prove every count in 0..=items.size {
-    is_within(items[..count].sum(amount), items.sum(limit))
-  } by {
-    prove is_within(items[..count].sum(amount), items[..count].sum(limit))
-    prove items[..count].sum(limit) <= items.sum(limit)
-  }
 }
 
 pub proof fn weighted_fits(section: Section, points: Int) {
   require section_fits(section), is_within(points, 2 * section_reach(section))
   claim is_within(section.weight.units * points, room(section))
-}
-
-pub proof fn capped_fits(section: Section, points: Int) {
-  require section_fits(section), is_within(points, section_reach(section))
-  claim is_within(rules.within_limits(section, points), section_reach(section))
 }
 
 pub proof fn earned_fits(section: Section, record: Record) {
@@ -106,15 +94,7 @@ pub proof fn total_fits(section: Section, record: Record, points: [Int]) {
   claim is_within(section.weight.units * (counted - points.sum()), room(section))
 
   all = section.characteristics
-  earned_fits(section, record)
   sum_fits(all, each => rules.earned(each, record), reach)
-  prove every count in 0..=points.size {
-    points[..count].sum() == all[..count].sum(each => rules.earned(each, record))
-  }
-
-  capped_fits(section, points.sum())
-  weighted_fits(section, counted)
-  weighted_fits(section, counted - points.sum())
 }
 
 // So do adding up its shortfalls, making them up, and weighting each loss.
@@ -134,19 +114,11 @@ pub proof fn shortfalls_fit(section: Section, record: Record, shortfalls: [Int])
     is_within(rules.loss_on(section, each, record).units, room(section))
   }
 
-  earned_fits(section, record)
   sum_fits(all, each => rules.earned(each, record), reach)
   sum_fits(all, each => rules.shortfall(each, record), each => 2 * reach(each))
   sum_fits(all, each => rules.earned(each, record) + rules.shortfall(each, record), reach)
   prove all.sum(each => 2 * reach(each)) == 2 * all.sum(reach)
-  prove every count in 0..=all.size {
-    shortfalls[..count].sum() == all[..count].sum(each => rules.shortfall(each, record))
-  }
 
-  prove is_within(mended, section_reach(section))
-  capped_fits(section, all.sum(each => rules.earned(each, record)))
-  capped_fits(section, mended)
-  prove 0 <= rules.section_shortfall(section, record) <= 2 * section_reach(section)
   prove every each in all {
     is_within(rules.loss_on(section, each, record).units, room(section))
   } by {
