@@ -1,5 +1,5 @@
 import json
-import scorecard { Card, Record }
+import scorecard { Card, Knockout, Record }
 import ./suppliers
 
 const small_card = `
@@ -64,6 +64,19 @@ test "a record's null is missing, and its other values keep their kinds" {
 test "a record can't answer a field twice, or with a number that's too large" {
   text = each(`{"a": true, "a": false}`, `{"a": 1e999}`)
   expect json.decode<Record>(text) fails json.Error { path: "a", .. }
+}
+
+test "a NaN can't get past a knockout by being saved as JSON and read back" {
+  var definition = suppliers.definition()
+  definition.knockouts.push(Knockout {
+    field: "tax_id",
+    if_missing: true,
+    grade: "F",
+    reason: "No id",
+  })
+
+  saved = json.encode(suppliers.record([("tax_id", :number(F64.nan()))]))
+  expect Card(definition).rate(json.decode<Record>(saved)) fails :not_finite("tax_id")
 }
 
 test "a rating is written with all of its lines" {
