@@ -1,5 +1,5 @@
 import json
-import scorecard { Card, Knockout, Record }
+import scorecard { Card, Knockout, Record, Value }
 import ./suppliers
 
 const small_card = `
@@ -64,6 +64,25 @@ test "a record's null is missing, and its other values keep their kinds" {
 test "a record can't answer a field twice, or with a number that's too large" {
   text = each(`{"a": true, "a": false}`, `{"a": 1e999}`)
   expect json.decode<Record>(text) fails json.Error { path: "a", .. }
+}
+
+fn expect_reads_back(value: Value) {
+  back = json.decode<Record>(json.encode(Record.of_pairs([("a", value)])))["a"]
+  if value is :number(number) and number.is_nan() {
+    expect back is :number(other) and other.is_nan()
+  } else {
+    expect back == value
+  }
+}
+
+test "any value is read back as it was written" (value: Value) { expect_reads_back(value) }
+
+test "no value is read back as another kind that's spelled like it" {
+  word = each("NaN", "Infinity", "-Infinity", "null", "true", "1", "", `{"not_finite":"NaN"}`)
+  expect_reads_back(:text(word))
+
+  number = each(F64.nan(), F64.infinity(), -F64.infinity(), F64.max_value(), 5e-324, 1.0)
+  expect_reads_back(:number(number))
 }
 
 test "a NaN can't get past a knockout by being saved as JSON and read back" {
