@@ -6,11 +6,15 @@ import ./rules
 // What a record says about one field. `missing` is an answer: there's no value to be had.
 pub type Value = number(F64) | text(Text) | flag(Bool) | missing
 
+// JSON has no NaN or infinity, and the usual string for one would be read back as a text.
+data NotFinite is Json { not_finite: F64 } where not not_finite.is_finite()
+
 // In JSON a value is a plain number, string or Boolean, and null is a missing one.
 pub Value is StandIn {
   fn stand_in(self) -> RawJson {
     match self {
-      :number(number) => json.encode_raw(number)
+      :number(number) if number.is_finite() => json.encode_raw(number)
+      :number(number) => json.encode_raw(NotFinite { not_finite: number })
       :text(text) => json.encode_raw(text)
       :flag(flag) => json.encode_raw(flag)
       :missing => json.encode_raw(json.Tree.null)
@@ -23,7 +27,8 @@ pub Value is StandIn {
     if raw.text() == "null" { return :missing }
     if json.unquote(raw.text()) is some(text) { return :text(text) }
     if json.try_decode<Bool>(raw.text()) is some(flag) { return :flag(flag) }
-    :number(try json.try_decode<F64>(raw.text()))
+    if json.try_decode<F64>(raw.text()) is some(number) { return :number(number) }
+    :number(try json.try_decode<NotFinite>(raw.text())?.not_finite)
   }
 }
 

@@ -85,6 +85,13 @@ test "no value is read back as another kind that's spelled like it" {
   expect_reads_back(:number(number))
 }
 
+test "a number that isn't finite is written as an object, which can't hold any other" {
+  expect json.encode(Value.number(-F64.infinity())) == `{"not_finite":"-Infinity"}`
+
+  text = each(`{"a": {"not_finite": 1}}`, `{"a": {"not_finite": "1"}}`, `{"a": {}}`)
+  expect json.decode<Record>(text) fails json.Error { path: "a", .. }
+}
+
 test "a NaN can't get past a knockout by being saved as JSON and read back" {
   var definition = suppliers.definition()
   definition.knockouts.push(Knockout {
