@@ -40,3 +40,11 @@ test "a statement with no knockout gives one grade, and shows a false flag" {
   expect statement.lines()[0] == "Grade A, with a score of 80"
   expect statement.lines()[4].words().list() == ["Delivery", "tracking", "no", "no", "0", "0"]
 }
+
+test "a long text isn't paid for again on every row" {
+  var definition = suppliers.definition()
+  definition.sections[1].characteristics[0].bands = [Band("any", :none_of([]), 0)]
+  text = "x".repeat(10_000)
+  size = Card(definition).rate(suppliers.record([("audit", :text(text))])).statement().size
+  expect size < 2 * text.size
+}
