@@ -1,6 +1,13 @@
 import scorecard { Band, Card }
 import ./suppliers
 
+// The statement for a record whose text is in a band of its own.
+fn statement_with(text: Str) -> Text {
+  var definition = suppliers.definition()
+  definition.sections[1].characteristics[0].bands = [Band("any", :none_of([]), 0)]
+  Card(definition).rate(suppliers.record([("audit", :text(text))])).statement()
+}
+
 test "a statement has every line of the score, and then the reasons" {
   record = suppliers.record([
     ("audit", :text("failed")),
@@ -28,10 +35,7 @@ test "a statement has every line of the score, and then the reasons" {
 }
 
 test "a record's text can't forge a line" {
-  var definition = suppliers.definition()
-  definition.sections[1].characteristics[0].bands = [Band("any", :none_of([]), 0)]
-  statement =
-    Card(definition).rate(suppliers.record([("audit", :text("x\nScore 100"))])).statement()
+  statement = statement_with("x\nScore 100")
   expect statement.lines().count(line => line.starts_with("Score")) == 1
 }
 
@@ -42,9 +46,26 @@ test "a statement with no knockout gives one grade, and shows a false flag" {
 }
 
 test "a long text isn't paid for again on every row" {
-  var definition = suppliers.definition()
-  definition.sections[1].characteristics[0].bands = [Band("any", :none_of([]), 0)]
   text = "x".repeat(10_000)
-  size = Card(definition).rate(suppliers.record([("audit", :text(text))])).statement().size
-  expect size < 2 * text.size
+  expect statement_with(text).size < 2 * text.size
+}
+
+fn expect_same_layout(text: Str) {
+  usual = statement_with("gold").lines()
+  lines = statement_with(text).lines()
+  expect lines.size == usual.size
+  for at, line in lines {
+    // A character may be two columns wide.
+    expect line.char_count() <= usual[at].char_count() + 2 * 80
+    expect line.words().last() == usual[at].words().last()
+  }
+}
+
+test "no text in a record adds a line, or much to any line" (text: Text, times: u8) {
+  expect_same_layout(text.repeat(times))
+}
+
+test "nor does a long run of wide, unseen or unprintable characters" {
+  piece = each("x", " ", "\n", "\t", "\u{2028}", "\u{4e2d}", "\u{301}", "\u{200b}", "\u{1100}")
+  expect_same_layout(piece.repeat(5000))
 }
