@@ -31,4 +31,5 @@ SPEC.md leaves these open. Each has the answer that the package gives today.
 - Bounds allow for an unanswered field turning out to be missing. Their list of grades may include one that no answers reach.
 - A card is refused if its weighted points could add up to more than about 460 trillion, either way from zero.
 - A record that's written as JSON is read back with the same values. A NaN or an infinity is written as, for example, `{"not_finite": "NaN"}`, so it's still refused afterward.
+- A statement shows the first 80 characters of a longer text, and then `…`. The rating and its JSON have all of it.
 - A `RecordError` names the field and never its value.

@@ -6,6 +6,10 @@ import ./definitions { Score }
 import ./ratings { Rating }
 import ./reasons { Reason }
 
+// Every row is padded to the widest value. This counts characters and not columns, since
+// format_table gives a width to control characters.
+const max_value_chars = 80
+
 pub fn write(rating: Rating) -> Text {
   var text = "Grade {rating.grade}, with a score of {plain(rating.score)}"
   if rating.grade != rating.grade_by_points {
@@ -53,10 +57,15 @@ fn effect(reason: Reason) -> Text {
 fn shown(value: Value) -> Text {
   match value {
     :number(number) => "{number}"
-    :text(text) => text
+    :text(text) => shortened(text)
     :flag(flag) => if flag { "yes" } else { "no" }
     :missing => ""
   }
+}
+
+fn shortened(text: Str) -> Text {
+  start = text.first_chars(max_value_chars)
+  if start.size == text.size { text } else { "{start}…" }
 }
 
 fn plain(score: Score) -> Text { score.text().without_trailing_zeros() }

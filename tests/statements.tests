@@ -50,6 +50,12 @@ test "a long text isn't paid for again on every row" {
   expect statement_with(text).size < 2 * text.size
 }
 
+test "a text is shown whole up to 80 characters, and a cut is marked" {
+  longest = "é".repeat(80)
+  expect statement_with(longest).contains(" {longest} ")
+  expect statement_with("{longest}x").contains(" {longest}… ")
+}
+
 fn expect_same_layout(text: Str) {
   usual = statement_with("gold").lines()
   lines = statement_with(text).lines()
