@@ -34,3 +34,40 @@ test "a knockout can list all the texts of a long band" {
   expect card.rate(record("119999.example")).grade == "F"
   expect card.rate(record("120000.example")).score == 5
 }
+
+// The same texts, shared out among some number of bands or knockouts.
+fn shares(parts: Int) -> List<List<Text>> {
+  List.filled_by(parts, at => domains(at * (count / parts), count / parts))
+}
+
+fn bands_of(lists: [List<Text>]) -> List<Band> {
+  List.filled_by(lists.size, at => Band("band {at}", :one_of(lists[at]), 1))
+}
+
+test "a card is made and used in time, however its texts are shared out" {
+  var bands = bands_of(shares(each(1, count)))
+  bands.insert(0, Band("other", :none_of(domains(0, count)), 5))
+  card = Card(definition(bands, shares(each(1, count)).map(texts => banning(texts))))
+  expect card.rate(record("119999.example")).grade == "F"
+  expect card.bounds(Record()).grades == ["F", "C"]
+}
+
+test "a slip at the end of a long card is found in time" {
+  bands = bands_of(shares(count))
+  expect Card(
+    definition(bands + [Band("other", :none_of(domains(0, count - 1)), 5)])
+  ) fails :overlapping_bands("domain", "band 119999", "other")
+  expect Card(definition(bands, [banning(domains(1, count))])) fails :unusable_knockout("domain")
+}
+
+test "a card with many fields, and a knockout on each, is made and used in time" {
+  var wide = definition([Band("any", :none_of([]), 1)])
+  first = copy wide.sections[0].characteristics[0]
+  for field in domains(0, count) {
+    wide.sections[0].characteristics.push(Characteristic { ..first, field })
+    wide.knockouts.push(Knockout { ..banning(["x"]), field })
+  }
+
+  card = Card(wide)
+  expect card.rate(card.finish(Record())).reasons.size == count + 1
+}
