@@ -1,6 +1,7 @@
 // Refuses a definition that's ambiguous, or has a part that could never apply.
 
-import ./conditions { Condition, Kind }
+import ./conditions { Condition, Kind, Value }
+import ./coverage { Coverage }
 import ./definitions { Band, Characteristic, Definition, Grade, Knockout, Section }
 import ./headroom
 import ./rules
@@ -101,17 +102,38 @@ fn check_bands(characteristic: Characteristic) {
 
   field = characteristic.field
   first = characteristic.bands.first() else fail CardError.no_bands(field)
+  var labels = Set<Text>(), covered = Coverage()
   for at, band in characteristic.bands {
-    invariant every done in characteristic.bands[..at] { rules.has_finite_edges(done.when) }
+    invariant rules.are_separate(characteristic.bands[..at])
+    invariant every done in characteristic.bands[..at] { labels.has(done.label) }
+    invariant every done in characteristic.bands[..at] {
+      every value: Value {
+        if rules.meets(value, done.when) { covered.has(value) }
+      }
+    }
 
     if not band.when.is_usable() { fail CardError.unusable_band(field, band.label) }
     if band.when.kind() != first.when.kind() { fail CardError.mixed_kinds(field) }
+    if labels.has(band.label) { fail CardError.duplicate_band(field, band.label) }
 
-    for earlier in characteristic.bands[..at] {
-      if earlier.label == band.label { fail CardError.duplicate_band(field, band.label) }
-      if earlier.when.overlaps(band.when) {
-        fail CardError.overlapping_bands(field, earlier.label, band.label)
-      }
+    // The earlier bands are only gone through one by one to say which of them overlaps.
+    if covered.overlaps(band.when) { check_apart(field, characteristic.bands[..at], band) }
+
+    labels.add(band.label)
+    covered.add(band.when)
+  }
+}
+
+fn check_apart(field: Str, others: [Band], band: Band) {
+  claim if succeeds {
+    every other in others { rules.are_apart(other.when, band.when) }
+  }
+
+  var matched = Coverage()
+  matched.add(band.when)
+  for other in others {
+    if matched.overlaps(other.when) {
+      fail CardError.overlapping_bands(field, other.label, band.label)
     }
   }
 }
@@ -129,7 +151,16 @@ fn check_baseline(characteristic: Characteristic) {
 
 // A knockout that can't apply is a slip that would let the records it's meant for through.
 fn check_knockouts(definition: Definition) {
-  var kinds = Map<Text, Kind>()
+  var kinds = Map<Text, Kind>(), banded = Map<Text, Coverage>()
+  for section in definition.sections {
+    for characteristic in section.characteristics {
+      for band in characteristic.bands {
+        kinds[characteristic.field] = band.when.kind()
+        banded.get_or_insert(characteristic.field, Coverage()).add(band.when)
+      }
+    }
+  }
+
   for knockout in definition.knockouts {
     field = knockout.field
     when = knockout.when else {
@@ -139,27 +170,15 @@ fn check_knockouts(definition: Definition) {
 
     if not when.is_usable() { fail CardError.unusable_knockout(field) }
     if kinds.get_or_insert(field, when.kind()) != when.kind() { fail CardError.mixed_kinds(field) }
-
-    for section in definition.sections {
-      if section.characteristics.first_where(each => each.field == field) is some(characteristic) {
-        check_within_bands(when, characteristic)
-      }
-    }
+    if banded.get(field) is some(covered) { check_within_bands(field, when, covered) }
   }
 }
 
-fn check_within_bands(when: Condition, characteristic: Characteristic) {
-  bands = characteristic.bands
-  if bands.any(band => band.when.kind() != when.kind()) {
-    fail CardError.mixed_kinds(characteristic.field)
-  }
-
+fn check_within_bands(field: Str, when: Condition, covered: Coverage) {
   // One misspelled text lets through records that should be knocked out, or the other way round.
-  is_misspelled = when is :one_of(texts) | :none_of(texts)
-    and texts.any(text => characteristic.band_for(:text(text)) is none)
-  if is_misspelled or not bands.any(band => band.when.overlaps(when)) {
-    fail CardError.unusable_knockout(characteristic.field)
-  }
+  is_misspelled =
+    when is :one_of(texts) | :none_of(texts) and texts.any(text => not covered.has_text(text))
+  if is_misspelled or not covered.overlaps(when) { fail CardError.unusable_knockout(field) }
 }
 
 fn check_grades(grades: [Grade]) {

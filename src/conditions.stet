@@ -88,29 +88,11 @@ internal fn Condition.is_usable(self) -> Bool {
   }
 }
 
-// Whether some value matches both. Both have to be usable.
-internal fn Condition.overlaps(self, other: Condition) -> Bool {
-  claim if rules.has_finite_edges(self) and rules.has_finite_edges(other) {
-    result or rules.are_apart(self, other)
-  }
+// Whether some number is in both. Both have to be usable.
+internal fn Range.overlaps(self, other: Range) -> Bool {
+  claim result or every number: F64 { not (@has(number) and other.has(number)) }
 
-  match self {
-    :range(a) => other is :range(b) and a.least() <= b.greatest() and b.least() <= a.greatest()
-    :one_of(texts) => other.matches_any_text(texts)
-    :none_of(_) => other is :none_of(_) or (other is :one_of(texts) and @matches_any_text(texts))
-    :flag(a) => other is :flag(b) and a == b
-  }
-}
-
-// It goes by a Set, since a band may list thousands of codes.
-fn Condition.matches_any_text(self, texts: [Text]) -> Bool {
-  claim result or every text in texts { not rules.meets(:text(text), self) }
-
-  match self {
-    :one_of(listed) => Set.of(listed).has_any(Set.of(texts))
-    :none_of(listed) => not Set.of(listed).has_all(Set.of(texts))
-    :range(_) | :flag(_) => false
-  }
+  not (@least() > other.greatest() or other.least() > @greatest())
 }
 
 fn Range.has(self, number: F64) -> Bool {

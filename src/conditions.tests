@@ -1,3 +1,5 @@
+import ./coverage { Coverage }
+
 test "each edge of a range includes or excludes its own number" {
   half_open = Condition.range(Range { at_least: 80.0, below: 95.0 })
   expect [79.9, 80.0, 94.9, 95.0].map(n => half_open.matches(:number(n)))
@@ -65,8 +67,10 @@ test "is_usable and overlaps agree with a search for a value" {
 
   usable = conditions.filter(condition => condition.is_usable())
   for a in usable {
+    var covered = Coverage()
+    covered.add(a)
     for b in usable {
-      expect a.overlaps(b) == values.any(value => a.matches(value) and b.matches(value))
+      expect covered.overlaps(b) == values.any(value => a.matches(value) and b.matches(value))
     }
   }
 }
