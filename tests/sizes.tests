@@ -1,7 +1,7 @@
-// Cards that list as many texts as real lists of domains or postcodes have. The work has to grow
-// with the card's size, since comparing every pair would run past a test's time limit.
+// Cards that are as long as real lists of domains or postcodes. The work has to grow with the
+// card's size, since comparing every pair would run past a test's time limit.
 
-import scorecard { Band, Card, Characteristic, Definition, Knockout, Record, Section }
+import scorecard { Band, Card, Characteristic, Definition, Knockout, Range, Record, Section }
 
 const count = 120_000
 
@@ -70,4 +70,16 @@ test "a card with many fields, and a knockout on each, is made and used in time"
 
   card = Card(wide)
   expect card.rate(card.finish(Record())).reasons.size == count + 1
+}
+
+// Each has ten numbers, and a gap of ten after it.
+fn blocks() -> List<Band> {
+  List.filled_by(count, at => {
+    Band("block {at}", :range(Range { at_least: F64(20 * at), below: F64(20 * at + 10) }), at)
+  })
+}
+
+test "a card can have a band for each of many blocks of numbers" {
+  card = Card(definition(blocks()))
+  expect card.rate(Record.of_pairs([("domain", :number(2_399_985.0))])).score == 119_999
 }
