@@ -1,7 +1,10 @@
 // Cards that are as long as real lists of domains or postcodes. The work has to grow with the
 // card's size, since comparing every pair would run past a test's time limit.
 
-import scorecard { Band, Card, Characteristic, Definition, Knockout, Range, Record, Section }
+import random
+import scorecard {
+  Band, Card, Characteristic, Definition, Grade, Knockout, Range, Record, Score, Section,
+}
 
 const count = 120_000
 
@@ -82,4 +85,32 @@ fn blocks() -> List<Band> {
 test "a card can have a band for each of many blocks of numbers" {
   card = Card(definition(blocks()))
   expect card.rate(Record.of_pairs([("domain", :number(2_399_985.0))])).score == 119_999
+}
+
+test "many bands of numbers are checked in time, in any order and with any slip" {
+  var bands = blocks(), rng = random.new(10)
+  if each(true, false) { bands.reverse() } else { rng.shuffle(edit bands) }
+
+  knockouts = bands.map(band => Knockout { ..banning([]), when: band.when })
+  card = Card(definition(bands, knockouts))
+  expect card.rate(Record.of_pairs([("domain", :number(25.0))])).grade == "F"
+
+  in_gap = Knockout { ..banning([]), when: :range(Range { at_least: 1010.0, below: 1020.0 }) }
+  expect Card(definition(bands, knockouts + [in_gap])) fails :unusable_knockout("domain")
+
+  touching = Band("gap", :range(Range { at_least: 1010.0, at_most: 1020.0 }), 0)
+  expect Card(definition(bands + [touching])) fails :overlapping_bands("domain", "block 51", "gap")
+}
+
+test "bounds list many grades in time" {
+  var graded = definition([Band("any", :none_of([]), count)])
+  names = domains(0, 2 * count)
+  graded.knockouts =
+    names[..count].map(grade => Knockout { ..banning([]), when: none, if_missing: true, grade })
+  graded.grades = List.filled_by(count, at => Grade {
+    name: names[count + at],
+    at_least: Score.units(count - at),
+  })
+
+  expect Card(graded).bounds(Record()).grades == names + ["C"]
 }
