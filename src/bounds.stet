@@ -103,7 +103,7 @@ fn possible_grades(
   claim every name in result { rules.is_open(name, definition, record, lowest, highest) }
   claim result.all_distinct(name => name)
 
-  var grades = List<Text>()
+  var grades = Set<Text>()
   for at, knockout in definition.knockouts {
     invariant rules.none_knocks_out(definition.knockouts[..at], record)
     invariant every done in definition.knockouts[..at] {
@@ -111,11 +111,11 @@ fn possible_grades(
     }
 
     if not record.has(knockout.field) {
-      grades.push_unique(knockout.grade)
+      grades.add(knockout.grade)
     } else if records.is_knocked_out(knockout, record) {
       // Nothing after this knockout can decide the grade.
-      grades.push_unique(knockout.grade)
-      return grades
+      grades.add(knockout.grade)
+      return grades.keys()
     }
   }
 
@@ -125,9 +125,9 @@ fn possible_grades(
       if lowest < done.at_least <= highest { grades.has(done.name) }
     }
 
-    if lowest < grade.at_least <= highest { grades.push_unique(grade.name) }
+    if lowest < grade.at_least <= highest { grades.add(grade.name) }
   }
 
-  grades.push_unique(definition.grade_for(lowest))
-  grades
+  grades.add(definition.grade_for(lowest))
+  grades.keys()
 }

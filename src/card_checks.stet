@@ -1,10 +1,11 @@
 // Refuses a definition that's ambiguous, or has a part that could never apply.
 
-import ./conditions { Condition, Kind, Value }
+import ./conditions { Condition, Kind }
 import ./coverage { Coverage }
 import ./definitions { Band, Characteristic, Definition, Grade, Knockout, Section }
 import ./headroom
 import ./rules
+import ./spans { Span }
 
 pub type CardError =
   | duplicate_section(Text)
@@ -102,39 +103,21 @@ fn check_bands(characteristic: Characteristic) {
 
   field = characteristic.field
   first = characteristic.bands.first() else fail CardError.no_bands(field)
-  var labels = Set<Text>(), covered = Coverage()
+  var labels = Set<Text>()
   for at, band in characteristic.bands {
-    invariant rules.are_separate(characteristic.bands[..at])
+    invariant characteristic.bands[..at].all_distinct(done => done.label)
     invariant every done in characteristic.bands[..at] { labels.has(done.label) }
-    invariant every done in characteristic.bands[..at] {
-      every value: Value {
-        if rules.meets(value, done.when) { covered.has(value) }
-      }
-    }
+    invariant every done in characteristic.bands[..at] { done.when.is_usable() }
 
     if not band.when.is_usable() { fail CardError.unusable_band(field, band.label) }
     if band.when.kind() != first.when.kind() { fail CardError.mixed_kinds(field) }
     if labels.has(band.label) { fail CardError.duplicate_band(field, band.label) }
-
-    // The earlier bands are only gone through one by one to say which of them overlaps.
-    if covered.overlaps(band.when) { check_apart(field, characteristic.bands[..at], band) }
-
     labels.add(band.label)
-    covered.add(band.when)
-  }
-}
-
-fn check_apart(field: Str, others: [Band], band: Band) {
-  claim if succeeds {
-    every other in others { rules.are_apart(other.when, band.when) }
   }
 
-  var matched = Coverage()
-  matched.add(band.when)
-  for other in others {
-    if matched.overlaps(other.when) {
-      fail CardError.overlapping_bands(field, other.label, band.label)
-    }
+  bands = characteristic.bands
+  if (spans.find_overlap(bands) else coverage.find_overlap(bands)) is some((earlier, later)) {
+    fail CardError.overlapping_bands(field, bands[earlier].label, bands[later].label)
   }
 }
 
@@ -149,14 +132,23 @@ fn check_baseline(characteristic: Characteristic) {
   }
 }
 
+// The values that a characteristic has a band for.
+data Banded { covered: Coverage, numbers: List<Span> }
+
 // A knockout that can't apply is a slip that would let the records it's meant for through.
 fn check_knockouts(definition: Definition) {
-  var kinds = Map<Text, Kind>(), banded = Map<Text, Coverage>()
+  var kinds = Map<Text, Kind>(), banded = Map<Text, Banded>()
   for section in definition.sections {
     for characteristic in section.characteristics {
+      var covered = Coverage()
       for band in characteristic.bands {
         kinds[characteristic.field] = band.when.kind()
-        banded.get_or_insert(characteristic.field, Coverage()).add(band.when)
+        covered.add(band.when)
+      }
+
+      banded[characteristic.field] = Banded {
+        covered,
+        numbers: spans.ascending(characteristic.bands),
       }
     }
   }
@@ -170,15 +162,19 @@ fn check_knockouts(definition: Definition) {
 
     if not when.is_usable() { fail CardError.unusable_knockout(field) }
     if kinds.get_or_insert(field, when.kind()) != when.kind() { fail CardError.mixed_kinds(field) }
-    if banded.get(field) is some(covered) { check_within_bands(field, when, covered) }
+    if banded.get(field) is some(values) and not is_within_bands(when, values) {
+      fail CardError.unusable_knockout(field)
+    }
   }
 }
 
-fn check_within_bands(field: Str, when: Condition, covered: Coverage) {
+fn is_within_bands(when: Condition, banded: Banded) -> Bool {
+  if when is :range(range) { return spans.any_overlaps(banded.numbers, range) }
+
   // One misspelled text lets through records that should be knocked out, or the other way round.
-  is_misspelled =
-    when is :one_of(texts) | :none_of(texts) and texts.any(text => not covered.has_text(text))
-  if is_misspelled or not covered.overlaps(when) { fail CardError.unusable_knockout(field) }
+  is_misspelled = when is :one_of(texts) | :none_of(texts)
+    and texts.any(text => not banded.covered.has_text(text))
+  not is_misspelled and banded.covered.overlaps(when)
 }
 
 fn check_grades(grades: [Grade]) {

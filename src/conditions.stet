@@ -88,13 +88,6 @@ internal fn Condition.is_usable(self) -> Bool {
   }
 }
 
-// Whether some number is in both. Both have to be usable.
-internal fn Range.overlaps(self, other: Range) -> Bool {
-  claim result or every number: F64 { not (@has(number) and other.has(number)) }
-
-  not (@least() > other.greatest() or other.least() > @greatest())
-}
-
 fn Range.has(self, number: F64) -> Bool {
   if @at_least is some(edge) and number < edge { return false }
   if @above is some(edge) and number <= edge { return false }
@@ -108,7 +101,7 @@ fn Range.has_finite_edges(self) -> Bool {
 }
 
 // The least finite number that the lower edges allow, or infinity if there's none.
-fn Range.least(self) -> F64 {
+internal fn Range.least(self) -> F64 {
   claim every number: F64 {
     if @has(number) { not (result > number) }
   }
@@ -117,7 +110,7 @@ fn Range.least(self) -> F64 {
   if @above is some(edge) and edge >= least { edge.nextafter(F64.infinity()) } else { least }
 }
 
-fn Range.greatest(self) -> F64 {
+internal fn Range.greatest(self) -> F64 {
   claim every number: F64 {
     if @has(number) { not (result < number) }
   }

@@ -1,4 +1,6 @@
 import ./coverage { Coverage }
+import ./definitions { Band }
+import ./spans
 
 test "each edge of a range includes or excludes its own number" {
   half_open = Condition.range(Range { at_least: 80.0, below: 95.0 })
@@ -70,7 +72,16 @@ test "is_usable and overlaps agree with a search for a value" {
     var covered = Coverage()
     covered.add(a)
     for b in usable {
-      expect covered.overlaps(b) == values.any(value => a.matches(value) and b.matches(value))
+      is_shared = values.any(value => a.matches(value) and b.matches(value))
+      bands = [Band("a", a, 0), Band("b", b, 0)]
+      expected: (Size, Size)? = if is_shared { (0, 1) } else { none }
+      expect (spans.find_overlap(bands) else coverage.find_overlap(bands)) == expected
+
+      if b is :range(range) {
+        expect spans.any_overlaps(spans.ascending(bands[..1]), range) == is_shared
+      } else {
+        expect covered.overlaps(b) == is_shared
+      }
     }
   }
 }
