@@ -41,19 +41,51 @@ fn last_amount(line: Str) -> Score {
   Score.read(word) else panic("the line ends with an amount")
 }
 
+// The cells that aren't empty.
+fn cells(row: Str) -> List<Text> {
+  var found = List<Text>()
+  for cell in row.split_text("  ") {
+    if not cell.is_blank() { found.push(cell.trim()) }
+  }
+
+  found
+}
+
+fn expect_faithful_row(row: Str, line: Contribution) {
+  var found = cells(row)
+  match line.value {
+    :missing | :text("") => {}
+    :number(number) => expect found.remove(2).to_float() == number
+    :text(text) => expect found.remove(2) == text
+    :flag(flag) => expect found.remove(2) == if flag { "yes" } else { "no" }
+  }
+
+  expected: List<Text> = [line.section, line.field, line.band else "missing", "{line.points}"]
+  expect found[..found.size - 1] == expected
+  expect last_amount(row) == line.weighted
+}
+
 fn expect_faithful_statement(rating: Rating) {
   statement = rating.statement()
   lines = statement.lines()
-  expect lines[0].starts_with("Grade {rating.grade}, with a score of ")
-  expect lines[0].ends_with("by points)") == (rating.grade != rating.grade_by_points)
+  (headline, aside) = lines[0].cut_text(" (")
+  expect headline.starts_with("Grade {rating.grade}, with a score of ")
+  expect last_amount(headline) == rating.score
+  if rating.grade == rating.grade_by_points {
+    expect aside is none
+  } else {
+    expect aside == "grade {rating.grade_by_points} by points)"
+  }
 
   rows = lines.filter(line => line.starts_with("section "))
   expect rows.size == rating.contributions.size + rating.adjustments.size
   expect rows.sum(row => last_amount(row)) == rating.score
   expect last_amount(lines[3 + rows.size]) == rating.score
+  for at, line in rating.contributions { expect_faithful_row(rows[at], line) }
   for at, adjustment in rating.adjustments {
     row = rows[rating.contributions.size + at]
     expect row.starts_with(adjustment.section) and last_amount(row) == adjustment.weighted
+    expect cells(row)[2] == "{adjustment.points}"
     expect row.contains(if adjustment.points < 0 { "(cap)" } else { "(floor)" })
   }
 
