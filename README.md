@@ -90,13 +90,14 @@ For every card and record:
 **Refusals**
 - `rate` refuses a record exactly when a field is unanswered or has a value that the card can't place, and `bounds` exactly when it has such a value.
 - A `Card` has the definition that it was given. Its sections and scored fields have different names, each characteristic's bands have different labels, its cutoffs fall, no weight is negative, and no floor is above its cap.
-- `Card(definition)`, `rate`, `bounds` and `finish` never overflow or panic, unless memory runs out.
+- `Card(definition)`, `Card.from_json`, `rate`, `bounds`, `finish`, `statement` and `to_json` never overflow or panic, unless memory runs out.
 
-The claims are in scorecard.stet, proved.stet and on `Rating`, in the terms that src/rules.stet and src/headroom.stet define. They start from a `Definition` and a `Record`, and stop at a `Rating` or a `Bounds`.
+The claims are in scorecard.stet, proved.stet and on `Rating`, in the terms that src/rules.stet and src/headroom.stet define. Except for ruling out panics, they start from a `Definition` and a `Record`, and stop at a `Rating` or a `Bounds`.
 
 ## What's only tested
 These are tested by examples, and against a plain model (tests/plain.tests) on random cards that have every form of band and knockout, and their own scales of grades.
 - That a sound definition is accepted, and the checks on a definition that aren't listed above, such as that each band and knockout can apply and that a baseline is within reach.
 - That some real answers reach each bound, and the order of `grades` and `unanswered`.
 - Which error a refusal gives, and its wording.
-- Reading and writing JSON, and the statement. These aren't proved not to panic.
+- What's read from JSON, what's written to it, and what a statement says. Reading or writing a `Record` or a `Bounds` isn't proved not to panic.
+- That a card with 120,000 texts, bands, knockouts, fields or grades is made and used in good time.

@@ -55,6 +55,8 @@ pub fn Card.new(take definition: Definition) -> Card fails CardError {
 
 // Reads a Definition. An unknown name is refused, so that a misspelled cap isn't dropped.
 pub fn Card.from_json(text: [u8]) -> Card fails json.Error | CardError {
+  claim never panics
+
   Card(json.decode_strict<Definition>(text))
 }
 

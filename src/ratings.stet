@@ -46,9 +46,15 @@ pub type Rating {
   }
 
 // The grade, the lines that add up to the score, and the reasons, as plain text in English.
-pub fn Rating.statement(self) -> Text { statements.write(self) }
+pub fn Rating.statement(self) -> Text {
+  claim never panics
+
+  statements.write(self)
+}
 
 pub fn Rating.to_json(self) -> Text {
+  claim never panics
+
   json.object()
     .put("score", @score)
     .put("grade", @grade)
