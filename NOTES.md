@@ -9,6 +9,8 @@ SPEC.md leaves these open. Each has the answer that the package gives today.
 - **Are points lost if the cap would have taken them anyway?** No. A reason never shows more than its whole section lost after its cap, so a section at its cap gives no reasons.
 - **Are points lost in a section that's under its floor?** Yes, each up to what the whole section would gain if all its shortfalls were made up. Mending just one may then gain less than its reason shows, or nothing.
 - **Which of several knockouts decides the grade?** The first on the card, and not the harshest, since a knockout may force a grade that isn't on the scale.
+- **May whoever is rated see a knockout's whole rule?** A rating and its JSON hold each knockout that applies, with every text that it lists, so they give away a ban list, however long. A statement doesn't. The alternative is to hold just its field, grade and wording.
+- **Is a blank text "missing"?** No, it's a text. So an empty cell that a caller passes on as `""` gets past a knockout on a missing value, and earns a `none_of` band's points. The alternative is to refuse a blank that the card doesn't list.
 
 ## Rules that must always hold
 1. The contributions and cap adjustments that I'm shown add up exactly to my score.

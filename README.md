@@ -65,7 +65,7 @@ demo/main.stet is a longer example.
 
 **Sections.** A section's points are added up, held to its `cap` and `floor` if it has them, and then multiplied by its `weight`. Weights and scores are exact decimals with four places, so nothing is rounded. The score earns the first grade whose cutoff it reaches.
 
-**Knockouts.** The first knockout that applies decides the grade, and leaves the score as it is. Text is compared exactly, so `:one_of(["KP"])` doesn't catch `"kp"`. If a field's spelling can't be trusted, knock out `:none_of` the values that you accept.
+**Knockouts.** The first knockout that applies decides the grade, and leaves the score as it is. Text is compared exactly, so `:one_of(["KP"])` doesn't catch `"kp"`. If a field's spelling can't be trusted, knock out `:none_of` the values that you accept. A rating and its JSON include each knockout that applies, with all the texts that it lists, so show the statement to anyone who mustn't see those.
 
 **Reasons.** The knockouts that apply come first, and then the losses, from the largest down. A loss is how far a characteristic is under its `baseline`, which is its best band unless you give one, times the weight. It's never more than the section's score would gain if all of its shortfalls were made up. So a section at its cap gives no reasons, and losses rank what went wrong but needn't add up to anything. In a section that's under its floor, mending one loss alone may gain less than it shows.
 
