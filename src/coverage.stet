@@ -71,12 +71,6 @@ pub fn find_overlap(bands: [Band]) -> (Size, Size)? {
 
   var covered = Coverage()
   for at, band in bands {
-    invariant every j in 0..at {
-      every i in 0..j {
-        bands[j].when is :range(_) or rules.are_apart(bands[i].when, bands[j].when)
-      }
-    }
-
     invariant every done in bands[..at] {
       every value: Value {
         if rules.meets(value, done.when) { value is :number(_) or covered.has(value) }

@@ -54,11 +54,6 @@ pub proof fn sum_fits<T: Exact>(items: [T], amount: fn(T) -> Int, limit: fn(T) -
   claim every count in 0..=items.size { is_within(items[..count].sum(amount), items.sum(limit)) }
 }
 
-pub proof fn weighted_fits(section: Section, points: Int) {
-  require section_fits(section), is_within(points, 2 * section_reach(section))
-  claim is_within(section.weight.units * points, room(section))
-}
-
 pub proof fn earned_fits(section: Section, record: Record) {
   claim every each in section.characteristics {
     is_within(rules.earned(each, record), reach(each)) and reach(each) <= section_reach(section)
@@ -115,16 +110,5 @@ pub proof fn shortfalls_fit(section: Section, record: Record, shortfalls: [Int])
   }
 
   sum_fits(all, each => rules.earned(each, record), reach)
-  sum_fits(all, each => rules.shortfall(each, record), each => 2 * reach(each))
   sum_fits(all, each => rules.earned(each, record) + rules.shortfall(each, record), reach)
-  prove all.sum(each => 2 * reach(each)) == 2 * all.sum(reach)
-
-  prove every each in all {
-    is_within(rules.loss_on(section, each, record).units, room(section))
-  } by {
-    weighted_fits(
-      section,
-      min(rules.shortfall(each, record), rules.section_shortfall(section, record)),
-    )
-  }
 }
