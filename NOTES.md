@@ -1,16 +1,7 @@
 # Notes
 
 ## Open questions
-SPEC.md leaves these open. Each has the answer that the package gives today.
-
-- **Is a field that a record leaves out "missing"?** No, it's unanswered, and the record is unfinished. A missing value has to be marked as missing. Otherwise a misspelled field would quietly get past a knockout.
-- **Does a cap apply before or after the weight?** Before. It's in the same whole points as the bands.
-- **What's the baseline?** Each characteristic has one. It's the best band's points, unless the card gives another.
-- **Are points lost if the cap would have taken them anyway?** No. A reason never shows more than its whole section lost after its cap, so a section at its cap gives no reasons.
-- **Are points lost in a section that's under its floor?** Yes, each up to what the whole section would gain if all its shortfalls were made up. Mending just one may then gain less than its reason shows, or nothing.
-- **Which of several knockouts decides the grade?** The first on the card, and not the harshest, since a knockout may force a grade that isn't on the scale.
-- **May whoever is rated see a knockout's whole rule?** A rating and its JSON hold each knockout that applies, with every text that it lists, so they give away a ban list, however long. A statement doesn't. The alternative is to hold just its field, grade and wording.
-- **Is a blank text "missing"?** No, it's a text. So an empty cell that a caller passes on as `""` gets past a knockout on a missing value, and earns a `none_of` band's points. The alternative is to refuse a blank that the card doesn't list.
+- **Should other invisible characters count as blank?** Today only those listed under Other rules do. So a cell that holds just a direction mark (U+200E) or a soft hyphen (U+00AD) looks empty, but is a text like any other, and gets past a knockout on a missing value.
 
 ## Rules that must always hold
 1. The contributions and cap adjustments that I'm shown add up exactly to my score.
@@ -20,8 +11,21 @@ SPEC.md leaves these open. Each has the answer that the package gives today.
 5. However I finish my record, its score is within the bounds that I was given.
 6. No section counts for more than its cap.
 7. A value that the card has no band for is refused, and never guessed at.
+8. A blank that my card doesn't list never earns points or gets past a knockout.
+9. A rating shows no text from a knockout's list, unless it's the record's own value or the card's own wording or names have it.
 
 ## Other rules
+- A field that a record leaves out is unanswered, and not missing.
+- Text is compared exactly, with its case.
+- A text is blank if it's empty, or has only Unicode spaces, line breaks, tabs, U+200B to U+200D, U+2060 and U+FEFF.
+- `rate` and `bounds` refuse a blank in any field that the card uses, even if a knockout applies, and even if the blank is in no band. The error says that it's blank and can be marked as missing. Where a number or a flag is expected, it's refused as the wrong kind.
+- If any band or knockout on that same field lists that exact blank, by `one_of` or `none_of`, it's a text like any other for all of that field's bands and knockouts.
+- Nothing is trimmed or turned into missing, and `finish` leaves a blank as it is.
+- A cap applies before the weight.
+- A characteristic's baseline is its best band's points, unless the card gives another.
+- No loss is more than its whole section's, so a section at its cap gives no reasons. A section under its floor still lists its losses.
+- The first knockout on the card that applies decides the grade, and not the harshest, since the order is its author's priority.
+- A knockout's reason has just the field, the record's value for it, the forced grade and the card's wording. In JSON a missing value is null.
 - Points may be negative. A weight may be zero, but not negative, and one with more than four decimal places is refused.
 - Sections need different names, a field is scored by at most one characteristic, and a characteristic's bands need different labels and one kind of value.
 - Bands may leave gaps. A value in a gap is refused, even if a knockout applies to the record.
