@@ -63,6 +63,8 @@ demo/main.stet is a longer example.
 
 **Bands.** A band's condition is a `:range`, `:one_of` or `:none_of` some texts, or a `:flag`. Each characteristic also has to say what a missing value earns. A value that's in no band, is of the wrong kind or isn't finite makes `rate` and `bounds` fail with a `RecordError`.
 
+**Blanks.** A text is blank if it's empty, or has only Unicode spaces, line breaks, tabs and zero-width characters (U+200B to U+200D, U+2060 and U+FEFF). `rate` and `bounds` fail with `:blank(field)` on a blank in any field that the card uses, even if a knockout applies, or with `:wrong_kind` where a number or a flag is expected. Nothing is trimmed or turned into missing, even by `finish`, so mark an empty cell as `:missing` yourself. To give a blank a meaning, list that exact text in a `:one_of` or `:none_of` of a band or a knockout on its field. All of that field's bands and knockouts then treat it like any other text.
+
 **Sections.** A section's points are added up, held to its `cap` and `floor` if it has them, and then multiplied by its `weight`. Weights and scores are exact decimals with four places, so nothing is rounded. The score earns the first grade whose cutoff it reaches.
 
 **Knockouts.** The first knockout that applies decides the grade, and leaves the score as it is. Text is compared exactly, so `:one_of(["KP"])` doesn't catch `"kp"`. If a field's spelling can't be trusted, knock out `:none_of` the values that you accept. A rating and its JSON include each knockout that applies, with all the texts that it lists, so show the statement to anyone who mustn't see those.

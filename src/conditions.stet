@@ -77,6 +77,11 @@ pub fn Condition.matches(self, value: Value) -> Bool {
   }
 }
 
+// Whether the value is one of the condition's own texts, be that to match it or to leave it out.
+internal fn Condition.lists(self, value: Value) -> Bool {
+  self is :one_of(texts) | :none_of(texts) and value is :text(text) and texts.has(text)
+}
+
 // Whether some value matches, and every edge is a finite number.
 internal fn Condition.is_usable(self) -> Bool {
   claim if result { rules.has_finite_edges(self) }

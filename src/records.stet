@@ -13,6 +13,7 @@ pub type RecordError =
   | wrong_kind(field: Text, expected: Kind)
   | not_finite(field: Text)
   | no_band(field: Text)
+  | blank(field: Text)
 
 RecordError is Shown {
   fn text(self) -> Text {
@@ -21,6 +22,7 @@ RecordError is Shown {
       :wrong_kind(field, expected) => "{field} has to be a {expected.name} value"
       :not_finite(field) => "{field} isn't a finite number"
       :no_band(field) => "no band of {field} has its value"
+      :blank(field) => "{field} is blank, and can be marked as missing if it has no value"
     }
   }
 }
@@ -72,9 +74,12 @@ pub fn unanswered(definition: Definition, record: Record) -> List<Text> {
 pub fn check_values(definition: Definition, record: Record) {
   claim succeeds == rules.has_valid_values(definition, record)
 
+  blanks = unlisted_blanks(definition, record)
   for section in definition.sections {
     for characteristic in section.characteristics {
-      if record.get(characteristic.field) is some(value) { check_has_band(characteristic, value) }
+      if record.get(characteristic.field) is some(value) {
+        check_can_score(characteristic, value, blanks.has(characteristic.field))
+      }
     }
   }
 
@@ -86,6 +91,38 @@ pub fn check_values(definition: Definition, record: Record) {
       check_finite(knockout.field, value)
     }
   }
+
+  // This comes last, since a later knockout on the same field may expect a number or a flag.
+  for knockout in definition.knockouts {
+    if blanks.has(knockout.field) { fail RecordError.blank(knockout.field) }
+  }
+}
+
+// The fields that hold a blank which none of their bands or knockouts lists, including any that the
+// card doesn't use. Each text is looked at once, however many knockouts read it.
+fn unlisted_blanks(definition: Definition, record: Record) -> Set<Text> {
+  var blanks = Set<Text>()
+  for field, value in record {
+    if value is :text(text) and text.is_blank() { blanks.add(field) }
+  }
+
+  for section in definition.sections {
+    for characteristic in section.characteristics {
+      field = characteristic.field
+      if blanks.has(field) and characteristic.bands.any(band => band.when.lists(record[field])) {
+        _ = blanks.swap_remove(field)
+      }
+    }
+  }
+
+  for knockout in definition.knockouts {
+    field = knockout.field
+    if blanks.has(field) and knockout.when is some(when) and when.lists(record[field]) {
+      _ = blanks.swap_remove(field)
+    }
+  }
+
+  blanks
 }
 
 // Whether the record has an answer that the knockout applies to.
@@ -93,8 +130,8 @@ pub fn is_knocked_out(knockout: Knockout, record: Record) -> Bool {
   record.get(knockout.field) is some(value) and knockout.applies_to(value)
 }
 
-fn check_has_band(characteristic: Characteristic, value: Value) {
-  if characteristic.points_for(value) is not none { return }
+fn check_can_score(characteristic: Characteristic, value: Value, is_unlisted_blank: Bool) {
+  if not is_unlisted_blank and characteristic.points_for(value) is not none { return }
 
   // Any band will do for the kind, since a card's check has made them all the same.
   if characteristic.bands.first() is some(band) {
@@ -102,6 +139,7 @@ fn check_has_band(characteristic: Characteristic, value: Value) {
   }
 
   check_finite(characteristic.field, value)
+  if is_unlisted_blank { fail RecordError.blank(characteristic.field) }
   fail RecordError.no_band(characteristic.field)
 }
 

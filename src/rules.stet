@@ -273,15 +273,41 @@ pub spec fn is_finished(definition: Definition, record: Record) -> Bool {
 }
 
 // Every answer has a band, or is missing, and is finite and of the kind that its knockouts test.
+// None is a blank that the card doesn't list.
 pub spec fn has_valid_values(definition: Definition, record: Record) -> Bool {
   (every section in definition.sections {
     every each in section.characteristics {
       if record.get(each.field) is some(value) { points(each, value) is not none }
     }
   })
-    and every knockout in definition.knockouts {
+    and (every knockout in definition.knockouts {
       if record.get(knockout.field) is some(value) { can_test(value, knockout.when) }
+    })
+    and every field: Text {
+      if is_used(field, definition) { not is_unlisted_blank(field, definition, record) }
     }
+}
+
+pub spec fn is_unlisted_blank(field: Text, definition: Definition, record: Record) -> Bool {
+  record.get(field) is some(:text(text))
+    and text.is_blank()
+    and not (any section in definition.sections {
+      any each in section.characteristics { has_band_listing(each, field, text) }
+    })
+    and not any knockout in definition.knockouts { is_knockout_listing(knockout, field, text) }
+}
+
+pub spec fn has_band_listing(characteristic: Characteristic, field: Text, text: Text) -> Bool {
+  characteristic.field == field and any band in characteristic.bands { lists(band.when, text) }
+}
+
+pub spec fn is_knockout_listing(knockout: Knockout, field: Text, text: Text) -> Bool {
+  knockout.field == field and knockout.when is some(when) and lists(when, text)
+}
+
+pub spec fn lists(condition: Condition, text: Text) -> Bool {
+  (condition is :one_of(listed) and listed.has(text))
+    or (condition is :none_of(excluded) and excluded.has(text))
 }
 
 pub spec fn can_test(value: Value, condition: Condition?) -> Bool {

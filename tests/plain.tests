@@ -52,7 +52,8 @@ fn is_of_kind(value: Value, condition: Condition) -> Bool {
   }
 }
 
-pub fn accepts(definition: Definition, field: Str, value: Value) -> Bool {
+// Whether the card has a place for the value, leaving aside that it may be blank.
+fn can_place(definition: Definition, field: Str, value: Value) -> Bool {
   if value is :missing { return true }
   if value is :number(n) and not n.is_finite() { return false }
   for section in definition.sections {
@@ -70,6 +71,31 @@ pub fn accepts(definition: Definition, field: Str, value: Value) -> Bool {
   )
 }
 
+// Unicode's spaces, line breaks and tabs, and the zero-width characters.
+fn is_blank(text: Str) -> Bool {
+  text.chars.all(c => c.is_space() or Int(c) is 0x200b..=0x200d | 0x2060 | 0xfeff)
+}
+
+// The conditions of a field's bands and knockouts.
+fn conditions_on(definition: Definition, field: Str) -> List<Condition> {
+  characteristics(definition)
+      .filter(each => each.field == field)
+      .flat_map(each => each.bands.map(band => band.when))
+    + definition.knockouts.filter(each => each.field == field).filter_map(each => each.when)
+}
+
+// It's a blank that nothing on the field lists, and the field isn't one for numbers or flags.
+pub fn refuses_as_blank(definition: Definition, field: Str, value: Value) -> Bool {
+  value is :text(text)
+    and is_blank(text)
+    and conditions_on(definition, field)
+      .all(when => when is :one_of(texts) | :none_of(texts) and not texts.has(text))
+}
+
+pub fn accepts(definition: Definition, field: Str, value: Value) -> Bool {
+  can_place(definition, field, value) and not refuses_as_blank(definition, field, value)
+}
+
 // Every answer to a field that the card accepts.
 pub fn answers(definition: Definition, field: Str) -> List<Value> {
   values.filter(value => accepts(definition, field, value)) + [Value.missing]
@@ -78,11 +104,11 @@ pub fn answers(definition: Definition, field: Str) -> List<Value> {
 // Some answer meets the condition, and every text that it lists is an answer.
 pub fn can_apply(definition: Definition, field: Str, when: Condition) -> Bool {
   if when is :one_of(texts) | :none_of(texts)
-      and not texts.all(text => accepts(definition, field, :text(text))) {
+      and not texts.all(text => can_place(definition, field, :text(text))) {
     return false
   }
 
-  answers(definition, field).any(value => holds(when, value))
+  values.any(value => can_place(definition, field, value) and holds(when, value))
 }
 
 fn are_different(names: [Text]) -> Bool { Set.of(names).size == names.size }

@@ -47,7 +47,8 @@ test "a score on a cutoff gets that grade" {
 test "a value that the card can't place is refused" {
   expect rate([("on_time", :number(each(-999.0, 100.5)))]) fails :no_band("on_time")
   expect rate([("recalls", :number(0.5))]) fails :no_band("recalls")
-  expect rate([("audit", :text(each("Gold", "")))]) fails :no_band("audit")
+  expect rate([("audit", :text("Gold"))]) fails :no_band("audit")
+  expect rate([("audit", :text(""))]) fails :blank("audit")
   expect rate([("on_time", :text("99"))]) fails :wrong_kind("on_time", :number)
   expect rate([("recalls", :number(each(F64.nan(), F64.infinity())))]) fails :not_finite("recalls")
 }

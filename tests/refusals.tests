@@ -5,12 +5,14 @@ import scorecard { Card, Record, RecordError, Value }
 import ./plain
 import ./random_cards
 
-const odd_values: List<Value> =
-  plain.values + [F64.nan(), F64.infinity(), -F64.infinity()].map(n => Value.number(n))
+const odd_values: List<Value> = plain.values
+  + [F64.nan(), F64.infinity(), -F64.infinity()].map(n => Value.number(n))
+  + [Value.text(" "), Value.text("\t\u{200b}"), Value.text(" a ")]
 
 fn field_of(error: RecordError) -> Text {
   match error {
     :unanswered(field) | :wrong_kind(field, _) | :not_finite(field) | :no_band(field) => field
+    :blank(field) => field
   }
 }
 
@@ -35,6 +37,27 @@ test "a record is refused exactly when the model can't place a value, and the fi
     _ = unfinished.swap_remove(field)
     expect card.rate(unfinished) fails :unanswered(field)
   }
+}
+
+test "a refusal says that a value is blank exactly when the model does" {
+  var rng = random.new(11), blanks = 0
+  for _ in 0..500 {
+    card = Card(random_cards.definition(edit rng))
+    var record = random_cards.record(edit rng, card.definition)
+    field = rng.choice(record.keys()) else continue
+    for value in odd_values {
+      record[field] = value
+      expected = plain.refuses_as_blank(card.definition, field, value)
+      if expected { blanks += 1 }
+
+      var by_rate = false, by_bounds = false
+      _ = card.rate(record) catch e { by_rate = e is :blank(_) }
+      _ = card.bounds(record) catch e { by_bounds = e is :blank(_) }
+      expect by_rate == expected and by_bounds == expected
+    }
+  }
+
+  expect blanks > 100
 }
 
 test "a field that the card doesn't use is ignored, whatever its value" {

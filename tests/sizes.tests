@@ -3,7 +3,7 @@
 
 import random
 import scorecard {
-  Band, Card, Characteristic, Definition, Grade, Knockout, Range, Record, Score, Section,
+  Band, Card, Characteristic, Definition, Grade, Knockout, Range, Record, Score, Section, Value,
 }
 
 const count = 120_000
@@ -73,6 +73,21 @@ test "a card with many fields, and a knockout on each, is made and used in time"
 
   card = Card(wide)
   expect card.rate(card.finish(Record())).reasons.size == count + 1
+
+  blanks = Record.of(domains(0, count), field => (field, Value.text("")))
+  expect card.bounds(blanks) fails :blank("000000.example")
+  for edit knockout in wide.knockouts { knockout.when = :one_of([""]) }
+  expect Card(wide).bounds(blanks).grades == ["F"]
+}
+
+test "a long run of spaces is read once, however many knockouts are on its field" {
+  spaces = " ".repeat(1_000_000)
+  knockouts = shares(count).map(texts => banning(texts))
+  bands: List<Band> = [Band("any", :none_of([]), 1)]
+  card = Card(definition(bands, knockouts))
+  expect card.rate(record("{spaces}x")).grade == "C"
+  expect card.rate(record(spaces)) fails :blank("domain")
+  expect Card(definition(bands, knockouts + [banning([spaces])])).rate(record(spaces)).grade == "F"
 }
 
 // Each has ten numbers, and a gap of ten after it.

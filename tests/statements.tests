@@ -4,7 +4,7 @@ import ./suppliers
 // The statement for a record whose text is in a band of its own.
 fn statement_with(text: Str) -> Text {
   var definition = suppliers.definition()
-  definition.sections[1].characteristics[0].bands = [Band("any", :none_of([]), 0)]
+  definition.sections[1].characteristics[0].bands = [Band("any", :one_of([text]), 0)]
   Card(definition).rate(suppliers.record([("audit", :text(text))])).statement()
 }
 
