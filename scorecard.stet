@@ -36,6 +36,7 @@ pub type Rating = ratings.Rating
 pub type Contribution = ratings.Contribution
 pub type Adjustment = ratings.Adjustment
 pub type Reason = reasons.Reason
+pub type AppliedKnockout = reasons.AppliedKnockout
 pub type Loss = reasons.Loss
 pub type Bounds = bounds.Bounds
 
@@ -86,7 +87,7 @@ pub fn Card.rate(self, record: Record) -> Rating fails RecordError {
   claim if succeeds {
     identical(
       rules.knockouts_among(result.reasons),
-      @definition.knockouts.filter(knockout => rules.knocks_out(knockout, record)),
+      rules.applied_knockouts(@definition.knockouts, record),
     )
   }
 

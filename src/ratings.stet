@@ -80,7 +80,7 @@ pub fn rate(definition: Definition, record: Record) -> Rating {
   )
   claim identical(
     rules.knockouts_among(result.reasons),
-    definition.knockouts.filter(knockout => rules.knocks_out(knockout, record)),
+    rules.applied_knockouts(definition.knockouts, record),
   )
   claim result.grade_by_points == rules.grade_by_points(definition, result.score.units)
   claim rules.follows_first_knockout(result, definition.knockouts, record)
@@ -125,7 +125,7 @@ pub fn rate(definition: Definition, record: Record) -> Rating {
     }
   }
 
-  knockouts = definition.knockouts.filter(knockout => records.is_knocked_out(knockout, record))
+  knockouts = reasons.applied_knockouts(definition.knockouts, record)
   grade_by_points = definition.grade_for(score)
   Rating {
     score,

@@ -1,6 +1,7 @@
 // Works out where points were lost, and ranks the reasons for a grade.
 
 import json { Json }
+import ./conditions { Value }
 import ./definitions { Characteristic, Knockout, Score, Section }
 import ./headroom
 import ./records { Record }
@@ -9,7 +10,11 @@ import ./rules
 // `lost` is weighted, so losses from different sections can be compared.
 pub data Loss is Json { section: Text, field: Text, reason: Text, lost: Score }
 
-pub type Reason = knockout(Knockout) | loss(Loss)
+// A knockout that applies, with the record's value. It leaves out the knockout's condition, which
+// may be a ban list, since ratings are sent to those who were rated.
+pub data AppliedKnockout is Json { field: Text, value: Value, grade: Text, reason: Text }
+
+pub type Reason = knockout(AppliedKnockout) | loss(Loss)
 pub Reason is Json { tag = :member("type") }
 
 // The card's own words for this reason.
@@ -18,6 +23,18 @@ pub fn Reason.wording(self) -> Text {
     :knockout(knockout) => knockout.reason
     :loss(loss) => loss.reason
   }
+}
+
+// The knockouts that apply to the record, in the card's order.
+pub fn applied_knockouts(knockouts: [Knockout], record: Record) -> List<AppliedKnockout> {
+  claim never panics
+  claim identical(result, rules.applied_knockouts(knockouts, record))
+
+  knockouts.filter_map(knockout => {
+    value = try record.get(knockout.field)
+    if not knockout.applies_to(value) { return none }
+    AppliedKnockout { field: knockout.field, value, grade: knockout.grade, reason: knockout.reason }
+  })
 }
 
 // `points` has what each of the section's characteristics earned in the record.
@@ -67,7 +84,7 @@ fn shortfall(characteristic: Characteristic, points: Int) -> Int {
 }
 
 // Puts the knockouts first, and then the largest loss. Equal losses stay in the card's order.
-pub fn rank(knockouts: [Knockout], take losses: List<Loss>) -> List<Reason> {
+pub fn rank(knockouts: [AppliedKnockout], take losses: List<Loss>) -> List<Reason> {
   claim identical(rules.knockouts_among(result), knockouts)
   claim rules.lists_losses(
     rules.losses_among(result),

@@ -4,7 +4,7 @@
 import ./conditions { Condition, Value }
 import ./definitions { Band, Characteristic, Definition, Knockout, Score, Section }
 import ./ratings { Adjustment, Contribution, Rating }
-import ./reasons { Loss, Reason }
+import ./reasons { AppliedKnockout, Loss, Reason }
 import ./records { Record }
 
 pub spec fn meets(value: Value, condition: Condition) -> Bool {
@@ -103,12 +103,27 @@ pub spec fn knocks_out(knockout: Knockout, record: Record) -> Bool {
     or (knockout.when is some(when) and meets(value, when))
 }
 
+// A knockout only applies to a field that's answered, so the `:missing` here is never listed.
+pub spec fn as_applied(knockout: Knockout, record: Record) -> AppliedKnockout {
+  AppliedKnockout {
+    field: knockout.field,
+    value: record.get(knockout.field) else :missing,
+    grade: knockout.grade,
+    reason: knockout.reason,
+  }
+}
+
+// The knockouts that a rating has to list.
+pub spec fn applied_knockouts(knockouts: [Knockout], record: Record) -> [AppliedKnockout] {
+  knockouts.filter(each => knocks_out(each, record)).map(each => as_applied(each, record))
+}
+
 // The first knockout that applies decides the grade, and is the first reason.
 pub spec fn follows_first_knockout(rating: Rating, knockouts: [Knockout], record: Record) -> Bool {
   if knockouts.find_where(knockout => knocks_out(knockout, record)) is some(at) {
     rating.grade == knockouts[at].grade
       and rating.reasons.size > 0
-      and identical(rating.reasons[0], :knockout(knockouts[at]))
+      and identical(rating.reasons[0], :knockout(as_applied(knockouts[at], record)))
   } else {
     rating.grade == rating.grade_by_points and every reason in rating.reasons { reason is :loss(_) }
   }
@@ -233,7 +248,7 @@ pub spec fn losses_among(reasons: [Reason]) -> [LossLine] {
   reasons.flat_map(reason => if reason is :loss(loss) { [loss_line(loss)] } else { [] })
 }
 
-pub spec fn knockouts_among(reasons: [Reason]) -> [Knockout] {
+pub spec fn knockouts_among(reasons: [Reason]) -> [AppliedKnockout] {
   reasons.flat_map(reason => if reason is :knockout(knockout) { [knockout] } else { [] })
 }
 

@@ -94,6 +94,7 @@ test "a knockout can give a blank a meaning" {
   definition.knockouts[0].when = :one_of(["KP", "IR", ""])
   rating = Card(definition).rate(record([("country", :text(""))]))
   expect rating.score == 20 and rating.grade == "Barred"
+  expect rating.reasons is [:knockout(applied)] and applied.value == :text("")
   expect_blank(Card(definition), record([("tax_id", :text(""))]), "tax_id")
 }
 

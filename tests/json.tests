@@ -116,8 +116,7 @@ test "a rating is written with all of its lines" {
       ],
       "adjustments": [],
       "reasons": [
-        {"type": "knockout", "field": "land", "when": {"none_of": ["NL"]}, "if_missing": false,
-          "grade": "cold", "reason": "Abroad"},
+        {"type": "knockout", "field": "land", "value": "BE", "grade": "cold", "reason": "Abroad"},
         {"type": "loss", "section": "Fit", "field": "staff", "reason": "Too small", "lost": 5}
       ]
     }

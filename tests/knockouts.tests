@@ -1,4 +1,5 @@
-import scorecard { Card, Condition, Knockout, Range, Rating, Reason, Value }
+import scorecard { AppliedKnockout, Card, Condition, Knockout, Range, Rating, Reason, Value }
+import ./certificates
 import ./suppliers
 
 fn rate(changes: [(Text, Value)]) -> Rating { suppliers.card().rate(suppliers.record(changes)) }
@@ -14,7 +15,14 @@ fn with_knockout(field: Str, when: Condition?, if_missing: Bool = false) -> Card
 test "a knockout decides the grade, and leaves the score alone" {
   rating = rate([("sanctioned", :flag(true))])
   expect rating.grade == "Barred" and rating.grade_by_points == "A" and rating.score == 92.5
-  expect rating.reasons == [Reason.knockout(suppliers.definition().knockouts[0])]
+  expect rating.reasons == [
+    Reason.knockout(AppliedKnockout {
+      field: "sanctioned",
+      value: :flag(true),
+      grade: "Barred",
+      reason: "Not cleared of sanctions",
+    }),
+  ]
 }
 
 test "knockouts come before any loss, and the card's first one decides" {
@@ -25,6 +33,36 @@ test "knockouts come before any loss, and the card's first one decides" {
   both = rate(changes + [("sanctioned", :flag(true))])
   expect both.grade == "Barred"
   expect wording(both) == ["Not cleared of sanctions", "Three or more recalls", "Recalls"]
+}
+
+test "a knockout's reason has the record's value, and none of its list, however long" {
+  var definition = certificates.definition()
+  record = certificates.record([("country", :text("KP"))])
+  rating = Card(definition).rate(record)
+  expect rating.score == 20 and rating.grade == "Barred"
+
+  written = rating.to_json()
+  reason = `{"type":"knockout","field":"country","value":"KP","grade":"Barred","reason":"Country not cleared"}`
+  expect written.ends_with(`"reasons":[` + reason + `]}`)
+  expect not written.contains("IR") and not rating.statement().contains("IR")
+
+  definition.knockouts[0].when = :one_of(List.filled_by(120_000, at => "land {at}") + ["KP", "IR"])
+  expect Card(definition).rate(record).to_json() == written
+}
+
+test "a missing value is null in a reason, and the first knockout decides even if it's milder" {
+  var definition = certificates.definition()
+  record = certificates.record([("country", :missing), ("tax_id", :missing)])
+  country = `{"type":"knockout","field":"country","value":null,"grade":"Barred","reason":"Country not cleared"}`
+  tax_id =
+    `{"type":"knockout","field":"tax_id","value":null,"grade":"Hold","reason":"No tax number"}`
+
+  rating = Card(definition).rate(record)
+  expect rating.grade == "Barred" and rating.to_json().contains("[{country},{tax_id}]")
+
+  definition.knockouts.reverse()
+  swapped = Card(definition).rate(record)
+  expect swapped.grade == "Hold" and swapped.to_json().contains("[{tax_id},{country}]")
 }
 
 test "a knockout can raise a grade" {

@@ -2,7 +2,7 @@
 
 import json { Json }
 import random
-import scorecard { Adjustment, Card, Contribution, Rating, Reason, Record, Score }
+import scorecard { Adjustment, Card, Condition, Contribution, Rating, Reason, Record, Score }
 import ./plain
 import ./random_cards
 
@@ -34,6 +34,36 @@ test "a card, a record and a rating all keep their meaning in JSON" {
       reasons: expected.reasons,
     }
   }
+}
+
+// No random record has this text.
+fn with_secret(when: Condition) -> Condition {
+  match when {
+    :one_of(texts) => :one_of(texts + ["secret"])
+    :none_of(texts) => :none_of(texts + ["secret"])
+    :range(_) | :flag(_) => when
+  }
+}
+
+test "adding a text to the knockouts' lists changes nothing that's written" {
+  var rng = random.new(12), applied = 0
+  for _ in 0..1000 {
+    definition = random_cards.definition(edit rng)
+    record = random_cards.record(edit rng, definition)
+    var longer = copy definition
+    for edit knockout in longer.knockouts {
+      if plain.accepts(definition, knockout.field, :text("secret")) {
+        knockout.when = knockout.when.map(when => with_secret(when))
+      }
+    }
+
+    before = Card(definition).rate(record)
+    after = Card(longer).rate(record)
+    expect after.to_json() == before.to_json() and after.statement() == before.statement()
+    if longer != definition and after.reasons is [:knockout(_), ..] { applied += 1 }
+  }
+
+  expect applied > 50
 }
 
 fn last_amount(line: Str) -> Score {

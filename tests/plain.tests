@@ -1,8 +1,8 @@
 // A plain model of the package, written from its README. It calls none of the package's code.
 
 import scorecard {
-  Adjustment, Band, Characteristic, Condition, Contribution, Definition, Knockout, Loss, Reason,
-  Record, Score, Section, Value,
+  Adjustment, AppliedKnockout, Band, Characteristic, Condition, Contribution, Definition, Knockout,
+  Loss, Reason, Record, Score, Section, Value,
 }
 
 // Random cards have edges at -1, 0 and 1, and list only these texts.
@@ -224,7 +224,12 @@ pub fn rate(definition: Definition, record: Record) -> Outcome {
   for knockout in definition.knockouts {
     if applies(knockout, record[knockout.field]) {
       if forced is none { forced = knockout.grade }
-      reasons.push(:knockout(knockout))
+      reasons.push(:knockout(AppliedKnockout {
+        field: knockout.field,
+        value: record[knockout.field],
+        grade: knockout.grade,
+        reason: knockout.reason,
+      }))
     }
   }
 
