@@ -2,7 +2,8 @@
 // its proofs, and the package's users can't import it.
 
 import ./scorecard {
-  Adjustment, Band, Card, Characteristic, Contribution, Grade, Rating, Record, Section,
+  Adjustment, AppliedKnockout, Band, Card, Characteristic, Contribution, Grade, Rating, Record,
+  Section,
 }
 import ./src/rules { LossLine }
 
@@ -66,6 +67,44 @@ proof fn is_listed(
   require any each in section.characteristics { identical(each, characteristic) }
   claim any line in listed {
     identical(rules.line(line), rules.line_for(section, characteristic, record))
+  }
+}
+
+// A blank gets no score and no bounds, unless a band or a knockout on its field has that very text.
+pub proof fn blank_gets_nothing(card: Card, record: Record, field: Text, text: Text) {
+  require rules.is_used(field, card.definition)
+  require record.get(field) is some(:text(given)) and given == text and text.is_blank()
+  claim if card.rate(record) returns _ or card.bounds(record) returns _ {
+    (any section in card.definition.sections {
+      any each in section.characteristics {
+        each.field == field and any band in each.bands {
+          band.when is :one_of(texts) | :none_of(texts) and texts.has(text)
+        }
+      }
+    })
+      or any knockout in card.definition.knockouts {
+        knockout.field == field
+          and knockout.when is some(:one_of(texts)) | some(:none_of(texts))
+          and texts.has(text)
+      }
+  }
+}
+
+// A knockout's reason has only the record's own value, and the card's own names and wording.
+pub proof fn reason_gives_no_list_away(card: Card, record: Record) {
+  claim if card.rate(record) returns rating {
+    every reason in rating.reasons {
+      if reason is :knockout(shown) {
+        any knockout in card.definition.knockouts {
+          record.get(knockout.field) is some(value) and identical(shown, AppliedKnockout {
+            field: knockout.field,
+            value,
+            grade: knockout.grade,
+            reason: knockout.reason,
+          })
+        }
+      }
+    }
   }
 }
 

@@ -75,8 +75,22 @@ pub fn check_values(definition: Definition, record: Record) {
   claim succeeds == rules.has_valid_values(definition, record)
 
   blanks = unlisted_blanks(definition, record)
-  for section in definition.sections {
-    for characteristic in section.characteristics {
+  for at, section in definition.sections {
+    invariant every done in definition.sections[..at] {
+      every each in done.characteristics {
+        if record.get(each.field) is some(value) {
+          rules.points(each, value) is not none and not blanks.has(each.field)
+        }
+      }
+    }
+
+    for index, characteristic in section.characteristics {
+      invariant every each in section.characteristics[..index] {
+        if record.get(each.field) is some(value) {
+          rules.points(each, value) is not none and not blanks.has(each.field)
+        }
+      }
+
       if record.get(characteristic.field) is some(value) {
         check_can_score(characteristic, value, blanks.has(characteristic.field))
       }
@@ -85,7 +99,11 @@ pub fn check_values(definition: Definition, record: Record) {
 
   // Otherwise the text "true" would get past a knockout on a flag, and a NaN past one on a missing
   // value.
-  for knockout in definition.knockouts {
+  for at, knockout in definition.knockouts {
+    invariant every done in definition.knockouts[..at] {
+      if record.get(done.field) is some(value) { rules.can_test(value, done.when) }
+    }
+
     if record.get(knockout.field) is some(value) {
       if knockout.when is some(when) { check_kind(knockout.field, value, when.kind()) }
       check_finite(knockout.field, value)
@@ -93,7 +111,9 @@ pub fn check_values(definition: Definition, record: Record) {
   }
 
   // This comes last, since a later knockout on the same field may expect a number or a flag.
-  for knockout in definition.knockouts {
+  for at, knockout in definition.knockouts {
+    invariant every done in definition.knockouts[..at] { not blanks.has(done.field) }
+
     if blanks.has(knockout.field) { fail RecordError.blank(knockout.field) }
   }
 }
@@ -101,13 +121,37 @@ pub fn check_values(definition: Definition, record: Record) {
 // The fields that hold a blank which none of their bands or knockouts lists, including any that the
 // card doesn't use. Each text is looked at once, however many knockouts read it.
 fn unlisted_blanks(definition: Definition, record: Record) -> Set<Text> {
+  claim never panics
+  claim every field: Text {
+    result.has(field) == rules.is_unlisted_blank(field, definition, record)
+  }
+
   var blanks = Set<Text>()
   for field, value in record {
+    invariant every other: Text {
+      blanks.has(other) == (rules.is_blank(other, record) and not _rest.has(other))
+    }
+
     if value is :text(text) and text.is_blank() { blanks.add(field) }
   }
 
-  for section in definition.sections {
-    for characteristic in section.characteristics {
+  for at, section in definition.sections {
+    invariant every other: Text {
+      blanks.has(other)
+        == (rules.is_blank(other, record) and not any done in definition.sections[..at] {
+          rules.section_lists(done, other, record)
+        })
+    }
+
+    spec before = blanks
+    for index, characteristic in section.characteristics {
+      invariant every other: Text {
+        blanks.has(other)
+          == (before.has(other) and not any done in section.characteristics[..index] {
+            rules.bands_list(done, other, record)
+          })
+      }
+
       field = characteristic.field
       if blanks.has(field) and characteristic.bands.any(band => band.when.lists(record[field])) {
         _ = blanks.swap_remove(field)
@@ -115,7 +159,15 @@ fn unlisted_blanks(definition: Definition, record: Record) -> Set<Text> {
     }
   }
 
-  for knockout in definition.knockouts {
+  spec unbanded = blanks
+  for at, knockout in definition.knockouts {
+    invariant every other: Text {
+      blanks.has(other)
+        == (unbanded.has(other) and not any done in definition.knockouts[..at] {
+          rules.knockout_lists(done, other, record)
+        })
+    }
+
     field = knockout.field
     if blanks.has(field) and knockout.when is some(when) and when.lists(record[field]) {
       _ = blanks.swap_remove(field)
@@ -131,6 +183,8 @@ pub fn is_knocked_out(knockout: Knockout, record: Record) -> Bool {
 }
 
 fn check_can_score(characteristic: Characteristic, value: Value, is_unlisted_blank: Bool) {
+  claim succeeds == (not is_unlisted_blank and rules.points(characteristic, value) is not none)
+
   if not is_unlisted_blank and characteristic.points_for(value) is not none { return }
 
   // Any band will do for the kind, since a card's check has made them all the same.

@@ -304,25 +304,33 @@ pub spec fn has_valid_values(definition: Definition, record: Record) -> Bool {
 }
 
 pub spec fn is_unlisted_blank(field: Text, definition: Definition, record: Record) -> Bool {
-  record.get(field) is some(:text(text))
-    and text.is_blank()
-    and not (any section in definition.sections {
-      any each in section.characteristics { has_band_listing(each, field, text) }
-    })
-    and not any knockout in definition.knockouts { is_knockout_listing(knockout, field, text) }
+  is_blank(field, record)
+    and not (any section in definition.sections { section_lists(section, field, record) })
+    and not any knockout in definition.knockouts { knockout_lists(knockout, field, record) }
 }
 
-pub spec fn has_band_listing(characteristic: Characteristic, field: Text, text: Text) -> Bool {
-  characteristic.field == field and any band in characteristic.bands { lists(band.when, text) }
+pub spec fn is_blank(field: Text, record: Record) -> Bool {
+  record.get(field) is some(:text(text)) and text.is_blank()
 }
 
-pub spec fn is_knockout_listing(knockout: Knockout, field: Text, text: Text) -> Bool {
-  knockout.field == field and knockout.when is some(when) and lists(when, text)
+// These say whether a part of the card is on `field`, and lists the record's text for it.
+pub spec fn section_lists(section: Section, field: Text, record: Record) -> Bool {
+  any each in section.characteristics { bands_list(each, field, record) }
 }
 
-pub spec fn lists(condition: Condition, text: Text) -> Bool {
-  (condition is :one_of(listed) and listed.has(text))
-    or (condition is :none_of(excluded) and excluded.has(text))
+pub spec fn bands_list(characteristic: Characteristic, field: Text, record: Record) -> Bool {
+  characteristic.field == field
+    and any band in characteristic.bands { lists(band.when, record.get(field)) }
+}
+
+pub spec fn knockout_lists(knockout: Knockout, field: Text, record: Record) -> Bool {
+  knockout.field == field and knockout.when is some(when) and lists(when, record.get(field))
+}
+
+pub spec fn lists(condition: Condition, value: Value?) -> Bool {
+  value is some(:text(text))
+    and ((condition is :one_of(listed) and listed.has(text))
+      or (condition is :none_of(excluded) and excluded.has(text)))
 }
 
 pub spec fn can_test(value: Value, condition: Condition?) -> Bool {
