@@ -118,27 +118,70 @@ pub fn check_values(definition: Definition, record: Record) {
   }
 }
 
-// The fields that hold a blank which none of their bands or knockouts lists, including any that the
-// card doesn't use. Each text is looked at once, however many knockouts read it.
-fn unlisted_blanks(definition: Definition, record: Record) -> Set<Text> {
-  claim never panics
+// The fields that the card uses and that hold a blank.
+fn blank_fields(definition: Definition, record: Record) -> Set<Text> {
   claim every field: Text {
-    result.has(field) == rules.is_unlisted_blank(field, definition, record)
+    result.has(field) == (rules.is_used(field, definition) and rules.is_blank(field, record))
   }
 
   var blanks = Set<Text>()
-  for field, value in record {
-    invariant every other: Text {
-      blanks.has(other) == (rules.is_blank(other, record) and not _rest.has(other))
+  for at, section in definition.sections {
+    invariant every field: Text {
+      blanks.has(field)
+        == (rules.is_blank(field, record)
+          and any done in definition.sections[..at] { rules.is_scored_in(field, done) })
     }
 
-    if value is :text(text) and text.is_blank() { blanks.add(field) }
+    spec before = blanks
+    for index, characteristic in section.characteristics {
+      invariant every field: Text {
+        blanks.has(field)
+          == (before.has(field)
+            or (rules.is_blank(field, record)
+              and any done in section.characteristics[..index] { done.field == field }))
+      }
+
+      if is_blank(characteristic.field, record) { blanks.add(characteristic.field) }
+    }
   }
 
+  // Thousands of knockouts may share a field, and its text may start with a long run of spaces.
+  var seen = Set<Text>()
+  spec scored = blanks
+  for at, knockout in definition.knockouts {
+    invariant every field: Text {
+      seen.has(field) == any done in definition.knockouts[..at] { done.field == field }
+    }
+
+    invariant every field: Text {
+      blanks.has(field)
+        == (scored.has(field) or (seen.has(field) and rules.is_blank(field, record)))
+    }
+
+    if seen.add(knockout.field) and is_blank(knockout.field, record) { blanks.add(knockout.field) }
+  }
+
+  blanks
+}
+
+fn is_blank(field: Str, record: Record) -> Bool {
+  record.get(field) is some(:text(text)) and text.is_blank()
+}
+
+// Those of the blank fields whose text none of their own bands or knockouts lists.
+fn unlisted_blanks(definition: Definition, record: Record) -> Set<Text> {
+  claim never panics
+  claim every field: Text {
+    result.has(field)
+      == (rules.is_used(field, definition) and rules.is_unlisted_blank(field, definition, record))
+  }
+
+  var blanks = blank_fields(definition, record)
+  spec all = blanks
   for at, section in definition.sections {
     invariant every other: Text {
       blanks.has(other)
-        == (rules.is_blank(other, record) and not any done in definition.sections[..at] {
+        == (all.has(other) and not any done in definition.sections[..at] {
           rules.section_lists(done, other, record)
         })
     }

@@ -90,6 +90,13 @@ test "a long run of spaces is read once, however many knockouts are on its field
   expect Card(definition(bands, knockouts + [banning([spaces])])).rate(record(spaces)).grade == "F"
 }
 
+test "fields that the card doesn't use cost nothing, even if they're blank" {
+  card = Card(definition([Band("any", :none_of([]), 1)]))
+  var wide = Record.of(domains(0, count), field => (field, Value.text("")))
+  wide["domain"] = :text("x")
+  for _ in 0..20_000 { expect card.rate(wide).score == 1 }
+}
+
 // Each has ten numbers, and a gap of ten after it.
 fn blocks() -> List<Band> {
   List.filled_by(count, at => {
