@@ -29,6 +29,11 @@ pub fn Reason.wording(self) -> Text {
 pub fn applied_knockouts(knockouts: [Knockout], record: Record) -> List<AppliedKnockout> {
   claim never panics
   claim identical(result, rules.applied_knockouts(knockouts, record))
+  claim if knockouts.find_where(knockout => rules.knocks_out(knockout, record)) is some(at) {
+    result.size > 0 and identical(result[0], rules.as_applied(knockouts[at], record))
+  } else {
+    result.is_empty()
+  }
 
   knockouts.filter_map(knockout => {
     value = try record.get(knockout.field)
