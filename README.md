@@ -67,7 +67,7 @@ demo/main.stet is a longer example.
 
 **Sections.** A section's points are added up, held to its `cap` and `floor` if it has them, and then multiplied by its `weight`. Weights and scores are exact decimals with four places, so nothing is rounded. The score earns the first grade whose cutoff it reaches.
 
-**Knockouts.** The first knockout that applies decides the grade, and leaves the score as it is. Text is compared exactly, so `:one_of(["KP"])` doesn't catch `"kp"`. If a field's spelling can't be trusted, knock out `:none_of` the values that you accept. A knockout's reason has just its `field`, the record's `value` for it, the forced `grade` and the card's wording, so a rating doesn't give away a ban list.
+**Knockouts.** The first knockout that applies decides the grade, and leaves the score as it is. **A milder knockout that's listed first overrides a harsher one,** so put the one that matters most at the top. Text is compared exactly, so `:one_of(["KP"])` doesn't catch `"kp"`. If a field's spelling can't be trusted, knock out `:none_of` the values that you accept. A knockout's reason has just its `field`, the record's `value` for it, the forced `grade` and the card's wording, so a rating doesn't give away a ban list.
 
 **Reasons.** The knockouts that apply come first, and then the losses, from the largest down. A loss is how far a characteristic is under its `baseline`, which is its best band unless you give one, times the weight. It's never more than the section's score would gain if all of its shortfalls were made up. So a section at its cap gives no reasons, and losses rank what went wrong but needn't add up to anything. In a section that's under its floor, mending one loss alone may gain less than it shows.
 
@@ -82,6 +82,7 @@ For every card and record:
 **The grade and the reasons**
 - The first knockout that applies decides the grade and is the first reason. If none applies, the grade is that of the highest cutoff that the score reaches.
 - The reasons are every knockout that applies, in the card's order, and then every loss, from the largest down, with ties in the card's order. Each loss has its own section, field and wording, and the size that's given under Reasons above.
+- A knockout's reason is just its field, grade and wording, and the record's own value for that field, so it has nothing else from the knockout's list.
 - No loss blames a characteristic that earned its baseline, or is for more than it fell short, or for more than its section is under its cap. If reaching some baselines would raise the score, at least one loss is listed.
 
 **Bounds**
@@ -91,6 +92,7 @@ For every card and record:
 
 **Refusals**
 - `rate` refuses a record exactly when a field is unanswered or has a value that the card can't place, and `bounds` exactly when it has such a value.
+- A blank in a field that the card uses is such a value, unless a band or a knockout on that field lists that exact text. So it gets no score, grade or bounds.
 - A `Card` has the definition that it was given. Its sections and scored fields have different names, each characteristic's bands have different labels, its cutoffs fall, no weight is negative, and no floor is above its cap.
 - `Card(definition)`, `Card.from_json`, `rate`, `bounds`, `finish`, `statement` and `to_json` never overflow or panic, unless memory runs out.
 
@@ -101,5 +103,6 @@ These are tested by examples, and against a plain model (tests/plain.tests) on r
 - That a sound definition is accepted, and the checks on a definition that aren't listed above, such as that each band and knockout can apply and that a baseline is within reach.
 - That some real answers reach each bound, and the order of `grades` and `unanswered`.
 - Which error a refusal gives, and its wording.
-- What's read from JSON, what's written to it, and what a statement says. Reading or writing a `Record` or a `Bounds` isn't proved not to panic.
+- Which characters are blank. The code and the claims both go by Stet's `is_blank`.
+- What's read from JSON, what's written to it, and what a statement says, including that neither shows a knockout's list. Reading or writing a `Record` or a `Bounds` isn't proved not to panic.
 - That a card with 120,000 texts, bands, knockouts, fields or grades is made and used in good time.
