@@ -1,7 +1,7 @@
 # Notes
 
 ## Open questions
-- **Should other invisible characters count as blank?** Today only those listed under Other rules do. So a cell that holds just a direction mark (U+200E) or a soft hyphen (U+00AD) looks empty, but is a text like any other, and gets past a knockout on a missing value.
+- **Should a plan ever count on a knockout that raises the grade?** Say that a supplier is Barred by its country, and that a later knockout makes it an A as a partner. Changing the country alone would get it an A. But the ticket gives a step to each field on which a knockout applies, so today the plan also asks it to stop being a partner and earn the points, and if `partner` is fixed then A is out of reach. So in rule 11, to reach a target is to earn it by points, with no knockout left.
 
 ## Rules that must always hold
 1. The contributions and cap adjustments that I'm shown add up exactly to my score.
@@ -12,7 +12,10 @@
 6. No section counts for more than its cap.
 7. A value that the card has no band for is refused, and never guessed at.
 8. A blank that my card doesn't list never earns points or gets past a knockout.
-9. A rating shows no text from a knockout's list, unless it's the record's own value or the card's own wording or names have it.
+9. A rating or a plan shows no text from a knockout's list, unless it's the record's own value or the card's own wording or names have it.
+10. I can make my plan's steps with values that set off no knockout, and any such values get exactly the score and grade that it promised.
+11. No fewer steps would reach my target, and it's called out of reach only if no steps would.
+12. No step changes a fixed field or makes a value missing, and my steps' gains add up exactly to the change in my score.
 
 ## Other rules
 - A field that a record leaves out is unanswered, and not missing.
@@ -39,3 +42,8 @@
 - A record that's written as JSON is read back with the same values. A NaN or an infinity is written as, for example, `{"not_finite": "NaN"}`, so it's still refused afterward.
 - A statement shows the first 80 characters of a longer text, and then `…`. The rating and its JSON have all of it.
 - A `RecordError` names the field and never its value.
+- A knockout's grade is ranked against a plan's target by its name. A name that several grades share counts as the lowest of them, and one that points can't earn is below them all.
+- A knockout can't be cleared if its field is fixed, or if no value that the card accepts there sets off none. That field then keeps its present points in the highest score.
+- If several knockouts with the same wording apply, a plan gives the wording once for each.
+- `plan` checks the record first, then the target, and then the fixed fields in the order that they're given. It does so even if no steps are needed.
+- A plan's text cuts a long value as a statement does. Its JSON has all of it, and a missing value is null.

@@ -63,7 +63,7 @@ demo/main.stet is a longer example.
 
 **Bands.** A band's condition is a `:range`, `:one_of` or `:none_of` some texts, or a `:flag`. Each characteristic also has to say what a missing value earns. A value that's in no band, is of the wrong kind or isn't finite makes `rate` and `bounds` fail with a `RecordError`.
 
-**Blanks.** A text is blank if it's empty, or has only Unicode spaces, line breaks, tabs and zero-width characters (U+200B to U+200D, U+2060 and U+FEFF). `rate` and `bounds` fail with `:blank(field)` on a blank in any field that the card uses, even if a knockout applies, or with `:wrong_kind` where a number or a flag is expected. Nothing is trimmed or turned into missing, even by `finish`, so mark an empty cell as `:missing` yourself. To give a blank a meaning, list that exact text in a `:one_of` or `:none_of` of a band or a knockout on its field. All of that field's bands and knockouts then treat it like any other text.
+**Blanks.** A text is blank if it's empty, or has only Unicode spaces, line breaks, tabs and zero-width characters (U+200B to U+200D, U+2060 and U+FEFF). **No other invisible character counts.** So a cell with just a direction mark (U+200E) or a soft hyphen (U+00AD) looks empty, but is a text like any other, and gets past a knockout on a missing value. `rate` and `bounds` fail with `:blank(field)` on a blank in any field that the card uses, even if a knockout applies, or with `:wrong_kind` where a number or a flag is expected. Nothing is trimmed or turned into missing, even by `finish`, so mark an empty cell as `:missing` yourself. To give a blank a meaning, list that exact text in a `:one_of` or `:none_of` of a band or a knockout on its field. All of that field's bands and knockouts then treat it like any other text.
 
 **Sections.** A section's points are added up, held to its `cap` and `floor` if it has them, and then multiplied by its `weight`. Weights and scores are exact decimals with four places, so nothing is rounded. The score earns the first grade whose cutoff it reaches.
 
