@@ -58,6 +58,21 @@ pub fn Coverage.overlaps(self, condition: Condition) -> Bool {
   }
 }
 
+// Whether every value that the condition matches is covered.
+pub fn Coverage.has_all(self, condition: Condition) -> Bool {
+  match condition {
+    :range(_) => false
+    :one_of(texts) => texts.all(text => @has_text(text))
+    :none_of(texts) => {
+      // No list has every text.
+      except = @texts_except else return false
+      unmatched = Set.of(texts)
+      except.all(text => unmatched.has(text) or @texts.has(text))
+    }
+    :flag(flag) => @flags.has(flag)
+  }
+}
+
 // The positions of two bands that share a text or a flag, the earlier first.
 pub fn find_overlap(bands: [Band]) -> (Size, Size)? {
   claim if result is some((earlier, later)) { earlier < later < bands.size }
