@@ -1,14 +1,17 @@
 // Scorecards with reasons. Make a Card from a Definition, and then call `rate` with a finished
-// record for its score, grade and ranked reasons, or `bounds` with an unfinished one.
+// record for its score, grade and ranked reasons, or `bounds` with an unfinished one. `plan` says
+// what it would take to reach a grade.
 
 pub module
 
 import json
+import ./src/advice
 import ./src/bounds
 import ./src/card_checks
 import ./src/conditions
 import ./src/definitions
 import ./src/headroom
+import ./src/planner
 import ./src/ratings
 import ./src/reasons
 import ./src/records
@@ -39,6 +42,12 @@ pub type Reason = reasons.Reason
 pub type AppliedKnockout = reasons.AppliedKnockout
 pub type Loss = reasons.Loss
 pub type Bounds = bounds.Bounds
+
+pub type Advice = advice.Advice
+pub type Plan = advice.Plan
+pub type Step = advice.Step
+pub type OutOfReach = advice.OutOfReach
+pub type PlanError = advice.PlanError
 
 // A definition that has been checked, and can't be changed.
 pub type Card { pub readonly definition: Definition }
@@ -143,6 +152,13 @@ pub fn Card.bounds(self, record: Record) -> Bounds fails RecordError {
 
   records.check_values(@definition, record)
   bounds.of_record(@definition, record)
+}
+
+// Gives the fewest steps that bring a finished record to the target grade, and leave the `fixed`
+// fields alone, or else says that it's out of reach.
+pub fn Card.plan(self, record: Record, target: Text, fixed: [Text] = []) -> Advice
+    fails RecordError | PlanError {
+  planner.advise(@definition, record, @rate(record), target, fixed)
 }
 
 // Returns the record with every unanswered field marked as missing.

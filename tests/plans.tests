@@ -1,0 +1,124 @@
+import scorecard {
+  Advice, Card, Grade, Knockout, OutOfReach, Plan, PlanError, Range, Score, Step, Value,
+}
+import ./vendors { card, hold, record }
+
+fn step(field: Str, value: Value, band: Text?, gain: Score, clears: [Text] = []) -> Step {
+  Step { field, value, band, clears, gain }
+}
+
+// A plan that ends at its target.
+fn plan(target: Str, score: Score, steps: [Step]) -> Advice {
+  :plan(Plan { target, steps, score, grade: target })
+}
+
+fn out_of_reach(target: Str, highest: Score, knockouts: [Text] = []) -> Advice {
+  :out_of_reach(OutOfReach { target, knockouts, highest })
+}
+
+test "one step is enough, unless its field is fixed or the target is met already" {
+  answers = record([("audit", :text("bronze")), ("defects", :number(3.0))])
+  expect card().rate(answers).score == 67.5
+  expect card().plan(answers, "A") == plan("A", 92.5, [step("defects", :number(3.0), "low", 25)])
+  expect card().plan(answers, "A", ["defects"]) == out_of_reach("A", 75)
+  expect card().plan(answers, "B") == plan("B", 67.5, [])
+}
+
+test "a step asks for no better band than is needed" {
+  expect card().plan(record([("on_time", :number(60.0))]), "A")
+    == plan("A", 107.5, [step("on_time", :number(60.0), "fair", 37.5)])
+}
+
+test "a missing value may be given a band" {
+  expect card().plan(record([("on_time", :missing), ("tracking", :flag(false))]), "A")
+    == plan("A", 100, [step("on_time", :missing, "good", 45)])
+}
+
+test "the last step is eased first, as far as the cutoff itself" {
+  answers =
+    record([("on_time", :number(60.0)), ("tracking", :flag(false)), ("audit", :text("failed"))])
+  expect card().plan(answers, "A") == plan("A", 85, [
+    step("on_time", :number(60.0), "good", 60),
+    step("audit", :text("failed"), "findings", 25),
+  ])
+}
+
+test "under a floor, two steps that gain nothing alone are still found" {
+  answers = record([("audit", :text("failed")), ("defects", :number(3.0))])
+  expect card().plan(answers, "A") == plan("A", 92.5, [
+    step("audit", :text("failed"), "findings", 0),
+    step("defects", :number(3.0), "low", 25),
+  ])
+}
+
+test "each field that's knocked out gets a step, even if it keeps its band" {
+  answers = record([("on_time", :number(45.0)), ("country", :text("KP"))])
+  country = step("country", :text("KP"), none, 0, ["Country not cleared"])
+  on_time = step("on_time", :number(45.0), "poor", 0, ["Chronic lateness"])
+  expect card().plan(answers, "B") == plan("B", 70, [country, on_time])
+  expect card().plan(answers, "A")
+    == plan("A", 107.5, [country, Step { ..on_time, band: "fair", gain: 37.5 }])
+  expect card().plan(answers, "B", ["country"]) == out_of_reach("B", 115, ["Country not cleared"])
+}
+
+test "no step goes to a band that knockouts close between them, even if that costs points" {
+  var definition = vendors.definition()
+  definition.knockouts.push(hold(Range { at_least: 95.0, below: 98.0 }, "Not credible"))
+  definition.knockouts.push(hold(Range { at_least: 98.0 }, "Not credible"))
+  wary = Card(definition)
+  expect wary.plan(record([("on_time", :number(99.0))]), "A")
+    == plan("A", 107.5, [step("on_time", :number(99.0), "fair", -7.5, ["Not credible"])])
+  expect wary.plan(record([("audit", :text("failed"))]), "A", ["audit"]) == out_of_reach("A", 67.5)
+}
+
+test "a knockout can meet the target, but no step sets one off or makes a value missing" {
+  var definition = vendors.definition()
+  definition.sections[1].characteristics[0].if_missing = 30
+  definition.knockouts.push(Knockout {
+    field: "partner",
+    when: :flag(true),
+    if_missing: false,
+    grade: "A",
+    reason: "Strategic partner",
+  })
+
+  friendly = Card(definition)
+  partner = record([("on_time", :number(60.0)), ("partner", :flag(true))])
+  expect friendly.plan(partner, "A") == plan("A", 70, [])
+
+  stranger = record([("on_time", :number(60.0)), ("partner", :flag(false))])
+  expect friendly.plan(stranger, "A", ["on_time"]) == out_of_reach("A", 70)
+}
+
+test "an unknown target or fixed field is refused by name" {
+  expect card().plan(record([]), "Barred") fails PlanError.unknown_target("Barred")
+  expect card().plan(record([]), "A", ["audit", "contry"]) fails PlanError.unknown_field("contry")
+  expect "{PlanError.unknown_target("Barred")}" == "Barred isn't a grade that points can earn"
+  expect "{PlanError.unknown_field("contry")}" == "contry is fixed, but the card doesn't use it"
+}
+
+test "a record that can't be rated is refused with the same error" {
+  expect card().plan(record([("country", :text(""))]), "A") fails :blank("country")
+
+  var unfinished = record([])
+  _ = unfinished.swap_remove("audit")
+  expect card().plan(unfinished, "A") fails :unanswered("audit")
+}
+
+test "a name that several grades share is the lowest of them" {
+  var definition = vendors.definition()
+  definition.grades.push(Grade { name: "A", at_least: 40 })
+  answers = record([("on_time", :number(60.0)), ("tracking", :flag(false))])
+  expect Card(definition).plan(answers, "A") == plan("A", 40, [])
+  expect Card(definition).plan(answers, "B")
+    == plan("B", 77.5, [step("on_time", :number(60.0), "fair", 37.5)])
+}
+
+test "the lowest grade is below even a cutoff that every score reaches" {
+  var definition = vendors.definition()
+  definition.grades[1].at_least = Score.units(Int.min_value())
+  definition.knockouts[0].grade = "C"
+  answers = record([("country", :text("KP"))])
+  expect Card(definition).plan(answers, "C") == plan("C", 107.5, [])
+  expect Card(definition).plan(answers, "B") is :plan(Plan { steps: [_], grade: "A", .. })
+}
