@@ -140,7 +140,7 @@ pub fn is_sound(definition: Definition) -> Bool {
     })
 }
 
-fn applies(knockout: Knockout, value: Value) -> Bool {
+pub fn applies(knockout: Knockout, value: Value) -> Bool {
   if value is :missing { return knockout.if_missing }
   knockout.when is some(when) and holds(when, value)
 }

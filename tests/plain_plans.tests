@@ -1,0 +1,118 @@
+// A plain model of plans, written from the rules in the README. It tries every set of steps on real
+// values, and calls none of the package's code.
+
+import scorecard {
+  Advice, Band, Characteristic, Definition, OutOfReach, Plan, Record, Score, Step, Value,
+}
+import ./plain
+
+// The values that a step may ask for.
+pub fn clear_values(card: Definition, field: Str) -> List<Value> {
+  plain.answers(card, field).filter(value => {
+    value is not :missing
+      and not card.knockouts.any(each => each.field == field and plain.applies(each, value))
+  })
+}
+
+// Where a step leads, and one of the values that it allows.
+data Move { field: Text, band: Band?, value: Value }
+
+// The steps that a field could take, in the order of its bands.
+fn moves_of(card: Definition, field: Text, fixed: [Text]) -> List<Move> {
+  if fixed.has(field) { return [] }
+  values = clear_values(card, field)
+  all = plain.characteristics(card)
+  scored = all.first_where(each => each.field == field)
+    else return values.first_items(1).map(value => Move { field, band: none, value })
+  scored.bands.filter_map(band => {
+    Move { field, band, value: try values.first_where(value => plain.holds(band.when, value)) }
+  })
+}
+
+fn Move.points(self) -> Int { @band?.points else 0 }
+
+fn points_now(card: Definition, record: Record, field: Str) -> Int {
+  plain.rate(card, record).contributions.first_where(line => line.field == field)?.points else 0
+}
+
+fn score_after(card: Definition, take record: Record, moves: [Move]) -> Score {
+  for move in moves { record[move.field] = move.value }
+  plain.rate(card, record).score
+}
+
+// Every way of keeping some of the moves, in their order.
+fn subsets(moves: [Move]) -> List<List<Move>> {
+  first = moves.first() else return [[]]
+  rest = subsets(moves[1..])
+  rest.map(others => [first] + others) + rest
+}
+
+// How many grades the lowest one with this name is from the bottom, or -1 if points can't earn it.
+pub fn height(card: Definition, name: Text) -> Int {
+  ([card.lowest_grade] + card.grades.reversed().map(grade => grade.name)).find(name) else -1
+}
+
+pub fn reaches(card: Definition, score: Score, target: Text) -> Bool {
+  card.grades.count(grade => grade.at_least <= score) >= height(card, target)
+}
+
+// Of two plans with the same size and score, the one with the lesser key is preferred.
+fn tie_key(card: Definition, record: Record, moves: [Move]) -> (List<Int>, List<List<(Int, Int)>>) {
+  by_section = card.sections.map(section => {
+    moves
+      .filter_map(move => {
+        at = try section.characteristics.find_where(each => each.field == move.field)
+        (points_now(card, record, move.field) - move.points(), Int(at))
+      })
+      .sorted()
+  })
+
+  (by_section.map(ranks => -ranks.size), by_section)
+}
+
+pub fn plan(card: Definition, record: Record, target: Text, fixed: [Text]) -> Advice {
+  now = plain.rate(card, record)
+  if height(card, now.grade) >= height(card, target) {
+    return :plan(Plan { target, steps: [], score: now.score, grade: now.grade })
+  }
+
+  applied = card.knockouts.filter(each => plain.applies(each, record[each.field]))
+  knocked_out = Set.of(applied.map(each => each.field)).keys()
+  best_moves = (
+    knocked_out + plain.fields(card).filter(field => not knocked_out.has(field))
+  ).filter_map(field => copy moves_of(card, field, fixed).max_by(move => move.points()))
+  forced = best_moves.filter(move => knocked_out.has(move.field))
+  plans = subsets(best_moves[forced.size..]).map(others => forced + others)
+
+  stuck = applied.filter(each => moves_of(card, each.field, fixed).is_empty())
+  highest = plans.map(moves => score_after(card, record, moves)).max() else panic("there's one")
+  if not stuck.is_empty() or not reaches(card, highest, target) {
+    return :out_of_reach(OutOfReach { target, knockouts: stuck.map(each => each.reason), highest })
+  }
+
+  enough = plans.filter(moves => reaches(card, score_after(card, record, moves), target))
+  var moves = copy enough.min_by(
+    each => (each.size, -score_after(card, record, each), tie_key(card, record, each))
+  ) else panic("the highest is enough")
+
+  for at in reverse 0..moves.size {
+    field = copy moves[at].field
+    easier = moves_of(card, field, fixed).filter(move => {
+      move.points() >= points_now(card, record, field)
+        and reaches(card, score_after(card, record, moves + [move]), target)
+    })
+
+    if easier.min_by(move => move.points()) is some(easiest) { moves[at] = easiest }
+  }
+
+  steps = List.filled_by(moves.size, at => Step {
+    field: moves[at].field,
+    value: record[moves[at].field],
+    band: moves[at].band?.label,
+    clears: applied.filter(each => each.field == moves[at].field).map(each => each.reason),
+    gain: score_after(card, record, moves[..at + 1]) - score_after(card, record, moves[..at]),
+  })
+
+  score = score_after(card, record, moves)
+  :plan(Plan { target, steps, score, grade: plain.grade_for(card, score) })
+}
