@@ -1,11 +1,13 @@
 // What it would take for a record to reach a grade. This is sent to those who were rated, so it has
 // labels and wordings, and never a condition, which may be a ban list.
 
+import json { Json }
 import ./conditions { Value }
 import ./definitions { Score }
+import ./statements
 
 // Asks for a new value that's in `band`, isn't missing and sets off no knockout.
-pub data Step {
+pub data Step is Json {
   field: Text,
   // The record's present value.
   value: Value,
@@ -18,9 +20,9 @@ pub data Step {
 }
 
 // The score and the grade are those after the steps. There are none if the target is already met.
-pub data Plan { target: Text, steps: List<Step>, score: Score, grade: Text }
+pub data Plan is Json { target: Text, steps: List<Step>, score: Score, grade: Text }
 
-pub data OutOfReach {
+pub data OutOfReach is Json {
   target: Text,
   // The wording of each knockout that applies and that no step can clear, in the card's order.
   knockouts: List<Text>,
@@ -29,6 +31,23 @@ pub data OutOfReach {
 }
 
 pub type Advice = plan(Plan) | out_of_reach(OutOfReach)
+pub Advice is Json { tag = :member("type") }
+
+// The steps and what they lead to, or why there are none, as plain text in English.
+pub fn Advice.statement(self) -> Text {
+  claim never panics
+
+  match self {
+    :plan(plan) => statements.write_plan(plan)
+    :out_of_reach(answer) => statements.write_out_of_reach(answer)
+  }
+}
+
+pub fn Advice.to_json(self) -> Text {
+  claim never panics
+
+  json.encode(self)
+}
 
 pub type PlanError = unknown_target(Text) | unknown_field(Text)
 

@@ -1,6 +1,7 @@
-// Writes a rating as a statement for a person to read.
+// Writes a rating or a plan as a statement for a person to read.
 
 import unicode
+import ./advice { OutOfReach, Plan, Step }
 import ./conditions { Value }
 import ./definitions { Score }
 import ./ratings { Rating }
@@ -52,6 +53,40 @@ fn effect(reason: Reason) -> Text {
     :knockout(knockout) => "knockout to {knockout.grade}"
     :loss(loss) => "lost {plain(loss.lost)}"
   }
+}
+
+pub fn write_plan(plan: Plan) -> Text {
+  outcome = "grade {plan.grade}, with a score of {plain(plan.score)}"
+  if plan.steps.is_empty() {
+    return "No steps are needed for grade {plan.target}. You have {outcome}.\n"
+  }
+
+  "To reach grade {plan.target}, take these steps, with values that set off no knockout.\n\n"
+    + table_of_steps(plan.steps)
+    + "\nYou would then have {outcome}.\n"
+}
+
+// A record's text is only shown here, where format_table keeps it from adding lines.
+fn table_of_steps(steps: [Step]) -> Text {
+  var rows: List<List<Text>> = [["Step", "Field", "Now", "Move to", "Gain"]]
+  if steps.any(step => not step.clears.is_empty()) { rows[0].push("Clears") }
+  for at, step in steps {
+    now: Text = if step.value is :missing { "(missing)" } else { shown(step.value) }
+    band = step.band else "(a new value)"
+    var row: List<Text> = ["{at + 1}", step.field, now, band, plain(step.gain)]
+    if not step.clears.is_empty() { row.push(step.clears.join("; ")) }
+    rows.push(row)
+  }
+
+  unicode.format_table(rows, [:left, :left, :left, :left, :right])
+}
+
+pub fn write_out_of_reach(answer: OutOfReach) -> Text {
+  var text = "Grade {answer.target} is out of reach. "
+  text += "The highest score that you can reach is {plain(answer.highest)}.\n"
+  if not answer.knockouts.is_empty() { text += "\nKnockouts that no step can clear:\n" }
+  for at, wording in answer.knockouts { text += "{at + 1}. {wording}\n" }
+  text
 }
 
 fn shown(value: Value) -> Text {

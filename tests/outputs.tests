@@ -72,7 +72,7 @@ fn last_amount(line: Str) -> Score {
 }
 
 // The cells that aren't empty.
-fn cells(row: Str) -> List<Text> {
+pub fn cells(row: Str) -> List<Text> {
   var found = List<Text>()
   for cell in row.split_text("  ") {
     if not cell.is_blank() { found.push(cell.trim()) }
