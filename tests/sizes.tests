@@ -136,3 +136,33 @@ test "bounds list many grades in time" {
 
   expect Card(graded).bounds(Record()).grades == names + ["C"]
 }
+
+test "a plan is made in time, however many bands and knockouts of texts its field has" {
+  var bands = bands_of(shares(each(1, count)))
+  bands.insert(0, Band("other", :none_of(domains(0, count)), 0))
+  card = Card(definition(bands, shares(each(1, count)).map(texts => banning(texts))))
+  expect card.plan(record("119999.example"), "C") is :plan(plan)
+    and plan.steps.map(step => step.band) == ["other"]
+}
+
+test "a plan is made in time, however many bands and knockouts of numbers its field has" {
+  var bands = blocks(), rng = random.new(11)
+  knockouts = bands[..count / 2].map(band => Knockout { ..banning([]), when: band.when })
+  rng.shuffle(edit bands)
+  card = Card(definition(bands, knockouts.reversed()))
+  expect card.plan(Record.of_pairs([("domain", :number(25.0))]), "C") is :plan(plan)
+    and plan.steps.map(step => step.band) == ["block 60000"]
+}
+
+test "a plan of a few steps is made in time, however many fields could take them" {
+  var wide = definition([Band("any", :none_of([]), 1)])
+  first = copy wide.sections[0].characteristics[0]
+  wide.grades = [Grade { name: "A", at_least: 3 }]
+  wide.sections = domains(0, count).map(field => {
+    Section { name: field, characteristics: [Characteristic { ..first, field }] }
+  })
+
+  card = Card(wide)
+  expect card.plan(card.finish(Record()), "A", domains(0, count / 2)) is :plan(plan)
+    and plan.steps.map(step => step.field) == domains(count / 2, 3)
+}
