@@ -1,5 +1,5 @@
 # scorecard
-A Stet package that gives a supplier, a sales lead or a data set a score that you can defend. It adds up points from banded characteristics, applies section caps and knockout rules, and returns a grade with the ranked reasons that points were lost. It also gives bounds on the score of an unfinished record.
+A Stet package that gives a supplier, a sales lead or a data set a score that you can defend. It adds up points from banded characteristics, applies section caps and knockout rules, and returns a grade with the ranked reasons that points were lost. It also gives bounds on the score of an unfinished record, and a plan for reaching a better grade.
 
 Add it to your project with `stet add PATH/TO/THIS/FOLDER acme/scorecard`, where `acme` is any scope that you like.
 
@@ -32,6 +32,7 @@ fn main() {
 
   record["on_time"] = :number(91.5)
   Console.print(card.rate(record).statement())
+  Console.print(card.plan(record, "A", fixed: ["banned"]).statement())
 }
 ```
 ```text
@@ -44,6 +45,13 @@ Score                                       22.5
 
 Reasons:
 1. Too many late deliveries (lost 22.5)
+
+To reach grade A, take these steps, with values that set off no knockout.
+
+Step  Field    Now   Move to  Gain
+1     on_time  91.5  good     22.5
+
+You would then have grade A, with a score of 45.
 ```
 demo/main.stet is a longer example.
 
@@ -54,8 +62,10 @@ demo/main.stet is a longer example.
 | `Card.from_json(text)` | The same, from JSON with the same names. A condition is written as `{"range": {"below": 95}}`, `{"one_of": ["gold"]}` or `{"flag": true}`. |
 | `card.rate(record)` | Returns a `Rating`, with `score`, `grade`, `grade_by_points`, `contributions`, `adjustments` and `reasons`. |
 | `card.bounds(record)` | Returns the `lowest` and `highest` score that the record can still get, the `grades` that it might get, and its `unanswered` fields. |
+| `card.plan(record, target, fixed)` | Returns an `Advice`, which is a `:plan(Plan)` for reaching the grade `target`, or `:out_of_reach(OutOfReach)`. `fixed` lists the fields that can't change, and may be left out. |
 | `card.finish(record)` | Returns the record with its unanswered fields marked as missing. |
 | `rating.statement()`, `rating.to_json()` | Write a rating for a person, or for a program. |
+| `advice.statement()`, `advice.to_json()` | The same for either answer of `plan`. In JSON, `"type"` is `"plan"` or `"out_of_reach"`. |
 | `reason.wording()` | Returns the card's words for a reason, which is a `:knockout(AppliedKnockout)` or a `:loss(Loss)`. |
 
 ## How a record is scored
@@ -70,6 +80,22 @@ demo/main.stet is a longer example.
 **Knockouts.** The first knockout that applies decides the grade, and leaves the score as it is. **A milder knockout that's listed first overrides a harsher one,** so put the one that matters most at the top. Text is compared exactly, so `:one_of(["KP"])` doesn't catch `"kp"`. If a field's spelling can't be trusted, knock out `:none_of` the values that you accept. A knockout's reason has just its `field`, the record's `value` for it, the forced `grade` and the card's wording, so a rating doesn't give away a ban list.
 
 **Reasons.** The knockouts that apply come first, and then the losses, from the largest down. A loss is how far a characteristic is under its `baseline`, which is its best band unless you give one, times the weight. It's never more than the section's score would gain if all of its shortfalls were made up. So a section at its cap gives no reasons, and losses rank what went wrong but needn't add up to anything. In a section that's under its floor, mending one loss alone may gain less than it shows.
+
+## How a plan is made
+**Steps.** A band is *open* if some value in it sets off no knockout. A step moves one field to an open band, or for a field that only knockouts read, asks for a value that sets off none. No step changes a fixed field or makes a value missing, and none counts on a knockout that raises the grade.
+
+**The target** is a grade that points can earn, and the lowest of them if several share its name. If the record's grade is already that or a higher one, even by a knockout, the plan has no steps. Otherwise:
+1. Each field on which a knockout applies gets a step, even if that keeps its band or costs points.
+2. The plan adds the fewest other steps that bring the score to the target's cutoff, with every step in its best open band. The lowest grade has no cutoff.
+3. Of such plans, it takes the highest score. In a tie it prefers more steps in earlier sections, then the fields in a section that gain more before any cap or floor, and then the card's order.
+4. The steps for knockouts come first, in the order of the rating's reasons, and then the others in the card's order.
+5. From the last step to the first, each is eased to the open band with the fewest points that still reaches the cutoff, and earns no less than the field does now. If there's none, it stays in its best. Of equal bands, it takes the first on the card.
+
+**The answer.** A `Plan` has its `target`, its `steps`, and the `score` and `grade` after them. A `Step` has its `field`, the present `value`, the new `band` if the field is scored, the wording of each knockout that it `clears`, and its `gain`, which is the change in the score once the steps before it are made. An `OutOfReach` has its `target`, the wording of the `knockouts` that apply and that no step can clear, and the `highest` score that steps can reach while clearing all the others. Neither has a knockout's list.
+
+**Refusals.** `plan` fails with the same `RecordError` as `rate`, or with a `PlanError`, which is `:unknown_target(name)` or `:unknown_field(field)`.
+
+**Speed.** A plan of 1,000 steps takes some tens of milliseconds. Time grows with the number of characteristics times the number of steps, and memory with the number of sections times the number of steps.
 
 ## What's proved
 For every card and record:
@@ -106,3 +132,4 @@ These are tested by examples, and against a plain model (tests/plain.tests) on r
 - Which characters are blank. The code and the claims both go by Stet's `is_blank`.
 - What's read from JSON, what's written to it, and what a statement says, including that neither shows a knockout's list. Reading or writing a `Record` or a `Bounds` isn't proved not to panic.
 - That a card with 120,000 texts, bands, knockouts, fields or grades is made and used in good time.
+- Plans, against a model that tries every set of steps (tests/plain_plans.tests), and that a card with 1,000 characteristics gets its plan within a second.
