@@ -60,6 +60,12 @@ pub fn Coverage.overlaps(self, condition: Condition) -> Bool {
 
 // Whether every value that the condition matches is covered.
 pub fn Coverage.has_all(self, condition: Condition) -> Bool {
+  claim if result {
+    every value: Value {
+      if rules.meets(value, condition) { @has(value) }
+    }
+  }
+
   match condition {
     :range(_) => false
     :one_of(texts) => texts.all(text => @has_text(text))
