@@ -2,9 +2,10 @@
 // its proofs, and the package's users can't import it.
 
 import ./scorecard {
-  Adjustment, AppliedKnockout, Band, Card, Characteristic, Contribution, Grade, Rating, Record,
-  Section,
+  Adjustment, AppliedKnockout, Band, Card, Characteristic, Contribution, Definition, Grade, Rating,
+  Record, Section, Step,
 }
+import ./src/plan_rules
 import ./src/rules { LossLine }
 
 // A missing value is listed with the card's points for a missing value, whatever its bands are.
@@ -403,5 +404,116 @@ proof fn section_is_bounded(section: Section, partial: Record, finished: Record)
     rules.extreme(each, partial, false)
       <= rules.earned(each, finished)
       <= rules.extreme(each, partial, true)
+  }
+}
+
+// Any values that make a plan's steps, and set off no knockout, get the score and the grade that it
+// promised.
+pub proof fn plan_keeps_its_promise(
+  card: Card,
+  record: Record,
+  target: Text,
+  fixed: List<Text>,
+  after: Record,
+) {
+  claim if card.rate(record) returns _
+      and card.plan(record, target, fixed) returns answer
+      and answer is :plan(plan)
+      and plan_rules.makes_steps(after, plan.steps, card.definition, record)
+      and card.rate(after) returns rating {
+    rating.score == plan.score and rating.grade == plan.grade
+  }
+
+  definition = card.definition
+  if card.rate(record) returns before
+      and card.plan(record, target, fixed) returns answer
+      and answer is :plan(plan)
+      and plan_rules.makes_steps(after, plan.steps, definition, record)
+      and card.rate(after) returns rating {
+    steps_give_their_score(definition, record, plan.steps, after)
+    if plan_rules.is_at_least(before.grade, target, definition) {
+      prove plan_rules.score_after(definition.sections, record, plan.steps)
+        == rules.score_units(definition.sections, record)
+      prove every knockout in definition.knockouts {
+        rules.knocks_out(knockout, after) == rules.knocks_out(knockout, record)
+      }
+
+      prove rating.score == before.score
+      prove rating.grade == before.grade
+    } else {
+      prove rules.none_knocks_out(definition.knockouts, after)
+    }
+  }
+}
+
+proof fn steps_give_their_score(
+  definition: Definition,
+  record: Record,
+  steps: [Step],
+  after: Record,
+) {
+  require rules.is_unambiguous(definition), plan_rules.makes_steps(after, steps, definition, record)
+  claim rules.score_units(definition.sections, after)
+    == plan_rules.score_after(definition.sections, record, steps)
+
+  prove every section in definition.sections {
+    every each in section.characteristics {
+      rules.earned(each, after) == plan_rules.earned_after(each, record, steps)
+    }
+  } by {
+    steps_give_their_points(each, record, steps, after)
+  }
+
+  prove every section in definition.sections {
+    section.characteristics.sum(each => rules.earned(each, after))
+      == section.characteristics.sum(each => plan_rules.earned_after(each, record, steps))
+  }
+}
+
+proof fn steps_give_their_points(
+  characteristic: Characteristic,
+  record: Record,
+  steps: [Step],
+  after: Record,
+) {
+  require rules.are_separate(characteristic.bands),
+    plan_rules.is_in_its_band(characteristic, after, steps)
+  require plan_rules.has_step(steps, characteristic.field)
+    or not plan_rules.differs(characteristic.field, record, after)
+  claim rules.earned(characteristic, after)
+    == plan_rules.earned_after(characteristic, record, steps)
+
+  if steps.last() is some(last) and last.field != characteristic.field {
+    steps_give_their_points(characteristic, record, steps[..steps.size - 1], after)
+  }
+}
+
+// If some record earns the target with no knockout, keeps the fixed fields and makes no value
+// missing, the target isn't called out of reach, and the plan has no more steps than that has
+// changes.
+pub proof fn no_shorter_way(
+  card: Card,
+  record: Record,
+  target: Text,
+  fixed: List<Text>,
+  other: Record,
+) {
+  require every field: Text {
+    identical(other.get(field), record.get(field))
+      or (not fixed.has(field) and other.get(field) is not some(:missing))
+  }
+
+  claim if card.rate(record) returns _
+      and card.plan(record, target, fixed) returns answer
+      and card.rate(other) returns rating
+      and rules.none_knocks_out(card.definition.knockouts, other)
+      and rating.grade == target {
+    answer is :plan(plan) and plan.steps.size <= plan_rules.changes(record, other)
+  }
+
+  if card.rate(other) returns rating
+      and rules.none_knocks_out(card.definition.knockouts, other)
+      and rating.grade == target {
+    prove plan_rules.is_way_to(target, other, card.definition, record, fixed)
   }
 }

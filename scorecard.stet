@@ -11,6 +11,7 @@ import ./src/card_checks
 import ./src/conditions
 import ./src/definitions
 import ./src/headroom
+import ./src/plan_rules
 import ./src/planner
 import ./src/ratings
 import ./src/reasons
@@ -158,6 +159,25 @@ pub fn Card.bounds(self, record: Record) -> Bounds fails RecordError {
 // fields alone, or else says that it's out of reach.
 pub fn Card.plan(self, record: Record, target: Text, fixed: [Text] = []) -> Advice
     fails RecordError | PlanError {
+  claim never panics
+  claim succeeds
+    == (plan_rules.can_rate(@definition, record)
+      and plan_rules.is_earnable(target, @definition)
+      and every field in fixed { rules.is_used(field, @definition) })
+
+  // proved.stet shows from this that any values which make the steps get what was promised.
+  claim if succeeds and @rate(record) returns rating {
+    if plan_rules.is_at_least(rating.grade, target, @definition) {
+      result is :plan(plan)
+        and plan.steps.size == 0
+        and plan.target == target
+        and plan.score == rating.score
+        and plan.grade == rating.grade
+    } else {
+      plan_rules.is_right(result, @definition, record, target, fixed)
+    }
+  }
+
   planner.advise(@definition, record, @rate(record), target, fixed)
 }
 

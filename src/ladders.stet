@@ -1,6 +1,8 @@
 // Shares out the fewest steps among the sections. Taking the largest gain each time won't do, since
 // a section that's under its floor may gain nothing from one step and the most from two.
 
+part lemmas/ladders
+
 import ./definitions { Score }
 import ./headroom
 
@@ -120,71 +122,5 @@ fn add_row(edit best: List<List<Score>>, ladders: [Ladder]) {
     }
 
     best[steps][at] = most
-  }
-}
-
-// The most that `steps` can score from `at` on, if `count` of them are in that section.
-spec fn through(ladder: Ladder, best: [List<Score>], steps: Int, at: Int, count: Int) -> Int {
-  (ladder.get(count)?.units else 0) + cell(best, steps - count, at + 1)
-}
-
-spec fn cell(best: [List<Score>], steps: Int, at: Int) -> Int {
-  row = best.get(steps) else return 0
-  row.get(at)?.units else 0
-}
-
-spec fn is_cell(ladders: [Ladder], best: [List<Score>], steps: Int, at: Int) -> Bool {
-  ladder = ladders.get(at) else return false
-  most = cell(best, steps, at)
-  counts = min(ladder.size, steps + 1)
-  headroom.is_within(most, ladders[at..].sum(extent))
-    and (every count in 0..counts { through(ladder, best, steps, at, count) <= most })
-    and any count in 0..counts { through(ladder, best, steps, at, count) == most }
-}
-
-spec fn is_table(ladders: [Ladder], best: [List<Score>]) -> Bool {
-  every steps, row in best {
-    row.size == ladders.size + 1
-      and row[ladders.size] == 0
-      and every at in 0..ladders.size { is_cell(ladders, best, steps, at) }
-  }
-}
-
-proof fn cells_fit(ladders: [Ladder], best: [List<Score>], at: Int) {
-  require can_add_up(ladders), is_table(ladders, best), 0 <= at < ladders.size
-  claim every row in best {
-    headroom.is_within(row[at + 1].units, Int.max_value() - extent(ladders[at]))
-  }
-
-  prove ladders[at..].sum(extent)
-    == extent(ladders[at]) + ladders[at + 1..].sum(extent)
-    <= ladders.sum(extent)
-}
-
-proof fn one_more_ladder(ladders: [Ladder], counts: [Int], count: Int) {
-  spec at = counts.size
-
-  require at < ladders.size and 0 <= count < ladders[at].size
-
-  claim score_at(ladders[..at + 1], counts + [count])
-    == score_at(ladders[..at], counts) + ladders[at][count].units
-}
-
-proof fn nothing_beats(ladders: [Ladder], best: [List<Score>], counts: [Int], at: Int) {
-  require is_table(ladders, best), are_rungs(ladders, counts), 0 <= at <= ladders.size
-  require counts[at..].sum() < best.size
-  claim score_at(ladders, counts) - score_at(ladders[..at], counts[..at])
-    <= cell(best, counts[at..].sum(), at)
-  decreases ladders.size - at
-
-  if at < ladders.size {
-    prove counts[at..].sum() == counts[at] + counts[at + 1..].sum()
-    prove counts[at + 1..].sum() >= 0
-    nothing_beats(ladders, best, counts, at + 1)
-    one_more_ladder(ladders, counts[..at], counts[at])
-    prove counts[..at] + [counts[at]] == counts[..at + 1]
-    prove is_cell(ladders, best, counts[at..].sum(), at)
-    prove through(ladders[at], best, counts[at..].sum(), at, counts[at])
-      <= cell(best, counts[at..].sum(), at)
   }
 }

@@ -1,16 +1,18 @@
 // Works out the fewest steps that bring a record to a grade.
 
+part lemmas/planner
+
 import ./advice { Advice, OutOfReach, Plan, PlanError, Step }
-import ./barred { Barred }
-import ./definitions { Band, Definition, Knockout, Score, Section }
-import ./ladders { Ladder }
+import ./climbs
+import ./definitions { Characteristic, Definition, Knockout, Score, Section }
+import ./headroom
+import ./openings { OpenBands }
+import ./plan_rules
 import ./ratings { Rating }
 import ./reasons { AppliedKnockout }
 import ./records { Record }
-import ./tallies { Tally }
-
-// For each scored field, the bands that a step may move it to. Both are in the card's order.
-type OpenBands = Map<Text, List<Band>>
+import ./rules
+import ./tallies { Points, Tally }
 
 // The knockouts that apply, by field, in the order of a rating's reasons.
 type Applied = Map<Text, List<AppliedKnockout>>
@@ -26,6 +28,24 @@ pub fn advise(
   target: Text,
   fixed: [Text],
 ) -> Advice {
+  proved require can_plan(definition, record)
+  proved require rating.score.units == rules.score_units(definition.sections, record)
+  claim never panics
+  claim succeeds
+    == (plan_rules.is_earnable(target, definition)
+      and every field in fixed { rules.is_used(field, definition) })
+  claim if succeeds {
+    if plan_rules.is_at_least(rating.grade, target, definition) {
+      result is :plan(plan)
+        and plan.steps.size == 0
+        and plan.target == target
+        and plan.score == rating.score
+        and plan.grade == rating.grade
+    } else {
+      plan_rules.is_right(result, definition, record, target, fixed)
+    }
+  }
+
   rank = rank_of(definition, target) else fail PlanError.unknown_target(target)
   check_fields(definition, fixed)
   if rank_of(definition, rating.grade) is some(reached) and reached <= rank {
@@ -33,7 +53,7 @@ pub fn advise(
   }
 
   cutoff = definition.grades.get(rank)?.at_least else no_cutoff
-  search(definition, record, target, cutoff, Set.of(fixed))
+  search(definition, record, target, cutoff, fixed)
 }
 
 // How many grades are above the lowest one with this name, or none if points can't earn it.
@@ -43,6 +63,9 @@ fn rank_of(definition: Definition, name: Text) -> Size? {
 }
 
 fn check_fields(definition: Definition, fixed: [Text]) {
+  claim never panics
+  claim succeeds == every field in fixed { rules.is_used(field, definition) }
+
   // An empty record leaves every field that the card uses unanswered.
   used = Set.of(records.unanswered(definition, Record()))
   if fixed.first_where(field => not used.has(field)) is some(field) {
@@ -55,114 +78,118 @@ fn search(
   record: Record,
   target: Text,
   cutoff: Score,
-  fixed: Set<Text>,
+  fixed: [Text],
 ) -> Advice {
-  knockouts = definition.knockouts.group_by(knockout => knockout.field)
-  open = open_bands(definition.sections, knockouts, fixed)
-  reasons_now = reasons.applied_knockouts(definition.knockouts, record)
-  applied = reasons_now.group_by(knockout => knockout.field)
-  stuck = Set.of(applied.keys().filter(field => not can_move(field, open, knockouts, fixed)))
+  proved require can_plan(definition, record), is_cutoff(cutoff, target, definition)
+  claim never panics
+  claim plan_rules.is_right(result, definition, record, target, fixed)
+
+  proof tallies.distinct_fields_differ(definition.sections)
+  kept = Set.of(fixed)
+  open = openings.open_bands(definition, kept)
+  knockouts = reasons.applied_knockouts(definition.knockouts, record)
+  applied = by_field(knockouts)
+  forced = applied.keys()
+  prove are_forced(forced, definition.knockouts, record)
+  stuck = openings.stuck_fields(forced, open, definition.knockouts, kept)
 
   now = Tally(definition.sections, record)
   var after = copy now
-  move_to_best(edit after, applied.keys(), open)
+  climbs.move_to_best(edit after, forced, open)
+  spec start = after.points
+  prove is_start(start, definition.sections, record, forced, open)
 
-  gainers = definition.sections.map(section => gainers_in(section, after, open))
-  (climbs, highest) = climb(after, gainers, open)
+  highest = climbs.highest(after, open)
   if not stuck.is_empty() or highest < cutoff {
-    wordings = reasons_now.filter(each => stuck.has(each.field)).map(each => each.reason)
+    prove if not stuck.is_empty() { stuck.has(stuck.keys()[0]) }
+    proof there_is_no_way(
+      definition, record, target, cutoff, fixed, kept, open, forced, start, highest,
+    )
+    wordings = knockouts.filter(each => stuck.has(each.field)).map(each => each.reason)
     return :out_of_reach(OutOfReach { target, knockouts: wordings, highest })
   }
 
-  var chosen = Set<Text>()
-  for at, count in ladders.fewest_steps(climbs, cutoff) { chosen.extend(gainers[at][..count]) }
-  others = open.keys().filter(field => chosen.has(field))
-  move_to_best(edit after, others, open)
+  others = climbs.fewest_fields(after, open, cutoff)
+  climbs.move_to_best(edit after, others, open)
+  proof climbs.gains_are_made(definition.sections, others, start, after.points, open)
+  prove every other: Record {
+    if plan_rules.is_way_to(target, other, definition, record, fixed) {
+      plan_rules.changes(record, other) >= forced.size + others.size
+    }
+  } by {
+    way_is_bounded(definition, record, other, target, cutoff, fixed, kept, open, forced, start)
+  }
 
-  fields = applied.keys() + others
+  proof fields_are_allowed(
+    definition, record, kept, open, forced, others, now.points, start, after.points,
+  )
+  fields = forced + others
   ease(edit after, fields, now, open, cutoff)
   steps = steps_between(now, after, fields, open, applied, record)
-  :plan(Plan { target, steps, score: after.score, grade: definition.grade_for(after.score) })
+  plan = Plan { target, steps, score: after.score, grade: definition.grade_for(after.score) }
+  prove plan_rules.are_allowed(plan.steps, record, fixed)
+  prove every field in fields { plan_rules.has_step(plan.steps, field) }
+  prove plan_rules.earns_its_target(plan, definition, record)
+  :plan(plan)
 }
 
-fn open_bands(
-  sections: [Section],
-  knockouts: Map<Text, List<Knockout>>,
-  fixed: Set<Text>,
-) -> OpenBands {
-  var open = OpenBands()
-  for section in sections {
-    for each in section.characteristics {
-      values = Barred(knockouts.get(each.field) else [])
-      open[each.field] =
-        each.bands.filter(band => not fixed.has(each.field) and values.leaves_open(band.when))
-    }
+fn by_field(knockouts: [AppliedKnockout]) -> Applied {
+  claim never panics
+  claim every field: Text {
+    result.has(field) == any knockout in knockouts { knockout.field == field }
   }
 
-  open
-}
-
-// Whether there's any step for a field that has knockouts.
-fn can_move(
-  field: Text,
-  open: OpenBands,
-  knockouts: Map<Text, List<Knockout>>,
-  fixed: Set<Text>,
-) -> Bool {
-  if open.get(field) is some(bands) { return not bands.is_empty() }
-  not fixed.has(field) and barred.leave_any_value(knockouts[field])
-}
-
-// The points of a field's best open band, if it has one.
-fn best_points(field: Text, open: OpenBands) -> Int? {
-  bands = try open.get(field)
-  bands.map(band => band.points).max()
-}
-
-fn move_to_best(edit tally: Tally, fields: [Text], open: OpenBands) {
-  for field in fields {
-    if best_points(field, open) is some(best) { tally.set(field, best) }
-  }
-}
-
-// The section's fields that have points to gain, from the most down, with ties in the card's order.
-fn gainers_in(section: Section, tally: Tally, open: OpenBands) -> List<Text> {
-  var gains = List<(Text, Int)>()
-  for each in section.characteristics {
-    if best_points(each.field, open) is some(best) and best > tally.points[each.field] {
-      gains.push((each.field, best - tally.points[each.field]))
-    }
-  }
-
-  gains.sort_with((a, b) => a.1 > b.1)
-  gains.map(gain => gain.0)
-}
-
-// Moves each section's gainers in turn. Returns the sections' ladders, and the score at their tops.
-fn climb(take tally: Tally, gainers: [List<Text>], open: OpenBands) -> (List<Ladder>, Score) {
-  var climbs = List<Ladder>()
-  for at, fields in gainers {
-    var ladder: Ladder = [tally.section_score(at)]
-    for field in fields {
-      move_to_best(edit tally, [field], open)
-      ladder.push(tally.section_score(at))
-    }
-
-    climbs.push(ladder)
-  }
-
-  (climbs, tally.score)
+  knockouts.group_by(knockout => knockout.field)
 }
 
 // Asks no more of each step than the cutoff needs, from the last step to the first.
 fn ease(edit after: Tally, fields: [Text], now: Tally, open: OpenBands, cutoff: Score) {
+  proved require openings.are_own_bands(open, after.sections),
+    identical(now.sections, after.sections)
+  proved require after.score >= cutoff, has_moved(after.points, fields, now.points, open)
+  claim never panics
+  claim identical(after.sections, now.sections)
+  claim after.score >= cutoff and has_moved(after.points, fields, now.points, open)
+
   for field in reverse fields {
-    bands = open.get(field) else continue
-    enough = bands
-      .map(band => band.points)
-      .filter(points => points >= now.points[field] and after.score_with(field, points) >= cutoff)
-    if enough.min() is some(least) { after.set(field, least) }
+    invariant identical(after.sections, now.sections)
+    invariant after.score >= cutoff and has_moved(after.points, fields, now.points, open)
+
+    if least_needed(field, after, now, open, cutoff) is some(points) { after.set(field, points) }
   }
+}
+
+// The fewest points of an open band that reach the cutoff, and are no less than the field earns
+// now.
+fn least_needed(field: Text, after: Tally, now: Tally, open: OpenBands, cutoff: Score) -> Int? {
+  proved require openings.are_own_bands(open, after.sections),
+    identical(now.sections, after.sections)
+  claim never panics
+  claim if result is some(points) {
+    openings.offers(open, field, points)
+      and tallies.can_hold(after.sections, field, points)
+      and after.score_with(field, points) >= cutoff
+  }
+
+  bands = try open.get(field)
+  prove every band in bands { tallies.can_hold(after.sections, field, band.points) } by {
+    openings.offered_points_fit(open, after.sections, field, band.points)
+  }
+
+  var least: Int? = none
+  for band in bands {
+    invariant if least is some(points) {
+      openings.offers(open, field, points)
+        and tallies.can_hold(after.sections, field, points)
+        and after.score_with(field, points) >= cutoff
+    }
+
+    if band.points >= now.points[field] and after.score_with(field, band.points) >= cutoff {
+      least = min(least else band.points, band.points)
+    }
+  }
+
+  least
 }
 
 // A step for each of the fields, which takes its points from those in `now` to those in `after`.
@@ -174,19 +201,65 @@ fn steps_between(
   applied: Applied,
   record: Record,
 ) -> List<Step> {
+  proved require openings.are_own_bands(open, after.sections),
+    identical(now.sections, after.sections)
+  proved require has_moved(after.points, fields, now.points, open),
+    every field in fields { record.has(field) }
+  proved require every section in after.sections {
+    every each in section.characteristics {
+      rules.are_separate(each.bands) and now.points.get(each.field) == rules.earned(each, record)
+    }
+  }
+
+  claim never panics
+  claim result.size == fields.size and every at, step in result {
+    step.field == fields[at] and identical(step.value, record[fields[at]])
+  }
+
+  claim plan_rules.has_exact_gains(result, after.sections, record)
+  claim plan_rules.score_after(after.sections, record, result) == after.score.units
+
   var steps = List<Step>()
-  for field in fields {
+  proof score_follows_steps(after.sections, now.points, record, steps)
+  for at, field in fields {
+    invariant identical(now.sections, after.sections)
+    invariant steps.size == at and every done, step in steps {
+      step.field == fields[done] and identical(step.value, record[fields[done]])
+    }
+
+    invariant follows(now.points, after.sections, record, steps)
+    invariant now.score.units == plan_rules.score_after(after.sections, record, steps)
+    invariant plan_rules.has_exact_gains(steps, after.sections, record)
+    invariant every other: Text {
+      now.points.get(other)
+        == if fields[..at].has(other) {
+          after.points.get(other)
+        } else {
+          (old now.points).get(other)
+        }
+    }
+
     before = now.score
+    spec earlier = now.points
+    proof tallies.score_fits(now.sections, now.points)
     var band: Text? = none
     if open.get(field) is some(bands) {
       points = after.points[field]
       band = bands.first_where(each => each.points == points)?.label
+      proof openings.offered_points_fit(open, now.sections, field, points)
       now.set(field, points)
     }
 
+    proof tallies.score_fits(now.sections, now.points)
     clears = (applied.get(field) else []).map(knockout => knockout.reason)
-    steps.push(Step { field, value: record[field], band, clears, gain: now.score - before })
+    step = Step { field, value: record[field], band, clears, gain: now.score - before }
+    proof one_more_step(after.sections, open, earlier, now.points, record, steps, step)
+    proof score_follows_steps(after.sections, now.points, record, steps + [step])
+    proof one_more_gain(after.sections, record, steps, step)
+    steps.push(step)
   }
 
+  prove follows(after.points, after.sections, record, steps)
+  proof score_follows_steps(after.sections, after.points, record, steps)
   steps
 }

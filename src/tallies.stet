@@ -1,5 +1,7 @@
 // A record's points, which can be changed a field at a time without scoring it all again.
 
+part lemmas/tallies
+
 import ./definitions { Score, Section }
 import ./headroom
 import ./records { Record }
@@ -53,16 +55,9 @@ pub spec fn can_hold(sections: [Section], field: Text, points: Int) -> Bool {
   }
 }
 
+// No field is scored twice, said both of the whole list and of any two positions.
 pub spec fn fields_differ(sections: [Section]) -> Bool {
-  every s, section in sections {
-    every i, each in section.characteristics {
-      every t, other in sections {
-        every j, same in other.characteristics {
-          if each.field == same.field { s == t and i == j }
-        }
-      }
-    }
-  }
+  rules.scored_fields(sections).all_distinct(field => field) and positions_differ(sections)
 }
 
 // The record has to be finished, and its values checked.
@@ -189,110 +184,4 @@ pub spec fn total_with(section: Section, points: Points, field: Text, earned: In
   } else {
     points.get(each.field) else 0
   })
-}
-
-proof fn total_fits(section: Section, points: Points) {
-  require has_points(section, points)
-  claim headroom.is_within(total_of(section, points), headroom.section_reach(section))
-
-  headroom.sum_fits(section.characteristics, each => points.get(each.field) else 0, headroom.reach)
-}
-
-proof fn units_fit(section: Section, total: Int) {
-  require headroom.section_fits(section), headroom.is_within(total, headroom.section_reach(section))
-  claim headroom.is_within(2 * units_for(section, total), headroom.room(section))
-}
-
-// A score is within half of the room, so the gap between two of them fits too.
-pub proof fn score_fits(sections: [Section], points: Points) {
-  require headroom.scores_fit(sections), every section in sections { has_points(section, points) }
-  claim headroom.is_within(2 * score_of(sections, points), Int.max_value())
-
-  prove every section in sections {
-    headroom.is_within(2 * units_for(section, total_of(section, points)), headroom.room(section))
-  } by {
-    total_fits(section, points)
-    units_fit(section, total_of(section, points))
-  }
-
-  halves_fit(sections, section => units_for(section, total_of(section, points)))
-}
-
-proof fn halves_fit(sections: [Section], units: fn(Section) -> Int) {
-  require every section in sections {
-    headroom.is_within(2 * units(section), headroom.room(section))
-  }
-
-  claim headroom.is_within(2 * sections.sum(units), sections.sum(headroom.room))
-}
-
-proof fn changes_one_section(
-  sections: [Section],
-  at: Int,
-  points: Points,
-  field: Text,
-  earned: Int,
-) {
-  require headroom.scores_fit(sections), fields_differ(sections), can_hold(sections, field, earned)
-  require every section in sections { has_points(section, points) }
-  require 0 <= at < sections.size and rules.is_scored_in(field, sections[at])
-
-  spec section = sections[at]
-  spec change = earned - (points.get(field) else 0)
-  spec total = total_with(section, points, field, earned)
-  spec score = sections.sum(each => units_for(each, total_with(each, points, field, earned)))
-  claim total == total_of(section, points) + change
-  claim headroom.is_within(total, headroom.section_reach(section))
-  claim headroom.is_within(change, Int.max_value())
-  claim every s, other in sections {
-    s == at or total_with(other, points, field, earned) == total_of(other, points)
-  }
-
-  claim score
-    == score_of(sections, points)
-      + units_for(section, total)
-      - units_for(section, total_of(section, points))
-  claim headroom.is_within(score, Int.max_value())
-
-  all = section.characteristics
-  if all.find_where(each => each.field == field) is some(index) {
-    sum_differs_at(
-      all,
-      index,
-      each => if each.field == field { earned } else { points.get(each.field) else 0 },
-      each => points.get(each.field) else 0,
-    )
-    prove headroom.reach(all[index]) <= all.sum(headroom.reach)
-  }
-
-  prove every s, other in sections {
-    s == at or total_with(other, points, field, earned) == total_of(other, points)
-  }
-
-  sum_differs_at(
-    sections,
-    at,
-    each => units_for(each, total_with(each, points, field, earned)),
-    each => units_for(each, total_of(each, points)),
-  )
-  prove every other in sections {
-    headroom.is_within(total_with(other, points, field, earned), headroom.section_reach(other))
-  } by {
-    headroom.sum_fits(
-      other.characteristics,
-      each => if each.field == field { earned } else { points.get(each.field) else 0 },
-      headroom.reach,
-    )
-  }
-
-  prove every other in sections {
-    headroom.is_within(
-      2 * units_for(other, total_with(other, points, field, earned)),
-      headroom.room(other),
-    )
-  } by {
-    units_fit(other, total_with(other, points, field, earned))
-  }
-
-  halves_fit(sections, other => units_for(other, total_with(other, points, field, earned)))
 }

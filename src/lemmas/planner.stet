@@ -1,0 +1,381 @@
+// Why a plan is right. None of this is compiled.
+
+part of planner
+
+spec fn can_plan(definition: Definition, record: Record) -> Bool {
+  headroom.scores_fit(definition.sections)
+    and rules.is_unambiguous(definition)
+    and plan_rules.can_rate(definition, record)
+}
+
+spec fn is_cutoff(cutoff: Score, target: Text, definition: Definition) -> Bool {
+  every units: Int {
+    plan_rules.reaches(units, target, definition) == (units >= cutoff.units)
+  }
+}
+
+// These are the fields on which a knockout applies.
+spec fn are_forced(fields: [Text], knockouts: [Knockout], record: Record) -> Bool {
+  fields.all_distinct(field => field) and every field: Text {
+    fields.has(field) == any knockout in knockouts {
+      knockout.field == field and rules.knocks_out(knockout, record)
+    }
+  }
+}
+
+// These are the record's points, once the forced fields are in their best open bands.
+spec fn is_start(
+  points: Points,
+  sections: [Section],
+  record: Record,
+  forced: [Text],
+  open: OpenBands,
+) -> Bool {
+  every section in sections {
+    every each in section.characteristics {
+      points.get(each.field)
+        == if forced.has(each.field) and openings.best(each.field, open) is some(best) {
+          best
+        } else {
+          rules.earned(each, record)
+        }
+    }
+  }
+}
+
+proof fn fields_are_allowed(
+  definition: Definition,
+  record: Record,
+  fixed: Set<Text>,
+  open: OpenBands,
+  forced: [Text],
+  others: [Text],
+  now: Points,
+  start: Points,
+  after: Points,
+) {
+  require rules.is_finished(definition, record), are_forced(forced, definition.knockouts, record)
+  require openings.are_own_bands(open, definition.sections),
+    openings.leave_none_out(open, definition, fixed)
+  require every field in forced {
+    if open.get(field) is some(bands) { bands.size > 0 } else { not fixed.has(field) }
+  }
+
+  require others.all_distinct(field => field), climbs.can_gain(others, start, open)
+  require every field: Text { start.get(field) == climbs.moved(field, forced, now, open) }
+  require every field: Text { after.get(field) == climbs.moved(field, others, start, open) }
+
+  spec fields = forced + others
+  claim fields.all_distinct(field => field) and has_moved(after, fields, now, open)
+  claim every field in fields { record.has(field) and not fixed.has(field) }
+
+  prove every field in others {
+    not forced.has(field) and open.get(field) is some(bands) and bands.size > 0
+  }
+
+  prove every field: Text {
+    if open.get(field) is some(bands) and bands.size > 0 {
+      record.has(field) and not fixed.has(field)
+    }
+  }
+}
+
+// Any way to the target changes each forced field, and scores no more than if the other fields that
+// it changes made their gains.
+proof fn way_is_bounded(
+  definition: Definition,
+  record: Record,
+  other: Record,
+  target: Text,
+  cutoff: Score,
+  fixed: [Text],
+  kept: Set<Text>,
+  open: OpenBands,
+  forced: [Text],
+  start: Points,
+) {
+  require can_plan(definition, record), is_cutoff(cutoff, target, definition)
+  require plan_rules.is_way_to(target, other, definition, record, fixed)
+  require every field in kept { fixed.has(field) }
+  require openings.leave_none_out(open, definition, kept),
+    openings.are_own_bands(open, definition.sections)
+  require are_forced(forced, definition.knockouts, record),
+    is_start(start, definition.sections, record, forced, open)
+
+  spec picked = record.keys()
+    .filter(field => plan_rules.differs(field, record, other) and not forced.has(field))
+  claim every field in forced {
+    not openings.is_stuck(field, open, definition.knockouts, kept)
+  }
+
+  claim climbs.score_if(picked, definition.sections, start, open) >= cutoff.units
+  claim plan_rules.changes(record, other) >= forced.size + picked.size
+
+  sections = definition.sections
+  prove only_steps_apart(definition, record, other, kept)
+  prove every field in forced {
+    record.has(field)
+      and plan_rules.differs(field, record, other)
+      and not openings.is_stuck(field, open, definition.knockouts, kept)
+  } by {
+    forced_field_moves(definition, record, other, kept, open, field)
+  }
+
+  prove every section in sections {
+    section.weight.units * rules.section_points(section, other)
+      <= tallies.units_for(section, climbs.total_if(picked, section, start, open))
+  } by {
+    section_is_bounded(definition, record, other, kept, open, forced, picked, start, section)
+  }
+
+  score_fits(sections, other)
+  prove rules.score_units(sections, other) >= cutoff.units
+  pigeonhole(
+    forced + picked,
+    field => field,
+    record.keys().filter(field => plan_rules.differs(field, record, other)),
+  )
+}
+
+// `other` has no knockout, and where it differs from the record, it has what a step may ask for.
+spec fn only_steps_apart(
+  definition: Definition,
+  record: Record,
+  other: Record,
+  fixed: Set<Text>,
+) -> Bool {
+  plan_rules.can_rate(definition, other)
+    and rules.none_knocks_out(definition.knockouts, other)
+    and every field: Text {
+      if plan_rules.differs(field, record, other) and other.get(field) is some(value) {
+        not fixed.has(field) and plan_rules.is_clear(value, field, definition.knockouts)
+      }
+    }
+}
+
+proof fn forced_field_moves(
+  definition: Definition,
+  record: Record,
+  other: Record,
+  fixed: Set<Text>,
+  open: OpenBands,
+  field: Text,
+) {
+  require only_steps_apart(definition, record, other, fixed)
+  require openings.leave_none_out(open, definition, fixed),
+    openings.are_own_bands(open, definition.sections)
+  require any knockout in definition.knockouts {
+    knockout.field == field and rules.knocks_out(knockout, record)
+  }
+
+  claim record.has(field) and plan_rules.differs(field, record, other)
+  claim not openings.is_stuck(field, open, definition.knockouts, fixed)
+
+  prove other.has(field) and plan_rules.differs(field, record, other)
+  prove plan_rules.is_clear(other[field], field, definition.knockouts)
+  prove every section in definition.sections {
+    every each in section.characteristics {
+      if each.field == field { openings.offers(open, field, rules.earned(each, other)) }
+    }
+  } by {
+    if each.field == field {
+      new_band_is_open(each, definition.knockouts, other, fixed, open)
+    }
+  }
+}
+
+proof fn new_band_is_open(
+  characteristic: Characteristic,
+  knockouts: [Knockout],
+  other: Record,
+  fixed: Set<Text>,
+  open: OpenBands,
+) {
+  spec field = characteristic.field
+
+  require open.get(field) is some(bands)
+    and openings.are_enough(bands, characteristic, knockouts, fixed)
+  require not fixed.has(field)
+  require other.get(field) is some(value)
+    and plan_rules.is_clear(value, field, knockouts)
+    and rules.points(characteristic, value) is not none
+
+  claim openings.offers(open, field, rules.earned(characteristic, other))
+}
+
+proof fn section_is_bounded(
+  definition: Definition,
+  record: Record,
+  other: Record,
+  fixed: Set<Text>,
+  open: OpenBands,
+  forced: [Text],
+  picked: [Text],
+  start: Points,
+  section: Section,
+) {
+  require any each in definition.sections { identical(each, section) }
+  require section.weight >= 0, rules.is_answered(section, record)
+  require only_steps_apart(definition, record, other, fixed),
+    openings.leave_none_out(open, definition, fixed)
+  require is_start(start, definition.sections, record, forced, open)
+  require every field in forced { plan_rules.differs(field, record, other) }
+  require every field: Text {
+    if record.has(field) and plan_rules.differs(field, record, other) {
+      forced.has(field) or picked.has(field)
+    }
+  }
+
+  claim section.weight.units * rules.section_points(section, other)
+    <= tallies.units_for(section, climbs.total_if(picked, section, start, open))
+
+  all = section.characteristics
+  prove every each in all {
+    if plan_rules.differs(each.field, record, other) {
+      openings.offers(open, each.field, rules.earned(each, other))
+    }
+  } by {
+    new_band_is_open(each, definition.knockouts, other, fixed, open)
+  }
+
+  prove every each in all {
+    plan_rules.differs(each.field, record, other)
+      or rules.earned(each, other) == rules.earned(each, record)
+  }
+
+  prove every each in all {
+    rules.earned(each, other)
+      <= (start.get(each.field) else 0)
+        + if picked.has(each.field) { climbs.gain(each.field, start, open) } else { 0 }
+  }
+
+  prove all.sum(each => rules.earned(each, other)) <= climbs.total_if(picked, section, start, open)
+  tallies.more_is_no_worse(
+    section,
+    all.sum(each => rules.earned(each, other)),
+    climbs.total_if(picked, section, start, open),
+  )
+}
+
+proof fn there_is_no_way(
+  definition: Definition,
+  record: Record,
+  target: Text,
+  cutoff: Score,
+  fixed: [Text],
+  kept: Set<Text>,
+  open: OpenBands,
+  forced: [Text],
+  start: Points,
+  highest: Score,
+) {
+  require can_plan(definition, record), is_cutoff(cutoff, target, definition)
+  require every field in kept { fixed.has(field) }
+  require openings.leave_none_out(open, definition, kept),
+    openings.are_own_bands(open, definition.sections)
+  require are_forced(forced, definition.knockouts, record),
+    is_start(start, definition.sections, record, forced, open)
+  require every picked: List<Text> {
+    climbs.score_if(picked, definition.sections, start, open) <= highest.units
+  }
+
+  require highest < cutoff
+    or any field in forced { openings.is_stuck(field, open, definition.knockouts, kept) }
+  claim every other: Record {
+    not plan_rules.is_way_to(target, other, definition, record, fixed)
+  }
+
+  prove every other: Record {
+    if plan_rules.is_way_to(target, other, definition, record, fixed) { false }
+  } by {
+    way_is_bounded(definition, record, other, target, cutoff, fixed, kept, open, forced, start)
+  }
+}
+
+proof fn score_fits(sections: [Section], record: Record) {
+  require headroom.scores_fit(sections)
+  claim headroom.is_within(rules.score_units(sections, record), Int.max_value())
+
+  prove every section in sections {
+    headroom.is_within(
+      section.weight.units * rules.section_points(section, record),
+      headroom.room(section),
+    )
+  } by {
+    headroom.total_fits(
+      section,
+      record,
+      section.characteristics.map(each => rules.earned(each, record)),
+    )
+  }
+
+  headroom.sum_fits(
+    sections,
+    section => section.weight.units * rules.section_points(section, record),
+    headroom.room,
+  )
+}
+
+// The fields earn the points of open bands, if they're scored, and the others are as they were.
+spec fn has_moved(points: Points, fields: [Text], before: Points, open: OpenBands) -> Bool {
+  every field: Text {
+    if fields.has(field) and open.has(field) {
+      points.get(field) is some(earned) and openings.offers(open, field, earned)
+    } else {
+      points.get(field) == before.get(field)
+    }
+  }
+}
+
+// These are the points after the steps.
+spec fn follows(points: Points, sections: [Section], record: Record, steps: [Step]) -> Bool {
+  every section in sections {
+    every each in section.characteristics {
+      points.get(each.field) == plan_rules.earned_after(each, record, steps)
+    }
+  }
+}
+
+proof fn score_follows_steps(sections: [Section], points: Points, record: Record, steps: [Step]) {
+  require follows(points, sections, record, steps)
+  claim tallies.score_of(sections, points) == plan_rules.score_after(sections, record, steps)
+
+  prove every section in sections {
+    tallies.total_of(section, points)
+      == section.characteristics.sum(each => plan_rules.earned_after(each, record, steps))
+  }
+}
+
+proof fn one_more_step(
+  sections: [Section],
+  open: OpenBands,
+  before: Points,
+  after: Points,
+  record: Record,
+  steps: [Step],
+  step: Step,
+) {
+  require openings.are_own_bands(open, sections), follows(before, sections, record, steps)
+  require every section in sections {
+    every each in section.characteristics { rules.are_separate(each.bands) }
+  }
+
+  require every field: Text { field == step.field or after.get(field) == before.get(field) }
+  require if open.get(step.field) is some(bands) {
+    any band in bands {
+      step.band == band.label and after.get(step.field) == band.points
+    }
+  }
+
+  claim follows(after, sections, record, steps + [step])
+}
+
+proof fn one_more_gain(sections: [Section], record: Record, steps: [Step], step: Step) {
+  require plan_rules.has_exact_gains(steps, sections, record)
+  require step.gain.units
+    == plan_rules.score_after(sections, record, steps + [step])
+      - plan_rules.score_after(sections, record, steps)
+  claim plan_rules.has_exact_gains(steps + [step], sections, record)
+
+  prove every count in 0..=steps.size { identical((steps + [step])[..count], steps[..count]) }
+}

@@ -1,0 +1,224 @@
+// Where a step may move each field.
+
+import ./barred { Barred }
+import ./conditions { Value }
+import ./definitions { Band, Characteristic, Definition, Knockout, Section }
+import ./plan_rules
+import ./rules
+import ./tallies
+
+// For each scored field, the bands that a step may move it to. Both are in the card's order.
+pub type OpenBands = Map<Text, List<Band>>
+
+// `open` has just the scored fields, each with some of its own bands.
+pub spec fn are_own_bands(open: OpenBands, sections: [Section]) -> Bool {
+  (every field: Text {
+    if open.has(field) {
+      any section in sections { rules.is_scored_in(field, section) }
+    }
+  })
+    and every section in sections {
+      every each in section.characteristics {
+        open.get(each.field) is some(bands) and every band in bands {
+          any own in each.bands { identical(own, band) }
+        }
+      }
+    }
+}
+
+// A fixed field has no bands, and any other has each band with a value that a step may ask for.
+pub spec fn are_enough(
+  bands: [Band],
+  characteristic: Characteristic,
+  knockouts: [Knockout],
+  fixed: Set<Text>,
+) -> Bool {
+  if fixed.has(characteristic.field) { return bands.size == 0 }
+  every own in characteristic.bands {
+    every value: Value {
+      if rules.meets(value, own.when)
+          and plan_rules.is_clear(value, characteristic.field, knockouts) {
+        any band in bands { identical(own, band) }
+      }
+    }
+  }
+}
+
+pub spec fn leave_none_out(open: OpenBands, definition: Definition, fixed: Set<Text>) -> Bool {
+  every section in definition.sections {
+    every each in section.characteristics {
+      open.get(each.field) is some(bands) and are_enough(bands, each, definition.knockouts, fixed)
+    }
+  }
+}
+
+pub fn open_bands(definition: Definition, fixed: Set<Text>) -> OpenBands {
+  proved require tallies.fields_differ(definition.sections)
+  claim never panics
+  claim are_own_bands(result, definition.sections) and leave_none_out(result, definition, fixed)
+
+  knockouts = by_field(definition.knockouts)
+  var open = OpenBands()
+  for at, section in definition.sections {
+    invariant every field: Text {
+      if open.has(field) {
+        any some_section in definition.sections { rules.is_scored_in(field, some_section) }
+      }
+    }
+
+    invariant every s in 0..at {
+      every done in definition.sections[s].characteristics {
+        is_listed(open, done, definition.knockouts, fixed)
+      }
+    }
+
+    for index, each in section.characteristics {
+      invariant every field: Text {
+        if open.has(field) {
+          any some_section in definition.sections { rules.is_scored_in(field, some_section) }
+        }
+      }
+
+      invariant every s in 0..at {
+        every done in definition.sections[s].characteristics {
+          is_listed(open, done, definition.knockouts, fixed)
+        }
+      }
+
+      invariant every done in section.characteristics[..index] {
+        is_listed(open, done, definition.knockouts, fixed)
+      }
+
+      open[each.field] = bands_of(each, knockouts, fixed, proof_only(definition))
+    }
+  }
+
+  open
+}
+
+spec fn is_listed(
+  open: OpenBands,
+  characteristic: Characteristic,
+  knockouts: [Knockout],
+  fixed: Set<Text>,
+) -> Bool {
+  open.get(characteristic.field) is some(bands)
+    and are_right(bands, characteristic, knockouts, fixed)
+}
+
+spec fn are_right(
+  bands: [Band],
+  characteristic: Characteristic,
+  knockouts: [Knockout],
+  fixed: Set<Text>,
+) -> Bool {
+  opaque
+  are_enough(bands, characteristic, knockouts, fixed) and every band in bands {
+    any own in characteristic.bands { identical(own, band) }
+  }
+}
+
+fn bands_of(
+  characteristic: Characteristic,
+  knockouts: Map<Text, List<Knockout>>,
+  fixed: Set<Text>,
+  definition: ProofOnly<Definition>,
+) -> List<Band> {
+  proved require are_grouped(knockouts, definition.knockouts)
+  claim never panics
+  claim are_right(result, characteristic, definition.knockouts, fixed)
+
+  if fixed.has(characteristic.field) { return [] }
+  values = Barred(knockouts.get(characteristic.field) else [])
+  prove every value: Value {
+    if values.has(value) {
+      not plan_rules.is_clear(value, characteristic.field, definition.knockouts)
+    }
+  }
+
+  characteristic.bands.filter(band => values.leaves_open(band.when))
+}
+
+spec fn are_grouped(groups: Map<Text, List<Knockout>>, knockouts: [Knockout]) -> Bool {
+  every field: Text {
+    if groups.get(field) is some(group) {
+      every each in group {
+        each.field == field and any knockout in knockouts { identical(knockout, each) }
+      }
+    }
+  }
+}
+
+fn by_field(knockouts: [Knockout]) -> Map<Text, List<Knockout>> {
+  claim never panics
+  claim are_grouped(result, knockouts)
+
+  knockouts.group_by(knockout => knockout.field)
+}
+
+// No step is possible on the field, as far as `open` and the knockouts say.
+pub spec fn is_stuck(
+  field: Text,
+  open: OpenBands,
+  knockouts: [Knockout],
+  fixed: Set<Text>,
+) -> Bool {
+  if open.get(field) is some(bands) { return bands.size == 0 }
+  fixed.has(field) or every value: Value {
+    not plan_rules.is_clear(value, field, knockouts) or any knockout in knockouts {
+      knockout.field == field and not rules.can_test(value, knockout.when)
+    }
+  }
+}
+
+// Those of the fields that no step can move.
+pub fn stuck_fields(
+  fields: [Text],
+  open: OpenBands,
+  knockouts: [Knockout],
+  fixed: Set<Text>,
+) -> Set<Text> {
+  claim never panics
+  claim every field in result {
+    fields.has(field) and is_stuck(field, open, knockouts, fixed)
+  }
+
+  claim every field in fields {
+    result.has(field)
+      or if open.get(field) is some(bands) { bands.size > 0 } else { not fixed.has(field) }
+  }
+
+  groups = by_field(knockouts)
+  Set.of(fields.filter(field => {
+    if open.get(field) is some(bands) { return bands.is_empty() }
+    fixed.has(field) or not barred.leave_any_value(groups.get(field) else [])
+  }))
+}
+
+pub spec fn offers(open: OpenBands, field: Text, points: Int) -> Bool {
+  open.get(field) is some(bands) and any band in bands { band.points == points }
+}
+
+pub spec fn best(field: Text, open: OpenBands) -> Int? {
+  claim if result is some(points) { offers(open, field, points) }
+  claim if open.get(field) is some(bands) {
+    every band in bands { result is some(points) and band.points <= points }
+  }
+
+  bands = open.get(field) else return none
+  bands.map(band => band.points).max()
+}
+
+// The points of a field's best open band, if it has one.
+pub fn best_points(field: Text, open: OpenBands) -> Int? {
+  claim never panics
+  claim result == best(field, open)
+
+  bands = try open.get(field)
+  bands.map(band => band.points).max()
+}
+
+pub proof fn offered_points_fit(open: OpenBands, sections: [Section], field: Text, points: Int) {
+  require are_own_bands(open, sections), offers(open, field, points)
+  claim tallies.can_hold(sections, field, points)
+}
