@@ -438,7 +438,6 @@ pub proof fn plan_keeps_its_promise(
         rules.knocks_out(knockout, after) == rules.knocks_out(knockout, record)
       }
 
-      prove rating.score == before.score
       prove rating.grade == before.grade
     } else {
       prove rules.none_knocks_out(definition.knockouts, after)

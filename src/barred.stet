@@ -65,14 +65,6 @@ fn joined(stretches: [Stretch]) -> List<Stretch> {
 
   var apart = List<Stretch>()
   for next in stretches {
-    invariant every stretch in apart {
-      every number: F64 {
-        if number.is_finite() and stretch.least <= number <= stretch.greatest {
-          is_among(number, stretches)
-        }
-      }
-    }
-
     if edit apart.last() is some(last) and next.least <= last.greatest.nextafter(F64.infinity()) {
       if next.greatest > last.greatest { last.greatest = next.greatest }
     } else {

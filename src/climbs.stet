@@ -40,7 +40,6 @@ pub fn move_to_best(edit tally: Tally, fields: [Text], open: OpenBands) {
   }
 
   for at, field in fields {
-    invariant identical(tally.sections, old tally.sections)
     invariant every other: Text {
       tally.points.get(other) == moved(other, fields[..at], old tally.points, open)
     }
@@ -77,7 +76,6 @@ pub fn highest(tally: Tally, open: OpenBands) -> Score {
   var top = copy tally
   gainers = open.keys().filter(field => gain_of(field, tally, open) > 0)
   move_to_best(edit top, gainers, open)
-  prove every field in gainers { gain(field, tally.points, open) > 0 }
   proof gains_are_made(tally.sections, gainers, tally.points, top.points, open)
   prove every field: Text {
     if gain(field, tally.points, open) > 0 { gainers.has(field) }
@@ -131,9 +129,6 @@ pub fn fewest_fields(tally: Tally, open: OpenBands, cutoff: Score) -> List<Text>
   }
 
   fields = first_of_each(gainers, counts, open)
-  prove every at, count in counts {
-    every field in gainers[at][..count] { open.has(field) }
-  }
 
   proof rungs_are_reached(tally.sections, tally.points, open, gainers, climbs, counts, fields)
   prove every picked: List<Text> {

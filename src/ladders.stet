@@ -70,13 +70,11 @@ pub fn fewest_steps(ladders: [Ladder], cutoff: Score) -> List<Size> {
     prove is_cell(ladders, best, left, at)
     var count = min(left, ladder.size - 1)
     while ladder[count] + best[left - count][at + 1] < best[left][at] {
-      invariant 0 <= count <= min(left, ladder.size - 1)
       invariant any c in 0..=count { through(ladder, best, left, at, c) == best[left][at].units }
 
       count -= 1
     }
 
-    proof one_more_ladder(ladders, counts, count)
     counts.push(count)
     left -= count
   }

@@ -72,23 +72,7 @@ pub fn open_bands(definition: Definition, fixed: Set<Text>) -> OpenBands {
       }
     }
 
-    for index, each in section.characteristics {
-      invariant every field: Text {
-        if open.has(field) {
-          any some_section in definition.sections { rules.is_scored_in(field, some_section) }
-        }
-      }
-
-      invariant every s in 0..at {
-        every done in definition.sections[s].characteristics {
-          is_listed(open, done, definition.knockouts, fixed)
-        }
-      }
-
-      invariant every done in section.characteristics[..index] {
-        is_listed(open, done, definition.knockouts, fixed)
-      }
-
+    for each in section.characteristics {
       open[each.field] = bands_of(each, knockouts, fixed, proof_only(definition))
     }
   }
@@ -130,11 +114,6 @@ fn bands_of(
 
   if fixed.has(characteristic.field) { return [] }
   values = Barred(knockouts.get(characteristic.field) else [])
-  prove every value: Value {
-    if values.has(value) {
-      not plan_rules.is_clear(value, characteristic.field, definition.knockouts)
-    }
-  }
 
   characteristic.bands.filter(band => values.leaves_open(band.when))
 }

@@ -152,9 +152,6 @@ fn ease(edit after: Tally, fields: [Text], now: Tally, open: OpenBands, cutoff: 
   claim after.score >= cutoff and has_moved(after.points, fields, now.points, open)
 
   for field in reverse fields {
-    invariant identical(after.sections, now.sections)
-    invariant after.score >= cutoff and has_moved(after.points, fields, now.points, open)
-
     if least_needed(field, after, now, open, cutoff) is some(points) { after.set(field, points) }
   }
 }

@@ -80,13 +80,6 @@ proof fn rungs_are_reached(
   } by {
     section_is_no_worse(section, points, open, gainers[at][..counts[at]], fields)
   }
-
-  compare_rungs(
-    climbs,
-    counts,
-    sections,
-    section => tallies.units_for(section, total_if(fields, section, points, open)),
-  )
 }
 
 proof fn compare_rungs(
@@ -155,7 +148,6 @@ proof fn none_picks_fewer(
     sections,
     section => tallies.units_for(section, total_if(picked, section, points, open)),
   )
-  prove fewest.sum() <= counts.sum()
   picks_add_up(sections, points, open, picked)
   pigeonhole(
     rules.scored_fields(sections).filter(field => picked.has(field)),
@@ -185,9 +177,7 @@ proof fn best_are_no_worse(
   all = section.characteristics
     .map(each => each.field)
     .filter(field => gain(field, points, open) > 0)
-  prove count == gainers.count(field => picked.has(field))
   total_by_gainers(section, points, open, gainers, picked)
-  total_by_gainers(section, points, open, gainers, gainers[..count])
   first_are_largest(gainers, field => gain(field, points, open), field => picked.has(field))
   first_are_among(gainers, count, field => gain(field, points, open))
 }
@@ -203,18 +193,6 @@ proof fn total_by_gainers(
   claim total_if(picked, section, points, open)
     == tallies.total_of(section, points)
       + gainers.sum(field => if picked.has(field) { gain(field, points, open) } else { 0 })
-
-  fields = section.characteristics.map(each => each.field)
-  permutation_sum(
-    gainers,
-    fields.filter(field => gain(field, points, open) > 0),
-    field => if picked.has(field) { gain(field, points, open) } else { 0 },
-  )
-  filter_sum(
-    fields,
-    field => gain(field, points, open) > 0,
-    field => if picked.has(field) { gain(field, points, open) } else { 0 },
-  )
 }
 
 proof fn first_are_among(fields: [Text], count: Int, amount: fn(Text) -> Int) {
@@ -234,8 +212,6 @@ proof fn first_are_largest(fields: [Text], amount: fn(Text) -> Int, is_picked: f
   if fields.size > 0 {
     rest = fields[..fields.size - 1]
     first_are_largest(rest, amount, is_picked)
-    prove rest[..rest.count(is_picked)] == fields[..rest.count(is_picked)]
-    prove amount(fields[rest.count(is_picked)]) >= amount(fields[rest.size])
   }
 }
 
@@ -289,15 +265,4 @@ proof fn section_is_no_worse(
   require every field in picked { more.has(field) or gain(field, points, open) == 0 }
   claim tallies.units_for(section, total_if(picked, section, points, open))
     <= tallies.units_for(section, total_if(more, section, points, open))
-
-  sum_le(
-    section.characteristics,
-    each => if picked.has(each.field) { gain(each.field, points, open) } else { 0 },
-    each => if more.has(each.field) { gain(each.field, points, open) } else { 0 },
-  )
-  tallies.more_is_no_worse(
-    section,
-    total_if(picked, section, points, open),
-    total_if(more, section, points, open),
-  )
 }

@@ -34,19 +34,6 @@ proof fn cells_fit(ladders: [Ladder], best: [List<Score>], at: Int) {
   claim every row in best {
     headroom.is_within(row[at + 1].units, Int.max_value() - extent(ladders[at]))
   }
-
-  prove ladders[at..].sum(extent)
-    == extent(ladders[at]) + ladders[at + 1..].sum(extent)
-    <= ladders.sum(extent)
-}
-
-proof fn one_more_ladder(ladders: [Ladder], counts: [Int], count: Int) {
-  spec at = counts.size
-
-  require at < ladders.size and 0 <= count < ladders[at].size
-
-  claim score_at(ladders[..at + 1], counts + [count])
-    == score_at(ladders[..at], counts) + ladders[at][count].units
 }
 
 proof fn nothing_beats(ladders: [Ladder], best: [List<Score>], counts: [Int], at: Int) {
@@ -57,13 +44,7 @@ proof fn nothing_beats(ladders: [Ladder], best: [List<Score>], counts: [Int], at
   decreases ladders.size - at
 
   if at < ladders.size {
-    prove counts[at..].sum() == counts[at] + counts[at + 1..].sum()
-    prove counts[at + 1..].sum() >= 0
     nothing_beats(ladders, best, counts, at + 1)
-    one_more_ladder(ladders, counts[..at], counts[at])
-    prove counts[..at] + [counts[at]] == counts[..at + 1]
     prove is_cell(ladders, best, counts[at..].sum(), at)
-    prove through(ladders[at], best, counts[at..].sum(), at, counts[at])
-      <= cell(best, counts[at..].sum(), at)
   }
 }

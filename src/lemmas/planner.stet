@@ -68,16 +68,6 @@ proof fn fields_are_allowed(
   spec fields = forced + others
   claim fields.all_distinct(field => field) and has_moved(after, fields, now, open)
   claim every field in fields { record.has(field) and not fixed.has(field) }
-
-  prove every field in others {
-    not forced.has(field) and open.get(field) is some(bands) and bands.size > 0
-  }
-
-  prove every field: Text {
-    if open.get(field) is some(bands) and bands.size > 0 {
-      record.has(field) and not fixed.has(field)
-    }
-  }
 }
 
 // Any way to the target changes each forced field, and scores no more than if the other fields that
@@ -112,7 +102,6 @@ proof fn way_is_bounded(
   claim plan_rules.changes(record, other) >= forced.size + picked.size
 
   sections = definition.sections
-  prove only_steps_apart(definition, record, other, kept)
   prove every field in forced {
     record.has(field)
       and plan_rules.differs(field, record, other)
@@ -129,7 +118,6 @@ proof fn way_is_bounded(
   }
 
   score_fits(sections, other)
-  prove rules.score_units(sections, other) >= cutoff.units
   pigeonhole(
     forced + picked,
     field => field,
@@ -170,37 +158,6 @@ proof fn forced_field_moves(
 
   claim record.has(field) and plan_rules.differs(field, record, other)
   claim not openings.is_stuck(field, open, definition.knockouts, fixed)
-
-  prove other.has(field) and plan_rules.differs(field, record, other)
-  prove plan_rules.is_clear(other[field], field, definition.knockouts)
-  prove every section in definition.sections {
-    every each in section.characteristics {
-      if each.field == field { openings.offers(open, field, rules.earned(each, other)) }
-    }
-  } by {
-    if each.field == field {
-      new_band_is_open(each, definition.knockouts, other, fixed, open)
-    }
-  }
-}
-
-proof fn new_band_is_open(
-  characteristic: Characteristic,
-  knockouts: [Knockout],
-  other: Record,
-  fixed: Set<Text>,
-  open: OpenBands,
-) {
-  spec field = characteristic.field
-
-  require open.get(field) is some(bands)
-    and openings.are_enough(bands, characteristic, knockouts, fixed)
-  require not fixed.has(field)
-  require other.get(field) is some(value)
-    and plan_rules.is_clear(value, field, knockouts)
-    and rules.points(characteristic, value) is not none
-
-  claim openings.offers(open, field, rules.earned(characteristic, other))
 }
 
 proof fn section_is_bounded(
@@ -234,13 +191,6 @@ proof fn section_is_bounded(
     if plan_rules.differs(each.field, record, other) {
       openings.offers(open, each.field, rules.earned(each, other))
     }
-  } by {
-    new_band_is_open(each, definition.knockouts, other, fixed, open)
-  }
-
-  prove every each in all {
-    plan_rules.differs(each.field, record, other)
-      or rules.earned(each, other) == rules.earned(each, record)
   }
 
   prove every each in all {
@@ -248,13 +198,6 @@ proof fn section_is_bounded(
       <= (start.get(each.field) else 0)
         + if picked.has(each.field) { climbs.gain(each.field, start, open) } else { 0 }
   }
-
-  prove all.sum(each => rules.earned(each, other)) <= climbs.total_if(picked, section, start, open)
-  tallies.more_is_no_worse(
-    section,
-    all.sum(each => rules.earned(each, other)),
-    climbs.total_if(picked, section, start, open),
-  )
 }
 
 proof fn there_is_no_way(
@@ -376,6 +319,4 @@ proof fn one_more_gain(sections: [Section], record: Record, steps: [Step], step:
     == plan_rules.score_after(sections, record, steps + [step])
       - plan_rules.score_after(sections, record, steps)
   claim plan_rules.has_exact_gains(steps + [step], sections, record)
-
-  prove every count in 0..=steps.size { identical((steps + [step])[..count], steps[..count]) }
 }

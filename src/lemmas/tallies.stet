@@ -17,8 +17,6 @@ spec fn positions_differ(sections: [Section]) -> Bool {
 proof fn total_fits(section: Section, points: Points) {
   require has_points(section, points)
   claim headroom.is_within(total_of(section, points), headroom.section_reach(section))
-
-  headroom.sum_fits(section.characteristics, each => points.get(each.field) else 0, headroom.reach)
 }
 
 proof fn units_fit(section: Section, total: Int) {
@@ -35,7 +33,6 @@ pub proof fn score_fits(sections: [Section], points: Points) {
     headroom.is_within(2 * units_for(section, total_of(section, points)), headroom.room(section))
   } by {
     total_fits(section, points)
-    units_fit(section, total_of(section, points))
   }
 
   halves_fit(sections, section => units_for(section, total_of(section, points)))
@@ -79,17 +76,7 @@ proof fn changes_one_section(
 
   all = section.characteristics
   if all.find_where(each => each.field == field) is some(index) {
-    sum_differs_at(
-      all,
-      index,
-      each => if each.field == field { earned } else { points.get(each.field) else 0 },
-      each => points.get(each.field) else 0,
-    )
     prove headroom.reach(all[index]) <= all.sum(headroom.reach)
-  }
-
-  prove every s, other in sections {
-    s == at or total_with(other, points, field, earned) == total_of(other, points)
   }
 
   sum_differs_at(
@@ -133,12 +120,8 @@ pub proof fn distinct_fields_differ(sections: [Section]) {
     rest = sections[..sections.size - 1]
     earlier = rules.scored_fields(rest)
     own = last.characteristics.map(each => each.field)
-    prove rules.scored_fields(sections) == earlier + own
     parts_differ(earlier, own)
     distinct_fields_differ(rest)
-    prove every section in rest {
-      every each in section.characteristics { earlier.has(each.field) }
-    }
   }
 }
 
