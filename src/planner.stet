@@ -190,6 +190,7 @@ fn least_needed(field: Text, after: Tally, now: Tally, open: OpenBands, cutoff: 
 }
 
 // A step for each of the fields, which takes its points from those in `now` to those in `after`.
+// Its band is the first open one with those points.
 fn steps_between(
   take now: Tally,
   after: Tally,

@@ -71,17 +71,20 @@ test "no step goes to a band that knockouts close between them, even if that cos
   expect wary.plan(record([("audit", :text("failed"))]), "A", ["audit"]) == out_of_reach("A", 67.5)
 }
 
-test "a knockout can meet the target, but no step sets one off or makes a value missing" {
-  var definition = vendors.definition()
-  definition.sections[1].characteristics[0].if_missing = 30
-  definition.knockouts.push(Knockout {
+fn strategic_partner() -> Knockout {
+  Knockout {
     field: "partner",
     when: :flag(true),
     if_missing: false,
     grade: "A",
     reason: "Strategic partner",
-  })
+  }
+}
 
+test "a knockout can meet the target, but no step sets one off or makes a value missing" {
+  var definition = vendors.definition()
+  definition.sections[1].characteristics[0].if_missing = 30
+  definition.knockouts.push(strategic_partner())
   friendly = Card(definition)
   partner = record([("on_time", :number(60.0)), ("partner", :flag(true))])
   expect friendly.plan(partner, "A") == plan("A", 70, [])
@@ -121,4 +124,30 @@ test "the lowest grade is below even a cutoff that every score reaches" {
   answers = record([("country", :text("KP"))])
   expect Card(definition).plan(answers, "C") == plan("C", 107.5, [])
   expect Card(definition).plan(answers, "B") is :plan(Plan { steps: [_], grade: "A", .. })
+}
+
+// NOTES.md asks the owner about this.
+test "a knockout that raises the grade has to be cleared too, if a harsher one comes first" {
+  var definition = vendors.definition()
+  definition.knockouts.push(strategic_partner())
+  answers = record([("country", :text("KP")), ("partner", :flag(true))])
+  expect Card(definition).plan(answers, "A") == plan("A", 107.5, [
+    step("country", :text("KP"), none, 0, ["Country not cleared"]),
+    step("partner", :flag(true), none, 0, ["Strategic partner"]),
+  ])
+  expect Card(definition).plan(answers, "A", ["partner"])
+    == out_of_reach("A", 115, ["Strategic partner"])
+}
+
+test "a step clears every knockout that applies to its field, and is listed by the first" {
+  var definition = vendors.definition()
+  definition.knockouts.insert(0, hold(Range { below: 10.0 }, "Hardly delivers"))
+  definition.knockouts.push(hold(Range { below: 20.0 }, "Chronic lateness"))
+  answers = record([("on_time", :number(5.0)), ("country", :missing)])
+  wordings: List<Text> = ["Hardly delivers", "Chronic lateness", "Chronic lateness"]
+  expect Card(definition).plan(answers, "B") == plan("B", 70, [
+    step("on_time", :number(5.0), "poor", 0, wordings),
+    step("country", :missing, none, 0, ["Country not cleared"]),
+  ])
+  expect Card(definition).plan(answers, "B", ["on_time"]) == out_of_reach("B", 70, wordings)
 }
