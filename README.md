@@ -116,20 +116,28 @@ For every card and record:
 - A grade is listed, once, only if it belongs to a knockout that applies or is unanswered and that comes after none that applies, or if no knockout applies and a score within the bounds earns it. So a knockout that has settled the grade leaves only that grade, and a finished record's bounds are just its score and its grade.
 - `unanswered` has exactly the fields that the card uses and the record lacks. `finish` marks those as missing and changes nothing else, so any record that has bounds can then be rated.
 
+**Plans**
+- If the record's grade is already the target or a higher one, the plan has no steps, and the record's own score and grade. Otherwise it has a step for each field on which a knockout applies, and its score reaches the target's cutoff.
+- Any values that are in the steps' bands and set off no knockout get exactly the plan's score and grade, if the card accepts them. That there are such values is only tested.
+- Each gain is the change in the score once the steps before it are made. No field has two steps, no fixed field has one, and each step shows the record's own value.
+- If some record earns the target by points with no knockout, keeps the fixed fields and has no new missing value, the target isn't called out of reach, and the plan has no more steps than that record has changed fields.
+
 **Refusals**
 - `rate` refuses a record exactly when a field is unanswered or has a value that the card can't place, and `bounds` exactly when it has such a value.
 - A blank in a field that the card uses is such a value, unless a band or a knockout on that field lists that exact text. So it gets no score, grade or bounds.
+- `plan` refuses exactly when `rate` would, when points can't earn the target, or when the card doesn't use a fixed field.
 - A `Card` has the definition that it was given. Its sections and scored fields have different names, each characteristic's bands have different labels, its cutoffs fall, no weight is negative, and no floor is above its cap.
-- `Card(definition)`, `Card.from_json`, `rate`, `bounds`, `finish`, `statement` and `to_json` never overflow or panic, unless memory runs out.
+- `Card(definition)`, `Card.from_json`, `rate`, `bounds`, `plan`, `finish`, `statement` and `to_json` never overflow or panic, unless memory runs out.
 
-The claims are in scorecard.stet, proved.stet and on `Rating`, in the terms that src/rules.stet and src/headroom.stet define. Except for ruling out panics, they start from a `Definition` and a `Record`, and stop at a `Rating` or a `Bounds`.
+The claims are in scorecard.stet, proved.stet and on `Rating`, in the terms that src/rules.stet, src/plan_rules.stet and src/headroom.stet define. Except for ruling out panics, they start from a `Definition` and a `Record`, and stop at a `Rating`, a `Bounds` or an `Advice`.
 
 ## What's only tested
-These are tested by examples, and against a plain model (tests/plain.tests) on random cards that have every form of band and knockout, and their own scales of grades.
+These are tested by examples, and against a plain model (tests/plain.tests and tests/plain_plans.tests) on random cards that have every form of band and knockout, and their own scales of grades.
 - That a sound definition is accepted, and the checks on a definition that aren't listed above, such as that each band and knockout can apply and that a baseline is within reach.
 - That some real answers reach each bound, and the order of `grades` and `unanswered`.
+- That each step of a plan can be made, and that `plan` always finishes.
+- Which of the shortest plans is given, the order of its steps, how far they're eased and the wordings that they clear. So are the `knockouts` and the `highest` score of a target that's out of reach.
 - Which error a refusal gives, and its wording.
 - Which characters are blank. The code and the claims both go by Stet's `is_blank`.
 - What's read from JSON, what's written to it, and what a statement says, including that neither shows a knockout's list. Reading or writing a `Record` or a `Bounds` isn't proved not to panic.
-- That a card with 120,000 texts, bands, knockouts, fields or grades is made and used in good time.
-- Plans, against a model that tries every set of steps (tests/plain_plans.tests), and that a card with 1,000 characteristics gets its plan within a second.
+- That a card with 120,000 texts, bands, knockouts, fields or grades is made and used in good time, and that one with 1,000 characteristics gets a plan of 1,000 steps within a second.
