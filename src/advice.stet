@@ -1,8 +1,8 @@
 // What it would take for a record to reach a grade. This is sent to those who were rated, so it has
-// labels and wordings, and never a condition, which may be a ban list.
+// labels, wordings and aims, and never a knockout's condition, which may be a ban list.
 
 import json { Json }
-import ./conditions { Value }
+import ./conditions { Condition, Value }
 import ./definitions { Score }
 import ./statements
 
@@ -13,6 +13,8 @@ pub data Step is Json {
   value: Value,
   // The new band's label, or none if only knockouts read the field.
   band: Text?,
+  // What values put the field in that band, or none if there's nothing that can be told.
+  aim: Condition? = none,
   // The wording of each knockout that this clears, in the card's order.
   clears: List<Text>,
   // The change in the score, once the steps before this one are made. It may be negative.

@@ -75,6 +75,8 @@ fn joined(stretches: [Stretch]) -> List<Stretch> {
   apart
 }
 
+pub fn Barred.has_text(self, text: Text) -> Bool { @covered.has_text(text) }
+
 // Whether some value meets a usable condition and sets off no knockout.
 pub fn Barred.leaves_open(self, when: Condition) -> Bool {
   claim never panics

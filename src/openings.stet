@@ -128,7 +128,7 @@ spec fn are_grouped(groups: Map<Text, List<Knockout>>, knockouts: [Knockout]) ->
   }
 }
 
-fn by_field(knockouts: [Knockout]) -> Map<Text, List<Knockout>> {
+pub fn by_field(knockouts: [Knockout]) -> Map<Text, List<Knockout>> {
   claim never panics
   claim are_grouped(result, knockouts)
 

@@ -3,7 +3,9 @@
 part lemmas/planner
 
 import ./advice { Advice, OutOfReach, Plan, PlanError, Step }
+import ./aims { Aims }
 import ./climbs
+import ./conditions { Condition }
 import ./definitions { Characteristic, Definition, Knockout, Score, Section }
 import ./headroom
 import ./openings { OpenBands }
@@ -125,7 +127,7 @@ fn search(
   )
   fields = forced + others
   ease(edit after, fields, now, open, cutoff)
-  steps = steps_between(now, after, fields, open, applied, record)
+  steps = steps_between(now, after, fields, open, applied, Aims(definition, record), record)
   plan = Plan { target, steps, score: after.score, grade: definition.grade_for(after.score) }
   prove plan_rules.are_allowed(plan.steps, record, fixed)
   prove every field in fields { plan_rules.has_step(plan.steps, field) }
@@ -197,6 +199,7 @@ fn steps_between(
   fields: [Text],
   open: OpenBands,
   applied: Applied,
+  aims: Aims,
   record: Record,
 ) -> List<Step> {
   proved require openings.are_own_bands(open, after.sections),
@@ -240,17 +243,19 @@ fn steps_between(
     before = now.score
     spec earlier = now.points
     proof tallies.score_fits(now.sections, now.points)
-    var band: Text? = none
+    var band: Text? = none, aim: Condition? = none
     if open.get(field) is some(bands) {
       points = after.points[field]
-      band = bands.first_where(each => each.points == points)?.label
+      chosen = bands.first_where(each => each.points == points) else panic("a band has the points")
+      band = chosen.label
+      aim = aims.of_band(field, chosen.when, bands)
       proof openings.offered_points_fit(open, now.sections, field, points)
       now.set(field, points)
     }
 
     proof tallies.score_fits(now.sections, now.points)
     clears = (applied.get(field) else []).map(knockout => knockout.reason)
-    step = Step { field, value: record[field], band, clears, gain: now.score - before }
+    step = Step { field, value: record[field], band, aim, clears, gain: now.score - before }
     proof one_more_step(after.sections, open, earlier, now.points, record, steps, step)
     proof score_follows_steps(after.sections, now.points, record, steps + [step])
     proof one_more_gain(after.sections, record, steps, step)

@@ -2,7 +2,7 @@
 // values, and calls none of the package's code.
 
 import scorecard {
-  Advice, Band, Characteristic, Definition, OutOfReach, Plan, Record, Score, Step, Value,
+  Advice, Band, Characteristic, Condition, Definition, OutOfReach, Plan, Record, Score, Step, Value,
 }
 import ./plain
 
@@ -70,6 +70,39 @@ fn tie_key(card: Definition, record: Record, moves: [Move]) -> (List<Int>, List<
   (by_section.map(ranks => -ranks.size), by_section)
 }
 
+pub fn listed(when: Condition?) -> List<Text> {
+  if when is some(:one_of(texts)) | some(:none_of(texts)) { texts } else { [] }
+}
+
+// The texts of knockouts' lists, less the record's own values and the card's names and wordings.
+pub fn secrets(card: Definition, record: Record) -> List<Text> {
+  own = plain.fields(card)
+    + card.sections.map(section => section.name)
+    + plain.characteristics(card)
+      .flat_map(each => [each.reason] + each.bands.map(band => band.label))
+    + card.knockouts.flat_map(each => [each.grade] + [each.reason])
+    + card.grades.map(grade => grade.name)
+    + [card.lowest_grade]
+  card.knockouts.flat_map(each => listed(each.when)).filter(text => {
+    not own.has(text) and plain.fields(card).all(field => record[field] != :text(text))
+  })
+}
+
+// The band's condition without the secret texts, if that still leads to the band and nowhere else.
+fn aim_of(card: Definition, record: Record, move: Move) -> Condition? {
+  band = try move.band
+  shown = listed(band.when).filter(text => not secrets(card, record).has(text))
+  aim: Condition = match band.when {
+    :one_of(_) => :one_of(shown)
+    :none_of(_) => :none_of(shown)
+    :range(_) | :flag(_) => band.when
+  }
+
+  values = clear_values(card, move.field).filter(value => plain.holds(aim, value))
+  if values.is_empty() or values.any(value => not plain.holds(band.when, value)) { return none }
+  aim
+}
+
 pub fn plan(card: Definition, record: Record, target: Text, fixed: [Text]) -> Advice {
   now = plain.rate(card, record)
   if height(card, now.grade) >= height(card, target) {
@@ -109,6 +142,7 @@ pub fn plan(card: Definition, record: Record, target: Text, fixed: [Text]) -> Ad
     field: moves[at].field,
     value: record[moves[at].field],
     band: moves[at].band?.label,
+    aim: aim_of(card, record, moves[at]),
     clears: applied.filter(each => each.field == moves[at].field).map(each => each.reason),
     gain: score_after(card, record, moves[..at + 1]) - score_after(card, record, moves[..at]),
   })

@@ -27,7 +27,8 @@ test "a plan is written with its steps, and the score and grade after them" {
   expect barred([]).to_json()
     == `{"type":"plan","target":"A","steps":[`
       + `{"field":"country","value":"KP","clears":["Country not cleared"],"gain":0.0000},`
-      + `{"field":"on_time","value":45,"band":"fair","clears":["Chronic lateness"],"gain":37.5000}`
+      + `{"field":"on_time","value":45,"band":"fair","aim":{"range":{"at_least":80,"below":95}},`
+      + `"clears":["Chronic lateness"],"gain":37.5000}`
       + `],"score":92.5000,"grade":"A"}`
 }
 

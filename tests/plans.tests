@@ -1,10 +1,16 @@
 import scorecard {
   Advice, Card, Grade, Knockout, OutOfReach, Plan, PlanError, Range, Score, Step, Value,
 }
+import ./plain
 import ./vendors { card, hold, record }
 
+// No band of this card has a secret text, so a step's aim is its band's whole condition.
 fn step(field: Str, value: Value, band: Text?, gain: Score, clears: [Text] = []) -> Step {
-  Step { field, value, band, clears, gain }
+  aim = plain.characteristics(vendors.definition())
+    .filter(each => each.field == field)
+    .flat_map(each => each.bands)
+    .first_where(each => each.label == band)?.when
+  Step { field, value, band, aim, clears, gain }
 }
 
 // A plan that ends at its target.
@@ -57,7 +63,7 @@ test "each field that's knocked out gets a step, even if it keeps its band" {
   on_time = step("on_time", :number(45.0), "poor", 0, ["Chronic lateness"])
   expect card().plan(answers, "B") == plan("B", 70, [country, on_time])
   expect card().plan(answers, "A")
-    == plan("A", 107.5, [country, Step { ..on_time, band: "fair", gain: 37.5 }])
+    == plan("A", 107.5, [country, step("on_time", :number(45.0), "fair", 37.5, on_time.clears)])
   expect card().plan(answers, "B", ["country"]) == out_of_reach("B", 115, ["Country not cleared"])
 }
 
@@ -126,7 +132,6 @@ test "the lowest grade is below even a cutoff that every score reaches" {
   expect Card(definition).plan(answers, "B") is :plan(Plan { steps: [_], grade: "A", .. })
 }
 
-// NOTES.md asks the owner about this.
 test "a knockout that raises the grade has to be cleared too, if a harsher one comes first" {
   var definition = vendors.definition()
   definition.knockouts.push(strategic_partner())
