@@ -1,8 +1,8 @@
 // Writes a rating or a plan as a statement for a person to read.
 
-import unicode
+import unicode { Align }
 import ./advice { OutOfReach, Plan, Step }
-import ./conditions { Value }
+import ./conditions { Condition, Range, Value }
 import ./definitions { Score }
 import ./ratings { Rating }
 import ./reasons { Reason }
@@ -10,6 +10,9 @@ import ./reasons { Reason }
 // Every row is padded to the widest value. This counts characters and not columns, since
 // format_table gives a width to control characters.
 const max_value_chars = 80
+
+// An aim's texts after these are only counted.
+const max_aim_texts = 5
 
 pub fn write(rating: Rating) -> Text {
   var text = "Grade {rating.grade}, with a score of {plain(rating.score)}"
@@ -66,19 +69,55 @@ pub fn write_plan(plan: Plan) -> Text {
     + "\nYou would then have {outcome}.\n"
 }
 
-// A record's text is only shown here, where format_table keeps it from adding lines.
+// A record's text or an aim's is only shown here, where format_table keeps it from adding lines.
 fn table_of_steps(steps: [Step]) -> Text {
-  var rows: List<List<Text>> = [["Step", "Field", "Now", "Move to", "Gain"]]
+  var rows: List<List<Text>> = [["Step", "Field", "Now", "Move to"]]
+  var alignments: List<Align> = [:left, :left, :left, :left]
+  has_aims = steps.any(step => step.aim is not none)
+  if has_aims {
+    rows[0].push("Aim for")
+    alignments.push(:left)
+  }
+
+  rows[0].push("Gain")
+  alignments.push(:right)
   if steps.any(step => not step.clears.is_empty()) { rows[0].push("Clears") }
   for at, step in steps {
     now: Text = if step.value is :missing { "(missing)" } else { shown(step.value) }
     band = step.band else "(a new value)"
-    var row: List<Text> = ["{at + 1}", step.field, now, band, plain(step.gain)]
+    var row: List<Text> = ["{at + 1}", step.field, now, band]
+    if has_aims { row.push(step.aim.map(in_words) else "") }
+    row.push(plain(step.gain))
     if not step.clears.is_empty() { row.push(step.clears.join("; ")) }
     rows.push(row)
   }
 
-  unicode.format_table(rows, [:left, :left, :left, :left, :right])
+  unicode.format_table(rows, alignments)
+}
+
+fn in_words(aim: Condition) -> Text {
+  match aim {
+    :range(range) => edges_of(range)
+    :flag(flag) => shown(:flag(flag))
+    :one_of(texts) => alternatives(texts)
+    :none_of([]) => "any text"
+    :none_of(texts) => "anything but {alternatives(texts)}"
+  }
+}
+
+fn edges_of(range: Range) -> Text {
+  var edges = List<Text>()
+  if range.at_least is some(edge) { edges.push("at least {shown(:number(edge))}") }
+  if range.above is some(edge) { edges.push("above {shown(:number(edge))}") }
+  if range.at_most is some(edge) { edges.push("at most {shown(:number(edge))}") }
+  if range.below is some(edge) { edges.push("below {shown(:number(edge))}") }
+  if edges.is_empty() { "any number" } else { edges.join(" and ") }
+}
+
+fn alternatives(texts: [Text]) -> Text {
+  var parts: List<Text> = texts.first_items(max_aim_texts).map(text => "\"{shortened(text)}\"")
+  if texts.size > max_aim_texts { parts.push("{texts.size - max_aim_texts} more") }
+  parts.join(" or ")
 }
 
 pub fn write_out_of_reach(answer: OutOfReach) -> Text {

@@ -150,3 +150,23 @@ pub fn plan(card: Definition, record: Record, target: Text, fixed: [Text]) -> Ad
   score = score_after(card, record, moves)
   :plan(Plan { target, steps, score, grade: plain.grade_for(card, score) })
 }
+
+// How an aim is written, if its texts are few and short.
+pub fn in_words(aim: Condition) -> Text {
+  quoted = listed(aim).map(text => "\"{text}\"").join(" or ")
+  match aim {
+    :flag(flag) => if flag { "yes" } else { "no" }
+    :one_of(_) => quoted
+    :none_of(_) => if quoted.is_empty() { "any text" } else { "anything but {quoted}" }
+    :range(range) => {
+      edges: List<(Text, F64?)> = [
+        ("at least", range.at_least),
+        ("above", range.above),
+        ("at most", range.at_most),
+        ("below", range.below),
+      ]
+      given = edges.filter_map(((words, edge)) => "{words} {try edge}")
+      if given.is_empty() { "any number" } else { given.join(" and ") }
+    }
+  }
+}

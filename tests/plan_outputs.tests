@@ -5,6 +5,7 @@ import random
 import scorecard { Advice, Card, Score }
 import ./outputs { cells }
 import ./plain
+import ./plain_plans
 import ./plan_model { Question, random_question }
 import ./vendors { card, record }
 
@@ -17,9 +18,9 @@ test "a plan is written with its steps, and the score and grade after them" {
   expect barred([]).statement() == """
     To reach grade A, take these steps, with values that set off no knockout.
 
-    Step  Field    Now  Move to        Gain  Clears
-    1     country  KP   (a new value)     0  Country not cleared
-    2     on_time  45   fair           37.5  Chronic lateness
+    Step  Field    Now  Move to        Aim for                   Gain  Clears
+    1     country  KP   (a new value)                               0  Country not cleared
+    2     on_time  45   fair           at least 80 and below 95  37.5  Chronic lateness
 
     You would then have grade A, with a score of 92.5.
 
@@ -51,8 +52,10 @@ test "a plan with no steps says so, and a missing value is shown as one" {
     == "No steps are needed for grade B. You have grade A, with a score of 107.5.\n"
 
   advice = card().plan(record([("on_time", :missing), ("tracking", :flag(false))]), "A")
-  expect advice.statement().lines()[2..4]
-    == ["Step  Field    Now        Move to  Gain", "1     on_time  (missing)  good       45"]
+  expect advice.statement().lines()[2..4] == [
+    "Step  Field    Now        Move to  Aim for                      Gain",
+    "1     on_time  (missing)  good     at least 95 and at most 100    45",
+  ]
   expect advice.to_json().contains(`"value":null`)
 }
 
@@ -95,10 +98,13 @@ test "an answer reads back from its JSON, and its text has a row for each step" 
       :out_of_reach(answer) => expect rows.map(row => copy row[3..]) == answer.knockouts
       :plan(plan) => {
         expect rows.size == plan.steps.size
+        expect advice.statement().contains("Aim for")
+          == plan.steps.any(step => step.aim is not none)
         for at, step in plan.steps {
           var found = cells(rows[at])
           if not step.clears.is_empty() { expect found.pop() == step.clears.join("; ") }
           expect Score.read(found.pop() else "") == step.gain
+          if step.aim is some(aim) { expect found.pop() == plain_plans.in_words(aim) }
           expect found.pop() == (step.band else "(a new value)") and found[1] == step.field
         }
       }
