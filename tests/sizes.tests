@@ -166,3 +166,16 @@ test "a plan of a few steps is made in time, however many fields could take them
   expect card.plan(card.finish(Record()), "A", domains(0, count / 2)) is :plan(plan)
     and plan.steps.map(step => step.field) == domains(count / 2, 3)
 }
+
+test "an aim is made in time, however many of its texts are secret" {
+  banned = domains(0, count)
+  knockouts = shares(each(1, count)).map(texts => banning(texts))
+  others: List<Band> = [Band("other", :none_of(banned + ["x"]), 5)]
+  avoiding = Card(definition(others + bands_of(shares(count)), knockouts))
+  expect avoiding.plan(record("000000.example"), "C") is :plan(plan)
+    and plan.steps[0].aim == :none_of(["000000.example", "x"])
+
+  choosing = Card(definition(bands_of([domains(0, 2 * count)]), knockouts))
+  advice = choosing.plan(record("000000.example"), "C")
+  expect advice.statement().contains(`"120003.example" or 119996 more`)
+}
