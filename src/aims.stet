@@ -4,18 +4,30 @@ import ./barred { Barred }
 import ./conditions { Condition }
 import ./coverage { Coverage }
 import ./definitions { Band, Definition, Knockout }
-import ./openings
+import ./openings { OpenBands }
 import ./records { Record }
 import ./secrets
 
-// What all the aims of one plan go by.
+// What all the aims of one plan go by. The knockouts are only needed if some text is secret.
 pub type Aims { secret: Set<Text>, knockouts: Map<Text, List<Knockout>> }
 
-pub fn Aims.new(definition: Definition, record: Record) -> Aims {
-  Aims {
-    secret: secrets.secret_texts(definition, record),
-    knockouts: openings.by_field(definition.knockouts),
+// For steps on these fields. Only their texts are looked for, since a ban list may be very long.
+pub fn Aims.new(fields: [Text], open: OpenBands, definition: Definition, record: Record) -> Aims {
+  secret = secrets.among(listed_texts(fields, open), definition, record)
+  if secret.is_empty() { return Aims { secret, knockouts: Map() } }
+  Aims { secret, knockouts: openings.by_field(definition.knockouts) }
+}
+
+fn listed_texts(fields: [Text], open: OpenBands) -> Set<Text> {
+  var listed = Set<Text>()
+  for field in fields {
+    bands = open.get(field) else continue
+    for band in bands {
+      if band.when is :one_of(texts) | :none_of(texts) { listed.extend(texts) }
+    }
   }
+
+  listed
 }
 
 // A band's condition without its secret texts, or none if that would mislead. `open` has all of the

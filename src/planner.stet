@@ -127,7 +127,8 @@ fn search(
   )
   fields = forced + others
   ease(edit after, fields, now, open, cutoff)
-  steps = steps_between(now, after, fields, open, applied, Aims(definition, record), record)
+  aims = Aims(fields, open, definition, record)
+  steps = steps_between(now, after, fields, open, applied, aims, record)
   plan = Plan { target, steps, score: after.score, grade: definition.grade_for(after.score) }
   prove plan_rules.are_allowed(plan.steps, record, fixed)
   prove every field in fields { plan_rules.has_step(plan.steps, field) }

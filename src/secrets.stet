@@ -1,15 +1,16 @@
 // The texts that a plan mustn't show, since they would give away part of a knockout's list.
 
-import ./conditions { Condition }
 import ./definitions { Definition }
 import ./records { Record }
 
-// Each text that a knockout lists, on any field, and whether to ban it or to allow it. The record's
-// own values and the card's own names and wordings aren't secret.
-pub fn secret_texts(definition: Definition, record: Record) -> Set<Text> {
+// Those of the texts that a knockout lists, on any field, and whether to ban them or to allow them.
+// The record's own values and the card's own names and wordings aren't secret.
+pub fn among(texts: Set<Text>, definition: Definition, record: Record) -> Set<Text> {
   var secret = Set<Text>()
   for knockout in definition.knockouts {
-    if knockout.when is some(:one_of(texts)) | some(:none_of(texts)) { secret.extend(texts) }
+    if knockout.when is some(:one_of(listed)) | some(:none_of(listed)) {
+      secret.extend(listed.filter(text => texts.has(text)))
+    }
   }
 
   if secret.is_empty() { return secret }
