@@ -1,11 +1,17 @@
 // Says what values put a field in its new band, as far as that gives no knockout's list away.
 
+part lemmas/aims
+
+import ./advice { Step }
+import ./aim_rules
 import ./barred { Barred }
-import ./conditions { Condition }
+import ./conditions { Condition, Value }
 import ./coverage { Coverage }
-import ./definitions { Band, Definition, Knockout }
+import ./definitions { Band, Characteristic, Definition, Knockout }
 import ./openings { OpenBands }
+import ./plan_rules
 import ./records { Record }
+import ./rules
 import ./secrets
 
 // What all the aims of one plan go by. The knockouts are only needed if some text is secret.
@@ -13,12 +19,26 @@ pub type Aims { secret: Set<Text>, knockouts: Map<Text, List<Knockout>> }
 
 // For steps on these fields. Only their texts are looked for, since a ban list may be very long.
 pub fn Aims.new(fields: [Text], open: OpenBands, definition: Definition, record: Record) -> Aims {
+  claim never panics
+  claim result.are_for(fields, open, definition, record)
+
   secret = secrets.among(listed_texts(fields, open), definition, record)
   if secret.is_empty() { return Aims { secret, knockouts: Map() } }
   Aims { secret, knockouts: openings.by_field(definition.knockouts) }
 }
 
 fn listed_texts(fields: [Text], open: OpenBands) -> Set<Text> {
+  claim never panics
+  claim every field in fields {
+    if open.get(field) is some(bands) {
+      every band in bands {
+        every text: Text {
+          if aim_rules.lists(band.when, text) { result.has(text) }
+        }
+      }
+    }
+  }
+
   var listed = Set<Text>()
   for field in fields {
     bands = open.get(field) else continue
@@ -33,6 +53,9 @@ fn listed_texts(fields: [Text], open: OpenBands) -> Set<Text> {
 // A band's condition without its secret texts, or none if that would mislead. `open` has all of the
 // field's open bands.
 pub fn Aims.of_band(self, field: Text, when: Condition, open: [Band]) -> Condition? {
+  claim never panics
+  claim @allow(result, field, when, open)
+
   :one_of(texts) | :none_of(texts) = when else return when
   hidden = texts.filter(text => @secret.has(text))
   if hidden.is_empty() { return when }
@@ -46,8 +69,25 @@ pub fn Aims.of_band(self, field: Text, when: Condition, open: [Band]) -> Conditi
 
   // A text to avoid can only go unsaid if it's ruled out anyway, by a knockout or for want of a
   // band.
-  var banded = Coverage()
-  for band in open { banded.add(band.when) }
+  banded = covered_by(open)
   if hidden.any(text => banded.has_text(text) and not barred.has_text(text)) { return none }
   :none_of(shown)
+}
+
+fn covered_by(bands: [Band]) -> Coverage {
+  claim never panics
+  claim every text: Text {
+    result.has(:text(text)) == any band in bands { rules.meets(:text(text), band.when) }
+  }
+
+  var covered = Coverage()
+  for at, band in bands {
+    invariant every text: Text {
+      covered.has(:text(text)) == any done in bands[..at] { rules.meets(:text(text), done.when) }
+    }
+
+    covered.add(band.when)
+  }
+
+  covered
 }

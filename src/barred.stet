@@ -30,6 +30,12 @@ pub fn Barred.new(knockouts: [Knockout]) -> Barred {
     }
   }
 
+  claim every text: Text {
+    every knockout in knockouts {
+      if plan_rules.sets_off(:text(text), knockout) { result.has(:text(text)) }
+    }
+  }
+
   var covered = Coverage(), numbers = List<Stretch>()
   for knockout in knockouts {
     invariant every value: Value {
@@ -75,7 +81,11 @@ fn joined(stretches: [Stretch]) -> List<Stretch> {
   apart
 }
 
-pub fn Barred.has_text(self, text: Text) -> Bool { @covered.has_text(text) }
+pub fn Barred.has_text(self, text: Text) -> Bool {
+  claim result == @has(:text(text))
+
+  @covered.has_text(text)
+}
 
 // Whether some value meets a usable condition and sets off no knockout.
 pub fn Barred.leaves_open(self, when: Condition) -> Bool {

@@ -118,7 +118,7 @@ fn bands_of(
   characteristic.bands.filter(band => values.leaves_open(band.when))
 }
 
-spec fn are_grouped(groups: Map<Text, List<Knockout>>, knockouts: [Knockout]) -> Bool {
+pub spec fn are_grouped(groups: Map<Text, List<Knockout>>, knockouts: [Knockout]) -> Bool {
   every field: Text {
     if groups.get(field) is some(group) {
       every each in group {
@@ -128,9 +128,15 @@ spec fn are_grouped(groups: Map<Text, List<Knockout>>, knockouts: [Knockout]) ->
   }
 }
 
+pub spec fn are_all_grouped(groups: Map<Text, List<Knockout>>, knockouts: [Knockout]) -> Bool {
+  every knockout in knockouts {
+    groups.get(knockout.field) is some(group) and any each in group { identical(knockout, each) }
+  }
+}
+
 pub fn by_field(knockouts: [Knockout]) -> Map<Text, List<Knockout>> {
   claim never panics
-  claim are_grouped(result, knockouts)
+  claim are_grouped(result, knockouts) and are_all_grouped(result, knockouts)
 
   knockouts.group_by(knockout => knockout.field)
 }

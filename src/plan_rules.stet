@@ -2,6 +2,7 @@
 // compiled, and they call none of the code that they judge.
 
 import ./advice { Advice, Plan, Step }
+import ./aim_rules
 import ./conditions { Value }
 import ./definitions { Characteristic, Definition, Knockout, Section }
 import ./records { Record }
@@ -157,6 +158,7 @@ pub spec fn is_right(
   match answer {
     :plan(plan) => plan.target == target
       and are_allowed(plan.steps, record, fixed)
+      and (every step in plan.steps { aim_rules.has_right_aim(step, definition, record) })
       and has_exact_gains(plan.steps, definition.sections, record)
       and plan.score.units == score_after(definition.sections, record, plan.steps)
       and earns_its_target(plan, definition, record)

@@ -3,6 +3,7 @@
 part lemmas/planner
 
 import ./advice { Advice, OutOfReach, Plan, PlanError, Step }
+import ./aim_rules
 import ./aims { Aims }
 import ./climbs
 import ./conditions { Condition }
@@ -127,8 +128,12 @@ fn search(
   )
   fields = forced + others
   ease(edit after, fields, now, open, cutoff)
-  aims = Aims(fields, open, definition, record)
-  steps = steps_between(now, after, fields, open, applied, aims, record)
+  aiming = Aims(fields, open, definition, record)
+  steps = steps_between(now, after, fields, open, applied, aiming, record)
+  prove every step in steps { aim_rules.has_right_aim(step, definition, record) } by {
+    aims.fitting_aim_is_right(aiming, step, fields, open, definition, record, kept)
+  }
+
   plan = Plan { target, steps, score: after.score, grade: definition.grade_for(after.score) }
   prove plan_rules.are_allowed(plan.steps, record, fixed)
   prove every field in fields { plan_rules.has_step(plan.steps, field) }
@@ -200,7 +205,7 @@ fn steps_between(
   fields: [Text],
   open: OpenBands,
   applied: Applied,
-  aims: Aims,
+  aiming: Aims,
   record: Record,
 ) -> List<Step> {
   proved require openings.are_own_bands(open, after.sections),
@@ -218,6 +223,7 @@ fn steps_between(
     step.field == fields[at] and identical(step.value, record[fields[at]])
   }
 
+  claim every step in result { aiming.fit(step, open) }
   claim plan_rules.has_exact_gains(result, after.sections, record)
   claim plan_rules.score_after(after.sections, record, result) == after.score.units
 
@@ -229,6 +235,7 @@ fn steps_between(
       step.field == fields[done] and identical(step.value, record[fields[done]])
     }
 
+    invariant every step in steps { aiming.fit(step, open) }
     invariant follows(now.points, after.sections, record, steps)
     invariant now.score.units == plan_rules.score_after(after.sections, record, steps)
     invariant plan_rules.has_exact_gains(steps, after.sections, record)
@@ -249,7 +256,7 @@ fn steps_between(
       points = after.points[field]
       chosen = bands.first_where(each => each.points == points) else panic("a band has the points")
       band = chosen.label
-      aim = aims.of_band(field, chosen.when, bands)
+      aim = aiming.of_band(field, chosen.when, bands)
       proof openings.offered_points_fit(open, now.sections, field, points)
       now.set(field, points)
     }

@@ -1,30 +1,41 @@
 // The texts that a plan mustn't show, since they would give away part of a knockout's list.
 
-import ./definitions { Definition }
+import ./aim_rules
+import ./definitions { Definition, Knockout, Section }
 import ./records { Record }
 
 // Those of the texts that a knockout lists, on any field, and whether to ban them or to allow them.
 // The record's own values and the card's own names and wordings aren't secret.
 pub fn among(texts: Set<Text>, definition: Definition, record: Record) -> Set<Text> {
-  var secret = Set<Text>()
-  for knockout in definition.knockouts {
-    if knockout.when is some(:one_of(listed)) | some(:none_of(listed)) {
-      secret.extend(listed.filter(text => texts.has(text)))
-    }
+  claim never panics
+  claim every text: Text {
+    result.has(text) == (texts.has(text) and aim_rules.is_secret(text, definition, record))
   }
 
+  var secret = on_lists(texts, definition.knockouts)
   if secret.is_empty() { return secret }
 
-  for section in definition.sections {
-    secret.swap_remove(section.name)
-    for each in section.characteristics {
-      spare_field(edit secret, each.field, record)
-      secret.swap_remove(each.reason)
-      for band in each.bands { secret.swap_remove(band.label) }
+  spec listed = secret
+  for at, section in definition.sections {
+    invariant every text: Text {
+      secret.has(text)
+        == (listed.has(text) and not any done in definition.sections[..at] {
+          aim_rules.is_of_section(text, done, record)
+        })
     }
+
+    spare_section(edit secret, section, record)
   }
 
-  for knockout in definition.knockouts {
+  spec unscored = secret
+  for at, knockout in definition.knockouts {
+    invariant every text: Text {
+      secret.has(text)
+        == (unscored.has(text) and not any done in definition.knockouts[..at] {
+          aim_rules.is_of_knockout(text, done, record)
+        })
+    }
+
     spare_field(edit secret, knockout.field, record)
     secret.swap_remove(knockout.grade)
     secret.swap_remove(knockout.reason)
@@ -33,6 +44,55 @@ pub fn among(texts: Set<Text>, definition: Definition, record: Record) -> Set<Te
   for grade in definition.grades { secret.swap_remove(grade.name) }
   secret.swap_remove(definition.lowest_grade)
   secret
+}
+
+fn on_lists(texts: Set<Text>, knockouts: [Knockout]) -> Set<Text> {
+  claim every text: Text {
+    result.has(text) == (texts.has(text) and aim_rules.is_on_a_list(text, knockouts))
+  }
+
+  var found = Set<Text>()
+  for at, knockout in knockouts {
+    invariant every text: Text {
+      found.has(text) == (texts.has(text) and aim_rules.is_on_a_list(text, knockouts[..at]))
+    }
+
+    if knockout.when is some(:one_of(listed)) | some(:none_of(listed)) {
+      found.extend(listed.filter(text => texts.has(text)))
+    }
+  }
+
+  found
+}
+
+fn spare_section(edit secret: Set<Text>, section: Section, record: Record) {
+  claim every text: Text {
+    secret.has(text)
+      == ((old secret).has(text) and not aim_rules.is_of_section(text, section, record))
+  }
+
+  for at, each in section.characteristics {
+    invariant every text: Text {
+      secret.has(text)
+        == ((old secret).has(text) and not any done in section.characteristics[..at] {
+          aim_rules.is_of_characteristic(text, done, record)
+        })
+    }
+
+    spare_field(edit secret, each.field, record)
+    secret.swap_remove(each.reason)
+    spec before = secret
+    for index, band in each.bands {
+      invariant every text: Text {
+        secret.has(text)
+          == (before.has(text) and not any done in each.bands[..index] { text == done.label })
+      }
+
+      secret.swap_remove(band.label)
+    }
+  }
+
+  secret.swap_remove(section.name)
 }
 
 // Only the fields that the card uses count, or a record could try out guesses in all the others.

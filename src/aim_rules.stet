@@ -1,0 +1,113 @@
+// The terms that the claims on aims are stated in. Like those in rules.stet, they're never
+// compiled, and they call none of the code that they judge.
+
+import ./advice { Step }
+import ./conditions { Condition, Value }
+import ./definitions { Characteristic, Definition, Knockout, Section }
+import ./plan_rules
+import ./records { Record }
+import ./rules
+
+pub spec fn lists(condition: Condition, text: Text) -> Bool {
+  condition is :one_of(texts) | :none_of(texts) and texts.has(text)
+}
+
+pub spec fn is_on_a_list(text: Text, knockouts: [Knockout]) -> Bool {
+  any knockout in knockouts { knockout.when is some(when) and lists(when, text) }
+}
+
+// The text is the field's name, or the record's value for it.
+pub spec fn is_of_field(text: Text, field: Text, record: Record) -> Bool {
+  text == field or (record.get(field) is some(:text(value)) and text == value)
+}
+
+pub spec fn is_of_characteristic(text: Text, each: Characteristic, record: Record) -> Bool {
+  is_of_field(text, each.field, record)
+    or text == each.reason
+    or any band in each.bands { text == band.label }
+}
+
+pub spec fn is_of_section(text: Text, section: Section, record: Record) -> Bool {
+  text == section.name
+    or any each in section.characteristics { is_of_characteristic(text, each, record) }
+}
+
+pub spec fn is_of_knockout(text: Text, knockout: Knockout, record: Record) -> Bool {
+  is_of_field(text, knockout.field, record) or text == knockout.grade or text == knockout.reason
+}
+
+// A knockout lists the text, and it's none of the record's own values or the card's own names and
+// wordings.
+pub spec fn is_secret(text: Text, definition: Definition, record: Record) -> Bool {
+  opaque
+  is_on_a_list(text, definition.knockouts)
+    and not (any section in definition.sections { is_of_section(text, section, record) })
+    and not (any knockout in definition.knockouts { is_of_knockout(text, knockout, record) })
+    and not plan_rules.is_earnable(text, definition)
+}
+
+pub spec fn has_no_secret(condition: Condition, definition: Definition, record: Record) -> Bool {
+  every text: Text {
+    if lists(condition, text) { not is_secret(text, definition, record) }
+  }
+}
+
+// A value that meets the aim, has a band and sets off no knockout is in the band that's wanted.
+pub spec fn leads_to(
+  aim: Condition,
+  wanted: Condition,
+  characteristic: Characteristic,
+  knockouts: [Knockout],
+) -> Bool {
+  every value: Value {
+    if rules.meets(value, aim)
+        and (any band in characteristic.bands { rules.meets(value, band.when) })
+        and plan_rules.is_clear(value, characteristic.field, knockouts) {
+      rules.meets(value, wanted)
+    }
+  }
+}
+
+// The aim takes every value that the band does, or else offers one of the band's own texts that
+// sets off no knockout.
+pub spec fn leaves_a_value(
+  aim: Condition,
+  wanted: Condition,
+  field: Text,
+  knockouts: [Knockout],
+) -> Bool {
+  (every value: Value {
+    if rules.meets(value, wanted) { rules.meets(value, aim) }
+  })
+    or (aim is :one_of(offered) and wanted is :one_of(texts) and any text in offered {
+      texts.has(text) and plan_rules.is_clear(:text(text), field, knockouts)
+    })
+}
+
+// What's true of the aim for a band with the condition `wanted`.
+pub spec fn is_aim_for(
+  aim: Condition?,
+  wanted: Condition,
+  characteristic: Characteristic,
+  definition: Definition,
+  record: Record,
+) -> Bool {
+  opaque
+  (if has_no_secret(wanted, definition, record) { identical(aim, some(wanted)) })
+    and if aim is some(given) {
+      has_no_secret(given, definition, record)
+        and leads_to(given, wanted, characteristic, definition.knockouts)
+        and leaves_a_value(given, wanted, characteristic.field, definition.knockouts)
+    }
+}
+
+pub spec fn has_right_aim(step: Step, definition: Definition, record: Record) -> Bool {
+  opaque
+  (step.band is none and step.aim is none) or any section in definition.sections {
+    any each in section.characteristics {
+      each.field == step.field and any band in each.bands {
+        step.band == band.label and is_aim_for(step.aim, band.when, each, definition, record)
+      }
+    }
+  }
+}
