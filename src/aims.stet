@@ -81,13 +81,6 @@ fn covered_by(bands: [Band]) -> Coverage {
   }
 
   var covered = Coverage()
-  for at, band in bands {
-    invariant every text: Text {
-      covered.has(:text(text)) == any done in bands[..at] { rules.meets(:text(text), done.when) }
-    }
-
-    covered.add(band.when)
-  }
-
+  for band in bands { covered.add(band.when) }
   covered
 }

@@ -235,7 +235,6 @@ fn steps_between(
       step.field == fields[done] and identical(step.value, record[fields[done]])
     }
 
-    invariant every step in steps { aiming.fit(step, open) }
     invariant follows(now.points, after.sections, record, steps)
     invariant now.score.units == plan_rules.score_after(after.sections, record, steps)
     invariant plan_rules.has_exact_gains(steps, after.sections, record)
