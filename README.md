@@ -48,8 +48,8 @@ Reasons:
 
 To reach grade A, take these steps, with values that set off no knockout.
 
-Step  Field    Now   Move to  Gain
-1     on_time  91.5  good     22.5
+Step  Field    Now   Move to  Aim for                      Gain
+1     on_time  91.5  good     at least 95 and at most 100  22.5
 
 You would then have grade A, with a score of 45.
 ```
@@ -91,7 +91,13 @@ demo/main.stet is a longer example.
 4. The steps for knockouts come first, in the order of the rating's reasons, and then the others in the card's order.
 5. From the last step to the first, each is eased to the open band with the fewest points that still reaches the cutoff, and earns no less than the field does now. If there's none, it stays in its best. Of equal bands, it takes the first on the card.
 
-**The answer.** A `Plan` has its `target`, its `steps`, and the `score` and `grade` after them. A `Step` has its `field`, the present `value`, the new `band` if the field is scored, the wording of each knockout that it `clears`, and its `gain`, which is the change in the score once the steps before it are made. An `OutOfReach` has its `target`, the wording of the `knockouts` that apply and that no step can clear, and the `highest` score that steps can reach while clearing all the others. Neither has a knockout's list.
+**To reach a target is to earn it by points, with no knockout left, even one that would raise the grade.** Say that a supplier is barred by its country, and that a later knockout makes it an A as a partner. Changing the country alone would get it an A, but the plan also asks it to stop being a partner and earn the points. If `partner` is fixed, A is out of reach.
+
+**Aims.** A step's `aim` is its new band's condition, so it says what values will put the field there. A step for a field that only knockouts read has none. An aim doesn't say where the knockouts are, so a value that meets it may still set one off. In JSON, `"aim"` has the form of a condition on a card, and is left out if there's none. In the text it's under "Aim for", if any step has one, as in `at least 80 and below 95`, `yes`, `"gold" or "silver"` or `anything but "failed"`. Texts after the fifth are counted, and a long one is cut as a value is. The JSON has them all, whole.
+
+**An aim leaves out any text that a knockout lists,** whether to ban it or to allow it, and on any field. The exceptions are the record's own values in the fields that the card uses, and a text that's the whole of one of the card's names or wordings. So if `"KP"` is banned, the band `:one_of(["KP", "DE"])` has the aim `"DE"`, and `:none_of(["KP"])` has `any text`. A step has no aim if that leaves nothing to choose that sets off no knockout, or if a text to avoid can't be shown and isn't ruled out anyway. So a field with a list of allowed texts seldom gets an aim.
+
+**The answer.** A `Plan` has its `target`, its `steps`, and the `score` and `grade` after them. A `Step` has its `field`, the present `value`, the new `band` if the field is scored, its `aim` if it has one, the wording of each knockout that it `clears`, and its `gain`, which is the change in the score once the steps before it are made. An `OutOfReach` has its `target`, the wording of the `knockouts` that apply and that no step can clear, and the `highest` score that steps can reach while clearing all the others. Neither has a knockout's list.
 
 **Refusals.** `plan` fails with the same `RecordError` as `rate`, or with a `PlanError`, which is `:unknown_target(name)` or `:unknown_field(field)`.
 
@@ -122,6 +128,11 @@ For every card and record:
 - Each gain is the change in the score once the steps before it are made. No field has two steps, no fixed field has one, and each step shows the record's own value.
 - If some record earns the target by points with no knockout, keeps the fixed fields and has no new missing value, the target isn't called out of reach, and the plan has no more steps than that record has changed fields.
 
+**Aims**
+- Any value that meets a step's aim, is accepted by the card and sets off no knockout is in that step's band.
+- No text in an aim is on a knockout's list, unless it's the record's own value or one of the card's names or wordings. If a step's band lists no text that has to be left out, its aim is exactly that band's condition. A step with no band has no aim.
+- An aim either takes every value that its band does, or offers one of the band's texts that sets off no knockout. So it can be met if its step can be made, which is only tested.
+
 **Refusals**
 - `rate` refuses a record exactly when a field is unanswered or has a value that the card can't place, and `bounds` exactly when it has such a value.
 - A blank in a field that the card uses is such a value, unless a band or a knockout on that field lists that exact text. So it gets no score, grade or bounds.
@@ -129,13 +140,14 @@ For every card and record:
 - A `Card` has the definition that it was given. Its sections and scored fields have different names, each characteristic's bands have different labels, its cutoffs fall, no weight is negative, and no floor is above its cap.
 - `Card(definition)`, `Card.from_json`, `rate`, `bounds`, `plan`, `finish`, `statement` and `to_json` never overflow or panic, unless memory runs out.
 
-The claims are in scorecard.stet, proved.stet and on `Rating`, in the terms that src/rules.stet, src/plan_rules.stet and src/headroom.stet define. Except for ruling out panics, they start from a `Definition` and a `Record`, and stop at a `Rating`, a `Bounds` or an `Advice`.
+The claims are in scorecard.stet, proved.stet and on `Rating`, in the terms that src/rules.stet, src/plan_rules.stet, src/aim_rules.stet and src/headroom.stet define. Except for ruling out panics, they start from a `Definition` and a `Record`, and stop at a `Rating`, a `Bounds` or an `Advice`.
 
 ## What's only tested
 These are tested by examples, and against a plain model (tests/plain.tests and tests/plain_plans.tests) on random cards that have every form of band and knockout, and their own scales of grades.
 - That a sound definition is accepted, and the checks on a definition that aren't listed above, such as that each band and knockout can apply and that a baseline is within reach.
 - That some real answers reach each bound, and the order of `grades` and `unanswered`.
 - That each step of a plan can be made, and that `plan` always finishes.
+- That an aim which leaves texts out keeps all the others in the card's order, and is withheld only where it has to be.
 - Which of the shortest plans is given, the order of its steps, how far they're eased and the wordings that they clear. So are the `knockouts` and the `highest` score of a target that's out of reach.
 - Which error a refusal gives, and its wording.
 - Which characters are blank. The code and the claims both go by Stet's `is_blank`.
