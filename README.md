@@ -104,11 +104,11 @@ demo/main.stet is a longer example.
 **Speed.** A plan of 1,000 steps takes some tens of milliseconds. Time grows with the number of characteristics times the number of steps, and memory with the number of sections times the number of steps. So 10,000 steps in 10,000 sections take about a second and 900 MB.
 
 ## What's proved
-For every card and record:
+These hold for every card and record. They're about the answers that the calls return. What's read from JSON, and what's written as JSON or as text, is only tested.
 
 **The score**
 - The listed contributions and adjustments add up exactly to the score, which is the weighted sum of the sections' points, each held to its cap and floor.
-- No value is in two bands. Each characteristic is listed once, under its own section, with its value and the label and points of the band that the value is in. A missing value is listed with no band, and the card's points for missing.
+- No value is in two bands of a characteristic. Each characteristic is listed once, under its own section, with its value and the label and points of the band that the value is in. A missing value is listed with no band, and the card's points for missing.
 - A section has an adjustment exactly when its cap or floor changed its points. What's listed under a section's name adds up to what it counts for, so it never passes the cap or the floor.
 
 **The grade and the reasons**
@@ -119,19 +119,21 @@ For every card and record:
 
 **Bounds**
 - However a record is finished, its score is within its earlier bounds, and its grade is one of those listed. The bounds are the scores with the worst and the best points for each unanswered field.
-- A grade is listed, once, only if it belongs to a knockout that applies or is unanswered and that comes after none that applies, or if no knockout applies and a score within the bounds earns it. So a knockout that has settled the grade leaves only that grade, and a finished record's bounds are just its score and its grade.
+- A knockout's grade is listed only if it applies or its field is unanswered, and no earlier knockout applies. Any other grade is listed only if no knockout applies, and a score within the bounds earns it. None is listed twice.
+- Once a knockout has settled the grade, only that grade is listed. A finished record's bounds are just its score and its grade.
 - `unanswered` has exactly the fields that the card uses and the record lacks. `finish` marks those as missing and changes nothing else, so any record that has bounds can then be rated.
 
 **Plans**
 - If the record's grade is already the target or a higher one, the plan has no steps, and the record's own score and grade. Otherwise it has a step for each field on which a knockout applies, and its score reaches the target's cutoff.
-- Any values that are in the steps' bands and set off no knockout get exactly the plan's score and grade, if the card accepts them. That there are such values is only tested.
+- Any values that are in the steps' bands and set off no knockout get exactly the plan's score and grade, if the card accepts them. That there are such values, so that each step can be made, is only tested.
 - Each gain is the change in the score once the steps before it are made. No field has two steps, no fixed field has one, and each step shows the record's own value.
-- If some record earns the target by points with no knockout, keeps the fixed fields and has no new missing value, the target isn't called out of reach, and the plan has no more steps than that record has changed fields.
+- No fewer changes would earn the target by points with no knockout left, and it's called out of reach only if no changes would. A change can't touch a fixed field, or make a value missing.
 
 **Aims**
-- Any value that meets a step's aim, is accepted by the card and sets off no knockout is in that step's band.
-- No text in an aim is on a knockout's list, unless it's the record's own value or one of the card's names or wordings. If a step's band lists no text that has to be left out, its aim is exactly that band's condition. A step with no band has no aim.
-- An aim either takes every value that its band does, or offers one of the band's texts that sets off no knockout. So it can be met if its step can be made, which is only tested.
+- Any value that meets a step's aim, is accepted by the card and sets off no knockout is in that step's band. That's the whole `aim`, as the JSON has it. A plan's text may show less: it stops at five texts, cuts long ones and drops direction marks.
+- If a step can be made, some such value meets its aim. Other values that meet it may set off a knockout, and the record's present value may be one of them.
+- No text in an aim is on a knockout's list, unless it's one of the card's names or wordings, or the record's value in any field that the card uses. A supplier may still work out part of a list, from what an aim leaves out or by putting a guess in another field.
+- If a step's band has no text that must be left out, its aim is exactly that band's condition. A step with no band has no aim.
 
 **Refusals**
 - `rate` refuses a record exactly when a field is unanswered or has a value that the card can't place, and `bounds` exactly when it has such a value.
