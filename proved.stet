@@ -572,3 +572,39 @@ pub proof fn aim_gives_no_list_away(card: Card, record: Record, target: Text, fi
     }
   }
 }
+
+// Nobody is told to aim for the value that they already have.
+pub proof fn aim_asks_for_a_change(card: Card, record: Record, target: Text, fixed: List<Text>) {
+  claim if card.rate(record) returns _
+      and card.plan(record, target, fixed) returns answer
+      and answer is :plan(plan) {
+    every step in plan.steps {
+      if step.aim is some(aim) and record.get(step.field) is some(value) {
+        not rules.meets(value, aim)
+      }
+    }
+  }
+}
+
+// Nobody is knocked out for a value that meets their aim, unless it's one of texts to avoid.
+pub proof fn aim_sets_off_no_knockout(
+  card: Card,
+  record: Record,
+  target: Text,
+  fixed: List<Text>,
+  step: Step,
+  after: Record,
+) {
+  require step.aim is some(aim)
+    and aim is not :none_of(_)
+    and after.get(step.field) is some(value)
+    and rules.meets(value, aim)
+  claim if card.rate(record) returns _
+      and card.plan(record, target, fixed) returns answer
+      and answer is :plan(plan)
+      and any each in plan.steps { identical(each, step) } {
+    every knockout in card.definition.knockouts {
+      knockout.field != step.field or not rules.knocks_out(knockout, after)
+    }
+  }
+}

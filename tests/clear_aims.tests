@@ -1,7 +1,10 @@
 // Aims for bands that a knockout takes part of.
 
+import random
 import scorecard { Advice, Card, Condition, Definition, Range, Step, Value }
 import ./outputs { cells }
+import ./plain
+import ./plan_model { random_question }
 import ./shippers { knockout, record }
 
 fn only_step(advice: Advice) -> Step {
@@ -84,4 +87,26 @@ test "the present value is named once, ahead of the texts that are only counted"
   expect in_text(advice) == `anything but "g" or "a" or "b" or "c" or "d" or 2 more`
   expect only_step(advice).aim == :none_of(["g", "a", "b", "c", "d", "e", "f"])
   expect only_step(avoiding(["g", "a", "g"], :text("g"))).aim == :none_of(["g", "a"])
+}
+
+test "on random cards, no aim is met already, and only texts to avoid let a knockout through" {
+  var rng = random.new(27), cleared = 0
+  for _ in 0..8000 {
+    asked = random_question(edit rng)
+    :plan(plan) = asked.answer() else continue
+    for step in plan.steps {
+      aim = step.aim else continue
+      expect not plain.holds(aim, asked.record[step.field])
+      if aim is :none_of(_) { continue }
+
+      knockouts = asked.card.definition.knockouts.filter(each => each.field == step.field)
+      for value in plain.values.filter(value => plain.holds(aim, value)) {
+        expect not knockouts.any(each => plain.applies(each, value))
+      }
+
+      if not step.clears.is_empty() { cleared += 1 }
+    }
+  }
+
+  expect cleared > 100
 }
