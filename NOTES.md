@@ -1,7 +1,7 @@
 # Notes
 
 ## Open questions
-- **May an aim show a text that a knockout also lists?** The ticket on aims asks for all of a band's texts, but rule 9 forbids that: a band for "anything but KP or IR" would send the ban list to the supplier. Rule 9 wins, so today an aim leaves such texts out, and a step has no aim if what's left would break rule 13 or 14. Rule 9 speaks of any knockout's list, so that includes a list of allowed texts (`none_of`), and a list on another field. A field with a list of allowed texts therefore seldom gets an aim, and a knockout on `"yes"` keeps `"yes"` out of every field's aim. If those lists needn't be secret, rule 9 could be narrowed.
+- **Is "any text" an aim that gives texts to avoid?** A band for anything but some banned texts, asked of a missing value, has no text that can be named. Its aim is `{"none_of": []}`, or "any text", which a banned text meets. Today that counts as an aim of texts to avoid, so rule 16 lets it off. The other choice is to give that step no aim.
 
 ## Rules that must always hold
 1. The contributions and cap adjustments that I'm shown add up exactly to my score.
@@ -12,12 +12,14 @@
 6. No section counts for more than its cap.
 7. A value that the card has no band for is refused, and never guessed at.
 8. A blank that my card doesn't list never earns points or gets past a knockout.
-9. A rating or a plan shows no text from a knockout's list, unless it's the record's own value or the card's own wording or names have it.
+9. A rating or a plan shows no text from any knockout's list, on any field and whether it bans or allows, unless it's the record's own value or the card's own wording or names have it.
 10. I can make my plan's steps with values that set off no knockout, and any such values get exactly the score and grade that it promised.
 11. No fewer steps would reach my target, and it's called out of reach only if no steps would. To reach a target is to earn it by points, with no knockout left, even one that would raise the grade.
 12. No step changes a fixed field or makes a value missing, and my steps' gains add up exactly to the change in my score.
 13. Any value that meets my step's aim, is accepted by the card and sets off no knockout is in that step's band.
 14. Some such value meets each aim that I'm given.
+15. My present value never meets my aim.
+16. Unless my aim gives texts to avoid, no value that meets it sets off a knockout.
 
 ## Other rules
 - A field that a record leaves out is unanswered, and not missing.
@@ -49,7 +51,8 @@
 - If several knockouts with the same wording apply, a plan gives the wording once for each.
 - `plan` checks the record first, then the target, and then the fixed fields in the order that they're given. It does so even if no steps are needed.
 - A plan's text cuts a long value as a statement does. Its JSON has all of it, and a missing value is null.
-- A step's aim is its new band's condition. A range or a flag is given whole, even if a knockout takes part of the range.
+- Where a knockout cuts a range, the aim's edge is that knockout's own number, and replaces the band's edges at that end. An end that isn't cut keeps the band's edges.
+- A text that a band lists twice is in its aim twice, unless it's the present value.
 - An aim leaves out each secret text, and doesn't count it among the "more". A text is secret if any knockout lists it, unless it's the record's value for a field that the card uses, or the whole of one of the card's names or wordings. Being part of one isn't enough, since "IR" is in "FIRST" by chance.
-- A step has no aim if each text that's left to choose from sets off a knockout, or if a secret text to avoid is one that the card accepts there and that sets off none.
+- A step has no aim if no text is left to choose from, or if a secret text to avoid is one that the card accepts there and that sets off none.
 - A double quote inside an aim's text is written as it is.

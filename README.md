@@ -93,9 +93,14 @@ demo/main.stet is a longer example.
 
 **To reach a target is to earn it by points, with no knockout left, even one that would raise the grade.** Say that a supplier is barred by its country, and that a later knockout makes it an A as a partner. Changing the country alone would get it an A, but the plan also asks it to stop being a partner and earn the points. If `partner` is fixed, A is out of reach.
 
-**Aims.** A step's `aim` is its new band's condition, so it says what values will put the field there. A step for a field that only knockouts read has none. An aim doesn't say where the knockouts are, so a value that meets it may still set one off. In JSON, `"aim"` has the form of a condition on a card, and is left out if there's none. In the text it's under "Aim for", if any step has one, as in `at least 80 and below 95`, `yes`, `"gold" or "silver"` or `anything but "failed"`. Texts after the fifth are counted, and a long one is cut as a value is. The JSON has them all, whole.
+**Aims.** A step's `aim` says what values will put the field in its new band, and the present value never meets it. A step for a field that only knockouts read has none.
+- A range leaves out what its field's knockouts take, since their numbers aren't secret. If that splits it, the aim is the first stretch above the present value, or else the last. For a missing value, it's the first.
+- Texts to choose from leave out each that sets off a knockout on that field.
+- Texts to avoid begin with the present value, unless it's missing, and name it once. Other banned texts stay secret, so **an aim of this kind may still allow a banned text,** and so may `any text`. No value that meets another kind of aim sets off a knockout.
 
-**An aim leaves out any text that a knockout lists,** whether to ban it or to allow it, and on any field. The exceptions are the record's own values in the fields that the card uses, and a text that's the whole of one of the card's names or wordings. So if `"KP"` is banned, the band `:one_of(["KP", "DE"])` has the aim `"DE"`, and `:none_of(["KP"])` has `any text`. A step has no aim if that leaves nothing to choose that sets off no knockout, or if a text to avoid can't be shown and isn't ruled out anyway. So a field with a list of allowed texts seldom gets an aim.
+In JSON, `"aim"` has the form of a condition on a card, and is left out if there's none. In the text it's under "Aim for", if any step has one, as in `at least 80 and below 95`, `yes`, `"gold" or "silver"` or `anything but "failed"`. Texts after the fifth are counted, and a long one is cut as a value is. The JSON has them all, whole.
+
+**An aim leaves out any text that a knockout lists,** whether to ban it or to allow it, and on any field. The exceptions are the record's own values in the fields that the card uses, and a text that's the whole of one of the card's names or wordings. So if `"KP"` is banned, the band `:one_of(["KP", "DE"])` has the aim `"DE"`, and for a missing value, `:none_of(["KP"])` has `any text`. A step has no aim if that leaves nothing to choose that sets off no knockout, or if a text to avoid can't be shown and isn't ruled out anyway. So a field with a list of allowed texts seldom gets an aim. **Use a flag for a yes-or-no field,** since a knockout on the text `"yes"` hides that text from other fields' aims.
 
 **The answer.** A `Plan` has its `target`, its `steps`, and the `score` and `grade` after them. A `Step` has its `field`, the present `value`, the new `band` if the field is scored, its `aim` if it has one, the wording of each knockout that it `clears`, and its `gain`, which is the change in the score once the steps before it are made. An `OutOfReach` has its `target`, the wording of the `knockouts` that apply and that no step can clear, and the `highest` score that steps can reach while clearing all the others. Neither has a knockout's list.
 

@@ -13,7 +13,8 @@ pub data Step is Json {
   value: Value,
   // The new band's label, or none if only knockouts read the field.
   band: Text?,
-  // What values put the field in that band, or none if there's nothing that can be told.
+  // Values that put the field in that band, or none if there's nothing that can be told. They set
+  // off no knockout, unless this gives texts to avoid.
   aim: Condition? = none,
   // The wording of each knockout that this clears, in the card's order.
   clears: List<Text>,

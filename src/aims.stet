@@ -1,11 +1,12 @@
-// Says what values put a field in its new band, as far as that gives no knockout's list away.
+// Says what values put a field in its new band and set off no knockout, as far as that gives no
+// knockout's list away.
 
 part lemmas/aims
 
 import ./advice { Step }
 import ./aim_rules
 import ./barred { Barred }
-import ./conditions { Condition, Value }
+import ./conditions { Condition, Range, Value }
 import ./coverage { Coverage }
 import ./definitions { Band, Characteristic, Definition, Knockout }
 import ./openings { OpenBands }
@@ -14,7 +15,7 @@ import ./records { Record }
 import ./rules
 import ./secrets
 
-// What all the aims of one plan go by. The knockouts are only needed if some text is secret.
+// What all the aims of one plan go by.
 pub type Aims { secret: Set<Text>, knockouts: Map<Text, List<Knockout>> }
 
 // For steps on these fields. Only their texts are looked for, since a ban list may be very long.
@@ -23,7 +24,6 @@ pub fn Aims.new(fields: [Text], open: OpenBands, definition: Definition, record:
   claim result.are_for(fields, open, definition, record)
 
   secret = secrets.among(listed_texts(fields, open), definition, record)
-  if secret.is_empty() { return Aims { secret, knockouts: Map() } }
   Aims { secret, knockouts: openings.by_field(definition.knockouts) }
 }
 
@@ -50,28 +50,45 @@ fn listed_texts(fields: [Text], open: OpenBands) -> Set<Text> {
   listed
 }
 
-// A band's condition without its secret texts, or none if that would mislead. `open` has all of the
-// field's open bands.
-pub fn Aims.of_band(self, field: Text, when: Condition, open: [Band]) -> Condition? {
+// The aim for a step from the value `now` to a band with the condition `when`, or none if all that
+// could be said would mislead. `open` has all of the field's open bands.
+pub fn Aims.of_band(self, field: Text, now: Value, when: Condition, open: [Band]) -> Condition? {
   claim never panics
   claim @allow(result, field, when, open)
 
-  :one_of(texts) | :none_of(texts) = when else return when
-  hidden = texts.filter(text => @secret.has(text))
-  if hidden.is_empty() { return when }
-
-  shown = texts.filter(text => not @secret.has(text))
   barred = Barred(@knockouts.get(field) else [])
-  if when is :one_of(_) {
-    // There has to be something left to choose.
-    return if shown.any(text => not barred.has_text(text)) { :one_of(shown) } else { none }
-  }
+  match when {
+    :range(range) => :range(try nearest(barred.open_stretches(range), now))
+    :flag(_) => when
+    :one_of(texts) => {
+      offered = texts.filter(text => not @secret.has(text) and not barred.has_text(text))
+      if offered.is_empty() { none } else { :one_of(offered) }
+    }
+    :none_of(texts) => {
+      // A text to avoid can only go unsaid if it's ruled out anyway, by a knockout or for want of a
+      // band.
+      banded = covered_by(open)
+      if texts.any(
+        text => @secret.has(text) and banded.has_text(text) and not barred.has_text(text)
+      ) {
+        return none
+      }
 
-  // A text to avoid can only go unsaid if it's ruled out anyway, by a knockout or for want of a
-  // band.
-  banded = covered_by(open)
-  if hidden.any(text => banded.has_text(text) and not barred.has_text(text)) { return none }
-  :none_of(shown)
+      :none_of(led_by(now, texts.filter(text => not @secret.has(text))))
+    }
+  }
+}
+
+// The first stretch above the value, or else the last. For a missing value, it's the first.
+fn nearest(stretches: [Range], now: Value) -> Range? {
+  :number(number) = now else return stretches.first()
+  stretches.first_where(stretch => stretch.least() > number) else stretches.last()
+}
+
+// The texts with the value at their head, and nowhere else, unless it's missing.
+fn led_by(now: Value, take texts: List<Text>) -> List<Text> {
+  :text(first) = now else return texts
+  [first] + texts.filter(text => text != first)
 }
 
 fn covered_by(bands: [Band]) -> Coverage {

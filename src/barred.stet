@@ -7,18 +7,15 @@ import ./definitions { Knockout }
 import ./plan_rules
 import ./rules
 
-// Every number from `least` to `greatest`.
-data Stretch { least: F64, greatest: F64 }
-
-// The stretches are ascending, with at least one number between each and the next.
-pub type Barred { covered: Coverage, numbers: List<Stretch> }
+// The ranges are ascending, with at least one number between each and the next.
+pub type Barred { covered: Coverage, numbers: List<Range> }
 
 pub spec fn Barred.has(self, value: Value) -> Bool {
   if value is :number(number) { is_among(number, @numbers) } else { @covered.has(value) }
 }
 
-spec fn is_among(number: F64, stretches: [Stretch]) -> Bool {
-  number.is_finite() and any stretch in stretches { stretch.least <= number <= stretch.greatest }
+spec fn is_among(number: F64, ranges: [Range]) -> Bool {
+  any range in ranges { rules.meets(:number(number), :range(range)) }
 }
 
 // The knockouts have to be those of one field of a Card.
@@ -36,7 +33,7 @@ pub fn Barred.new(knockouts: [Knockout]) -> Barred {
     }
   }
 
-  var covered = Coverage(), numbers = List<Stretch>()
+  var covered = Coverage(), numbers = List<Range>()
   for knockout in knockouts {
     invariant every value: Value {
       if covered.has(value) {
@@ -44,35 +41,34 @@ pub fn Barred.new(knockouts: [Knockout]) -> Barred {
       }
     }
 
-    invariant every stretch in numbers {
-      every number: F64 {
-        if number.is_finite() and stretch.least <= number <= stretch.greatest {
-          any each in knockouts { plan_rules.sets_off(:number(number), each) }
-        }
+    invariant every number: F64 {
+      if is_among(number, numbers) {
+        any each in knockouts { plan_rules.sets_off(:number(number), each) }
       }
     }
 
     when = knockout.when else continue
     covered.add(when)
-    if when is :range(range) {
-      numbers.push(Stretch { least: range.least(), greatest: range.greatest() })
-    }
+    if when is :range(range) { numbers.push(range) }
   }
 
-  numbers.sort_with((a, b) => a.least < b.least)
+  numbers.sort_with((a, b) => a.least() < b.least())
   Barred { covered, numbers: joined(numbers) }
 }
 
-// Joins the stretches that overlap or touch. They have to be in order of their least numbers.
-fn joined(stretches: [Stretch]) -> List<Stretch> {
+// Joins the ranges that overlap or touch. They have to be in order of their least numbers.
+fn joined(ranges: [Range]) -> List<Range> {
   claim every number: F64 {
-    if is_among(number, result) { is_among(number, stretches) }
+    if is_among(number, result) { is_among(number, ranges) }
   }
 
-  var apart = List<Stretch>()
-  for next in stretches {
-    if edit apart.last() is some(last) and next.least <= last.greatest.nextafter(F64.infinity()) {
-      if next.greatest > last.greatest { last.greatest = next.greatest }
+  var apart = List<Range>()
+  for next in ranges {
+    if edit apart.last() is some(last)
+        and next.least() <= last.greatest().nextafter(F64.infinity()) {
+      if next.greatest() > last.greatest() {
+        last = Range { ..last, at_most: next.at_most, below: next.below }
+      }
     } else {
       apart.push(next)
     }
@@ -99,9 +95,23 @@ pub fn Barred.leaves_open(self, when: Condition) -> Bool {
     else => return not @covered.has_all(when)
   }
 
-  nearest = @numbers.get(@numbers.partition_point(stretch => stretch.greatest < range.least()))
-  stretch = nearest else return true
-  not (stretch.least <= range.least() and range.greatest() <= stretch.greatest)
+  nearest = @numbers.get(@numbers.partition_point(each => each.greatest() < range.least()))
+  taken = nearest else return true
+  not (taken.least() <= range.least() and range.greatest() <= taken.greatest())
+}
+
+// The stretches of a usable range that set off no knockout, from the lowest up.
+pub fn Barred.open_stretches(self, range: Range) -> List<Range> {
+  var stretches = List<Range>(), rest = range
+  for taken in @numbers {
+    if taken.greatest() < rest.least() or rest.greatest() < taken.least() { continue }
+    if rest.least() < taken.least() { stretches.push(rest.under(taken)) }
+    if rest.greatest() <= taken.greatest() { return stretches }
+    rest = rest.over(taken)
+  }
+
+  stretches.push(rest)
+  stretches
 }
 
 // Whether a field that no characteristic scores has a value that sets off none of its knockouts.

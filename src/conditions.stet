@@ -123,3 +123,22 @@ internal fn Range.greatest(self) -> F64 {
   greatest = @at_most else F64.max_value()
   if @below is some(edge) and edge <= greatest { edge.nextafter(-F64.infinity()) } else { greatest }
 }
+
+// The part of this range that's under the other, which has to start inside it. Its new edge is the
+// other's own number, and not the one next to that, since a person will read it.
+internal fn Range.under(self, other: Range) -> Range {
+  if other.above is some(edge) and edge >= (other.at_least else edge) {
+    Range { ..self, at_most: edge, below: none }
+  } else {
+    Range { ..self, at_most: none, below: other.at_least }
+  }
+}
+
+// The part of this range that's over the other, which has to end inside it.
+internal fn Range.over(self, other: Range) -> Range {
+  if other.below is some(edge) and edge <= (other.at_most else edge) {
+    Range { ..self, at_least: edge, above: none }
+  } else {
+    Range { ..self, at_least: none, above: other.at_most }
+  }
+}

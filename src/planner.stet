@@ -255,7 +255,7 @@ fn steps_between(
       points = after.points[field]
       chosen = bands.first_where(each => each.points == points) else panic("a band has the points")
       band = chosen.label
-      aim = aiming.of_band(field, chosen.when, bands)
+      aim = aiming.of_band(field, record[field], chosen.when, bands)
       proof openings.offered_points_fit(open, now.sections, field, points)
       now.set(field, points)
     }

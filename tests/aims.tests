@@ -100,15 +100,15 @@ test "a range is written with all of its edges, and an aim may rule nothing out"
   expect in_json(texts) == [`{"none_of":[]}`] and in_text(texts) == ["any text"]
 }
 
-test "an aim has texts to choose from or to avoid, in the card's order" {
+test "an aim has texts to choose from or to avoid, in the card's order after the present value" {
   chosen = clean_audit(:one_of(["gold", "silver"]))
   expect moves(chosen) == [("audit", "clean", 15)] and chosen is :plan(found) and found.score == 70
   expect in_json(chosen) == [`{"one_of":["gold","silver"]}`]
   expect in_text(chosen) == [`"gold" or "silver"`]
 
   avoided = clean_audit(:none_of(["failed", "bronze"]))
-  expect in_json(avoided) == [`{"none_of":["failed","bronze"]}`]
-  expect in_text(avoided) == [`anything but "failed" or "bronze"`]
+  expect in_json(avoided) == [`{"none_of":["bronze","failed"]}`]
+  expect in_text(avoided) == [`anything but "bronze" or "failed"`]
 }
 
 test "texts after the fifth are counted, and are all in the JSON" {

@@ -2,7 +2,8 @@
 // values, and calls none of the package's code.
 
 import scorecard {
-  Advice, Band, Characteristic, Condition, Definition, OutOfReach, Plan, Record, Score, Step, Value,
+  Advice, Band, Characteristic, Condition, Definition, OutOfReach, Plan, Range, Record, Score, Step,
+  Value,
 }
 import ./plain
 
@@ -88,17 +89,67 @@ pub fn secrets(card: Definition, record: Record) -> List<Text> {
   })
 }
 
-// The band's condition without the secret texts, if that still leads to the band and nowhere else.
-fn aim_of(card: Definition, record: Record, move: Move) -> Condition? {
-  band = try move.band
-  shown = listed(band.when).filter(text => not secrets(card, record).has(text))
-  aim: Condition = match band.when {
-    :one_of(_) => :one_of(shown)
-    :none_of(_) => :none_of(shown)
-    :range(_) | :flag(_) => band.when
+// The runs of a band's numbers that set off no knockout, from the lowest up.
+fn open_runs(card: Definition, field: Text, when: Condition) -> List<List<F64>> {
+  clear = clear_values(card, field)
+  var runs: List<List<F64>> = [[]]
+  for value in plain.values {
+    :number(number) = value else continue
+    if plain.holds(when, value) and clear.has(value) {
+      runs[runs.size - 1].push(number)
+    } else {
+      runs.push([])
+    }
   }
 
-  values = clear_values(card, move.field).filter(value => plain.holds(aim, value))
+  runs.filter(run => not run.is_empty())
+}
+
+// The first run above the present value, or else the last. It has the band's own edges at an end
+// that no knockout takes. At any other, it stops at one of a random card's edges, or just short.
+fn range_aim(card: Definition, field: Text, take band: Range, now: Value) -> Range {
+  runs = open_runs(card, field, :range(band))
+  run = runs.first_where(each => now is not :number(number) or each[0] > number)
+    else runs[runs.size - 1]
+  (least, greatest) = (run[0], run[run.size - 1])
+  all = plain.values.filter(value => plain.holds(:range(band), value))
+  if all.first() != :number(least) {
+    band.at_least = plain.edges.first_where(edge => edge == least)
+    band.above = if band.at_least is none {
+      plain.edges.last_where(edge => edge < least)
+    } else {
+      none
+    }
+  }
+
+  if all.last() != :number(greatest) {
+    band.at_most = plain.edges.first_where(edge => edge == greatest)
+    band.below = if band.at_most is none {
+      plain.edges.first_where(edge => edge > greatest)
+    } else {
+      none
+    }
+  }
+
+  band
+}
+
+// The band's condition without what's knocked out or secret, if that still leads to the band and
+// nowhere else.
+fn aim_of(card: Definition, record: Record, move: Move) -> Condition? {
+  band = try move.band
+  now = record[move.field]
+  clear = clear_values(card, move.field)
+  shown = listed(band.when).filter(text => not secrets(card, record).has(text))
+  present: List<Text> = if now is :text(text) { [text] } else { [] }
+  aim: Condition = match band.when {
+    :one_of(_) => :one_of(shown.filter(text => clear.has(:text(text))))
+    :none_of(_) => :none_of(present + shown.filter(text => not present.has(text)))
+    :range(range) => :range(range_aim(card, move.field, range, now))
+    :flag(_) => band.when
+  }
+
+  values = clear.filter(value => plain.holds(aim, value))
   if values.is_empty() or values.any(value => not plain.holds(band.when, value)) { return none }
   aim
 }

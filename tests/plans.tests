@@ -4,12 +4,13 @@ import scorecard {
 import ./plain
 import ./vendors { card, hold, record }
 
-// No band of this card has a secret text, so a step's aim is its band's whole condition.
+// A step's aim is its band's whole condition, except that a knockout takes "poor" below 50.
 fn step(field: Str, value: Value, band: Text?, gain: Score, clears: [Text] = []) -> Step {
-  aim = plain.characteristics(vendors.definition())
+  var aim = plain.characteristics(vendors.definition())
     .filter(each => each.field == field)
     .flat_map(each => each.bands)
     .first_where(each => each.label == band)?.when
+  if band == "poor" { aim = :range(Range { at_least: 50.0, below: 80.0 }) }
   Step { field, value, band, aim, clears, gain }
 }
 

@@ -86,6 +86,14 @@ fn expect_leads_to_band(card: Definition, step: Step, aim: Condition) {
   for value in values { expect plain.bands_of(scored, value)[0].label == step.band }
 }
 
+// No knockout takes part of the band, and there's no present value to name as one to avoid.
+fn is_given_whole(card: Definition, step: Step, when: Condition) -> Bool {
+  if when is :none_of(_) { return step.value is :missing }
+  not card.knockouts.any(each => {
+    each.field == step.field and each.when is some(taken) and plain.can_both_hold(taken, when)
+  })
+}
+
 test "on random cards, each aim can be met, leads only to its band and shows no secret text" {
   var rng = random.new(26), whole = 0, shortened = 0, withheld = 0
   for _ in 0..8000 {
@@ -106,8 +114,11 @@ test "on random cards, each aim can be met, leads only to its band and shows no 
         .flat_map(each => each.bands)
       when = bands.first_where(band => band.label == step.band)?.when
       if not plain_plans.listed(when).any(text => secret.has(text)) {
-        expect step.aim == when
-        whole += 1
+        expect (step.aim is none) == (when is none)
+        if when is some(wanted) and is_given_whole(card, step, wanted) {
+          expect step.aim == when
+          whole += 1
+        }
       } else if step.aim is none {
         withheld += 1
       } else {

@@ -177,5 +177,5 @@ test "an aim is made in time, however many of its texts are secret" {
 
   choosing = Card(definition(bands_of([domains(0, 2 * count)]), knockouts))
   advice = choosing.plan(record("000000.example"), "C")
-  expect advice.statement().contains(`"120003.example" or 119996 more`)
+  expect advice.statement().contains(`"120004.example" or 119995 more`)
 }
