@@ -110,6 +110,28 @@ pub proof fn reason_gives_no_list_away(card: Card, record: Record) {
   }
 }
 
+// A reason about a missing value says only that there's no value, unless its words were written for
+// a missing value alone.
+pub proof fn missing_value_is_not_called_bad(card: Card, record: Record) {
+  claim if card.rate(record) returns rating {
+    every reason in rating.reasons {
+      if reason is :loss(loss) and record.get(loss.field) is some(:missing) {
+        loss.reason == "No value for {loss.field}"
+      }
+    }
+  }
+
+  claim if card.rate(record) returns rating {
+    every reason in rating.reasons {
+      if reason is :knockout(shown) and record.get(shown.field) is some(:missing) {
+        shown.reason == "No value for {shown.field}" or any knockout in card.definition.knockouts {
+          knockout.field == shown.field and knockout.when is none and knockout.reason == shown.reason
+        }
+      }
+    }
+  }
+}
+
 // A score earns the grade with the highest cutoff that it reaches.
 pub proof fn score_gets_its_best_grade(card: Card, record: Record, grade: Grade) {
   require card.definition.grades.has(grade)

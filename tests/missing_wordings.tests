@@ -1,6 +1,8 @@
 // What a reason says when its value is missing.
 
+import random
 import scorecard { Card, Knockout, OutOfReach, Rating, Value }
+import ./plan_model { Question, random_question }
 import ./shippers { record }
 
 fn rate(changes: [(Text, Value)]) -> Rating { Card(shippers.definition()).rate(record(changes)) }
@@ -48,4 +50,38 @@ test "a plan says the same, and a knockout that's only for a missing value keeps
   knockouts: List<Text> = ["No value for country", "Not registered"]
   expect card.plan(answers, "A", ["country", "tax_id"])
     == :out_of_reach(OutOfReach { target: "A", knockouts, highest: 30 })
+}
+
+test "on random cards, no rating or plan has the words for a bad value where there's no value" {
+  var rng = random.new(28), losses = 0, cleared = 0, stuck = 0
+  for _ in 0..2000 {
+    asked = random_question(edit rng)
+    var definition = copy asked.card.definition
+    for edit section in definition.sections {
+      for edit each in section.characteristics {
+        if asked.record[each.field] is :missing { each.reason = "Accused" }
+      }
+    }
+
+    for edit each in definition.knockouts {
+      if asked.record[each.field] is :missing and each.when is not none { each.reason = "Accused" }
+    }
+
+    reworded = Question { ..asked, card: Card(definition) }
+    rating = reworded.card.rate(asked.record)
+    advice = reworded.answer()
+    for written in [rating.statement(), rating.to_json(), advice.statement(), advice.to_json()] {
+      expect not written.contains("Accused")
+    }
+
+    if rating.reasons.any(reason => reason is :loss(loss) and loss.reason.starts_with("No value")) {
+      losses += 1
+    }
+
+    if advice.statement().contains("No value") {
+      if advice is :plan(_) { cleared += 1 } else { stuck += 1 }
+    }
+  }
+
+  expect losses > 100 and cleared > 10 and stuck > 10
 }
