@@ -20,6 +20,7 @@
 14. Some such value meets each aim that I'm given.
 15. My present value never meets my aim.
 16. Unless my aim gives texts to avoid, no value that meets it sets off a knockout.
+17. No reason blames a missing value in the words for a bad one.
 
 ## Other rules
 - A field that a record leaves out is unanswered, and not missing.
@@ -32,7 +33,7 @@
 - A characteristic's baseline is its best band's points, unless the card gives another.
 - No loss is more than its whole section's, so a section at its cap gives no reasons. A section under its floor still lists its losses.
 - The first knockout on the card that applies decides the grade, and not the harshest, since the order is its author's priority.
-- A knockout's reason has just the field, the record's value for it, the forced grade and the card's wording. In JSON a missing value is null.
+- A knockout's reason has just the field, the record's value for it, the forced grade and its wording. In JSON a missing value is null.
 - Points may be negative. A weight may be zero, but not negative, and one with more than four decimal places is refused.
 - Sections need different names, a field is scored by at most one characteristic, and a characteristic's bands need different labels and one kind of value.
 - Bands may leave gaps. A value in a gap is refused, even if a knockout applies to the record.

@@ -66,7 +66,7 @@ demo/main.stet is a longer example.
 | `card.finish(record)` | Returns the record with its unanswered fields marked as missing. |
 | `rating.statement()`, `rating.to_json()` | Write a rating for a person, or for a program. |
 | `advice.statement()`, `advice.to_json()` | The same for either answer of `plan`. In JSON, `"type"` is `"plan"` or `"out_of_reach"`. |
-| `reason.wording()` | Returns the card's words for a reason, which is a `:knockout(AppliedKnockout)` or a `:loss(Loss)`. |
+| `reason.wording()` | Returns the words for a reason, which is a `:knockout(AppliedKnockout)` or a `:loss(Loss)`. |
 
 ## How a record is scored
 **Values.** A `Record` maps each field to a `:number` (an F64), a `:text`, a `:flag` or `:missing`. `json.decode<Record>(text)` reads one from a flat object, where null is missing. A field that's left out isn't missing but *unanswered*: `bounds` allows for any answer to it, and `rate` refuses the record. Fields that the card doesn't use are ignored.
@@ -77,9 +77,11 @@ demo/main.stet is a longer example.
 
 **Sections.** A section's points are added up, held to its `cap` and `floor` if it has them, and then multiplied by its `weight`. Weights and scores are exact decimals with four places, so nothing is rounded. The score earns the first grade whose cutoff it reaches.
 
-**Knockouts.** The first knockout that applies decides the grade, and leaves the score as it is. **A milder knockout that's listed first overrides a harsher one,** so put the one that matters most at the top. Text is compared exactly, so `:one_of(["KP"])` doesn't catch `"kp"`. If a field's spelling can't be trusted, knock out `:none_of` the values that you accept. A knockout's reason has just its `field`, the record's `value` for it, the forced `grade` and the card's wording, so a rating doesn't give away a ban list.
+**Knockouts.** The first knockout that applies decides the grade, and leaves the score as it is. **A milder knockout that's listed first overrides a harsher one,** so put the one that matters most at the top. Text is compared exactly, so `:one_of(["KP"])` doesn't catch `"kp"`. If a field's spelling can't be trusted, knock out `:none_of` the values that you accept. A knockout's reason has just its `field`, the record's `value` for it, the forced `grade` and its wording, so a rating doesn't give away a ban list.
 
 **Reasons.** The knockouts that apply come first, and then the losses, from the largest down. A loss is how far a characteristic is under its `baseline`, which is its best band unless you give one, times the weight. It's never more than the section's score would gain if all of its shortfalls were made up. So a section at its cap gives no reasons, and losses rank what went wrong but needn't add up to anything. In a section that's under its floor, mending one loss alone may gain less than it shows.
+
+**Wordings.** A reason has the card's wording, unless its value is missing. Then it says `No value for FIELD`, be it a loss or a knockout, and so does a plan or an out-of-reach answer. A knockout that tests only for a missing value, and so has no `when`, keeps the card's wording.
 
 ## How a plan is made
 **Steps.** A band is *open* if some value in it sets off no knockout. A step moves one field to an open band, or for a field that only knockouts read, asks for a value that sets off none. No step changes a fixed field or makes a value missing, and none counts on a knockout that raises the grade.

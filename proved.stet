@@ -92,7 +92,8 @@ pub proof fn blank_gets_nothing(card: Card, record: Record, field: Text, text: T
   }
 }
 
-// A knockout's reason has only the record's own value, and the card's own names and wording.
+// A knockout's reason has only the record's own value, and the card's own names and wording, or
+// that there's no value.
 pub proof fn reason_gives_no_list_away(card: Card, record: Record) {
   claim if card.rate(record) returns rating {
     every reason in rating.reasons {
@@ -102,7 +103,7 @@ pub proof fn reason_gives_no_list_away(card: Card, record: Record) {
             field: knockout.field,
             value,
             grade: knockout.grade,
-            reason: knockout.reason,
+            reason: rules.knockout_wording(knockout, record),
           })
         }
       }
@@ -125,7 +126,9 @@ pub proof fn missing_value_is_not_called_bad(card: Card, record: Record) {
     every reason in rating.reasons {
       if reason is :knockout(shown) and record.get(shown.field) is some(:missing) {
         shown.reason == "No value for {shown.field}" or any knockout in card.definition.knockouts {
-          knockout.field == shown.field and knockout.when is none and knockout.reason == shown.reason
+          knockout.field == shown.field
+            and knockout.when is none
+            and knockout.reason == shown.reason
         }
       }
     }
@@ -175,7 +178,7 @@ pub spec fn is_fair(loss: LossLine, section: Section, record: Record) -> Bool {
   loss.section == section.name
     and (any each in section.characteristics {
       loss.field == each.field
-        and loss.reason == each.reason
+        and loss.reason == rules.loss_wording(each, record)
         and 0 < loss.units <= weight * (rules.baseline(each) - rules.earned(each, record))
     })
     and if section.cap is some(cap) {

@@ -16,7 +16,8 @@ pub fn Band.new(take label: Text, take when: Condition, points: Int) -> Band {
 
 pub data Characteristic is Json {
   field: Text,
-  // What to say when points are lost here, such as "Too many late deliveries".
+  // What to say when points are lost here, such as "Too many late deliveries". A missing value
+  // gets "No value for FIELD" instead.
   reason: Text,
   bands: List<Band>,
   // This has no default, so that a missing value is worth 0 only if the card says so.
@@ -44,6 +45,7 @@ pub data Knockout is Json {
   // Whether a missing value knocks out. It has no default, since either could do harm.
   if_missing: Bool,
   grade: Text,
+  // A missing value gets "No value for FIELD" instead, unless `when` is none.
   reason: Text,
 }
 

@@ -112,7 +112,7 @@ pub fn rate(definition: Definition, record: Record) -> Rating {
     earned = points.sum()
     counted = section.capped(earned)
     score += section.weight * counted
-    losses.append(reasons.losses_in(section, points, proof_only(record)))
+    losses.append(reasons.losses_in(section, points, record))
     contributions.append(lines)
 
     if counted != earned {

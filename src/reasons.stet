@@ -17,7 +17,7 @@ pub data AppliedKnockout is Json { field: Text, value: Value, grade: Text, reaso
 pub type Reason = knockout(AppliedKnockout) | loss(Loss)
 pub Reason is Json { tag = :member("type") }
 
-// The card's own words for this reason.
+// The card's own words for this reason, or that there's no value.
 pub fn Reason.wording(self) -> Text {
   match self {
     :knockout(knockout) => knockout.reason
@@ -38,12 +38,25 @@ pub fn applied_knockouts(knockouts: [Knockout], record: Record) -> List<AppliedK
   knockouts.filter_map(knockout => {
     value = try record.get(knockout.field)
     if not knockout.applies_to(value) { return none }
-    AppliedKnockout { field: knockout.field, value, grade: knockout.grade, reason: knockout.reason }
+
+    // A knockout with no condition was worded for a missing value.
+    reason = if knockout.when is none {
+      knockout.reason
+    } else {
+      worded(knockout.reason, knockout.field, record)
+    }
+
+    AppliedKnockout { field: knockout.field, value, grade: knockout.grade, reason }
   })
 }
 
+// The card's words are for a bad value, and nothing is known of one that's missing.
+fn worded(reason: Text, field: Text, record: Record) -> Text {
+  if record.get(field) is some(:missing) { "No value for {field}" } else { reason }
+}
+
 // `points` has what each of the section's characteristics earned in the record.
-pub fn losses_in(section: Section, points: [Int], record: ProofOnly<Record>) -> List<Loss> {
+pub fn losses_in(section: Section, points: [Int], record: Record) -> List<Loss> {
   require points.size == section.characteristics.size
   proved require headroom.section_fits(section)
   proved require points == section.characteristics.map(each => rules.earned(each, record))
@@ -72,7 +85,7 @@ pub fn losses_in(section: Section, points: [Int], record: ProofOnly<Record>) -> 
       losses.push(Loss {
         section: section.name,
         field: characteristic.field,
-        reason: characteristic.reason,
+        reason: worded(characteristic.reason, characteristic.field, record),
         lost,
       })
     }

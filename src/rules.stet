@@ -109,7 +109,25 @@ pub spec fn as_applied(knockout: Knockout, record: Record) -> AppliedKnockout {
     field: knockout.field,
     value: record.get(knockout.field) else :missing,
     grade: knockout.grade,
-    reason: knockout.reason,
+    reason: knockout_wording(knockout, record),
+  }
+}
+
+pub spec fn is_missing(field: Text, record: Record) -> Bool { record.get(field) is some(:missing) }
+
+pub spec fn knockout_wording(knockout: Knockout, record: Record) -> Text {
+  if is_missing(knockout.field, record) and knockout.when is not none {
+    "No value for {knockout.field}"
+  } else {
+    knockout.reason
+  }
+}
+
+pub spec fn loss_wording(characteristic: Characteristic, record: Record) -> Text {
+  if is_missing(characteristic.field, record) {
+    "No value for {characteristic.field}"
+  } else {
+    characteristic.reason
   }
 }
 
@@ -228,7 +246,7 @@ pub spec fn loss_on(section: Section, characteristic: Characteristic, record: Re
   LossLine {
     section: section.name,
     field: characteristic.field,
-    reason: characteristic.reason,
+    reason: loss_wording(characteristic, record),
     units: section.weight.units
       * min(shortfall(characteristic, record), section_shortfall(section, record)),
   }

@@ -117,7 +117,7 @@ test "a rating is written with all of its lines" {
       "adjustments": [],
       "reasons": [
         {"type": "knockout", "field": "land", "value": "BE", "grade": "cold", "reason": "Abroad"},
-        {"type": "loss", "section": "Fit", "field": "staff", "reason": "Too small", "lost": 5}
+        {"type": "loss", "section": "Fit", "field": "staff", "reason": "No value for staff", "lost": 5}
       ]
     }
     `

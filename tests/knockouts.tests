@@ -53,7 +53,7 @@ test "a knockout's reason has the record's value, and none of its list, however 
 test "a missing value is null in a reason, and the first knockout decides even if it's milder" {
   var definition = certificates.definition()
   record = certificates.record([("country", :missing), ("tax_id", :missing)])
-  country = `{"type":"knockout","field":"country","value":null,"grade":"Barred","reason":"Country not cleared"}`
+  country = `{"type":"knockout","field":"country","value":null,"grade":"Barred","reason":"No value for country"}`
   tax_id =
     `{"type":"knockout","field":"tax_id","value":null,"grade":"Hold","reason":"No tax number"}`
 

@@ -168,7 +168,16 @@ fn limited(section: Section, points: [Int]) -> Int {
   points.sum().clamp(section.floor else Int.min_value(), section.cap else Int.max_value())
 }
 
-fn losses_in(section: Section, points: [Int]) -> List<Loss> {
+pub fn knockout_wording(knockout: Knockout, record: Record) -> Text {
+  if knockout.when is none { return knockout.reason }
+  if record[knockout.field] == :missing {
+    "No value for " + knockout.field
+  } else {
+    knockout.reason
+  }
+}
+
+fn losses_in(section: Section, points: [Int], record: Record) -> List<Loss> {
   var mended = List<Int>()
   for at, each in section.characteristics {
     best = each.bands.map(band => band.points).sorted()[each.bands.size - 1]
@@ -181,7 +190,13 @@ fn losses_in(section: Section, points: [Int]) -> List<Loss> {
   for at, each in section.characteristics {
     lost = min(section.weight * (mended[at] - points[at]), section_loss)
     if lost > 0 {
-      losses.push(Loss { section: section.name, field: each.field, reason: each.reason, lost })
+      reason = if record[each.field] == :missing {
+        "No value for " + each.field
+      } else {
+        each.reason
+      }
+
+      losses.push(Loss { section: section.name, field: each.field, reason, lost })
     }
   }
 
@@ -211,7 +226,7 @@ pub fn rate(definition: Definition, record: Record) -> Outcome {
     points = lines.map(line => line.points)
     score += section.weight * limited(section, points)
     contributions.append(lines)
-    losses.append(losses_in(section, points))
+    losses.append(losses_in(section, points, record))
 
     change = limited(section, points) - points.sum()
     if change != 0 {
@@ -228,7 +243,7 @@ pub fn rate(definition: Definition, record: Record) -> Outcome {
         field: knockout.field,
         value: record[knockout.field],
         grade: knockout.grade,
-        reason: knockout.reason,
+        reason: knockout_wording(knockout, record),
       }))
     }
   }

@@ -171,7 +171,11 @@ pub fn plan(card: Definition, record: Record, target: Text, fixed: [Text]) -> Ad
   stuck = applied.filter(each => moves_of(card, each.field, fixed).is_empty())
   highest = plans.map(moves => score_after(card, record, moves)).max() else panic("there's one")
   if not stuck.is_empty() or not reaches(card, highest, target) {
-    return :out_of_reach(OutOfReach { target, knockouts: stuck.map(each => each.reason), highest })
+    return :out_of_reach(OutOfReach {
+      target,
+      knockouts: stuck.map(each => plain.knockout_wording(each, record)),
+      highest,
+    })
   }
 
   enough = plans.filter(moves => reaches(card, score_after(card, record, moves), target))
@@ -194,7 +198,9 @@ pub fn plan(card: Definition, record: Record, target: Text, fixed: [Text]) -> Ad
     value: record[moves[at].field],
     band: moves[at].band?.label,
     aim: aim_of(card, record, moves[at]),
-    clears: applied.filter(each => each.field == moves[at].field).map(each => each.reason),
+    clears: applied
+      .filter(each => each.field == moves[at].field)
+      .map(each => plain.knockout_wording(each, record)),
     gain: score_after(card, record, moves[..at + 1]) - score_after(card, record, moves[..at]),
   })
 

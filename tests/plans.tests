@@ -153,7 +153,7 @@ test "a step clears every knockout that applies to its field, and is listed by t
   wordings: List<Text> = ["Hardly delivers", "Chronic lateness", "Chronic lateness"]
   expect Card(definition).plan(answers, "B") == plan("B", 70, [
     step("on_time", :number(5.0), "poor", 0, wordings),
-    step("country", :missing, none, 0, ["Country not cleared"]),
+    step("country", :missing, none, 0, ["No value for country"]),
   ])
   expect Card(definition).plan(answers, "B", ["on_time"]) == out_of_reach("B", 70, wordings)
 }

@@ -14,9 +14,9 @@ fn losses(
 test "the best record has no reasons" { expect losses([]).is_empty() }
 
 test "a reason has the card's wording" {
-  rating = suppliers.card().rate(suppliers.record([("audit", :missing)]))
+  rating = suppliers.card().rate(suppliers.record([("audit", :text("failed"))]))
   expect rating.reasons
-    == [:loss(Loss { section: "Standing", field: "audit", reason: "No clean audit", lost: 15 })]
+    == [:loss(Loss { section: "Standing", field: "audit", reason: "No clean audit", lost: 30 })]
 }
 
 test "reasons are ranked by weighted points" {

@@ -29,7 +29,7 @@ test "a statement has every line of the score, and then the reasons" {
     Reasons:
     1. Not cleared of sanctions (knockout to Barred)
     2. No clean audit (lost 30)
-    3. Recalls (lost 15)
+    3. No value for recalls (lost 15)
 
     """
 }
