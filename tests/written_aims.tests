@@ -1,0 +1,31 @@
+// How a text is written inside an aim's quotes.
+
+import scorecard { Advice, Card }
+import ./shippers
+
+// The plan's one step has only this text to choose.
+fn offering(text: Text) -> Advice {
+  Card(shippers.with_countries(:one_of(["US"]), :one_of(["KP", "IR", text])))
+    .plan(shippers.record([("country", :text("US"))]), "A")
+}
+
+fn written(text: Text) -> Text {
+  row = offering(text).statement().lines()[3]
+  row.cut_text("near").1?.trim_suffix("10").trim() else panic("the row has its band")
+}
+
+test written {
+  "D\u{200e}E" => `"D\u200eE"`
+  `a" or "b`   => `"a\" or \"b"`
+  "a\\b\nc"    => `"a\\b\u000ac"`
+  "Côte"       => `"Côte"`
+}
+
+test "a long text is cut before anything in it is escaped" {
+  expect written("\"".repeat(80)) == `"` + `\"`.repeat(80) + `"`
+  expect written("\n".repeat(81)) == `"` + `\u000a`.repeat(80) + `…"`
+}
+
+test "the JSON has the text itself" {
+  expect offering("D\u{200e}E").to_json().contains("\"aim\":\{\"one_of\":[\"D\u{200e}E\"]}")
+}
