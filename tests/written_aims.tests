@@ -1,5 +1,6 @@
 // How a text is written inside an aim's quotes.
 
+import json
 import scorecard { Advice, Card }
 import ./shippers
 
@@ -28,4 +29,17 @@ test "a long text is cut before anything in it is escaped" {
 
 test "the JSON has the text itself" {
   expect offering("D\u{200e}E").to_json().contains("\"aim\":\{\"one_of\":[\"D\u{200e}E\"]}")
+}
+
+// If every text can be read back, no two are written alike. JSON's strings have the same escapes.
+fn expect_read_back(text: Text) { expect json.unquote(written(text)) == text }
+
+test "any text of up to 80 characters can be read back from its aim" (text: Text) {
+  if text is not "US" | "KP" | "IR" { expect_read_back(text.first_chars(80)) }
+}
+
+test "so can every character, and a text that looks like an escape" {
+  all = List.filled_by(0x110000, code => Char.of(u32(code))).filter_map(c => c)
+  for chars in all.chunks(80) { expect_read_back(chars.map(c => "{c}").join("")) }
+  for text in [`\u200e`, `\`, `\"`, `" or "`, "", " "] { expect_read_back(text) }
 }
