@@ -21,6 +21,7 @@
 15. My present value never meets my aim.
 16. Unless my aim gives texts to avoid, no value that meets it sets off a knockout.
 17. No reason blames a missing value in the words for a bad one.
+18. Two different texts of up to 80 characters are never written the same way in an aim.
 
 ## Other rules
 - A field that a record leaves out is unanswered, and not missing.
@@ -56,4 +57,4 @@
 - A text that a band lists twice is in its aim twice, unless it's the present value.
 - An aim leaves out each secret text, and doesn't count it among the "more". A text is secret if any knockout lists it, unless it's the record's value for a field that the card uses, or the whole of one of the card's names or wordings. Being part of one isn't enough, since "IR" is in "FIRST" by chance.
 - A step has no aim if no text is left to choose from, or if a secret text to avoid is one that the card accepts there and that sets off none.
-- A double quote inside an aim's text is written as it is.
+- A table also replaces U+10FE80 to U+10FEFF, which don't fit in four hex digits. In an aim each is written as two escapes, as in JSON, so U+10FE80 is `\udbff\ude80`.

@@ -100,7 +100,7 @@ demo/main.stet is a longer example.
 - Texts to choose from leave out each that sets off a knockout on that field.
 - Texts to avoid begin with the present value, unless it's missing, and name it once. Other banned texts stay secret, so **an aim of this kind may still allow a banned text,** and so may `any text`. No value that meets another kind of aim sets off a knockout.
 
-In JSON, `"aim"` has the form of a condition on a card, and is left out if there's none. In the text it's under "Aim for", if any step has one, as in `at least 80 and below 95`, `yes`, `"gold" or "silver"` or `anything but "failed"`. Texts after the fifth are counted, and a long one is cut as a value is. The JSON has them all, whole.
+In JSON, `"aim"` has the form of a condition on a card, and is left out if there's none. In the text it's under "Aim for", if any step has one, as in `at least 80 and below 95`, `yes`, `"gold" or "silver"` or `anything but "failed"`. Texts after the fifth are counted, and a long one is cut as a value is. Inside the quotes, `"` and `\` get a backslash, and a control character, a line break or a direction mark is written as `\u` and four hex digits, as in `"D\u200eE"`. The JSON has all the texts, whole.
 
 **An aim leaves out any text that a knockout lists,** whether to ban it or to allow it, and on any field. The exceptions are the record's own values in the fields that the card uses, and a text that's the whole of one of the card's names or wordings. So if `"KP"` is banned, the band `:one_of(["KP", "DE"])` has the aim `"DE"`, and for a missing value, `:none_of(["KP"])` has `any text`. A step has no aim if that leaves nothing to choose that sets off no knockout, or if a text to avoid can't be shown and isn't ruled out anyway. So a field with a list of allowed texts seldom gets an aim. **Use a flag for a yes-or-no field,** since a knockout on the text `"yes"` hides that text from other fields' aims.
 
@@ -137,7 +137,7 @@ These hold for every card and record. They're about the answers that the calls r
 - No fewer changes would earn the target by points with no knockout left, and it's called out of reach only if no changes would. A change can't touch a fixed field, or make a value missing.
 
 **Aims**
-- Any value that meets a step's aim, is accepted by the card and sets off no knockout is in that step's band. That's the whole `aim`, as the JSON has it. A plan's text may show less: it stops at five texts, cuts long ones and drops direction marks.
+- Any value that meets a step's aim, is accepted by the card and sets off no knockout is in that step's band. That's the whole `aim`, as the JSON has it. A plan's text may show less: it stops at five texts, and cuts long ones.
 - If a step can be made, some such value meets its aim. Other values that meet it may set off a knockout, and the record's present value may be one of them.
 - No text in an aim is on a knockout's list, unless it's one of the card's names or wordings, or the record's value in any field that the card uses. A supplier may still work out part of a list, from what an aim leaves out or by putting a guess in another field.
 - If a step's band has no text that must be left out, its aim is exactly that band's condition. A step with no band has no aim.

@@ -115,9 +115,25 @@ fn edges_of(range: Range) -> Text {
 }
 
 fn alternatives(texts: [Text]) -> Text {
-  var parts: List<Text> = texts.first_items(max_aim_texts).map(text => "\"{shortened(text)}\"")
+  var parts: List<Text> = texts.first_items(max_aim_texts).map(text => quoted(shortened(text)))
   if texts.size > max_aim_texts { parts.push("{texts.size - max_aim_texts} more") }
   parts.join(" or ")
+}
+
+// A supplier will copy this, so it has nothing that format_table would drop or replace. A character
+// that's past U+FFFF takes two escapes, as it does in JSON.
+fn quoted(text: Str) -> Text {
+  var written: Text = "\""
+  for c in text.chars {
+    if c.is_unsafe_to_print() {
+      for unit in "{c}".to_utf16() { written.add("\\u{Int(unit).hex(4)}") }
+    } else {
+      if c is '"' | '\\' { written.push('\\') }
+      written.push_char(c)
+    }
+  }
+
+  written + "\""
 }
 
 pub fn write_out_of_reach(answer: OutOfReach) -> Text {

@@ -125,7 +125,7 @@ test "a long text is cut and adds no lines, and is whole in the JSON" {
   (start, rest) = ("x".repeat(40), "y".repeat(159))
   advice = clean_audit(:one_of(["{start}\n{rest}"]))
   expect in_json(advice) == ["\{\"one_of\":[\"{start}\\n{rest}\"]}"]
-  expect in_text(advice) == ["\"{start}\u{fffd}{rest[..39]}…\""]
+  expect in_text(advice) == ["\"{start}\\u000a{rest[..39]}…\""]
   expect advice.statement().lines().size
     == clean_audit(:one_of(["gold", "silver"])).statement().lines().size
 }

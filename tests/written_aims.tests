@@ -20,6 +20,7 @@ test written {
   `a" or "b`   => `"a\" or \"b"`
   "a\\b\nc"    => `"a\\b\u000ac"`
   "Côte"       => `"Côte"`
+  "\u{10fe80}" => `"\udbff\ude80"`
 }
 
 test "a long text is cut before anything in it is escaped" {
