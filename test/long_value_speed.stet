@@ -2,7 +2,7 @@
 // simulated, so this is a script.
 
 import scorecard {
-  Band, Card, Characteristic, Condition, Definition, Grade, Knockout, Record, Section,
+  Band, Card, Characteristic, Condition, Definition, Grade, Knockout, Record, Score, Section,
 }
 
 const count = 120_000
@@ -39,6 +39,48 @@ fn is_in_time<E>(what: Str, call: fn() -> Bool fails E) -> Bool fails E {
   is_right and took < 1s
 }
 
+// Each card has many of some part that could read the name again.
+type Many = knockouts | bands | steps
+
+fn with_many(many: Many) -> Definition {
+  var made = definition()
+  edit scored = made.sections[0].characteristics
+  country = copy scored[0]
+  match many {
+    :knockouts => {}
+    :bands => {
+      // The name gets a step of its own.
+      bands = names().map(name => Band(name, :one_of([name]), 0))
+        + [Band("new", :one_of(["new"]), 10), Band("other", :none_of(names() + ["new"]), 0)]
+      scored.push(Characteristic { ..country, field: "name", bands })
+    }
+    :steps => {
+      for field in names().first_items(2000) { scored.push(Characteristic { ..country, field }) }
+      made.knockouts.truncate(2)
+    }
+  }
+
+  made.grades[0].at_least = Score(10) * made.sections[0].characteristics.size
+  made
+}
+
+fn are_all_in_time(card: Card, take name: Text) -> Bool {
+  answers = card.finish(record(name))
+  steps = card.definition.sections[0].characteristics.size
+  is_rated = is_in_time("  rate", () => {
+    rating = card.rate(answers)
+    rating.statement().starts_with("Grade C") and rating.to_json().contains(`"grade":"C"`)
+  })
+
+  is_bounded = is_in_time("  bounds", () => card.bounds(answers).grades == ["C"])
+  is_planned = is_in_time("  plan", () => {
+    advice = card.plan(answers, "A")
+    advice.statement().count("\n") == steps + 5 and advice.to_json().count(`"aim"`) == steps
+  })
+
+  is_rated and is_bounded and is_planned
+}
+
 fn main() -> u8 {
   card = Card(definition())
   answers = record("y".repeat(1_000_000))
@@ -46,6 +88,14 @@ fn main() -> u8 {
     card.plan(answers, "A") is :plan(plan)
       and plan.steps.map(step => step.aim) == [Condition.one_of(["DE"])]
   })
+
+  for many in Many.all {
+    large = Card(with_many(many))
+    for piece in ["y", " "] {
+      Console.print("With many {many.name}, and 4 MB of \"{piece}\":")
+      if not are_all_in_time(large, piece.repeat(4_000_000) + "x") { return 1 }
+    }
+  }
 
   if is_planned { 0 } else { 1 }
 }
