@@ -16,34 +16,37 @@ pub spec fn is_on_a_list(text: Text, knockouts: [Knockout]) -> Bool {
   any knockout in knockouts { knockout.when is some(when) and lists(when, text) }
 }
 
-// The text is the field's name, or the record's value for it.
-pub spec fn is_of_field(text: Text, field: Text, record: Record) -> Bool {
-  text == field or (record.get(field) is some(:text(value)) and text == value)
+pub spec fn is_of_characteristic(text: Text, each: Characteristic) -> Bool {
+  text == each.field or text == each.reason or any band in each.bands { text == band.label }
 }
 
-pub spec fn is_of_characteristic(text: Text, each: Characteristic, record: Record) -> Bool {
-  is_of_field(text, each.field, record)
-    or text == each.reason
-    or any band in each.bands { text == band.label }
+pub spec fn is_of_section(text: Text, section: Section) -> Bool {
+  text == section.name or any each in section.characteristics { is_of_characteristic(text, each) }
 }
 
-pub spec fn is_of_section(text: Text, section: Section, record: Record) -> Bool {
-  text == section.name
-    or any each in section.characteristics { is_of_characteristic(text, each, record) }
+pub spec fn is_of_knockout(text: Text, knockout: Knockout) -> Bool {
+  text == knockout.field or text == knockout.grade or text == knockout.reason
 }
 
-pub spec fn is_of_knockout(text: Text, knockout: Knockout, record: Record) -> Bool {
-  is_of_field(text, knockout.field, record) or text == knockout.grade or text == knockout.reason
-}
-
-// A knockout lists the text, and it's none of the record's own values or the card's own names and
-// wordings.
-pub spec fn is_secret(text: Text, definition: Definition, record: Record) -> Bool {
+// A knockout lists the text, and it's none of the card's own names and wordings.
+pub spec fn is_card_secret(text: Text, definition: Definition) -> Bool {
   opaque
   is_on_a_list(text, definition.knockouts)
-    and not (any section in definition.sections { is_of_section(text, section, record) })
-    and not (any knockout in definition.knockouts { is_of_knockout(text, knockout, record) })
+    and not (any section in definition.sections { is_of_section(text, section) })
+    and not (any knockout in definition.knockouts { is_of_knockout(text, knockout) })
     and not plan_rules.is_earnable(text, definition)
+}
+
+// The text is the record's value for a field that the card uses.
+pub spec fn is_own_value(text: Text, definition: Definition, record: Record) -> Bool {
+  opaque
+  any field: Text {
+    rules.is_used(field, definition) and record.get(field) is some(:text(value)) and text == value
+  }
+}
+
+pub spec fn is_secret(text: Text, definition: Definition, record: Record) -> Bool {
+  is_card_secret(text, definition) and not is_own_value(text, definition, record)
 }
 
 pub spec fn has_no_secret(condition: Condition, definition: Definition, record: Record) -> Bool {

@@ -69,8 +69,7 @@ fn check_fields(definition: Definition, fixed: [Text]) {
   claim never panics
   claim succeeds == every field in fixed { rules.is_used(field, definition) }
 
-  // An empty record leaves every field that the card uses unanswered.
-  used = Set.of(records.unanswered(definition, Record()))
+  used = Set.of(records.used_fields(definition))
   if fixed.first_where(field => not used.has(field)) is some(field) {
     fail PlanError.unknown_field(field)
   }

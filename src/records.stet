@@ -71,6 +71,9 @@ pub fn unanswered(definition: Definition, record: Record) -> List<Text> {
   fields.keys()
 }
 
+// Each field that the card uses, once. An empty record leaves them all unanswered.
+pub fn used_fields(definition: Definition) -> List<Text> { unanswered(definition, Record()) }
+
 pub fn check_values(definition: Definition, record: Record) {
   claim succeeds == rules.has_valid_values(definition, record)
 

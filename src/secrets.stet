@@ -19,30 +19,29 @@ pub fn among(texts: Set<Text>, definition: Definition, record: Record) -> Set<Te
   for at, section in definition.sections {
     invariant every text: Text {
       secret.has(text)
-        == (listed.has(text) and not any done in definition.sections[..at] {
-          aim_rules.is_of_section(text, done, record)
-        })
+        == (listed.has(text)
+          and not any done in definition.sections[..at] { aim_rules.is_of_section(text, done) })
     }
 
-    spare_section(edit secret, section, record)
+    spare_section(edit secret, section)
   }
 
   spec unscored = secret
   for at, knockout in definition.knockouts {
     invariant every text: Text {
       secret.has(text)
-        == (unscored.has(text) and not any done in definition.knockouts[..at] {
-          aim_rules.is_of_knockout(text, done, record)
-        })
+        == (unscored.has(text)
+          and not any done in definition.knockouts[..at] { aim_rules.is_of_knockout(text, done) })
     }
 
-    spare_field(edit secret, knockout.field, record)
+    secret.swap_remove(knockout.field)
     secret.swap_remove(knockout.grade)
     secret.swap_remove(knockout.reason)
   }
 
   for grade in definition.grades { secret.swap_remove(grade.name) }
   secret.swap_remove(definition.lowest_grade)
+  secret.remove_all(own_values(definition, record))
   secret
 }
 
@@ -65,21 +64,20 @@ fn on_lists(texts: Set<Text>, knockouts: [Knockout]) -> Set<Text> {
   found
 }
 
-fn spare_section(edit secret: Set<Text>, section: Section, record: Record) {
+fn spare_section(edit secret: Set<Text>, section: Section) {
   claim every text: Text {
-    secret.has(text)
-      == ((old secret).has(text) and not aim_rules.is_of_section(text, section, record))
+    secret.has(text) == ((old secret).has(text) and not aim_rules.is_of_section(text, section))
   }
 
   for at, each in section.characteristics {
     invariant every text: Text {
       secret.has(text)
         == ((old secret).has(text) and not any done in section.characteristics[..at] {
-          aim_rules.is_of_characteristic(text, done, record)
+          aim_rules.is_of_characteristic(text, done)
         })
     }
 
-    spare_field(edit secret, each.field, record)
+    secret.swap_remove(each.field)
     secret.swap_remove(each.reason)
     spec before = secret
     for index, band in each.bands {
@@ -95,8 +93,14 @@ fn spare_section(edit secret: Set<Text>, section: Section, record: Record) {
   secret.swap_remove(section.name)
 }
 
-// Only the fields that the card uses count, or a record could try out guesses in all the others.
-fn spare_field(edit secret: Set<Text>, field: Text, record: Record) {
-  secret.swap_remove(field)
-  if record.get(field) is some(:text(text)) { secret.swap_remove(text) }
+// The record's texts. Only the fields that the card uses count, or a record could try out guesses
+// in all the others. Each is read once, since it may be long, and thousands of knockouts may share
+// it.
+fn own_values(definition: Definition, record: Record) -> Set<Text> {
+  var own = Set<Text>()
+  for field in records.used_fields(definition) {
+    if record.get(field) is some(:text(text)) { own.add(text) }
+  }
+
+  own
 }
