@@ -1,0 +1,74 @@
+// Once a card is made, the length of its lists should hardly matter to a call. A test's clock is
+// simulated, so this is a script.
+
+import scorecard {
+  Band, Card, Characteristic, Condition, Definition, Grade, Knockout, Record, Section, Value,
+}
+
+const long = 120_000
+
+fn domain(number: Int) -> Text { "{number.zero_pad(6)}.example" }
+
+// A lead needs a demo for an A. Its domain has these bands, if there are any, and these knockouts.
+fn card(take bands: List<Band>, conditions: [Condition]) -> Card {
+  demos: List<Band> = [Band("no", :flag(false), 0), Band("yes", :flag(true), 10)]
+  var characteristics: List<Characteristic> = [
+    Characteristic { field: "domain", reason: "Poor domain", bands, if_missing: 0 },
+    Characteristic { field: "demo", reason: "No demo", bands: demos, if_missing: 0 },
+  ]
+  characteristics.retain(each => not each.bands.is_empty())
+
+  Card(Definition {
+    sections: [Section { name: "Fit", characteristics }],
+    knockouts: conditions.map(when => {
+      Knockout { field: "domain", when, if_missing: false, grade: "F", reason: "Banned" }
+    }),
+    grades: [Grade { name: "A", at_least: 10 }],
+    lowest_grade: "C",
+  })
+}
+
+fn split_by(list: List<Text>) -> List<Band> {
+  [Band("listed", :one_of(list), 0), Band("other", :none_of(list), 5)]
+}
+
+fn lead(take value: Value) -> Record {
+  Record.of_pairs([("domain", value), ("demo", :flag(false))])
+}
+
+// Whether the calls are all right, and done within the limit. It gives up once they can't be.
+fn is_in_time<E>(what: Str, count: Int, limit: Duration, call: fn(Int) -> Bool fails E) -> Bool
+    fails E {
+  start = Clock.monotonic()
+  var done = 0
+  while done < count and Clock.monotonic() - start < limit and call(done) { done += 1 }
+  Console.print("{what}: {done} of {count} in {Clock.monotonic() - start}")
+  done == count
+}
+
+fn are_batches_in_time() -> Bool {
+  list = List.filled_by(long, domain)
+  banning = card(split_by(list), [:one_of(list)])
+  are_rated = is_in_time("Ratings", 300_000, 10s, at => {
+    rating = banning.rate(lead(:text(domain(long + at))))
+    rating.grade == "C" and rating.score == 5
+  })
+
+  are_bounded = is_in_time("Bounds", 300_000, 10s, at => {
+    bounds = banning.bounds(Record.of_pairs([("domain", :text(domain(long + at)))]))
+    bounds.lowest == 5 and bounds.highest == 15
+  })
+
+  are_planned = is_in_time("Plans", 10_000, 10s, at => {
+    banning.plan(lead(:text(domain(long + at))), "A") is :plan(plan)
+      and plan.steps is [step]
+      and step.field == "demo"
+      and step.band == "yes"
+  })
+
+  are_rated and are_bounded and are_planned
+}
+
+fn main() -> u8 {
+  if are_batches_in_time() { 0 } else { 1 }
+}
