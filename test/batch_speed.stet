@@ -69,6 +69,53 @@ fn are_batches_in_time() -> Bool {
   are_rated and are_bounded and are_planned
 }
 
+// Where a card has its list. No aim on any of these may show more than a text or two of it.
+type Use = bands | banned | allowed | bands_and_banned | bands_and_allowed | banned_in_a_band
+
+fn card_with(use: Use, list: List<Text>) -> Card {
+  match use {
+    :bands => card(split_by(list), [])
+    :banned => card([], [:one_of(list)])
+    :allowed => card([], [:none_of(list)])
+    :bands_and_banned => card(split_by(list), [:one_of(list)])
+    :bands_and_allowed => card(split_by(list), [:none_of(list)])
+    :banned_in_a_band => card([Band("known", :one_of(list + ["new"]), 5)], [:one_of(list)])
+  }
+}
+
+type Call = rate | bounds | plan | plan_with_fixed
+
+// The answer as it's written, be it a refusal.
+fn answer(call: Call, checked: Card, record: Record) -> Text {
+  match call {
+    :rate => checked.rate(record).to_json() catch e { "{e}" }
+    :bounds => checked.bounds(record).grades.join(" ") catch e { "{e}" }
+    :plan => checked.plan(record, "A").to_json() catch e { "{e}" }
+    :plan_with_fixed => checked.plan(record, "A", ["domain"]).to_json() catch e { "{e}" }
+  }
+}
+
+// Each call has to give the same answer with a long list as with a short one. It gets 50 µs on
+// average, which is many times what it needs, and too little to go through the list.
+fn is_length_ignored(use: Use) -> Bool {
+  list = List.filled_by(long, domain) + [" "]
+  (small, large) = (card_with(use, list.last_items(10)), card_with(use, list))
+  texts: List<Text> = [domain(long - 1), domain(long), "new", " ", ""]
+  for value in texts.map(text => Value.text(text)) + [Value.missing] {
+    record = lead(value)
+    for call in Call.all {
+      expected = answer(call, small, record)
+      what = "{use.name}, {call.name}, {value}"
+      if not is_in_time(what, 20_000, 1s, _ => answer(call, large, record) == expected) {
+        return false
+      }
+    }
+  }
+
+  true
+}
+
 fn main() -> u8 {
-  if are_batches_in_time() { 0 } else { 1 }
+  failures = Use.all.count(use => not is_length_ignored(use))
+  if are_batches_in_time() and failures == 0 { 0 } else { 1 }
 }
