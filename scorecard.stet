@@ -11,12 +11,14 @@ import ./src/card_checks
 import ./src/conditions
 import ./src/definitions
 import ./src/headroom
+import ./src/lists { Lists }
 import ./src/plan_rules
 import ./src/planner
 import ./src/ratings
 import ./src/reasons
 import ./src/records
 import ./src/rules
+import ./src/tallies
 
 pub type Value = conditions.Value
 pub type Kind = conditions.Kind
@@ -50,18 +52,26 @@ pub type Step = advice.Step
 pub type OutOfReach = advice.OutOfReach
 pub type PlanError = advice.PlanError
 
-// A definition that has been checked, and can't be changed.
-pub type Card { pub readonly definition: Definition }
+// A definition that has been checked, and can't be changed. The rest is worked out from it once, so
+// that no call has to go through its lists.
+pub type Card { pub readonly definition: Definition, lists: Lists }
   claim rules.is_well_formed(@definition)
   claim rules.is_unambiguous(@definition)
   claim headroom.scores_fit(@definition.sections)
+  claim @lists.are_for(@definition)
+
+pub Card is Equal {
+  fn equals(self, other: Card) -> Bool { @definition == other.definition }
+}
 
 pub fn Card.new(take definition: Definition) -> Card fails CardError {
   claim never panics
   claim if succeeds { identical(result.definition, old definition) }
 
   card_checks.check_definition(definition)
-  Card { definition }
+  proof tallies.distinct_fields_differ(definition.sections)
+  lists = Lists(definition)
+  Card { definition, lists }
 }
 
 // Reads a Definition. An unknown name is refused, so that a misspelled cap isn't dropped.
@@ -112,9 +122,9 @@ pub fn Card.rate(self, record: Record) -> Rating fails RecordError {
     rules.follows_first_knockout(result, @definition.knockouts, record)
   }
 
-  records.check_values(@definition, record)
+  records.check_values(@definition, @lists, record)
   if records.unanswered(@definition, record).first() is some(field) { fail :unanswered(field) }
-  ratings.rate(@definition, record)
+  ratings.rate(@definition, @lists, record)
 }
 
 // Says what the score and the grade could be, once the record's unanswered fields are filled in.
@@ -151,8 +161,8 @@ pub fn Card.bounds(self, record: Record) -> Bounds fails RecordError {
     rules.lists_unanswered(result.unanswered, @definition, record)
   }
 
-  records.check_values(@definition, record)
-  bounds.of_record(@definition, record)
+  records.check_values(@definition, @lists, record)
+  bounds.of_record(@definition, @lists, record)
 }
 
 // Gives the fewest steps that bring a finished record to the target grade, and leave the `fixed`
@@ -178,7 +188,7 @@ pub fn Card.plan(self, record: Record, target: Text, fixed: [Text] = []) -> Advi
     }
   }
 
-  planner.advise(@definition, record, @rate(record), target, fixed)
+  planner.advise(@definition, @lists, record, @rate(record), target, fixed)
 }
 
 // Returns the record with every unanswered field marked as missing.

@@ -3,6 +3,7 @@
 import json { Json }
 import ./definitions { Characteristic, Definition, Score, Section }
 import ./headroom
+import ./lists { Lists }
 import ./records { Record }
 import ./rules
 
@@ -17,16 +18,17 @@ pub data Bounds is Json {
 }
 
 // The record's values have to be checked.
-pub fn of_record(definition: Definition, record: Record) -> Bounds {
+pub fn of_record(definition: Definition, lists: Lists, record: Record) -> Bounds {
+  proved require lists.are_for(definition)
   proved require rules.is_well_formed(definition), headroom.scores_fit(definition.sections)
   proved require rules.has_valid_values(definition, record)
 
-  lowest = score_with(definition, record, :worst)
-  highest = score_with(definition, record, :best)
+  lowest = score_with(definition, lists, record, :worst)
+  highest = score_with(definition, lists, record, :best)
   Bounds {
     lowest,
     highest,
-    grades: possible_grades(definition, record, lowest, highest),
+    grades: possible_grades(definition, lists, record, lowest, highest),
     unanswered: records.unanswered(definition, record),
   }
 }
@@ -35,7 +37,13 @@ pub fn of_record(definition: Definition, record: Record) -> Bounds {
 // order, so the extreme answers give the extreme scores.
 type Assumption = worst | best
 
-fn score_with(definition: Definition, record: Record, assumption: Assumption) -> Score {
+fn score_with(
+  definition: Definition,
+  lists: Lists,
+  record: Record,
+  assumption: Assumption,
+) -> Score {
+  proved require lists.are_for(definition)
   proved require rules.is_well_formed(definition), headroom.scores_fit(definition.sections)
   proved require rules.has_valid_values(definition, record)
   claim never panics
@@ -48,13 +56,19 @@ fn score_with(definition: Definition, record: Record, assumption: Assumption) ->
     invariant headroom.is_within(score.units, definition.sections[..at].sum(headroom.room))
 
     proof headroom.extreme_fits(section, record, assumption == :best)
-    score += section_score_with(section, record, assumption)
+    score += section_score_with(section, lists, record, assumption)
   }
 
   score
 }
 
-fn section_score_with(section: Section, record: Record, assumption: Assumption) -> Score {
+fn section_score_with(
+  section: Section,
+  lists: Lists,
+  record: Record,
+  assumption: Assumption,
+) -> Score {
+  proved require every each in section.characteristics { lists.have_bands(each) }
   proved require headroom.section_fits(section)
   proved require every each in section.characteristics {
     if record.get(each.field) is some(value) { rules.points(each, value) is not none }
@@ -64,14 +78,19 @@ fn section_score_with(section: Section, record: Record, assumption: Assumption) 
   claim result.units == rules.section_extreme(section, record, assumption == :best)
 
   proof headroom.extreme_fits(section, record, assumption == :best)
-  earned = section.characteristics.sum(each => points_with(each, record, assumption))
+  earned = section.characteristics.sum(each => points_with(each, lists, record, assumption))
   prove earned
     == section.characteristics.sum(each => rules.extreme(each, record, assumption == :best))
   section.weight * section.capped(earned)
 }
 
-fn points_with(characteristic: Characteristic, record: Record, assumption: Assumption) -> Int {
-  proved require characteristic.bands.size > 0
+fn points_with(
+  characteristic: Characteristic,
+  lists: Lists,
+  record: Record,
+  assumption: Assumption,
+) -> Int {
+  proved require lists.have_bands(characteristic), characteristic.bands.size > 0
   proved require if record.get(characteristic.field) is some(given) {
     rules.points(characteristic, given) is not none
   }
@@ -80,7 +99,7 @@ fn points_with(characteristic: Characteristic, record: Record, assumption: Assum
   claim result == rules.extreme(characteristic, record, assumption == :best)
 
   if record.get(characteristic.field) is some(value) {
-    return characteristic.points_for(value) else panic("the value has a band")
+    return lists.points_for(characteristic, value) else panic("the value has a band")
   }
 
   match assumption {
@@ -91,10 +110,12 @@ fn points_with(characteristic: Characteristic, record: Record, assumption: Assum
 
 fn possible_grades(
   definition: Definition,
+  lists: Lists,
   record: Record,
   lowest: Score,
   highest: Score,
 ) -> List<Text> {
+  proved require lists.have_knockouts(definition.knockouts)
   claim rules.has_forced_grades(result, definition.knockouts, record)
   claim if rules.none_knocks_out(definition.knockouts, record) {
     rules.has_earned_grades(result, definition, lowest, highest)
@@ -112,7 +133,7 @@ fn possible_grades(
 
     if not record.has(knockout.field) {
       grades.add(knockout.grade)
-    } else if records.is_knocked_out(knockout, record) {
+    } else if lists.knocks_out(definition.knockouts, at, record) {
       // Nothing after this knockout can decide the grade.
       grades.add(knockout.grade)
       return grades.keys()

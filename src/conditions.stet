@@ -63,6 +63,7 @@ pub fn Condition.kind(self) -> Kind {
   }
 }
 
+// This goes through the whole of a list. A card's calls use lists.stet, which doesn't.
 pub fn Condition.matches(self, value: Value) -> Bool {
   claim result == rules.meets(value, self)
 
@@ -75,11 +76,6 @@ pub fn Condition.matches(self, value: Value) -> Bool {
     :none_of(texts) => value is :text(text) and not texts.has(text)
     :flag(wanted) => value is :flag(flag) and flag == wanted
   }
-}
-
-// Whether the value is one of the condition's own texts, be that to match it or to leave it out.
-internal fn Condition.lists(self, value: Value) -> Bool {
-  self is :one_of(texts) | :none_of(texts) and value is :text(text) and texts.has(text)
 }
 
 // Whether some value matches, and every edge is a finite number.

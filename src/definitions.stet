@@ -1,7 +1,7 @@
 // A card as its author writes it. None of this is checked until it's made into a Card.
 
 import json { Json }
-import ./conditions { Condition, Value }
+import ./conditions { Condition }
 import ./rules
 
 // Whole points times a weight, which is exact, so nothing is ever rounded.
@@ -59,17 +59,6 @@ pub data Definition is Json {
   lowest_grade: Text,
 }
 
-internal fn Characteristic.band_for(self, value: Value) -> read Band? {
-  @bands.first_where(band => band.when.matches(value))
-}
-
-// Returns none for a value that's in no band.
-internal fn Characteristic.points_for(self, value: Value) -> Int? {
-  claim result == rules.points(self, value)
-
-  if value is :missing { @if_missing } else { @band_for(value)?.points }
-}
-
 internal fn Characteristic.best_band_points(self) -> Int {
   @bands.map(band => band.points).max() else panic("a characteristic has a band")
 }
@@ -87,10 +76,6 @@ internal fn Section.capped(self, points: Int) -> Int {
   if @cap is some(cap) and points > cap { return cap }
   if @floor is some(floor) and points < floor { return floor }
   points
-}
-
-internal fn Knockout.applies_to(self, value: Value) -> Bool {
-  if value is :missing { @if_missing } else { @when is some(when) and when.matches(value) }
 }
 
 internal fn Definition.grade_for(self, score: Score) -> Text {

@@ -9,6 +9,7 @@ import ./climbs
 import ./conditions { Condition }
 import ./definitions { Characteristic, Definition, Knockout, Score, Section }
 import ./headroom
+import ./lists { Lists }
 import ./openings { OpenBands }
 import ./plan_rules
 import ./ratings { Rating }
@@ -26,12 +27,13 @@ const no_cutoff = Score.units(Int.min_value())
 // `rating` is the record's own.
 pub fn advise(
   definition: Definition,
+  lists: Lists,
   record: Record,
   rating: Rating,
   target: Text,
   fixed: [Text],
 ) -> Advice {
-  proved require can_plan(definition, record)
+  proved require can_plan(definition, record), lists.are_for(definition)
   proved require rating.score.units == rules.score_units(definition.sections, record)
   claim never panics
   claim succeeds
@@ -56,7 +58,7 @@ pub fn advise(
   }
 
   cutoff = definition.grades.get(rank)?.at_least else no_cutoff
-  search(definition, record, target, cutoff, fixed)
+  search(definition, lists, record, target, cutoff, fixed)
 }
 
 // How many grades are above the lowest one with this name, or none if points can't earn it.
@@ -77,11 +79,13 @@ fn check_fields(definition: Definition, fixed: [Text]) {
 
 fn search(
   definition: Definition,
+  lists: Lists,
   record: Record,
   target: Text,
   cutoff: Score,
   fixed: [Text],
 ) -> Advice {
+  proved require lists.are_for(definition)
   proved require can_plan(definition, record), is_cutoff(cutoff, target, definition)
   claim never panics
   claim plan_rules.is_right(result, definition, record, target, fixed)
@@ -89,13 +93,13 @@ fn search(
   proof tallies.distinct_fields_differ(definition.sections)
   kept = Set.of(fixed)
   open = openings.open_bands(definition, kept)
-  knockouts = reasons.applied_knockouts(definition.knockouts, record)
+  knockouts = reasons.applied_knockouts(definition.knockouts, lists, record)
   applied = by_field(knockouts)
   forced = applied.keys()
   prove are_forced(forced, definition.knockouts, record)
   stuck = openings.stuck_fields(forced, open, definition.knockouts, kept)
 
-  now = Tally(definition.sections, record)
+  now = Tally(definition.sections, lists, record)
   var after = copy now
   climbs.move_to_best(edit after, forced, open)
   spec start = after.points

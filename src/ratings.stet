@@ -4,6 +4,7 @@ import json { Json }
 import ./conditions { Value }
 import ./definitions { Characteristic, Definition, Score, Section }
 import ./headroom
+import ./lists { Lists }
 import ./reasons { Loss, Reason }
 import ./records { Record }
 import ./rules
@@ -66,7 +67,8 @@ pub fn Rating.to_json(self) -> Text {
 }
 
 // The record has to be finished, and its values checked.
-pub fn rate(definition: Definition, record: Record) -> Rating {
+pub fn rate(definition: Definition, lists: Lists, record: Record) -> Rating {
+  proved require lists.are_for(definition)
   proved require rules.is_well_formed(definition), headroom.scores_fit(definition.sections)
   proved require rules.is_finished(definition, record), rules.has_valid_values(definition, record)
   claim never panics
@@ -103,7 +105,7 @@ pub fn rate(definition: Definition, record: Record) -> Rating {
     invariant headroom.is_within(score.units, definition.sections[..at].sum(headroom.room))
 
     proof headroom.earned_fits(section, record)
-    lines = section.characteristics.map(each => contribution(section, each, record))
+    lines = section.characteristics.map(each => contribution(section, each, lists, record))
     points = lines.map(line => line.points)
     proof headroom.total_fits(section, record, points)
     proof sum_scaled(lines, section.weight.units, line => line.points, line => line.weighted.units)
@@ -125,7 +127,7 @@ pub fn rate(definition: Definition, record: Record) -> Rating {
     }
   }
 
-  knockouts = reasons.applied_knockouts(definition.knockouts, record)
+  knockouts = reasons.applied_knockouts(definition.knockouts, lists, record)
   grade_by_points = definition.grade_for(score)
   Rating {
     score,
@@ -137,7 +139,13 @@ pub fn rate(definition: Definition, record: Record) -> Rating {
   }
 }
 
-fn contribution(section: Section, characteristic: Characteristic, record: Record) -> Contribution {
+fn contribution(
+  section: Section,
+  characteristic: Characteristic,
+  lists: Lists,
+  record: Record,
+) -> Contribution {
+  proved require lists.have_bands(characteristic)
   proved require headroom.section_fits(section),
     headroom.reach(characteristic) <= headroom.section_reach(section)
   proved require record.get(characteristic.field) is some(given)
@@ -146,12 +154,12 @@ fn contribution(section: Section, characteristic: Characteristic, record: Record
   claim identical(rules.line(result), rules.line_for(section, characteristic, record))
 
   value = record.get(characteristic.field) else panic("the record is finished")
-  points = characteristic.points_for(value) else panic("the value has a band")
+  points = lists.points_for(characteristic, value) else panic("the value has a band")
   Contribution {
     section: section.name,
     field: characteristic.field,
     value,
-    band: characteristic.band_for(value)?.label,
+    band: lists.find_band(characteristic, value).map(at => characteristic.bands[at].label),
     points,
     weighted: section.weight * points,
   }

@@ -4,6 +4,7 @@ import json { Json }
 import ./conditions { Value }
 import ./definitions { Characteristic, Knockout, Score, Section }
 import ./headroom
+import ./lists { Lists }
 import ./records { Record }
 import ./rules
 
@@ -26,7 +27,12 @@ pub fn Reason.wording(self) -> Text {
 }
 
 // The knockouts that apply to the record, in the card's order.
-pub fn applied_knockouts(knockouts: [Knockout], record: Record) -> List<AppliedKnockout> {
+pub fn applied_knockouts(
+  knockouts: [Knockout],
+  lists: Lists,
+  record: Record,
+) -> List<AppliedKnockout> {
+  proved require lists.have_knockouts(knockouts)
   claim never panics
   claim identical(result, rules.applied_knockouts(knockouts, record))
   claim if knockouts.find_where(knockout => rules.knocks_out(knockout, record)) is some(at) {
@@ -35,19 +41,30 @@ pub fn applied_knockouts(knockouts: [Knockout], record: Record) -> List<AppliedK
     result.is_empty()
   }
 
-  knockouts.filter_map(knockout => {
-    value = try record.get(knockout.field)
-    if not knockout.applies_to(value) { return none }
+  var applied = List<AppliedKnockout>()
+  for at, knockout in knockouts {
+    invariant identical(applied, rules.applied_knockouts(knockouts[..at], record))
 
-    // A knockout with no condition was worded for a missing value.
-    reason = if knockout.when is none {
-      knockout.reason
-    } else {
-      worded(knockout.reason, knockout.field, record)
-    }
+    if lists.knocks_out(knockouts, at, record) { applied.push(as_applied(knockout, record)) }
+  }
 
-    AppliedKnockout { field: knockout.field, value, grade: knockout.grade, reason }
-  })
+  applied
+}
+
+fn as_applied(knockout: Knockout, record: Record) -> AppliedKnockout {
+  proved require record.has(knockout.field)
+  claim never panics
+  claim identical(result, rules.as_applied(knockout, record))
+
+  // A knockout with no condition was worded for a missing value.
+  field = knockout.field
+  reason = if knockout.when is none {
+    knockout.reason
+  } else {
+    worded(knockout.reason, field, record)
+  }
+
+  AppliedKnockout { field, value: record[field], grade: knockout.grade, reason }
 }
 
 // The card's words are for a bad value, and nothing is known of one that's missing.

@@ -1,7 +1,8 @@
 // Records, and the checks that one has to pass before it's scored.
 
 import ./conditions { Kind, Value }
-import ./definitions { Characteristic, Definition, Knockout }
+import ./definitions { Characteristic, Definition }
+import ./lists { Lists }
 import ./rules
 
 // A value for each field that has been answered. Fields that the card doesn't use are ignored.
@@ -74,10 +75,11 @@ pub fn unanswered(definition: Definition, record: Record) -> List<Text> {
 // Each field that the card uses, once. An empty record leaves them all unanswered.
 pub fn used_fields(definition: Definition) -> List<Text> { unanswered(definition, Record()) }
 
-pub fn check_values(definition: Definition, record: Record) {
+pub fn check_values(definition: Definition, lists: Lists, record: Record) {
+  proved require lists.are_for(definition)
   claim succeeds == rules.has_valid_values(definition, record)
 
-  blanks = unlisted_blanks(definition, record)
+  blanks = unlisted_blanks(definition, lists, record)
   for at, section in definition.sections {
     invariant every done in definition.sections[..at] {
       every each in done.characteristics {
@@ -95,7 +97,7 @@ pub fn check_values(definition: Definition, record: Record) {
       }
 
       if record.get(characteristic.field) is some(value) {
-        check_can_score(characteristic, value, blanks.has(characteristic.field))
+        check_can_score(characteristic, lists, value, blanks.has(characteristic.field))
       }
     }
   }
@@ -172,7 +174,8 @@ fn is_blank(field: Str, record: Record) -> Bool {
 }
 
 // Those of the blank fields whose text none of their own bands or knockouts lists.
-fn unlisted_blanks(definition: Definition, record: Record) -> Set<Text> {
+fn unlisted_blanks(definition: Definition, lists: Lists, record: Record) -> Set<Text> {
+  proved require lists.are_for(definition)
   claim never panics
   claim every field: Text {
     result.has(field)
@@ -199,7 +202,7 @@ fn unlisted_blanks(definition: Definition, record: Record) -> Set<Text> {
       }
 
       field = characteristic.field
-      if blanks.has(field) and characteristic.bands.any(band => band.when.lists(record[field])) {
+      if blanks.has(field) and lists.bands_list(characteristic, record[field]) {
         _ = blanks.swap_remove(field)
       }
     }
@@ -215,7 +218,8 @@ fn unlisted_blanks(definition: Definition, record: Record) -> Set<Text> {
     }
 
     field = knockout.field
-    if blanks.has(field) and knockout.when is some(when) and when.lists(record[field]) {
+    if blanks.has(field)
+        and lists.knockout_lists(proof_only(definition.knockouts), at, record[field]) {
       _ = blanks.swap_remove(field)
     }
   }
@@ -223,15 +227,16 @@ fn unlisted_blanks(definition: Definition, record: Record) -> Set<Text> {
   blanks
 }
 
-// Whether the record has an answer that the knockout applies to.
-pub fn is_knocked_out(knockout: Knockout, record: Record) -> Bool {
-  record.get(knockout.field) is some(value) and knockout.applies_to(value)
-}
-
-fn check_can_score(characteristic: Characteristic, value: Value, is_unlisted_blank: Bool) {
+fn check_can_score(
+  characteristic: Characteristic,
+  lists: Lists,
+  value: Value,
+  is_unlisted_blank: Bool,
+) {
+  proved require lists.have_bands(characteristic)
   claim succeeds == (not is_unlisted_blank and rules.points(characteristic, value) is not none)
 
-  if not is_unlisted_blank and characteristic.points_for(value) is not none { return }
+  if not is_unlisted_blank and lists.points_for(characteristic, value) is not none { return }
 
   // Any band will do for the kind, since a card's check has made them all the same.
   if characteristic.bands.first() is some(band) {

@@ -4,6 +4,7 @@ part lemmas/tallies
 
 import ./definitions { Score, Section }
 import ./headroom
+import ./lists { Lists }
 import ./records { Record }
 import ./rules
 
@@ -61,8 +62,10 @@ pub spec fn fields_differ(sections: [Section]) -> Bool {
 }
 
 // The record has to be finished, and its values checked.
-pub fn Tally.new(sections: [Section], record: Record) -> Tally {
-  proved require headroom.scores_fit(sections), fields_differ(sections)
+pub fn Tally.new(sections: [Section], lists: Lists, record: Record) -> Tally {
+  proved require headroom.scores_fit(sections),
+    fields_differ(sections),
+    lists.have_sections(sections)
   proved require every section in sections {
     every each in section.characteristics {
       record.get(each.field) is some(value) and rules.points(each, value) is not none
@@ -94,7 +97,7 @@ pub fn Tally.new(sections: [Section], record: Record) -> Tally {
     }
 
     earned = section.characteristics.map(each => {
-      each.points_for(record[each.field]) else panic("the value has a band")
+      lists.points_for(each, record[each.field]) else panic("the value has a band")
     })
 
     for index, each in section.characteristics {

@@ -1,5 +1,5 @@
 import ./conditions { Value }
-import ./definitions { Band, Characteristic }
+import ./definitions { Band, Characteristic, Definition }
 
 fn worth_ten(field: Str) -> Characteristic {
   bands: List<Band> = [Band("yes", :flag(true), 10), Band("no", :flag(false), -10)]
@@ -13,7 +13,8 @@ test "a tally keeps each section within its cap and floor as its points change" 
   ]
 
   record = Record.of_pairs([("a", Value.flag(true)), ("b", :missing), ("c", :flag(false))])
-  var tally = Tally(sections, record)
+  lists = Lists(Definition { sections, grades: [], lowest_grade: "C" })
+  var tally = Tally(sections, lists, record)
   expect tally.score == 16.5 and tally.score_with("b", 10) == 18
 
   tally.set("b", 10)

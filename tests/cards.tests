@@ -97,3 +97,8 @@ test "a card's points may reach about 461 trillion, either way from zero" {
   expect rating.score == Score(461_168_601_842_738) * sign
   expect worth(sign * 461_168_601_842_739) fails :too_many_points("Only")
 }
+
+test "cards are equal if their definitions are" {
+  expect suppliers.card() == suppliers.card()
+  expect suppliers.card() != Card(Definition { ..suppliers.definition(), lowest_grade: "D" })
+}
