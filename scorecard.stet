@@ -13,7 +13,7 @@ import ./src/definitions
 import ./src/headroom
 import ./src/lists { Lists }
 import ./src/plan_rules
-import ./src/planner
+import ./src/planner { Planner }
 import ./src/ratings
 import ./src/reasons
 import ./src/records
@@ -54,11 +54,11 @@ pub type PlanError = advice.PlanError
 
 // A definition that has been checked, and can't be changed. The rest is worked out from it once, so
 // that no call has to go through its lists.
-pub type Card { pub readonly definition: Definition, lists: Lists }
+pub type Card { pub readonly definition: Definition, lists: Lists, planner: Planner }
   claim rules.is_well_formed(@definition)
   claim rules.is_unambiguous(@definition)
   claim headroom.scores_fit(@definition.sections)
-  claim @lists.are_for(@definition)
+  claim @lists.are_for(@definition) and @planner.is_for(@definition)
 
 pub Card is Equal {
   fn equals(self, other: Card) -> Bool { @definition == other.definition }
@@ -71,7 +71,8 @@ pub fn Card.new(take definition: Definition) -> Card fails CardError {
   card_checks.check_definition(definition)
   proof tallies.distinct_fields_differ(definition.sections)
   lists = Lists(definition)
-  Card { definition, lists }
+  planner = Planner(definition)
+  Card { definition, lists, planner }
 }
 
 // Reads a Definition. An unknown name is refused, so that a misspelled cap isn't dropped.
@@ -188,7 +189,7 @@ pub fn Card.plan(self, record: Record, target: Text, fixed: [Text] = []) -> Advi
     }
   }
 
-  planner.advise(@definition, @lists, record, @rate(record), target, fixed)
+  @planner.advise(@definition, @lists, record, @rate(record), target, fixed)
 }
 
 // Returns the record with every unanswered field marked as missing.

@@ -7,8 +7,9 @@ import ./plan_rules
 import ./rules
 import ./tallies
 
-// For each scored field, the bands that a step may move it to. Both are in the card's order.
-pub type OpenBands = Map<Text, List<Band>>
+// For each scored field, the bands that a step may move it to. Both are in the card's order. A plan
+// shares the bands with its card, since they may have long lists.
+pub type OpenBands = Map<Text, Frozen<List<Band>>>
 
 // `open` has just the scored fields, each with some of its own bands.
 pub spec fn are_own_bands(open: OpenBands, sections: [Section]) -> Bool {
@@ -26,14 +27,8 @@ pub spec fn are_own_bands(open: OpenBands, sections: [Section]) -> Bool {
     }
 }
 
-// A fixed field has no bands, and any other has each band with a value that a step may ask for.
-pub spec fn are_enough(
-  bands: [Band],
-  characteristic: Characteristic,
-  knockouts: [Knockout],
-  fixed: Set<Text>,
-) -> Bool {
-  if fixed.has(characteristic.field) { return bands.size == 0 }
+// They include each band with a value that a step may ask for.
+spec fn are_enough(bands: [Band], characteristic: Characteristic, knockouts: [Knockout]) -> Bool {
   every own in characteristic.bands {
     every value: Value {
       if rules.meets(value, own.when)
@@ -44,18 +39,37 @@ pub spec fn are_enough(
   }
 }
 
+// A fixed field has no bands, and any other has enough.
 pub spec fn leave_none_out(open: OpenBands, definition: Definition, fixed: Set<Text>) -> Bool {
   every section in definition.sections {
     every each in section.characteristics {
-      open.get(each.field) is some(bands) and are_enough(bands, each, definition.knockouts, fixed)
+      open.get(each.field) is some(bands)
+        and if fixed.has(each.field) {
+          bands.size == 0
+        } else {
+          are_enough(bands, each, definition.knockouts)
+        }
     }
   }
 }
 
-pub fn open_bands(definition: Definition, fixed: Set<Text>) -> OpenBands {
+// Where steps may go if nothing is fixed. `closed` has the fields that only knockouts read, and on
+// which every value sets one off.
+pub type Openings { open: OpenBands, closed: Set<Text> }
+
+pub spec fn Openings.are_for(self, definition: Definition) -> Bool {
+  opaque
+  are_own_bands(@open, definition.sections)
+    and (every section in definition.sections {
+      every each in section.characteristics { is_listed(@open, each, definition.knockouts) }
+    })
+    and every field in @closed { has_no_value(field, definition.knockouts) }
+}
+
+pub fn Openings.new(definition: Definition) -> Openings {
   proved require tallies.fields_differ(definition.sections)
   claim never panics
-  claim are_own_bands(result, definition.sections) and leave_none_out(result, definition, fixed)
+  claim result.are_for(definition)
 
   knockouts = by_field(definition.knockouts)
   var open = OpenBands()
@@ -68,36 +82,42 @@ pub fn open_bands(definition: Definition, fixed: Set<Text>) -> OpenBands {
 
     invariant every s in 0..at {
       every done in definition.sections[s].characteristics {
-        is_listed(open, done, definition.knockouts, fixed)
+        is_listed(open, done, definition.knockouts)
       }
     }
 
     for each in section.characteristics {
-      open[each.field] = bands_of(each, knockouts, fixed, proof_only(definition))
+      open[each.field] = Frozen.of(bands_of(each, knockouts, proof_only(definition)))
     }
+  }
+
+  closed = Set.of(
+    knockouts.keys()
+      .filter(field => not open.has(field) and not barred.leave_any_value(knockouts[field]))
+  )
+  Openings { open, closed }
+}
+
+pub fn Openings.open_bands(self, fixed: Set<Text>, definition: ProofOnly<Definition>) -> OpenBands {
+  proved require @are_for(definition)
+  claim never panics
+  claim are_own_bands(result, definition.sections) and leave_none_out(result, definition, fixed)
+
+  var open = copy @open
+  for field in fixed {
+    if open.has(field) { open[field] = Frozen.of(List<Band>()) }
   }
 
   open
 }
 
-spec fn is_listed(
-  open: OpenBands,
-  characteristic: Characteristic,
-  knockouts: [Knockout],
-  fixed: Set<Text>,
-) -> Bool {
-  open.get(characteristic.field) is some(bands)
-    and are_right(bands, characteristic, knockouts, fixed)
+spec fn is_listed(open: OpenBands, characteristic: Characteristic, knockouts: [Knockout]) -> Bool {
+  open.get(characteristic.field) is some(bands) and are_right(bands, characteristic, knockouts)
 }
 
-spec fn are_right(
-  bands: [Band],
-  characteristic: Characteristic,
-  knockouts: [Knockout],
-  fixed: Set<Text>,
-) -> Bool {
+spec fn are_right(bands: [Band], characteristic: Characteristic, knockouts: [Knockout]) -> Bool {
   opaque
-  are_enough(bands, characteristic, knockouts, fixed) and every band in bands {
+  are_enough(bands, characteristic, knockouts) and every band in bands {
     any own in characteristic.bands { identical(own, band) }
   }
 }
@@ -105,16 +125,13 @@ spec fn are_right(
 fn bands_of(
   characteristic: Characteristic,
   knockouts: Map<Text, List<Knockout>>,
-  fixed: Set<Text>,
   definition: ProofOnly<Definition>,
 ) -> List<Band> {
   proved require are_grouped(knockouts, definition.knockouts)
   claim never panics
-  claim are_right(result, characteristic, definition.knockouts, fixed)
+  claim are_right(result, characteristic, definition.knockouts)
 
-  if fixed.has(characteristic.field) { return [] }
   values = Barred(knockouts.get(characteristic.field) else [])
-
   characteristic.bands.filter(band => values.leaves_open(band.when))
 }
 
@@ -149,7 +166,11 @@ pub spec fn is_stuck(
   fixed: Set<Text>,
 ) -> Bool {
   if open.get(field) is some(bands) { return bands.size == 0 }
-  fixed.has(field) or every value: Value {
+  fixed.has(field) or has_no_value(field, knockouts)
+}
+
+spec fn has_no_value(field: Text, knockouts: [Knockout]) -> Bool {
+  every value: Value {
     not plan_rules.is_clear(value, field, knockouts) or any knockout in knockouts {
       knockout.field == field and not rules.can_test(value, knockout.when)
     }
@@ -157,15 +178,17 @@ pub spec fn is_stuck(
 }
 
 // Those of the fields that no step can move.
-pub fn stuck_fields(
+pub fn Openings.stuck_fields(
+  self,
   fields: [Text],
   open: OpenBands,
-  knockouts: [Knockout],
   fixed: Set<Text>,
+  definition: ProofOnly<Definition>,
 ) -> Set<Text> {
+  proved require @are_for(definition)
   claim never panics
   claim every field in result {
-    fields.has(field) and is_stuck(field, open, knockouts, fixed)
+    fields.has(field) and is_stuck(field, open, definition.knockouts, fixed)
   }
 
   claim every field in fields {
@@ -173,10 +196,9 @@ pub fn stuck_fields(
       or if open.get(field) is some(bands) { bands.size > 0 } else { not fixed.has(field) }
   }
 
-  groups = by_field(knockouts)
   Set.of(fields.filter(field => {
     if open.get(field) is some(bands) { return bands.is_empty() }
-    fixed.has(field) or not barred.leave_any_value(groups.get(field) else [])
+    fixed.has(field) or @closed.has(field)
   }))
 }
 

@@ -10,7 +10,7 @@ import ./conditions { Condition }
 import ./definitions { Characteristic, Definition, Knockout, Score, Section }
 import ./headroom
 import ./lists { Lists }
-import ./openings { OpenBands }
+import ./openings { OpenBands, Openings }
 import ./plan_rules
 import ./ratings { Rating }
 import ./reasons { AppliedKnockout }
@@ -24,8 +24,23 @@ type Applied = Map<Text, List<AppliedKnockout>>
 // Every score reaches this.
 const no_cutoff = Score.units(Int.min_value())
 
+// What all the plans on one card go by. It's worked out once, since it takes the card's whole
+// lists.
+pub type Planner { openings: Openings }
+
+pub spec fn Planner.is_for(self, definition: Definition) -> Bool { @openings.are_for(definition) }
+
+pub fn Planner.new(definition: Definition) -> Planner {
+  proved require tallies.fields_differ(definition.sections)
+  claim never panics
+  claim result.is_for(definition)
+
+  Planner { openings: Openings(definition) }
+}
+
 // `rating` is the record's own.
-pub fn advise(
+pub fn Planner.advise(
+  self,
   definition: Definition,
   lists: Lists,
   record: Record,
@@ -33,7 +48,7 @@ pub fn advise(
   target: Text,
   fixed: [Text],
 ) -> Advice {
-  proved require can_plan(definition, record), lists.are_for(definition)
+  proved require can_plan(definition, record), @is_for(definition), lists.are_for(definition)
   proved require rating.score.units == rules.score_units(definition.sections, record)
   claim never panics
   claim succeeds
@@ -58,7 +73,7 @@ pub fn advise(
   }
 
   cutoff = definition.grades.get(rank)?.at_least else no_cutoff
-  search(definition, lists, record, target, cutoff, fixed)
+  @search(definition, lists, record, target, cutoff, fixed)
 }
 
 // How many grades are above the lowest one with this name, or none if points can't earn it.
@@ -77,7 +92,8 @@ fn check_fields(definition: Definition, fixed: [Text]) {
   }
 }
 
-fn search(
+fn Planner.search(
+  self,
   definition: Definition,
   lists: Lists,
   record: Record,
@@ -85,19 +101,19 @@ fn search(
   cutoff: Score,
   fixed: [Text],
 ) -> Advice {
-  proved require lists.are_for(definition)
+  proved require @is_for(definition), lists.are_for(definition)
   proved require can_plan(definition, record), is_cutoff(cutoff, target, definition)
   claim never panics
   claim plan_rules.is_right(result, definition, record, target, fixed)
 
   proof tallies.distinct_fields_differ(definition.sections)
   kept = Set.of(fixed)
-  open = openings.open_bands(definition, kept)
+  open = @openings.open_bands(kept, proof_only(definition))
   knockouts = reasons.applied_knockouts(definition.knockouts, lists, record)
   applied = by_field(knockouts)
   forced = applied.keys()
   prove are_forced(forced, definition.knockouts, record)
-  stuck = openings.stuck_fields(forced, open, definition.knockouts, kept)
+  stuck = @openings.stuck_fields(forced, open, kept, proof_only(definition))
 
   now = Tally(definition.sections, lists, record)
   var after = copy now

@@ -107,6 +107,6 @@ proof fn allowed_aim_is_right(
   require aims.allow(aim, characteristic.field, when, open)
   require aims.know_secrets(when, definition, record)
   require aims.secret.size == 0 or aims.know_knockouts(definition.knockouts)
-  require open.size > 0, openings.are_enough(open, characteristic, definition.knockouts, fixed)
+  require open.size > 0
   claim aim_rules.is_aim_for(aim, when, characteristic, definition, record)
 }
