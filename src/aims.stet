@@ -1,7 +1,5 @@
 // Says what values put a field in its new band and set off no knockout, as far as that gives no
-// knockout's list away.
-
-part lemmas/aims
+// knockout's list away. All that doesn't depend on the record is worked out once, for the card.
 
 import ./advice { Step }
 import ./aim_rules
@@ -9,72 +7,100 @@ import ./barred { Barred }
 import ./conditions { Condition, Range, Value }
 import ./coverage { Coverage }
 import ./definitions { Band, Characteristic, Definition, Knockout }
-import ./openings { OpenBands }
+import ./openings
 import ./plan_rules
 import ./records { Record }
 import ./rules
+import ./screens { Screened }
 import ./secrets
 
-// What all the aims of one plan go by.
-pub type Aims { secret: Set<Text>, knockouts: Map<Text, List<Knockout>> }
+pub type Aims { secret: Set<Text>, fields: Map<Text, FieldAims> }
 
-// For steps on these fields. Only their texts are looked for, since a ban list may be very long.
-pub fn Aims.new(fields: [Text], open: OpenBands, definition: Definition, record: Record) -> Aims {
+// A scored field's outlines, by their bands' labels.
+type FieldAims { barred: Barred, outlines: Map<Text, Outline> }
+
+// A band's condition, made ready for any record. Texts to choose from are just those that set off
+// no knockout. `needed` has the secret texts to avoid that can't go unsaid.
+type Outline =
+  | range(Range)
+  | flag(Bool)
+  | one_of(Screened)
+  | none_of(avoided: Screened, needed: Set<Text>)
+
+pub fn Aims.new(definition: Definition) -> Aims {
   claim never panics
-  claim result.are_for(fields, open, definition, record)
 
-  secret = secrets.among(listed_texts(fields, open), definition, record)
-  Aims { secret, knockouts: openings.by_field(definition.knockouts) }
-}
-
-fn listed_texts(fields: [Text], open: OpenBands) -> Set<Text> {
-  claim never panics
-  claim every field in fields {
-    if open.get(field) is some(bands) {
-      every band in bands {
-        every text: Text {
-          if aim_rules.lists(band.when, text) { result.has(text) }
-        }
-      }
+  secret = secrets.of_card(definition)
+  knockouts = openings.by_field(definition.knockouts)
+  var fields = Map<Text, FieldAims>()
+  for section in definition.sections {
+    for each in section.characteristics {
+      fields[each.field] = FieldAims(each.bands, knockouts.get(each.field) else [], secret)
     }
   }
 
-  var listed = Set<Text>()
-  for field in fields {
-    bands = open.get(field) else continue
-    for band in bands {
-      if band.when is :one_of(texts) | :none_of(texts) { listed.extend(texts) }
-    }
-  }
-
-  listed
+  Aims { secret, fields }
 }
 
-// The aim for a step from the value `now` to a band with the condition `when`, or none if all that
-// could be said would mislead. `open` has all of the field's open bands.
-pub fn Aims.of_band(self, field: Text, now: Value, when: Condition, open: [Band]) -> Condition? {
-  claim never panics
-  claim @allow(result, field, when, open)
+fn FieldAims.new(bands: [Band], knockouts: [Knockout], secret: Set<Text>) -> FieldAims {
+  barred = Barred(knockouts)
+  banded = covered_by(bands)
+  outlines = Map.of(bands, band => (band.label, Outline(band.when, barred, banded, secret)))
+  FieldAims { barred, outlines }
+}
 
-  barred = Barred(@knockouts.get(field) else [])
+fn covered_by(bands: [Band]) -> Coverage {
+  claim never panics
+  claim every text: Text {
+    result.has(:text(text)) == any band in bands { rules.meets(:text(text), band.when) }
+  }
+
+  var covered = Coverage()
+  for band in bands { covered.add(band.when) }
+  covered
+}
+
+fn Outline.new(when: Condition, barred: Barred, banded: Coverage, secret: Set<Text>) -> Outline {
   match when {
-    :range(range) => :range(try nearest(barred.open_stretches(range), now))
-    :flag(_) => when
-    :one_of(texts) => {
-      offered = texts.filter(text => not @secret.has(text) and not barred.has_text(text))
-      if offered.is_empty() { none } else { :one_of(offered) }
-    }
+    :range(range) => :range(range)
+    :flag(flag) => :flag(flag)
+    :one_of(texts) => :one_of(Screened(texts.filter(text => not barred.has_text(text)), secret))
     :none_of(texts) => {
       // A text to avoid can only go unsaid if it's ruled out anyway, by a knockout or for want of a
       // band.
-      banded = covered_by(open)
-      if texts.any(
-        text => @secret.has(text) and banded.has_text(text) and not barred.has_text(text)
-      ) {
-        return none
-      }
+      needed = texts.filter(
+        text => secret.has(text) and banded.has_text(text) and not barred.has_text(text)
+      )
+      :none_of(Screened(texts, secret), Set.of(needed))
+    }
+  }
+}
 
-      :none_of(led_by(now, texts.filter(text => not @secret.has(text))))
+// The card's secrets that are the record's own values, and so may be shown to it.
+pub fn Aims.known_to(self, record: Record, definition: Definition) -> Set<Text> {
+  claim never panics
+
+  secrets.held_by(record, @secret, definition)
+}
+
+// The aim for a step from the value `now` to the band with this label, or none if all that could be
+// said would mislead.
+pub fn Aims.of_band(self, field: Text, label: Text, now: Value, known: Set<Text>) -> Condition? {
+  claim never panics
+
+  @fields[field].of_band(label, now, known)
+}
+
+fn FieldAims.of_band(self, label: Text, now: Value, known: Set<Text>) -> Condition? {
+  match @outlines[label] {
+    :range(range) => :range(try nearest(@barred.open_stretches(range), now))
+    :flag(flag) => if @barred.leaves_open(:flag(flag)) { :flag(flag) } else { none }
+    :one_of(allowed) => {
+      offered = allowed.shown(known)
+      if offered.is_empty() { none } else { :one_of(offered) }
+    }
+    :none_of(avoided, needed) => {
+      if known.has_all(needed) { :none_of(led_by(now, avoided.shown(known))) } else { none }
     }
   }
 }
@@ -89,15 +115,4 @@ fn nearest(stretches: [Range], now: Value) -> Range? {
 fn led_by(now: Value, take texts: List<Text>) -> List<Text> {
   :text(first) = now else return texts
   [first] + texts.filter(text => text != first)
-}
-
-fn covered_by(bands: [Band]) -> Coverage {
-  claim never panics
-  claim every text: Text {
-    result.has(:text(text)) == any band in bands { rules.meets(:text(text), band.when) }
-  }
-
-  var covered = Coverage()
-  for band in bands { covered.add(band.when) }
-  covered
 }

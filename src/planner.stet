@@ -26,7 +26,7 @@ const no_cutoff = Score.units(Int.min_value())
 
 // What all the plans on one card go by. It's worked out once, since it takes the card's whole
 // lists.
-pub type Planner { openings: Openings }
+pub type Planner { openings: Openings, aims: Aims }
 
 pub spec fn Planner.is_for(self, definition: Definition) -> Bool { @openings.are_for(definition) }
 
@@ -35,7 +35,7 @@ pub fn Planner.new(definition: Definition) -> Planner {
   claim never panics
   claim result.is_for(definition)
 
-  Planner { openings: Openings(definition) }
+  Planner { openings: Openings(definition), aims: Aims(definition) }
 }
 
 // `rating` is the record's own.
@@ -147,12 +147,8 @@ fn Planner.search(
   )
   fields = forced + others
   ease(edit after, fields, now, open, cutoff)
-  aiming = Aims(fields, open, definition, record)
-  steps = steps_between(now, after, fields, open, applied, aiming, record)
-  prove every step in steps { aim_rules.has_right_aim(step, definition, record) } by {
-    aims.fitting_aim_is_right(aiming, step, fields, open, definition, record, kept)
-  }
-
+  known = @aims.known_to(record, definition)
+  steps = steps_between(now, after, fields, open, applied, @aims, known, record)
   plan = Plan { target, steps, score: after.score, grade: definition.grade_for(after.score) }
   prove plan_rules.are_allowed(plan.steps, record, fixed)
   prove every field in fields { plan_rules.has_step(plan.steps, field) }
@@ -225,6 +221,7 @@ fn steps_between(
   open: OpenBands,
   applied: Applied,
   aiming: Aims,
+  known: Set<Text>,
   record: Record,
 ) -> List<Step> {
   proved require openings.are_own_bands(open, after.sections),
@@ -242,7 +239,6 @@ fn steps_between(
     step.field == fields[at] and identical(step.value, record[fields[at]])
   }
 
-  claim every step in result { aiming.fit(step, open) }
   claim plan_rules.has_exact_gains(result, after.sections, record)
   claim plan_rules.score_after(after.sections, record, result) == after.score.units
 
@@ -274,7 +270,7 @@ fn steps_between(
       points = after.points[field]
       chosen = bands.first_where(each => each.points == points) else panic("a band has the points")
       band = chosen.label
-      aim = aiming.of_band(field, record[field], chosen.when, bands)
+      aim = aiming.of_band(field, chosen.label, record[field], known)
       proof openings.offered_points_fit(open, now.sections, field, points)
       now.set(field, points)
     }

@@ -4,17 +4,15 @@ import ./aim_rules
 import ./definitions { Definition, Knockout, Section }
 import ./records { Record }
 
-// Those of the texts that a knockout lists, on any field, and whether to ban them or to allow them.
-// The record's own values and the card's own names and wordings aren't secret.
-pub fn among(texts: Set<Text>, definition: Definition, record: Record) -> Set<Text> {
+// The texts that a knockout lists, on any field, and whether to ban them or to allow them. The
+// card's own names and wordings aren't secret.
+pub fn of_card(definition: Definition) -> Set<Text> {
   claim never panics
   claim every text: Text {
-    result.has(text) == (texts.has(text) and aim_rules.is_secret(text, definition, record))
+    result.has(text) == aim_rules.is_card_secret(text, definition)
   }
 
-  var secret = on_lists(texts, definition.knockouts)
-  if secret.is_empty() { return secret }
-
+  var secret = on_lists(definition.knockouts)
   spec listed = secret
   for at, section in definition.sections {
     invariant every text: Text {
@@ -41,24 +39,19 @@ pub fn among(texts: Set<Text>, definition: Definition, record: Record) -> Set<Te
 
   for grade in definition.grades { secret.swap_remove(grade.name) }
   secret.swap_remove(definition.lowest_grade)
-  secret.remove_all(own_values(definition, record))
   secret
 }
 
-fn on_lists(texts: Set<Text>, knockouts: [Knockout]) -> Set<Text> {
-  claim every text: Text {
-    result.has(text) == (texts.has(text) and aim_rules.is_on_a_list(text, knockouts))
-  }
+fn on_lists(knockouts: [Knockout]) -> Set<Text> {
+  claim every text: Text { result.has(text) == aim_rules.is_on_a_list(text, knockouts) }
 
   var found = Set<Text>()
   for at, knockout in knockouts {
     invariant every text: Text {
-      found.has(text) == (texts.has(text) and aim_rules.is_on_a_list(text, knockouts[..at]))
+      found.has(text) == aim_rules.is_on_a_list(text, knockouts[..at])
     }
 
-    if knockout.when is some(:one_of(listed)) | some(:none_of(listed)) {
-      found.extend(listed.filter(text => texts.has(text)))
-    }
+    if knockout.when is some(:one_of(listed)) | some(:none_of(listed)) { found.extend(listed) }
   }
 
   found
@@ -93,14 +86,19 @@ fn spare_section(edit secret: Set<Text>, section: Section) {
   secret.swap_remove(section.name)
 }
 
-// The record's texts. Only the fields that the card uses count, or a record could try out guesses
-// in all the others. Each is read once, since it may be long, and thousands of knockouts may share
-// it.
-fn own_values(definition: Definition, record: Record) -> Set<Text> {
-  var own = Set<Text>()
-  for field in records.used_fields(definition) {
-    if record.get(field) is some(:text(text)) { own.add(text) }
+// Those of the secrets that are the record's own values. Only the fields that the card uses count,
+// or a record could try out guesses in all the others. Each is read once, since its text may be
+// long, and thousands of knockouts may share it.
+pub fn held_by(record: Record, secret: Set<Text>, definition: Definition) -> Set<Text> {
+  claim never panics
+  claim every text: Text {
+    result.has(text) == (secret.has(text) and aim_rules.is_own_value(text, definition, record))
   }
 
-  own
+  var held = Set<Text>()
+  for field in records.used_fields(definition) {
+    if record.get(field) is some(:text(text)) and secret.has(text) { held.add(text) }
+  }
+
+  held
 }

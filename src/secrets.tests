@@ -17,17 +17,17 @@ fn definition(take when: Condition) -> Definition {
 
 fn secret_among(texts: [Text], record: Record = Record()) -> List<Text> {
   when: Condition = each(:one_of(texts), :none_of(texts))
-  among(Set.of(texts), definition(when), record).keys().sorted()
+  secret = of_card(definition(when))
+  secret.difference(held_by(record, secret, definition(when))).keys().sorted()
 }
 
 test "a text that's banned or allowed is secret, even if a band has it, or it's part of a wording" {
   expect secret_among(["KP", "IR", "gold"]) == ["IR", "KP", "gold"]
 }
 
-test "only the texts that are asked about and listed are found" {
-  texts = Set<Text>.of(["KP", "DE"])
-  expect among(texts, definition(:one_of(["KP", "IR"])), Record()).keys() == ["KP"]
-  expect among(texts, definition(:flag(true)), Record()).is_empty()
+test "only the texts that are listed are found" {
+  expect of_card(definition(:one_of(["KP", "IR"]))).keys() == ["KP", "IR"]
+  expect of_card(definition(:flag(true))).is_empty()
 }
 
 test "the card's own names and wordings aren't secret" {
