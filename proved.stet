@@ -2,8 +2,8 @@
 // its proofs, and the package's users can't import it.
 
 import ./scorecard {
-  Adjustment, AppliedKnockout, Band, Card, Characteristic, Contribution, Definition, Grade, Rating,
-  Record, Section, Step,
+  Adjustment, Band, Card, Characteristic, Contribution, Definition, Grade, Rating, Record, Section,
+  Step,
 }
 import ./src/aim_rules
 import ./src/plan_rules
@@ -99,13 +99,28 @@ pub proof fn reason_gives_no_list_away(card: Card, record: Record) {
     every reason in rating.reasons {
       if reason is :knockout(shown) {
         any knockout in card.definition.knockouts {
-          record.get(knockout.field) is some(value) and identical(shown, AppliedKnockout {
-            field: knockout.field,
-            value,
-            grade: knockout.grade,
-            reason: rules.knockout_wording(knockout, record),
-          })
+          record.get(knockout.field) is some(value)
+            and shown.field == knockout.field
+            and identical(shown.value, value)
+            and shown.grade == knockout.grade
+            and shown.reason == rules.knockout_wording(knockout, record)
         }
+      }
+    }
+  }
+
+  if card.rate(record) returns rating {
+    listed = rules.knockouts_among(rating.reasons)
+    prove every shown in listed {
+      any knockout in card.definition.knockouts {
+        rules.knocks_out(knockout, record)
+          and identical(rules.knockout_line(shown), rules.as_applied(knockout, record))
+      }
+    }
+
+    prove every reason in rating.reasons {
+      if reason is :knockout(shown) {
+        any each in listed { identical(each, shown) }
       }
     }
   }
@@ -133,6 +148,9 @@ pub proof fn missing_value_is_not_called_bad(card: Card, record: Record) {
       }
     }
   }
+
+  no_false_blame(card, record)
+  reason_gives_no_list_away(card, record)
 }
 
 // A score earns the grade with the highest cutoff that it reaches.

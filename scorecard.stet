@@ -107,7 +107,7 @@ pub fn Card.rate(self, record: Record) -> Rating fails RecordError {
   // claims put them in order.
   claim if succeeds {
     identical(
-      rules.knockouts_among(result.reasons),
+      rules.knockouts_among(result.reasons).map(rules.knockout_line),
       rules.applied_knockouts(@definition.knockouts, record),
     )
   }

@@ -71,20 +71,63 @@ pub spec fn leads_to(
   }
 }
 
-// The aim takes every value that the band does, or else offers one of the band's own texts that
-// sets off no knockout.
-pub spec fn leaves_a_value(
+// Each value that meets the condition sets off no knockout.
+pub spec fn is_all_clear(condition: Condition, field: Text, knockouts: [Knockout]) -> Bool {
+  every value: Value {
+    if rules.meets(value, condition) { plan_rules.is_clear(value, field, knockouts) }
+  }
+}
+
+// An aim of texts to avoid takes every value that makes the step. Any other takes some value, and
+// only those that make it.
+pub spec fn can_be_followed(
   aim: Condition,
   wanted: Condition,
   field: Text,
   knockouts: [Knockout],
 ) -> Bool {
-  (every value: Value {
-    if rules.meets(value, wanted) { rules.meets(value, aim) }
-  })
-    or (aim is :one_of(offered) and wanted is :one_of(texts) and any text in offered {
-      texts.has(text) and plan_rules.is_clear(:text(text), field, knockouts)
-    })
+  if aim is :none_of(_) {
+    every value: Value {
+      if rules.meets(value, wanted) and plan_rules.is_clear(value, field, knockouts) {
+        rules.meets(value, aim)
+      }
+    }
+  } else {
+    (any value: Value { rules.meets(value, aim) })
+      and is_all_clear(aim, field, knockouts)
+      and every value: Value {
+        if rules.meets(value, aim) { rules.meets(value, wanted) }
+      }
+  }
+}
+
+// `named` has the present value and then the other texts, or just the texts if it's missing.
+pub spec fn is_led_by(now: Value, named: [Text], texts: [Text]) -> Bool {
+  if now is :text(first) {
+    named == [first] + texts.filter(text => text != first)
+  } else {
+    named == texts
+  }
+}
+
+// The aim leaves out no more than it has to, given that its band has no secret.
+pub spec fn says_enough(
+  aim: Condition?,
+  wanted: Condition,
+  now: Value,
+  field: Text,
+  knockouts: [Knockout],
+) -> Bool {
+  if wanted is :none_of(texts) {
+    aim is some(:none_of(named)) and is_led_by(now, named, texts)
+  } else {
+    (if is_all_clear(wanted, field, knockouts) { identical(aim, some(wanted)) })
+      and if aim is none {
+        every value: Value {
+          not (rules.meets(value, wanted) and plan_rules.is_clear(value, field, knockouts))
+        }
+      }
+  }
 }
 
 // What's true of the aim for a band with the condition `wanted`.
@@ -96,11 +139,16 @@ pub spec fn is_aim_for(
   record: Record,
 ) -> Bool {
   opaque
-  (if has_no_secret(wanted, definition, record) { identical(aim, some(wanted)) })
+  field = characteristic.field
+  now = record.get(field) else return false
+  (if has_no_secret(wanted, definition, record) {
+    says_enough(aim, wanted, now, field, definition.knockouts)
+  })
     and if aim is some(given) {
       has_no_secret(given, definition, record)
+        and not rules.meets(now, given)
         and leads_to(given, wanted, characteristic, definition.knockouts)
-        and leaves_a_value(given, wanted, characteristic.field, definition.knockouts)
+        and can_be_followed(given, wanted, field, definition.knockouts)
     }
 }
 

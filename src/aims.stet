@@ -1,18 +1,22 @@
 // Says what values put a field in its new band and set off no knockout, as far as that gives no
 // knockout's list away. All that doesn't depend on the record is worked out once, for the card.
 
+part lemmas/aims
+
 import ./advice { Step }
 import ./aim_rules
 import ./barred { Barred }
+import ./card_checks
 import ./conditions { Condition, Range, Value }
 import ./coverage { Coverage }
 import ./definitions { Band, Characteristic, Definition, Knockout }
-import ./openings
+import ./openings { OpenBands }
 import ./plan_rules
 import ./records { Record }
 import ./rules
 import ./screens { Screened }
 import ./secrets
+import ./tallies { Points }
 
 pub type Aims { secret: Set<Text>, fields: Map<Text, FieldAims> }
 
@@ -28,25 +32,58 @@ type Outline =
   | none_of(avoided: Screened, needed: Set<Text>)
 
 pub fn Aims.new(definition: Definition) -> Aims {
+  proved require tallies.fields_differ(definition.sections), rules.is_unambiguous(definition)
+  proved require card_checks.has_usable_conditions(definition)
   claim never panics
+  claim result.are_for(definition)
 
   secret = secrets.of_card(definition)
   knockouts = openings.by_field(definition.knockouts)
   var fields = Map<Text, FieldAims>()
-  for section in definition.sections {
+  for at, section in definition.sections {
+    invariant every s in 0..at {
+      every done in definition.sections[s].characteristics {
+        fields.get(done.field) is some(own) and own.are_for(done, definition)
+      }
+    }
+
     for each in section.characteristics {
-      fields[each.field] = FieldAims(each.bands, knockouts.get(each.field) else [], secret)
+      fields[each.field] = FieldAims(each, knockouts, secret, proof_only(definition))
     }
   }
 
   Aims { secret, fields }
 }
 
-fn FieldAims.new(bands: [Band], knockouts: [Knockout], secret: Set<Text>) -> FieldAims {
-  barred = Barred(knockouts)
+fn FieldAims.new(
+  characteristic: Characteristic,
+  knockouts: Map<Text, List<Knockout>>,
+  secret: Set<Text>,
+  definition: ProofOnly<Definition>,
+) -> FieldAims {
+  proved require openings.are_grouped(knockouts, definition.knockouts),
+    openings.are_all_grouped(knockouts, definition.knockouts)
+  proved require barred.are_usable(definition.knockouts), are_secrets(secret, definition)
+  proved require rules.are_separate(characteristic.bands),
+    card_checks.has_usable_bands(characteristic)
+  claim never panics
+  claim result.are_for(characteristic, definition)
+
+  bands = characteristic.bands
+  values = Barred(knockouts.get(characteristic.field) else [])
   banded = covered_by(bands)
-  outlines = Map.of(bands, band => (band.label, Outline(band.when, barred, banded, secret)))
-  FieldAims { barred, outlines }
+  prove values.is_for(characteristic.field, definition.knockouts)
+  var outlines = Map<Text, Outline>()
+  for at, band in bands {
+    invariant every done in bands[..at] {
+      outlines.get(done.label) is some(outline)
+        and outline.is_for(done.when, values, bands, definition)
+    }
+
+    outlines[band.label] = Outline(band.when, values, banded, secret)
+  }
+
+  FieldAims { barred: values, outlines }
 }
 
 fn covered_by(bands: [Band]) -> Coverage {
@@ -78,7 +115,9 @@ fn Outline.new(when: Condition, barred: Barred, banded: Coverage, secret: Set<Te
 
 // The card's secrets that are the record's own values, and so may be shown to it.
 pub fn Aims.known_to(self, record: Record, definition: Definition) -> Set<Text> {
+  proved require @are_for(definition)
   claim never panics
+  claim are_known(result, definition, record)
 
   secrets.held_by(record, @secret, definition)
 }
@@ -86,14 +125,20 @@ pub fn Aims.known_to(self, record: Record, definition: Definition) -> Set<Text> 
 // The aim for a step from the value `now` to the band with this label, or none if all that could be
 // said would mislead.
 pub fn Aims.of_band(self, field: Text, label: Text, now: Value, known: Set<Text>) -> Condition? {
+  proved require @have(field, label)
   claim never panics
+  claim @allow(result, field, label, now, known)
 
   @fields[field].of_band(label, now, known)
 }
 
 fn FieldAims.of_band(self, label: Text, now: Value, known: Set<Text>) -> Condition? {
+  proved require @have(label)
+  claim never panics
+  claim @outlines[label].allows(result, @barred, now, known)
+
   match @outlines[label] {
-    :range(range) => :range(try nearest(@barred.open_stretches(range), now))
+    :range(range) => open_stretch(range, @barred, now)
     :flag(flag) => if @barred.leaves_open(:flag(flag)) { :flag(flag) } else { none }
     :one_of(allowed) => {
       offered = allowed.shown(known)
@@ -106,13 +151,22 @@ fn FieldAims.of_band(self, label: Text, now: Value, known: Set<Text>) -> Conditi
 }
 
 // The first stretch above the value, or else the last. For a missing value, it's the first.
-fn nearest(stretches: [Range], now: Value) -> Range? {
-  :number(number) = now else return stretches.first()
-  stretches.first_where(stretch => stretch.least() > number) else stretches.last()
+fn open_stretch(range: Range, barred: Barred, now: Value) -> Condition? {
+  proved require Condition.range(range).is_usable()
+  claim never panics
+  claim is_open_part(result, :range(range), barred)
+
+  stretches = barred.open_stretches(range)
+  stretch = try (stretches.first_where(each => now is not :number(number) or each.least() > number)
+    else stretches.last())
+  prove rules.meets(:number(stretch.least()), :range(stretch))
+  :range(stretch)
 }
 
 // The texts with the value at their head, and nowhere else, unless it's missing.
 fn led_by(now: Value, take texts: List<Text>) -> List<Text> {
+  claim aim_rules.is_led_by(now, result, old texts)
+
   :text(first) = now else return texts
   [first] + texts.filter(text => text != first)
 }

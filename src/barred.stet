@@ -9,42 +9,54 @@ import ./rules
 
 // The ranges are ascending, with at least one number between each and the next.
 pub type Barred { covered: Coverage, numbers: List<Range> }
+  claim are_ascending(@numbers)
 
 pub spec fn Barred.has(self, value: Value) -> Bool {
   if value is :number(number) { is_among(number, @numbers) } else { @covered.has(value) }
 }
 
+pub spec fn Barred.is_for(self, field: Text, knockouts: [Knockout]) -> Bool {
+  every value: Value {
+    if value is not :missing {
+      @has(value) == not plan_rules.is_clear(value, field, knockouts)
+    }
+  }
+}
+
+pub spec fn are_usable(knockouts: [Knockout]) -> Bool {
+  every knockout in knockouts {
+    if knockout.when is some(when) { when.is_usable() }
+  }
+}
+
 spec fn is_among(number: F64, ranges: [Range]) -> Bool {
-  any range in ranges { rules.meets(:number(number), :range(range)) }
+  any range in ranges { is_in(number, range) }
+}
+
+spec fn is_in(number: F64, range: Range) -> Bool { rules.meets(:number(number), :range(range)) }
+
+spec fn is_usable(range: Range) -> Bool { Condition.range(range).is_usable() }
+
+spec fn are_ascending(ranges: [Range]) -> Bool {
+  (every range in ranges { is_usable(range) }) and every j in 0..ranges.size {
+    every i in 0..j { ranges[i].least() <= ranges[j].least() }
+  }
 }
 
 // The knockouts have to be those of one field of a Card.
 pub fn Barred.new(knockouts: [Knockout]) -> Barred {
+  proved require are_usable(knockouts)
   claim never panics
   claim every value: Value {
-    if result.has(value) {
-      any knockout in knockouts { plan_rules.sets_off(value, knockout) }
-    }
-  }
-
-  claim every text: Text {
-    every knockout in knockouts {
-      if plan_rules.sets_off(:text(text), knockout) { result.has(:text(text)) }
-    }
+    result.has(value) == any knockout in knockouts { plan_rules.sets_off(value, knockout) }
   }
 
   var covered = Coverage(), numbers = List<Range>()
-  for knockout in knockouts {
+  for at, knockout in knockouts {
+    invariant every range in numbers { is_usable(range) }
     invariant every value: Value {
-      if covered.has(value) {
-        any each in knockouts { plan_rules.sets_off(value, each) }
-      }
-    }
-
-    invariant every number: F64 {
-      if is_among(number, numbers) {
-        any each in knockouts { plan_rules.sets_off(:number(number), each) }
-      }
+      (if value is :number(number) { is_among(number, numbers) } else { covered.has(value) })
+        == any done in knockouts[..at] { plan_rules.sets_off(value, done) }
     }
 
     when = knockout.when else continue
@@ -58,12 +70,16 @@ pub fn Barred.new(knockouts: [Knockout]) -> Barred {
 
 // Joins the ranges that overlap or touch. They have to be in order of their least numbers.
 fn joined(ranges: [Range]) -> List<Range> {
-  claim every number: F64 {
-    if is_among(number, result) { is_among(number, ranges) }
-  }
+  proved require are_ascending(ranges)
+  claim are_ascending(result)
+  claim every number: F64 { is_among(number, result) == is_among(number, ranges) }
 
   var apart = List<Range>()
-  for next in ranges {
+  for at, next in ranges {
+    invariant are_ascending(apart)
+    invariant every range in apart { at > 0 and range.least() <= ranges[at - 1].least() }
+    invariant every number: F64 { is_among(number, apart) == is_among(number, ranges[..at]) }
+
     if edit apart.last() is some(last)
         and next.least() <= last.greatest().nextafter(F64.infinity()) {
       if next.greatest() > last.greatest() {
@@ -90,6 +106,8 @@ pub fn Barred.leaves_open(self, when: Condition) -> Bool {
     if rules.meets(value, when) { @has(value) }
   }
 
+  claim if when is :flag(flag) { result == not @has(:flag(flag)) }
+
   range = match when {
     :range(range) => range
     else => return not @covered.has_all(when)
@@ -102,8 +120,32 @@ pub fn Barred.leaves_open(self, when: Condition) -> Bool {
 
 // The stretches of a usable range that set off no knockout, from the lowest up.
 pub fn Barred.open_stretches(self, range: Range) -> List<Range> {
+  proved require is_usable(range)
+  claim never panics
+  claim every stretch in result { is_usable(stretch) }
+  claim every number: F64 {
+    is_among(number, result) == (is_in(number, range) and not @has(:number(number)))
+  }
+
+  claim if every number: F64 { not (is_in(number, range) and @has(:number(number))) } {
+    identical(result, [range])
+  }
+
   var stretches = List<Range>(), rest = range
-  for taken in @numbers {
+  for at, taken in @numbers {
+    invariant is_usable(rest) and every stretch in stretches { is_usable(stretch) }
+    invariant every number: F64 {
+      (is_among(number, stretches) or is_in(number, rest))
+        == (is_in(number, range) and not is_among(number, @numbers[..at]))
+    }
+
+    invariant every number: F64 {
+      if is_among(number, stretches) { at > 0 and number < @numbers[at - 1].least() }
+    }
+
+    invariant (stretches.size == 0 and identical(rest, range))
+      or any number: F64 { is_in(number, range) and is_among(number, @numbers) }
+
     if taken.greatest() < rest.least() or rest.greatest() < taken.least() { continue }
     if rest.least() < taken.least() { stretches.push(rest.under(taken)) }
     if rest.greatest() <= taken.greatest() { return stretches }
@@ -116,6 +158,7 @@ pub fn Barred.open_stretches(self, range: Range) -> List<Range> {
 
 // Whether a field that no characteristic scores has a value that sets off none of its knockouts.
 pub fn leave_any_value(knockouts: [Knockout]) -> Bool {
+  proved require are_usable(knockouts)
   claim never panics
   claim result or every value: Value {
     if value is not :missing

@@ -141,6 +141,10 @@ fn possible_grades(
   }
 
   for at, grade in definition.grades {
+    invariant every knockout in definition.knockouts {
+      record.has(knockout.field) or grades.has(knockout.grade)
+    }
+
     invariant every name in grades { rules.is_open(name, definition, record, lowest, highest) }
     invariant every done in definition.grades[..at] {
       if lowest < done.at_least <= highest { grades.has(done.name) }

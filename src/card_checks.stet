@@ -1,5 +1,6 @@
 // Refuses a definition that's ambiguous, or has a part that could never apply.
 
+import ./barred
 import ./conditions { Condition, Kind }
 import ./coverage { Coverage }
 import ./definitions { Band, Characteristic, Definition, Grade, Knockout, Section }
@@ -44,19 +45,34 @@ CardError is Shown {
   }
 }
 
+pub spec fn has_usable_conditions(definition: Definition) -> Bool {
+  barred.are_usable(definition.knockouts) and every section in definition.sections {
+    every each in section.characteristics { has_usable_bands(each) }
+  }
+}
+
+pub spec fn has_usable_bands(characteristic: Characteristic) -> Bool {
+  opaque
+  every band in characteristic.bands { band.when.is_usable() }
+}
+
 pub fn check_definition(definition: Definition) {
   claim if succeeds {
     rules.is_well_formed(definition) and rules.is_unambiguous(definition)
   }
 
-  claim if succeeds { headroom.scores_fit(definition.sections) }
+  claim if succeeds {
+    headroom.scores_fit(definition.sections) and has_usable_conditions(definition)
+  }
 
   var names = Set<Text>(), fields = Set<Text>()
   for at, section in definition.sections {
     invariant every done in definition.sections[..at] { names.has(done.name) }
     invariant definition.sections[..at].all_distinct(done => done.name)
     invariant every done in definition.sections[..at] {
-      every each in done.characteristics { rules.are_separate(each.bands) }
+      every each in done.characteristics {
+        rules.are_separate(each.bands) and has_usable_bands(each)
+      }
     }
 
     invariant every done in definition.sections[..at] {
@@ -71,7 +87,9 @@ pub fn check_definition(definition: Definition) {
       invariant fields.keys()
         == rules.scored_fields(definition.sections[..at])
           + section.characteristics[..index].map(each => each.field)
-      invariant every each in section.characteristics[..index] { rules.are_separate(each.bands) }
+      invariant every each in section.characteristics[..index] {
+        rules.are_separate(each.bands) and has_usable_bands(each)
+      }
 
       invariant every each in section.characteristics[..index] { headroom.has_sound_baseline(each) }
 
@@ -98,7 +116,9 @@ fn check_section(section: Section) {
 // Gaps between bands are allowed, since they're how a card says that a value makes no sense.
 fn check_bands(characteristic: Characteristic) {
   claim if succeeds {
-    characteristic.bands.size > 0 and rules.are_separate(characteristic.bands)
+    characteristic.bands.size > 0
+      and rules.are_separate(characteristic.bands)
+      and has_usable_bands(characteristic)
   }
 
   field = characteristic.field
@@ -137,6 +157,8 @@ data Banded { covered: Coverage, numbers: List<Span> }
 
 // A knockout that can't apply is a slip that would let the records it's meant for through.
 fn check_knockouts(definition: Definition) {
+  claim if succeeds { barred.are_usable(definition.knockouts) }
+
   var kinds = Map<Text, Kind>(), banded = Map<Text, Banded>()
   for section in definition.sections {
     for characteristic in section.characteristics {

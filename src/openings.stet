@@ -67,7 +67,7 @@ pub spec fn Openings.are_for(self, definition: Definition) -> Bool {
 }
 
 pub fn Openings.new(definition: Definition) -> Openings {
-  proved require tallies.fields_differ(definition.sections)
+  proved require tallies.fields_differ(definition.sections), barred.are_usable(definition.knockouts)
   claim never panics
   claim result.are_for(definition)
 
@@ -91,10 +91,13 @@ pub fn Openings.new(definition: Definition) -> Openings {
     }
   }
 
-  closed = Set.of(
-    knockouts.keys()
-      .filter(field => not open.has(field) and not barred.leave_any_value(knockouts[field]))
-  )
+  var closed = Set<Text>()
+  for field, group in knockouts {
+    invariant every done in closed { has_no_value(done, definition.knockouts) }
+
+    if not open.has(field) and not barred.leave_any_value(group) { closed.add(field) }
+  }
+
   Openings { open, closed }
 }
 
@@ -105,6 +108,19 @@ pub fn Openings.open_bands(self, fixed: Set<Text>, definition: ProofOnly<Definit
 
   var open = copy @open
   for field in fixed {
+    invariant every other: Text {
+      if @open.get(other) is some(all) {
+        open.get(other) is some(bands)
+          and if fixed.has(other) and not _rest.has(other) {
+            bands.size == 0
+          } else {
+            identical(bands, all)
+          }
+      } else {
+        not open.has(other)
+      }
+    }
+
     if open.has(field) { open[field] = Frozen.of(List<Band>()) }
   }
 
@@ -127,7 +143,8 @@ fn bands_of(
   knockouts: Map<Text, List<Knockout>>,
   definition: ProofOnly<Definition>,
 ) -> List<Band> {
-  proved require are_grouped(knockouts, definition.knockouts)
+  proved require are_grouped(knockouts, definition.knockouts),
+    barred.are_usable(definition.knockouts)
   claim never panics
   claim are_right(result, characteristic, definition.knockouts)
 

@@ -5,6 +5,7 @@ part lemmas/planner
 import ./advice { Advice, OutOfReach, Plan, PlanError, Step }
 import ./aim_rules
 import ./aims { Aims }
+import ./card_checks
 import ./climbs
 import ./conditions { Condition }
 import ./definitions { Characteristic, Definition, Knockout, Score, Section }
@@ -28,10 +29,13 @@ const no_cutoff = Score.units(Int.min_value())
 // lists.
 pub type Planner { openings: Openings, aims: Aims }
 
-pub spec fn Planner.is_for(self, definition: Definition) -> Bool { @openings.are_for(definition) }
+pub spec fn Planner.is_for(self, definition: Definition) -> Bool {
+  @openings.are_for(definition) and @aims.are_for(definition)
+}
 
 pub fn Planner.new(definition: Definition) -> Planner {
-  proved require tallies.fields_differ(definition.sections)
+  proved require tallies.fields_differ(definition.sections), rules.is_unambiguous(definition)
+  proved require card_checks.has_usable_conditions(definition)
   claim never panics
   claim result.is_for(definition)
 
@@ -145,10 +149,23 @@ fn Planner.search(
   proof fields_are_allowed(
     definition, record, kept, open, forced, others, now.points, start, after.points,
   )
+  spec first = forced
+  spec rest = others
   fields = forced + others
   ease(edit after, fields, now, open, cutoff)
   known = @aims.known_to(record, definition)
+  prove every field in fields { aims.has_to_change(field, after.points, definition, record) } by {
+    step_is_needed(
+      definition, record, cutoff, open, first, rest, now.points, start, after.points, field,
+    )
+  }
+
+  proof aims.open_bands_are_covered(@aims, open, definition)
   steps = steps_between(now, after, fields, open, applied, @aims, known, record)
+  prove every step in steps { aim_rules.has_right_aim(step, definition, record) } by {
+    aims.fitting_aim_is_right(@aims, step, open, after.points, known, definition, record)
+  }
+
   plan = Plan { target, steps, score: after.score, grade: definition.grade_for(after.score) }
   prove plan_rules.are_allowed(plan.steps, record, fixed)
   prove every field in fields { plan_rules.has_step(plan.steps, field) }
@@ -228,6 +245,7 @@ fn steps_between(
     identical(now.sections, after.sections)
   proved require has_moved(after.points, fields, now.points, open),
     every field in fields { record.has(field) }
+  proved require aiming.cover(open)
   proved require every section in after.sections {
     every each in section.characteristics {
       rules.are_separate(each.bands) and now.points.get(each.field) == rules.earned(each, record)
@@ -239,6 +257,7 @@ fn steps_between(
     step.field == fields[at] and identical(step.value, record[fields[at]])
   }
 
+  claim every step in result { aiming.fit(step, open, after.points, known) }
   claim plan_rules.has_exact_gains(result, after.sections, record)
   claim plan_rules.score_after(after.sections, record, result) == after.score.units
 

@@ -81,7 +81,7 @@ pub fn rate(definition: Definition, lists: Lists, record: Record) -> Rating {
     rules.losses(definition.sections, record),
   )
   claim identical(
-    rules.knockouts_among(result.reasons),
+    rules.knockouts_among(result.reasons).map(rules.knockout_line),
     rules.applied_knockouts(definition.knockouts, record),
   )
   claim result.grade_by_points == rules.grade_by_points(definition, result.score.units)

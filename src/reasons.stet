@@ -34,16 +34,30 @@ pub fn applied_knockouts(
 ) -> List<AppliedKnockout> {
   proved require lists.have_knockouts(knockouts)
   claim never panics
-  claim identical(result, rules.applied_knockouts(knockouts, record))
+  claim identical(result.map(rules.knockout_line), rules.applied_knockouts(knockouts, record))
   claim if knockouts.find_where(knockout => rules.knocks_out(knockout, record)) is some(at) {
-    result.size > 0 and identical(result[0], rules.as_applied(knockouts[at], record))
+    result.size > 0
+      and identical(rules.knockout_line(result[0]), rules.as_applied(knockouts[at], record))
   } else {
     result.is_empty()
   }
 
+  claim every field: Text {
+    (any each in result { each.field == field }) == any knockout in knockouts {
+      knockout.field == field and rules.knocks_out(knockout, record)
+    }
+  }
+
   var applied = List<AppliedKnockout>()
   for at, knockout in knockouts {
-    invariant identical(applied, rules.applied_knockouts(knockouts[..at], record))
+    invariant identical(
+      applied.map(rules.knockout_line),
+      rules.applied_knockouts(knockouts[..at], record),
+    )
+    invariant every field: Text {
+      (any each in applied { each.field == field })
+        == any done in knockouts[..at] { done.field == field and rules.knocks_out(done, record) }
+    }
 
     if lists.knocks_out(knockouts, at, record) { applied.push(as_applied(knockout, record)) }
   }
@@ -54,7 +68,7 @@ pub fn applied_knockouts(
 fn as_applied(knockout: Knockout, record: Record) -> AppliedKnockout {
   proved require record.has(knockout.field)
   claim never panics
-  claim identical(result, rules.as_applied(knockout, record))
+  claim identical(rules.knockout_line(result), rules.as_applied(knockout, record))
 
   // A knockout with no condition was worded for a missing value.
   field = knockout.field

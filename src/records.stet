@@ -73,7 +73,12 @@ pub fn unanswered(definition: Definition, record: Record) -> List<Text> {
 }
 
 // Each field that the card uses, once. An empty record leaves them all unanswered.
-pub fn used_fields(definition: Definition) -> List<Text> { unanswered(definition, Record()) }
+pub fn used_fields(definition: Definition) -> List<Text> {
+  claim never panics
+  claim every field: Text { result.has(field) == rules.is_used(field, definition) }
+
+  unanswered(definition, Record())
+}
 
 pub fn check_values(definition: Definition, lists: Lists, record: Record) {
   proved require lists.are_for(definition)

@@ -103,9 +103,21 @@ pub spec fn knocks_out(knockout: Knockout, record: Record) -> Bool {
     or (knockout.when is some(when) and meets(value, when))
 }
 
+// An AppliedKnockout, with a wording that has no limit.
+pub spec data KnockoutLine { field: Text, value: Value, grade: Text, reason: Text }
+
+pub spec fn knockout_line(listed: AppliedKnockout) -> KnockoutLine {
+  KnockoutLine {
+    field: listed.field,
+    value: listed.value,
+    grade: listed.grade,
+    reason: listed.reason,
+  }
+}
+
 // A knockout only applies to a field that's answered, so the `:missing` here is never listed.
-pub spec fn as_applied(knockout: Knockout, record: Record) -> AppliedKnockout {
-  AppliedKnockout {
+pub spec fn as_applied(knockout: Knockout, record: Record) -> KnockoutLine {
+  KnockoutLine {
     field: knockout.field,
     value: record.get(knockout.field) else :missing,
     grade: knockout.grade,
@@ -132,7 +144,7 @@ pub spec fn loss_wording(characteristic: Characteristic, record: Record) -> Text
 }
 
 // The knockouts that a rating has to list.
-pub spec fn applied_knockouts(knockouts: [Knockout], record: Record) -> [AppliedKnockout] {
+pub spec fn applied_knockouts(knockouts: [Knockout], record: Record) -> [KnockoutLine] {
   knockouts.filter(each => knocks_out(each, record)).map(each => as_applied(each, record))
 }
 
@@ -141,7 +153,8 @@ pub spec fn follows_first_knockout(rating: Rating, knockouts: [Knockout], record
   if knockouts.find_where(knockout => knocks_out(knockout, record)) is some(at) {
     rating.grade == knockouts[at].grade
       and rating.reasons.size > 0
-      and identical(rating.reasons[0], :knockout(as_applied(knockouts[at], record)))
+      and rating.reasons[0] is :knockout(first)
+      and identical(knockout_line(first), as_applied(knockouts[at], record))
   } else {
     rating.grade == rating.grade_by_points and every reason in rating.reasons { reason is :loss(_) }
   }

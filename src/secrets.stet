@@ -96,7 +96,14 @@ pub fn held_by(record: Record, secret: Set<Text>, definition: Definition) -> Set
   }
 
   var held = Set<Text>()
-  for field in records.used_fields(definition) {
+  fields = records.used_fields(definition)
+  for at, field in fields {
+    invariant every text: Text {
+      held.has(text)
+        == (secret.has(text)
+          and any done in fields[..at] { record.get(done) is some(:text(value)) and text == value })
+    }
+
     if record.get(field) is some(:text(text)) and secret.has(text) { held.add(text) }
   }
 

@@ -270,6 +270,57 @@ spec fn has_moved(points: Points, fields: [Text], before: Points, open: OpenBand
   }
 }
 
+// A step that's eased still changes its field, or else fewer steps would reach the cutoff.
+proof fn step_is_needed(
+  definition: Definition,
+  record: Record,
+  cutoff: Score,
+  open: OpenBands,
+  forced: [Text],
+  others: [Text],
+  now: Points,
+  start: Points,
+  after: Points,
+  field: Text,
+) {
+  spec sections = definition.sections
+
+  require headroom.scores_fit(sections), are_forced(forced, definition.knockouts, record)
+  require follows(now, sections, record, []), is_start(start, sections, record, forced, open)
+  require has_moved(after, forced + others, now, open), (forced + others).has(field)
+  require tallies.score_of(sections, after) >= cutoff.units
+  require every picked: List<Text> {
+    if climbs.score_if(picked, sections, start, open) >= cutoff.units { others.size <= picked.size }
+  }
+
+  claim aims.has_to_change(field, after, definition, record)
+
+  if not forced.has(field) and after.get(field) == now.get(field) {
+    rest = others.filter(other => other != field)
+    prove rest.size < others.size
+    prove every section in sections {
+      every each in section.characteristics {
+        (after.get(each.field) else 0)
+          <= (start.get(each.field) else 0)
+            + if rest.has(each.field) { climbs.gain(each.field, start, open) } else { 0 }
+      }
+    }
+
+    prove every section in sections {
+      tallies.units_for(section, tallies.total_of(section, after))
+        <= tallies.units_for(section, climbs.total_if(rest, section, start, open))
+    } by {
+      tallies.more_is_no_worse(
+        section,
+        tallies.total_of(section, after),
+        climbs.total_if(rest, section, start, open),
+      )
+    }
+
+    prove climbs.score_if(rest, sections, start, open) >= cutoff.units
+  }
+}
+
 // These are the points after the steps.
 spec fn follows(points: Points, sections: [Section], record: Record, steps: [Step]) -> Bool {
   every section in sections {
