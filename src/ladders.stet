@@ -67,7 +67,6 @@ pub fn fewest_steps(ladders: [Ladder], cutoff: Score) -> List<Size> {
     invariant score_at(ladders[..at], counts) + best[left][at].units >= cutoff.units
 
     proof cells_fit(ladders, best, at)
-    prove is_cell(ladders, best, left, at)
     var count = min(left, ladder.size - 1)
     while ladder[count] + best[left - count][at + 1] < best[left][at] {
       invariant any c in 0..=count { through(ladder, best, left, at, c) == best[left][at].units }

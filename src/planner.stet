@@ -264,11 +264,11 @@ fn steps_between(
   var steps = List<Step>()
   proof score_follows_steps(after.sections, now.points, record, steps)
   for at, field in fields {
-    invariant identical(now.sections, after.sections)
     invariant steps.size == at and every done, step in steps {
       step.field == fields[done] and identical(step.value, record[fields[done]])
     }
 
+    // The tally is the record once the steps so far are made.
     invariant follows(now.points, after.sections, record, steps)
     invariant now.score.units == plan_rules.score_after(after.sections, record, steps)
     invariant plan_rules.has_exact_gains(steps, after.sections, record)
@@ -283,7 +283,6 @@ fn steps_between(
 
     before = now.score
     spec earlier = now.points
-    proof tallies.score_fits(now.sections, now.points)
     var band: Text? = none, aim: Condition? = none
     if open.get(field) is some(bands) {
       points = after.points[field]
@@ -294,7 +293,6 @@ fn steps_between(
       now.set(field, points)
     }
 
-    proof tallies.score_fits(now.sections, now.points)
     clears = (applied.get(field) else []).map(knockout => knockout.reason)
     step = Step { field, value: record[field], band, aim, clears, gain: now.score - before }
     proof one_more_step(after.sections, open, earlier, now.points, record, steps, step)
@@ -304,6 +302,5 @@ fn steps_between(
   }
 
   prove follows(after.points, after.sections, record, steps)
-  proof score_follows_steps(after.sections, after.points, record, steps)
   steps
 }

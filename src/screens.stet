@@ -76,8 +76,6 @@ proof fn positions_filter(texts: [Text], positions: [Int], is_kept: fn(Text) -> 
   if texts.last() is some(last) {
     rest = texts[..texts.size - 1]
     if is_kept(last) {
-      prove positions.has(rest.size)
-      prove positions[positions.size - 1] == rest.size
       positions_filter(rest, positions[..positions.size - 1], is_kept)
     } else {
       positions_filter(rest, positions, is_kept)

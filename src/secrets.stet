@@ -46,11 +46,7 @@ fn on_lists(knockouts: [Knockout]) -> Set<Text> {
   claim every text: Text { result.has(text) == aim_rules.is_on_a_list(text, knockouts) }
 
   var found = Set<Text>()
-  for at, knockout in knockouts {
-    invariant every text: Text {
-      found.has(text) == aim_rules.is_on_a_list(text, knockouts[..at])
-    }
-
+  for knockout in knockouts {
     if knockout.when is some(:one_of(listed)) | some(:none_of(listed)) { found.extend(listed) }
   }
 
