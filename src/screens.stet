@@ -49,6 +49,11 @@ pub fn Screened.shown(self, known: Set<Text>) -> List<Text> {
   claim never panics
   claim result == @visible(known)
 
+  // Either may be long, so this goes through the shorter.
+  if @texts.size <= known.size {
+    return @texts.filter(text => known.has(text) or not @hidden.has(text))
+  }
+
   var positions = copy @public
   for text in known {
     invariant every at: Size {
