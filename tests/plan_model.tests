@@ -2,6 +2,7 @@
 
 import random { Rng }
 import scorecard { Advice, Card, Definition, Grade, Plan, Record, Score }
+import tasks
 import ./plain
 import ./plain_plans
 import ./random_cards { pick }
@@ -138,5 +139,23 @@ test "no other changes earn the target in fewer steps, or at all if it's out of 
         expect answer is :plan(plan) and plan.steps.size <= changes
       }
     }
+  }
+}
+
+test "tasks that share a card get the plans that each would get alone" {
+  var rng = random.new(29)
+  for _ in 0..50 {
+    definition = random_cards.definition(edit rng)
+    card = Card(definition)
+    asked = List.filled_by(8, _ => {
+      (
+        random_cards.record(edit rng, definition),
+        plain.fields(definition).filter(_ => rng.chance(0.3)),
+      )
+    })
+
+    target = definition.grades.first()?.name else definition.lowest_grade
+    expect tasks.map(asked, ((record, fixed)) => card.plan(record, target, fixed))
+      == asked.map(((record, fixed)) => plain_plans.plan(definition, record, target, fixed))
   }
 }
