@@ -108,7 +108,15 @@ In JSON, `"aim"` has the form of a condition on a card, and is left out if there
 
 **Refusals.** `plan` fails with the same `RecordError` as `rate`, or with a `PlanError`, which is `:unknown_target(name)` or `:unknown_field(field)`.
 
-**Speed.** A plan of 1,000 steps takes some tens of milliseconds. Time grows with the number of characteristics times the number of steps, and memory with the number of sections times the number of steps. So 10,000 steps in 10,000 sections take about a second and 900 MB.
+## Speed
+**Make a card once, and use it for every record.** Making it sorts and sifts its lists, which takes about 0.15 s for 120,000 texts. After that their length hardly matters: on such a card, 300,000 ratings take about half a second, and 10,000 plans less than that. A call still goes through the card's bands and knockouts, so one long list is quicker than a knockout for each text, and an aim costs as much as the texts that it names.
+
+A plan of 1,000 steps takes some tens of milliseconds. Time grows with the number of characteristics times the number of steps, and memory with the number of sections times the number of steps. So 10,000 steps in 10,000 sections take about a second and 900 MB.
+
+## Limits
+- **A best band that's knocked out still sets the baseline and the bounds.** If `discount` earns 30 from 50 up, and a knockout bans 50 and up, a record is blamed for not earning the 30, and its bounds may list a grade that no answer gets. Give such a characteristic a `baseline` to mend the reason.
+- **An empty `one_of` is refused,** in a band or a knockout, even if the knockout also applies to a missing value. When a ban list becomes empty, remove its knockout, or leave out its `when` to keep it for missing values.
+- **Very long ids have to be texts.** A number is an F64, so a whole number past 9,007,199,254,740,992 may be rounded without warning, and a knockout on one id would catch its neighbor.
 
 ## What's proved
 These hold for every card and record. They're about the answers that the calls return. What's read from JSON, and what's written as JSON or as text, is only tested.
@@ -122,6 +130,7 @@ These hold for every card and record. They're about the answers that the calls r
 - The first knockout that applies decides the grade and is the first reason. If none applies, the grade is that of the highest cutoff that the score reaches.
 - The reasons are every knockout that applies, in the card's order, and then every loss, from the largest down, with ties in the card's order. Each loss has its own section, field and wording, and the size that's given under Reasons above.
 - A knockout's reason is just its field, grade and wording, and the record's own value for that field, so it has nothing else from the knockout's list.
+- In a rating, a reason about a missing value says `No value for FIELD`, unless it's a knockout that tests only for a missing value. Every other reason has the card's wording. That a plan or an out-of-reach answer repeats those words is only tested.
 - No loss blames a characteristic that earned its baseline, or is for more than it fell short, or for more than its section is under its cap. If reaching some baselines would raise the score, at least one loss is listed.
 
 **Bounds**
@@ -138,9 +147,10 @@ These hold for every card and record. They're about the answers that the calls r
 
 **Aims**
 - Any value that meets a step's aim, is accepted by the card and sets off no knockout is in that step's band. That's the whole `aim`, as the JSON has it. A plan's text may show less: it stops at five texts, and cuts long ones.
-- If a step can be made, some such value meets its aim. Other values that meet it may set off a knockout, and the record's present value may be one of them.
+- If a step can be made, some such value meets its aim. The record's present value never does.
+- No value that meets a range, a flag or texts to choose from sets off a knockout on its field. One that meets texts to avoid, or `any text`, may.
 - No text in an aim is on a knockout's list, unless it's one of the card's names or wordings, or the record's value in any field that the card uses. A supplier may still work out part of a list, from what an aim leaves out or by putting a guess in another field.
-- If a step's band has no text that must be left out, its aim is exactly that band's condition. A step with no band has no aim.
+- If a step can be made and its band has no secret text, it has an aim. Texts to avoid are then the present value, unless it's missing, and the band's other texts. Any other aim is exactly the band's condition, if no knockout takes part of the band. A step with no band has no aim.
 
 **Refusals**
 - `rate` refuses a record exactly when a field is unanswered or has a value that the card can't place, and `bounds` exactly when it has such a value.
@@ -157,8 +167,11 @@ These are tested by examples, and against a plain model (tests/plain.tests and t
 - That some real answers reach each bound, and the order of `grades` and `unanswered`.
 - That each step of a plan can be made, and that `plan` always finishes.
 - That an aim which leaves texts out keeps all the others in the card's order, and is withheld only where it has to be.
+- Which stretch of a split range an aim gives, that it's all of that stretch, and how its edges are put.
+- That any text of up to 80 characters can be read back from how it's written in an aim, so that no two look the same to a program. Some still may to a person, such as two that differ by a zero-width space.
 - Which of the shortest plans is given, the order of its steps, how far they're eased and the wordings that they clear. So are the `knockouts` and the `highest` score of a target that's out of reach.
 - Which error a refusal gives, and its wording.
 - Which characters are blank. The code and the claims both go by Stet's `is_blank`.
 - What's read from JSON, what's written to it, and what a statement says, including that neither shows a knockout's list. Reading or writing a `Record` or a `Bounds` isn't proved not to panic.
 - That a card with 120,000 texts, bands, knockouts, fields or grades is made and used in good time, and that one with 1,000 characteristics gets a plan of 1,000 steps within a second.
+- That a long list doesn't slow a batch of ratings, bounds or plans, and that a value of some megabytes doesn't hold a call up for a second.
