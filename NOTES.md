@@ -1,8 +1,5 @@
 # Notes
 
-## Open questions
-- **Is "any text" an aim that gives texts to avoid?** A band for anything but some banned texts, asked of a missing value, has no text that can be named. Its aim is `{"none_of": []}`, or "any text", which a banned text meets. Today that counts as an aim of texts to avoid, so rule 16 lets it off. The other choice is to give that step no aim.
-
 ## Rules that must always hold
 1. The contributions and cap adjustments that I'm shown add up exactly to my score.
 2. A missing value gets the points that the card gives for missing. It's never read as zero.
@@ -19,7 +16,7 @@
 13. Any value that meets my step's aim, is accepted by the card and sets off no knockout is in that step's band.
 14. Some such value meets each aim that I'm given.
 15. My present value never meets my aim.
-16. Unless my aim gives texts to avoid, no value that meets it sets off a knockout.
+16. Unless my aim gives texts to avoid, no value that meets it sets off a knockout. "Any text" counts as an aim of texts to avoid.
 17. No reason blames a missing value in the words for a bad one.
 18. Two different texts of up to 80 characters are never written the same way in an aim.
 
