@@ -2,8 +2,9 @@
 // simulated, so this is a script.
 
 import scorecard {
-  Band, Card, Characteristic, Condition, Definition, Grade, Knockout, Record, Section, Value,
+  Band, Card, Characteristic, Condition, Definition, Grade, Record, Section, Value,
 }
+import ../tests/examples/parts { knockout }
 
 const long = 120_000
 
@@ -20,9 +21,7 @@ fn card(take bands: List<Band>, conditions: [Condition]) -> Card {
 
   Card(Definition {
     sections: [Section { name: "Fit", characteristics }],
-    knockouts: conditions.map(when => {
-      Knockout { field: "domain", when, if_missing: false, grade: "F", reason: "Banned" }
-    }),
+    knockouts: conditions.map(when => knockout("domain", when)),
     grades: [Grade { name: "A", at_least: 10 }],
     lowest_grade: "C",
   })

@@ -2,14 +2,11 @@
 // simulated, so this is a script.
 
 import scorecard {
-  Band, Card, Characteristic, Condition, Definition, Grade, Knockout, Record, Score, Section,
+  Band, Card, Characteristic, Condition, Definition, Grade, Record, Score, Section,
 }
+import ../tests/examples/parts { banning }
 
 const count = 120_000
-
-fn banning(field: Str, take texts: List<Text>) -> Knockout {
-  Knockout { field, when: :one_of(texts), if_missing: false, grade: "F", reason: "Banned" }
-}
 
 fn names() -> List<Text> { List.filled_by(count, at => "n{at}") }
 

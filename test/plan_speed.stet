@@ -2,8 +2,9 @@
 // simulated, so this is a script.
 
 import scorecard {
-  Band, Card, Characteristic, Definition, Grade, Knockout, Range, Record, Score, Section, Value,
+  Band, Card, Characteristic, Definition, Grade, Range, Record, Score, Section, Value,
 }
+import ../tests/examples/parts { knockout }
 
 const count = 1000
 const band_count = 50
@@ -27,10 +28,7 @@ fn card(section_size: Int) -> Card {
     characteristics: all[at * section_size..(at + 1) * section_size],
   })
 
-  when = Range { below: 0.5 }
-  knockouts = all.map(each => {
-    Knockout { field: each.field, when: :range(when), if_missing: false, grade: "F", reason: "Out" }
-  })
+  knockouts = all.map(each => knockout(each.field, :range(Range { below: 0.5 })))
 
   // This is too near the highest score to spare any step.
   at_least = Score(1) * (all.sum(each => each.bands[band_count - 1].points) - 10)

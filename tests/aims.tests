@@ -1,12 +1,12 @@
 // What a step tells the supplier to aim for.
 
 import scorecard { Advice, Band, Card, Condition, Definition, Range, Score, Value }
+import ./examples/planning_card { record }
 import ./outputs { cells }
-import ./vendors { record }
 
 // The vendors' card, with a silver audit as good as a gold one, and no knockout but on `country`.
 pub fn definition() -> Definition {
-  var made = vendors.definition()
+  var made = planning_card.definition()
   made.sections[1].characteristics[0].bands[0].when = :one_of(["gold", "silver"])
   made.knockouts.truncate(1)
   made

@@ -1,8 +1,8 @@
 import scorecard { Band, Card, Kind, Knockout, Loss, Range, Reason, Record, RecordError }
-import ./certificates { record }
-import ./suppliers
+import ./examples/rating_card
+import ./examples/text_card { record }
 
-fn card() -> Card { Card(certificates.definition()) }
+fn card() -> Card { Card(text_card.definition()) }
 
 fn expect_blank(refusing: Card, answers: Record, field: Text) {
   expect refusing.rate(answers) fails :blank(field)
@@ -24,7 +24,7 @@ test "a blank is refused even if a knockout applies" {
 
 test "a blank is refused in an unfinished record, and where it's in no band" {
   expect_blank(card(), Record.of_pairs([("country", :text(""))]), "country")
-  expect_blank(suppliers.card(), suppliers.record([("audit", :text(""))]), "audit")
+  expect_blank(rating_card.card(), rating_card.record([("audit", :text(""))]), "audit")
 }
 
 test "the refusal names the field, and says what to do" {
@@ -50,13 +50,13 @@ test "just the spaces, line breaks, tabs and zero-width characters are blank" {
 
 test "where a number or a flag is expected, a blank is the wrong kind" {
   (field, kind) = each(("on_time", Kind.number), ("tracking", Kind.flag), ("sanctioned", Kind.flag))
-  answers = suppliers.record([(field, :text(""))])
-  expect suppliers.card().rate(answers) fails :wrong_kind(field, kind)
-  expect suppliers.card().bounds(answers) fails :wrong_kind(field, kind)
+  answers = rating_card.record([(field, :text(""))])
+  expect rating_card.card().rate(answers) fails :wrong_kind(field, kind)
+  expect rating_card.card().bounds(answers) fails :wrong_kind(field, kind)
 }
 
 test "it's the wrong kind even if an earlier knockout on its field takes any kind" {
-  var definition = certificates.definition()
+  var definition = text_card.definition()
   definition.knockouts.push(Knockout {
     ..definition.knockouts[1],
     when: :range(Range { below: 1.0 }),
@@ -66,7 +66,7 @@ test "it's the wrong kind even if an earlier knockout on its field takes any kin
 }
 
 test "bands can give one blank a meaning, on their own field" {
-  var definition = certificates.definition()
+  var definition = text_card.definition()
   definition.sections[0].characteristics[0].bands = [
     Band("lacking", :one_of(["none", ""]), 0),
     Band("held", :none_of(["none", ""]), 20),
@@ -84,13 +84,13 @@ test "bands can give one blank a meaning, on their own field" {
 }
 
 test "a blank that a band leaves out is in a gap, like any other text" {
-  var definition = certificates.definition()
+  var definition = text_card.definition()
   definition.sections[0].characteristics[0].bands = [Band("held", :none_of([""]), 20)]
   expect Card(definition).rate(record([("cert", :text(""))])) fails :no_band("cert")
 }
 
 test "a knockout can give a blank a meaning" {
-  var definition = certificates.definition()
+  var definition = text_card.definition()
   definition.knockouts[0].when = :one_of(["KP", "IR", ""])
   rating = Card(definition).rate(record([("country", :text(""))]))
   expect rating.score == 20 and rating.grade == "Barred"
@@ -99,7 +99,7 @@ test "a knockout can give a blank a meaning" {
 }
 
 test "a blank that one knockout lists is a text for its field's bands and other knockouts" {
-  var definition = certificates.definition()
+  var definition = text_card.definition()
   field = each("cert", "country")
   definition.knockouts.push(Knockout {
     field,

@@ -1,7 +1,9 @@
 import scorecard { Bounds, Record, Value }
-import ./suppliers
+import ./examples/rating_card
 
-fn bounds(answers: [(Text, Value)]) -> Bounds { suppliers.card().bounds(Record.of_pairs(answers)) }
+fn bounds(answers: [(Text, Value)]) -> Bounds {
+  rating_card.card().bounds(Record.of_pairs(answers))
+}
 
 test "an empty record has the card's whole range, within its caps and floors" {
   expect bounds([]) == Bounds {
@@ -35,7 +37,7 @@ test "a knockout settles the grade, unless an earlier one is unanswered" {
 }
 
 test "a finished record's bounds are its score" {
-  expect suppliers.card().bounds(suppliers.record([]))
+  expect rating_card.card().bounds(rating_card.record([]))
     == Bounds { lowest: 92.5, highest: 92.5, grades: ["A"], unanswered: [] }
 }
 

@@ -1,8 +1,8 @@
 import scorecard { Band, Card, Definition, Range, Score, Section }
-import ./suppliers
+import ./examples/rating_card
 
 fn changed(change: fn(edit Definition)) -> Card {
-  var definition = suppliers.definition()
+  var definition = rating_card.definition()
   change(edit definition)
   Card(definition)
 }
@@ -13,7 +13,7 @@ fn with_band(band: Band) -> Card {
 }
 
 test "a card keeps its definition" {
-  expect Card(suppliers.definition()).definition == suppliers.definition()
+  expect Card(rating_card.definition()).definition == rating_card.definition()
 }
 
 test "sections and fields can't share a name" {
@@ -93,12 +93,12 @@ fn worth(points: Int) -> Card {
 test "a card's points may reach about 461 trillion, either way from zero" {
   sign = each(1, -1)
   card = worth(sign * 461_168_601_842_738)
-  rating = card.rate(suppliers.record([("tracking", :missing)]))
+  rating = card.rate(rating_card.record([("tracking", :missing)]))
   expect rating.score == Score(461_168_601_842_738) * sign
   expect worth(sign * 461_168_601_842_739) fails :too_many_points("Only")
 }
 
 test "cards are equal if their definitions are" {
-  expect suppliers.card() == suppliers.card()
-  expect suppliers.card() != Card(Definition { ..suppliers.definition(), lowest_grade: "D" })
+  expect rating_card.card() == rating_card.card()
+  expect rating_card.card() != Card(Definition { ..rating_card.definition(), lowest_grade: "D" })
 }

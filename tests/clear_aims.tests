@@ -1,11 +1,12 @@
 // Aims for bands that a knockout takes part of.
 
 import random
-import scorecard { Advice, Card, Condition, Definition, Range, Step, Value }
+import scorecard { Advice, Card, Definition, Range, Step, Value }
+import ./examples/cut_band_card { record }
+import ./examples/parts { knockout }
 import ./outputs { cells }
 import ./plain
 import ./plan_model { random_question }
-import ./shippers { knockout, record }
 
 fn only_step(advice: Advice) -> Step {
   :plan(plan) = advice else panic("there's a plan")
@@ -18,12 +19,12 @@ fn in_text(advice: Advice) -> Text { cells(advice.statement().lines()[3])[4] }
 // The plan on a card whose only knockouts are these ranges of `on_time`.
 fn late(ranges: [Range], on_time: Value, target: Str = "B") -> Advice {
   knockouts = ranges.map(range => knockout("on_time", :range(range)))
-  Card(Definition { ..shippers.definition(), knockouts })
+  Card(Definition { ..cut_band_card.definition(), knockouts })
     .plan(record([("on_time", on_time)]), target)
 }
 
 test "a range leaves out what its field's knockouts take" {
-  advice = Card(shippers.definition()).plan(record([("on_time", :number(45.0))]), "B")
+  advice = Card(cut_band_card.definition()).plan(record([("on_time", :number(45.0))]), "B")
   expect only_step(advice).band == "poor" and only_step(advice).gain == 0
   expect advice.to_json().contains(`"aim":{"range":{"at_least":50,"below":80}}`)
   expect in_text(advice) == "at least 50 and below 80"
@@ -56,7 +57,7 @@ test "knockouts that touch leave nothing between them, and an edge at zero keeps
 }
 
 test "texts to choose from leave out each that's knocked out, even if it isn't secret" {
-  var card = shippers.definition()
+  var card = cut_band_card.definition()
   barred = Card(card).plan(record([("country", :text("KP"))]), "A")
   expect only_step(barred).band == "near" and in_text(barred) == `"DE"`
   expect barred.to_json().contains(`"aim":{"one_of":["DE"]}`)
@@ -68,7 +69,7 @@ test "texts to choose from leave out each that's knocked out, even if it isn't s
 
 // The plan on a card where "near" is any text but those of "far".
 fn avoiding(far: List<Text>, country: Value) -> Advice {
-  Card(shippers.with_countries(:one_of(far), :none_of(far)))
+  Card(cut_band_card.with_countries(:one_of(far), :none_of(far)))
     .plan(record([("country", country)]), "A")
 }
 

@@ -1,6 +1,6 @@
 import json
 import scorecard { Card, Knockout, Record, Value }
-import ./suppliers
+import ./examples/rating_card
 
 const small_card = `
   {
@@ -24,7 +24,8 @@ test "a card that's read from JSON rates a record that's read from JSON" {
 }
 
 test "a definition reads back as the same card" {
-  expect Card.from_json(json.encode(suppliers.definition())).definition == suppliers.definition()
+  expect Card.from_json(json.encode(rating_card.definition())).definition
+    == rating_card.definition()
 }
 
 test "a slip in a card's JSON is refused" {
@@ -93,7 +94,7 @@ test "a number that isn't finite is written as an object, which can't hold any o
 }
 
 test "a NaN can't get past a knockout by being saved as JSON and read back" {
-  var definition = suppliers.definition()
+  var definition = rating_card.definition()
   definition.knockouts.push(Knockout {
     field: "tax_id",
     if_missing: true,
@@ -101,7 +102,7 @@ test "a NaN can't get past a knockout by being saved as JSON and read back" {
     reason: "No id",
   })
 
-  saved = json.encode(suppliers.record([("tax_id", :number(F64.nan()))]))
+  saved = json.encode(rating_card.record([("tax_id", :number(F64.nan()))]))
   expect Card(definition).rate(json.decode<Record>(saved)) fails :not_finite("tax_id")
 }
 

@@ -1,13 +1,13 @@
 import scorecard { AppliedKnockout, Card, Condition, Knockout, Range, Rating, Reason, Value }
-import ./certificates
-import ./suppliers
+import ./examples/rating_card
+import ./examples/text_card
 
-fn rate(changes: [(Text, Value)]) -> Rating { suppliers.card().rate(suppliers.record(changes)) }
+fn rate(changes: [(Text, Value)]) -> Rating { rating_card.card().rate(rating_card.record(changes)) }
 
 fn wording(rating: Rating) -> List<Text> { rating.reasons.map(reason => reason.wording()) }
 
 fn with_knockout(field: Str, when: Condition?, if_missing: Bool = false) -> Card {
-  var definition = suppliers.definition()
+  var definition = rating_card.definition()
   definition.knockouts.push(Knockout { field, when, if_missing, grade: "A", reason: "Extra" })
   Card(definition)
 }
@@ -36,8 +36,8 @@ test "knockouts come before any loss, and the card's first one decides" {
 }
 
 test "a knockout's reason has the record's value, and none of its list, however long" {
-  var definition = certificates.definition()
-  record = certificates.record([("country", :text("KP"))])
+  var definition = text_card.definition()
+  record = text_card.record([("country", :text("KP"))])
   rating = Card(definition).rate(record)
   expect rating.score == 20 and rating.grade == "Barred"
 
@@ -51,8 +51,8 @@ test "a knockout's reason has the record's value, and none of its list, however 
 }
 
 test "a missing value is null in a reason, and the first knockout decides even if it's milder" {
-  var definition = certificates.definition()
-  record = certificates.record([("country", :missing), ("tax_id", :missing)])
+  var definition = text_card.definition()
+  record = text_card.record([("country", :missing), ("tax_id", :missing)])
   country = `{"type":"knockout","field":"country","value":null,"grade":"Barred","reason":"No value for country"}`
   tax_id =
     `{"type":"knockout","field":"tax_id","value":null,"grade":"Hold","reason":"No tax number"}`
@@ -66,15 +66,15 @@ test "a missing value is null in a reason, and the first knockout decides even i
 }
 
 test "a knockout can raise a grade" {
-  rating =
-    with_knockout("audit", :one_of(["failed"])).rate(suppliers.record([("audit", :text("failed"))]))
+  rating = with_knockout("audit", :one_of(["failed"]))
+    .rate(rating_card.record([("audit", :text("failed"))]))
   expect rating.grade == "A" and rating.grade_by_points == "B"
 }
 
 test "a missing value knocks out only if the card says so" {
   expect rate([("sanctioned", :missing)]).grade == "Barred"
 
-  record = suppliers.record([("years", :missing)])
+  record = rating_card.record([("years", :missing)])
   expect with_knockout("years", :range(Range { below: 1.0 })).rate(record).reasons.is_empty()
   expect wording(with_knockout("years", none, true).rate(record)) == ["Extra"]
 }
@@ -83,12 +83,12 @@ test "a knockout can't be dodged with a bad value, or by leaving its field out" 
   expect rate([("sanctioned", :text("true"))]) fails :wrong_kind("sanctioned", :flag)
 
   card = with_knockout("years", :range(Range { below: 1.0 }))
-  expect card.rate(suppliers.record([("years", :number(F64.nan()))])) fails :not_finite("years")
-  expect card.rate(suppliers.record([])) fails :unanswered("years")
+  expect card.rate(rating_card.record([("years", :number(F64.nan()))])) fails :not_finite("years")
+  expect card.rate(rating_card.record([])) fails :unanswered("years")
 }
 
 test "a number that isn't finite can't get past a knockout on a missing value" {
-  record = suppliers.record([("years", :number(each(F64.nan(), F64.infinity())))])
+  record = rating_card.record([("years", :number(each(F64.nan(), F64.infinity())))])
   card = with_knockout("years", none, true)
   expect card.rate(record) fails :not_finite("years")
   expect card.bounds(record) fails :not_finite("years")

@@ -2,10 +2,12 @@
 
 import random
 import scorecard { Card, Knockout, OutOfReach, Rating, Value }
+import ./examples/cut_band_card { record }
 import ./plan_model { Question, random_question }
-import ./shippers { record }
 
-fn rate(changes: [(Text, Value)]) -> Rating { Card(shippers.definition()).rate(record(changes)) }
+fn rate(changes: [(Text, Value)]) -> Rating {
+  Card(cut_band_card.definition()).rate(record(changes))
+}
 
 fn wordings(rating: Rating) -> List<Text> { rating.reasons.map(reason => reason.wording()) }
 
@@ -32,7 +34,7 @@ test "a bad value still gets the card's wording" {
 }
 
 test "a plan says the same, and a knockout that's only for a missing value keeps its wording" {
-  var definition = shippers.definition()
+  var definition = cut_band_card.definition()
   definition.knockouts.push(Knockout {
     field: "tax_id",
     if_missing: true,

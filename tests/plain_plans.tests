@@ -2,8 +2,7 @@
 // values, and calls none of the package's code.
 
 import scorecard {
-  Advice, Band, Characteristic, Condition, Definition, OutOfReach, Plan, Range, Record, Score, Step,
-  Value,
+  Advice, Band, Condition, Definition, OutOfReach, Plan, Range, Record, Score, Step, Value,
 }
 import ./plain
 

@@ -1,7 +1,7 @@
 // Compares plans with a plain model on random cards, and tries out what they promise.
 
 import random { Rng }
-import scorecard { Advice, Card, Definition, Grade, Plan, Record, Score }
+import scorecard { Advice, Card, Definition, Grade, Plan, Record }
 import tasks
 import ./plain
 import ./plain_plans

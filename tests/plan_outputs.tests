@@ -3,11 +3,11 @@
 import json
 import random
 import scorecard { Advice, Card, Score }
+import ./examples/planning_card { card, record }
 import ./outputs { cells }
 import ./plain
 import ./plain_plans
 import ./plan_model { Question, random_question }
-import ./vendors { card, record }
 
 fn barred(fixed: [Text]) -> Advice {
   answers = record([("on_time", :number(45.0)), ("country", :text("KP")), ("defects", :missing)])
@@ -113,7 +113,7 @@ test "an answer reads back from its JSON, and its text has a row for each step" 
 }
 
 fn expect_same_layout(text: Str) {
-  var definition = vendors.definition()
+  var definition = planning_card.definition()
   definition.knockouts[0].when = :one_of([text])
   statement = Card(definition).plan(record([("country", :text(text))]), "A").statement()
   lines = statement.lines()

@@ -1,12 +1,12 @@
 import scorecard {
   Advice, Card, Grade, Knockout, OutOfReach, Plan, PlanError, Range, Score, Step, Value,
 }
+import ./examples/planning_card { card, hold, record }
 import ./plain
-import ./vendors { card, hold, record }
 
 // A step's aim is its band's whole condition, except that a knockout takes "poor" below 50.
 fn step(field: Str, value: Value, band: Text?, gain: Score, clears: [Text] = []) -> Step {
-  var aim = plain.characteristics(vendors.definition())
+  var aim = plain.characteristics(planning_card.definition())
     .filter(each => each.field == field)
     .flat_map(each => each.bands)
     .first_where(each => each.label == band)?.when
@@ -69,7 +69,7 @@ test "each field that's knocked out gets a step, even if it keeps its band" {
 }
 
 test "no step goes to a band that knockouts close between them, even if that costs points" {
-  var definition = vendors.definition()
+  var definition = planning_card.definition()
   definition.knockouts.push(hold(Range { at_least: 95.0, below: 98.0 }, "Not credible"))
   definition.knockouts.push(hold(Range { at_least: 98.0 }, "Not credible"))
   wary = Card(definition)
@@ -89,7 +89,7 @@ fn strategic_partner() -> Knockout {
 }
 
 test "a knockout can meet the target, but no step sets one off or makes a value missing" {
-  var definition = vendors.definition()
+  var definition = planning_card.definition()
   definition.sections[1].characteristics[0].if_missing = 30
   definition.knockouts.push(strategic_partner())
   friendly = Card(definition)
@@ -116,7 +116,7 @@ test "a record that can't be rated is refused with the same error" {
 }
 
 test "a name that several grades share is the lowest of them" {
-  var definition = vendors.definition()
+  var definition = planning_card.definition()
   definition.grades.push(Grade { name: "A", at_least: 40 })
   answers = record([("on_time", :number(60.0)), ("tracking", :flag(false))])
   expect Card(definition).plan(answers, "A") == plan("A", 40, [])
@@ -125,7 +125,7 @@ test "a name that several grades share is the lowest of them" {
 }
 
 test "the lowest grade is below even a cutoff that every score reaches" {
-  var definition = vendors.definition()
+  var definition = planning_card.definition()
   definition.grades[1].at_least = Score.units(Int.min_value())
   definition.knockouts[0].grade = "C"
   answers = record([("country", :text("KP"))])
@@ -134,7 +134,7 @@ test "the lowest grade is below even a cutoff that every score reaches" {
 }
 
 test "a knockout that raises the grade has to be cleared too, if a harsher one comes first" {
-  var definition = vendors.definition()
+  var definition = planning_card.definition()
   definition.knockouts.push(strategic_partner())
   answers = record([("country", :text("KP")), ("partner", :flag(true))])
   expect Card(definition).plan(answers, "A") == plan("A", 107.5, [
@@ -146,7 +146,7 @@ test "a knockout that raises the grade has to be cleared too, if a harsher one c
 }
 
 test "a step clears every knockout that applies to its field, and is listed by the first" {
-  var definition = vendors.definition()
+  var definition = planning_card.definition()
   definition.knockouts.insert(0, hold(Range { below: 10.0 }, "Hardly delivers"))
   definition.knockouts.push(hold(Range { below: 20.0 }, "Chronic lateness"))
   answers = record([("on_time", :number(5.0)), ("country", :missing)])

@@ -1,7 +1,7 @@
 import scorecard { Adjustment, Card, Contribution, Definition, Rating, Record, Value }
-import ./suppliers
+import ./examples/rating_card
 
-fn rate(changes: [(Text, Value)]) -> Rating { suppliers.card().rate(suppliers.record(changes)) }
+fn rate(changes: [(Text, Value)]) -> Rating { rating_card.card().rate(rating_card.record(changes)) }
 
 test "points are weighted without rounding" {
   rating = rate([("on_time", :number(80.0))])
@@ -39,9 +39,9 @@ test "a score on a cutoff gets that grade" {
   on_cutoff = rate([("tracking", :flag(false))])
   expect on_cutoff.score == 80 and on_cutoff.grade == "A"
 
-  var stricter = suppliers.definition()
+  var stricter = rating_card.definition()
   stricter.grades[0].at_least = 80.0001
-  expect Card(stricter).rate(suppliers.record([("tracking", :flag(false))])).grade == "B"
+  expect Card(stricter).rate(rating_card.record([("tracking", :flag(false))])).grade == "B"
 }
 
 test "a value that the card can't place is refused" {
@@ -54,27 +54,28 @@ test "a value that the card can't place is refused" {
 }
 
 fn refusal(record: Record) -> Text {
-  _ = suppliers.card().rate(record) catch e { return "{e}" }
+  _ = rating_card.card().rate(record) catch e { return "{e}" }
   "accepted"
 }
 
 test "a refusal names the field, and never its value" {
   expect refusal(Record()) == "on_time has no value, and isn't marked as missing"
-  expect refusal(suppliers.record([("audit", :text("secret"))])) == "no band of audit has its value"
-  expect refusal(suppliers.record([("recalls", :text("secret"))]))
+  expect refusal(rating_card.record([("audit", :text("secret"))]))
+    == "no band of audit has its value"
+  expect refusal(rating_card.record([("recalls", :text("secret"))]))
     == "recalls has to be a number value"
-  expect refusal(suppliers.record([("recalls", :number(F64.nan()))]))
+  expect refusal(rating_card.record([("recalls", :number(F64.nan()))]))
     == "recalls isn't a finite number"
 }
 
 test "a misspelled field isn't taken for a missing value" {
-  var record = suppliers.record([("audti", :text("failed"))])
+  var record = rating_card.record([("audti", :text("failed"))])
   _ = record.swap_remove("audit")
-  expect suppliers.card().rate(record) fails :unanswered("audit")
+  expect rating_card.card().rate(record) fails :unanswered("audit")
 }
 
 test "finish marks what's unanswered as missing, and keeps the rest" {
-  card = suppliers.card()
+  card = rating_card.card()
   record = card.finish(Record.of_pairs([("tracking", :flag(true)), ("name", :text("Acme"))]))
   expect record.get("name") == :text("Acme")
   expect card.rate(record).contributions.map(line => line.points) == [10, 20, 5, -5]

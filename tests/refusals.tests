@@ -1,7 +1,7 @@
 // Compares what's refused with the plain model, on random cards and records that have slips.
 
 import random
-import scorecard { Card, Record, RecordError, Value }
+import scorecard { Card, RecordError, Value }
 import ./plain
 import ./random_cards
 

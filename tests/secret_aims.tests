@@ -3,10 +3,10 @@
 import random
 import scorecard { Advice, Band, Card, Condition, Definition, Knockout, Step, Value }
 import ./aims
+import ./examples/planning_card
 import ./plain
 import ./plain_plans
 import ./plan_model { random_question }
-import ./vendors
 
 // A card whose `audit` is "clean" on this condition, or else "findings" for these other texts.
 fn audited(take clean: Condition, take findings: List<Text>) -> Definition {
@@ -25,7 +25,7 @@ fn with_knockout(take card: Definition, field: Str, take when: Condition) -> Def
 
 // Its one step takes `audit` to "clean".
 fn advice_on(card: Definition, audit: Value = :missing) -> Advice {
-  answers = vendors.record([("on_time", :number(60.0)), ("audit", audit)])
+  answers = planning_card.record([("on_time", :number(60.0)), ("audit", audit)])
   Card(card).plan(answers, "B", ["on_time"])
 }
 

@@ -5,6 +5,7 @@ import random
 import scorecard {
   Band, Card, Characteristic, Definition, Grade, Knockout, Range, Record, Score, Section, Value,
 }
+import ./examples/parts { banning, knockout }
 
 const count = 120_000
 
@@ -18,22 +19,12 @@ fn definition(take bands: List<Band>, take knockouts: List<Knockout> = []) -> De
   Definition { sections, knockouts, grades: [], lowest_grade: "C" }
 }
 
-fn banning(take texts: List<Text>) -> Knockout {
-  Knockout {
-    field: "domain",
-    when: :one_of(texts),
-    if_missing: false,
-    grade: "F",
-    reason: "Banned",
-  }
-}
-
 fn record(domain: Str) -> Record { Record.of_pairs([("domain", :text(domain))]) }
 
 test "a knockout can list all the texts of a long band" {
   listed = domains(0, count)
   bands: List<Band> = [Band("listed", :one_of(listed), 0), Band("other", :none_of(listed), 5)]
-  card = Card(definition(bands, [banning(listed)]))
+  card = Card(definition(bands, [banning("domain", listed)]))
   expect card.rate(record("119999.example")).grade == "F"
   expect card.rate(record("120000.example")).score == 5
 }
@@ -50,7 +41,7 @@ fn bands_of(lists: [List<Text>]) -> List<Band> {
 test "a card is made and used in time, however its texts are shared out" {
   var bands = bands_of(shares(each(1, count)))
   bands.insert(0, Band("other", :none_of(domains(0, count)), 5))
-  card = Card(definition(bands, shares(each(1, count)).map(texts => banning(texts))))
+  card = Card(definition(bands, shares(each(1, count)).map(texts => banning("domain", texts))))
   expect card.rate(record("119999.example")).grade == "F"
   expect card.bounds(Record()).grades == ["F", "C"]
 }
@@ -60,7 +51,9 @@ test "a slip at the end of a long card is found in time" {
   expect Card(
     definition(bands + [Band("other", :none_of(domains(0, count - 1)), 5)])
   ) fails :overlapping_bands("domain", "band 119999", "other")
-  expect Card(definition(bands, [banning(domains(1, count))])) fails :unusable_knockout("domain")
+  expect Card(definition(bands, [banning("domain", domains(1, count))])) fails :unusable_knockout(
+    "domain"
+  )
 }
 
 test "a card with many fields, and a knockout on each, is made and used in time" {
@@ -68,7 +61,7 @@ test "a card with many fields, and a knockout on each, is made and used in time"
   first = copy wide.sections[0].characteristics[0]
   for field in domains(0, count) {
     wide.sections[0].characteristics.push(Characteristic { ..first, field })
-    wide.knockouts.push(Knockout { ..banning(["x"]), field })
+    wide.knockouts.push(banning(field, ["x"]))
   }
 
   card = Card(wide)
@@ -76,18 +69,20 @@ test "a card with many fields, and a knockout on each, is made and used in time"
 
   blanks = Record.of(domains(0, count), field => (field, Value.text("")))
   expect card.bounds(blanks) fails :blank("000000.example")
-  for edit knockout in wide.knockouts { knockout.when = :one_of([""]) }
+  for edit each in wide.knockouts { each.when = :one_of([""]) }
   expect Card(wide).bounds(blanks).grades == ["F"]
 }
 
 test "a long run of spaces is read once, however many knockouts are on its field" {
   spaces = " ".repeat(1_000_000)
-  knockouts = shares(count).map(texts => banning(texts))
+  knockouts = shares(count).map(texts => banning("domain", texts))
   bands: List<Band> = [Band("any", :none_of([]), 1)]
   card = Card(definition(bands, knockouts))
   expect card.rate(record("{spaces}x")).grade == "C"
   expect card.rate(record(spaces)) fails :blank("domain")
-  expect Card(definition(bands, knockouts + [banning([spaces])])).rate(record(spaces)).grade == "F"
+  expect Card(definition(bands, knockouts + [banning("domain", [spaces])]))
+      .rate(record(spaces)).grade
+    == "F"
 }
 
 test "fields that the card doesn't use cost nothing, even if they're blank" {
@@ -113,11 +108,11 @@ test "many bands of numbers are checked in time, in any order and with any slip"
   var bands = blocks(), rng = random.new(10)
   if each(true, false) { bands.reverse() } else { rng.shuffle(edit bands) }
 
-  knockouts = bands.map(band => Knockout { ..banning([]), when: band.when })
+  knockouts = bands.map(band => knockout("domain", band.when))
   card = Card(definition(bands, knockouts))
   expect card.rate(Record.of_pairs([("domain", :number(25.0))])).grade == "F"
 
-  in_gap = Knockout { ..banning([]), when: :range(Range { at_least: 1010.0, below: 1020.0 }) }
+  in_gap = knockout("domain", :range(Range { at_least: 1010.0, below: 1020.0 }))
   expect Card(definition(bands, knockouts + [in_gap])) fails :unusable_knockout("domain")
 
   touching = Band("gap", :range(Range { at_least: 1010.0, at_most: 1020.0 }), 0)
@@ -127,8 +122,13 @@ test "many bands of numbers are checked in time, in any order and with any slip"
 test "bounds list many grades in time" {
   var graded = definition([Band("any", :none_of([]), count)])
   names = domains(0, 2 * count)
-  graded.knockouts =
-    names[..count].map(grade => Knockout { ..banning([]), when: none, if_missing: true, grade })
+  graded.knockouts = names[..count].map(grade => Knockout {
+    field: "domain",
+    if_missing: true,
+    grade,
+    reason: "Out",
+  })
+
   graded.grades = List.filled_by(count, at => Grade {
     name: names[count + at],
     at_least: Score.units(count - at),
@@ -140,14 +140,14 @@ test "bounds list many grades in time" {
 test "a plan is made in time, however many bands and knockouts of texts its field has" {
   var bands = bands_of(shares(each(1, count)))
   bands.insert(0, Band("other", :none_of(domains(0, count)), 0))
-  card = Card(definition(bands, shares(each(1, count)).map(texts => banning(texts))))
+  card = Card(definition(bands, shares(each(1, count)).map(texts => banning("domain", texts))))
   expect card.plan(record("119999.example"), "C") is :plan(plan)
     and plan.steps.map(step => step.band) == ["other"]
 }
 
 test "a plan is made in time, however many bands and knockouts of numbers its field has" {
   var bands = blocks(), rng = random.new(11)
-  knockouts = bands[..count / 2].map(band => Knockout { ..banning([]), when: band.when })
+  knockouts = bands[..count / 2].map(band => knockout("domain", band.when))
   rng.shuffle(edit bands)
   card = Card(definition(bands, knockouts.reversed()))
   expect card.plan(Record.of_pairs([("domain", :number(25.0))]), "C") is :plan(plan)
@@ -169,7 +169,7 @@ test "a plan of a few steps is made in time, however many fields could take them
 
 test "an aim is made in time, however many of its texts are secret" {
   banned = domains(0, count)
-  knockouts = shares(each(1, count)).map(texts => banning(texts))
+  knockouts = shares(each(1, count)).map(texts => banning("domain", texts))
   others: List<Band> = [Band("other", :none_of(banned + ["x"]), 5)]
   avoiding = Card(definition(others + bands_of(shares(count)), knockouts))
   expect avoiding.plan(record("000000.example"), "C") is :plan(plan)

@@ -1,25 +1,25 @@
 import scorecard { Band, Card }
-import ./suppliers
+import ./examples/rating_card
 
 // The statement for a record whose text is in a band of its own.
 fn statement_with(text: Str) -> Text {
-  var definition = suppliers.definition()
+  var definition = rating_card.definition()
   definition.sections[1].characteristics[0].bands = [Band("any", :one_of([text]), 0)]
-  Card(definition).rate(suppliers.record([("audit", :text(text))])).statement()
+  Card(definition).rate(rating_card.record([("audit", :text(text))])).statement()
 }
 
 test "a statement has every line of the score, and then the reasons" {
-  record = suppliers.record([
+  record = rating_card.record([
     ("audit", :text("failed")),
     ("recalls", :missing),
     ("sanctioned", :flag(true)),
   ])
-  expect suppliers.card().rate(record).statement() == """
+  expect rating_card.card().rate(record).statement() == """
     Grade Barred, with a score of 52.5 (grade B by points)
 
     Section   Field     Value   Band     Points  Weighted
     Delivery  on_time   99      good         40        50
-    Delivery  tracking  yes     yes          20        25
+    Delivery  tracking  yes     tracked      20        25
     Standing  audit     failed  failed      -10       -10
     Standing  recalls           missing      -5        -5
     Delivery  (cap)                         -10     -12.5
@@ -40,9 +40,10 @@ test "a record's text can't forge a line" {
 }
 
 test "a statement with no knockout gives one grade, and shows a false flag" {
-  statement = suppliers.card().rate(suppliers.record([("tracking", :flag(false))])).statement()
+  statement = rating_card.card().rate(rating_card.record([("tracking", :flag(false))])).statement()
   expect statement.lines()[0] == "Grade A, with a score of 80"
-  expect statement.lines()[4].words().list() == ["Delivery", "tracking", "no", "no", "0", "0"]
+  expect statement.lines()[4].words().list()
+    == ["Delivery", "tracking", "no", "untracked", "0", "0"]
 }
 
 test "a long text isn't paid for again on every row" {

@@ -2,12 +2,12 @@
 
 import json
 import scorecard { Advice, Card }
-import ./shippers
+import ./examples/cut_band_card
 
 // The plan's one step has only this text to choose.
 fn offering(text: Text) -> Advice {
-  Card(shippers.with_countries(:one_of(["US"]), :one_of(["KP", "IR", text])))
-    .plan(shippers.record([("country", :text("US"))]), "A")
+  Card(cut_band_card.with_countries(:one_of(["US"]), :one_of(["KP", "IR", text])))
+    .plan(cut_band_card.record([("country", :text("US"))]), "A")
 }
 
 fn written(text: Text) -> Text {

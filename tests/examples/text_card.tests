@@ -27,12 +27,11 @@ pub fn definition() -> Definition {
   }
 }
 
-// A record that scores 20 for an A, with some of its values changed.
-pub fn record(changes: [(Text, Value)]) -> Record {
-  var values = Record()
-  values["cert"] = :text("ISO 9001")
-  values["country"] = :text("DE")
-  values["tax_id"] = :text("123")
-  for (field, value) in changes { values[field] = value }
-  values
-}
+// A record that scores 20 for an A.
+const answers: List<(Text, Value)> = [
+  ("cert", :text("ISO 9001")),
+  ("country", :text("DE")),
+  ("tax_id", :text("123")),
+]
+
+pub fn record(changes: [(Text, Value)]) -> Record { Record.of_pairs(answers + changes) }

@@ -1,26 +1,27 @@
-// The card that the example tests share.
+// The card for examples of ratings, reasons and bounds. Its best record is over one section's cap,
+// and its worst is under the other's floor.
 
 import scorecard {
   Band, Card, Characteristic, Definition, Grade, Knockout, Range, Record, Section, Value,
 }
+import ./parts
 
 pub fn card() -> Card { Card(definition()) }
 
-// The best record, with some of its values changed.
-pub fn record(changes: [(Text, Value)]) -> Record {
-  var values = Record()
-  values["on_time"] = :number(99.0)
-  values["tracking"] = :flag(true)
-  values["audit"] = :text("gold")
-  values["recalls"] = :number(0.0)
-  values["sanctioned"] = :flag(false)
-  for (field, value) in changes { values[field] = value }
-  values
-}
+// The best record.
+const answers: List<(Text, Value)> = [
+  ("on_time", :number(99.0)),
+  ("tracking", :flag(true)),
+  ("audit", :text("gold")),
+  ("recalls", :number(0.0)),
+  ("sanctioned", :flag(false)),
+]
+
+pub fn record(changes: [(Text, Value)]) -> Record { Record.of_pairs(answers + changes) }
 
 pub fn definition() -> Definition {
   Definition {
-    sections: [delivery(), standing()],
+    sections: [parts.delivery(1.25), standing()],
     knockouts: [
       Knockout {
         field: "sanctioned",
@@ -40,29 +41,6 @@ pub fn definition() -> Definition {
     grades: [Grade { name: "A", at_least: 80 }, Grade { name: "B", at_least: 50 }],
     lowest_grade: "C",
   }
-}
-
-// Its best bands add up to 60, which is 10 over its cap.
-fn delivery() -> Section {
-  on_time = Characteristic {
-    field: "on_time",
-    reason: "Late deliveries",
-    bands: [
-      Band("poor", :range(Range { at_least: 0.0, below: 80.0 }), 0),
-      Band("fair", :range(Range { at_least: 80.0, below: 95.0 }), 25),
-      Band("good", :range(Range { at_least: 95.0, at_most: 100.0 }), 40),
-    ],
-    if_missing: 10,
-  }
-
-  tracking = Characteristic {
-    field: "tracking",
-    reason: "No tracking",
-    bands: [Band("yes", :flag(true), 20), Band("no", :flag(false), 0)],
-    if_missing: 0,
-  }
-
-  Section { name: "Delivery", weight: 1.25, cap: 50, characteristics: [on_time, tracking] }
 }
 
 // Its worst bands add up to -30, which is 20 under its floor.

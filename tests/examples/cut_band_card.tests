@@ -3,6 +3,7 @@
 import scorecard {
   Band, Characteristic, Condition, Definition, Grade, Knockout, Range, Record, Section, Value,
 }
+import ./parts { knockout }
 
 pub fn definition() -> Definition {
   on_time = Characteristic {
@@ -34,10 +35,6 @@ pub fn definition() -> Definition {
   }
 }
 
-pub fn knockout(field: Str, take when: Condition, reason: Str = "Out") -> Knockout {
-  Knockout { field, when, if_missing: false, grade: "F", reason }
-}
-
 // The same card, with other conditions for the bands of `country`.
 pub fn with_countries(take far: Condition, take near: Condition) -> Definition {
   var made = definition()
@@ -45,11 +42,7 @@ pub fn with_countries(take far: Condition, take near: Condition) -> Definition {
   made
 }
 
-// A record that scores 40 for an A, with some of its values changed.
-pub fn record(changes: [(Text, Value)]) -> Record {
-  var values = Record()
-  values["on_time"] = :number(90.0)
-  values["country"] = :text("DE")
-  for (field, value) in changes { values[field] = value }
-  values
-}
+// A record that scores 40 for an A.
+const answers: List<(Text, Value)> = [("on_time", :number(90.0)), ("country", :text("DE"))]
+
+pub fn record(changes: [(Text, Value)]) -> Record { Record.of_pairs(answers + changes) }
