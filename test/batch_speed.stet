@@ -5,6 +5,7 @@ import scorecard {
   Band, Card, Characteristic, Condition, Definition, Grade, Record, Section, Value,
 }
 import ../tests/examples/parts { knockout }
+import ./support/timing { is_in_time }
 
 const long = 120_000
 
@@ -33,16 +34,6 @@ fn split_by(list: List<Text>) -> List<Band> {
 
 fn lead(take value: Value) -> Record {
   Record.of_pairs([("domain", value), ("demo", :flag(false))])
-}
-
-// Whether the calls are all right, and done within the limit. It gives up once they can't be.
-fn is_in_time<E>(what: Str, count: Int, limit: Duration, call: fn(Int) -> Bool fails E) -> Bool
-    fails E {
-  start = Clock.monotonic()
-  var done = 0
-  while done < count and Clock.monotonic() - start < limit and call(done) { done += 1 }
-  Console.print("{what}: {done} of {count} in {Clock.monotonic() - start}")
-  done == count
 }
 
 fn are_batches_in_time() -> Bool {

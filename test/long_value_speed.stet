@@ -5,6 +5,7 @@ import scorecard {
   Band, Card, Characteristic, Condition, Definition, Grade, Record, Score, Section,
 }
 import ../tests/examples/parts { banning }
+import ./support/timing { is_in_time }
 
 const count = 120_000
 
@@ -26,14 +27,6 @@ fn definition() -> Definition {
 
 fn record(name: Text) -> Record {
   Record.of_pairs([("country", :text("US")), ("name", :text(name))])
-}
-
-fn is_in_time<E>(what: Str, call: fn() -> Bool fails E) -> Bool fails E {
-  start = Clock.monotonic()
-  is_right = call()
-  took = Clock.monotonic() - start
-  Console.print("{what}: {if is_right { "right" } else { "wrong" }}, in {took}")
-  is_right and took < 1s
 }
 
 // Each card has many of some part that could read the name again.
@@ -64,13 +57,13 @@ fn with_many(many: Many) -> Definition {
 fn are_all_in_time(card: Card, take name: Text) -> Bool {
   answers = card.finish(record(name))
   steps = card.definition.sections[0].characteristics.size
-  is_rated = is_in_time("  rate", () => {
+  is_rated = is_in_time("  rate", 1, 1s, _ => {
     rating = card.rate(answers)
     rating.statement().starts_with("Grade C") and rating.to_json().contains(`"grade":"C"`)
   })
 
-  is_bounded = is_in_time("  bounds", () => card.bounds(answers).grades == ["C"])
-  is_planned = is_in_time("  plan", () => {
+  is_bounded = is_in_time("  bounds", 1, 1s, _ => card.bounds(answers).grades == ["C"])
+  is_planned = is_in_time("  plan", 1, 1s, _ => {
     advice = card.plan(answers, "A")
     advice.statement().count("\n") == steps + 5 and advice.to_json().count(`"aim"`) == steps
   })
@@ -81,7 +74,7 @@ fn are_all_in_time(card: Card, take name: Text) -> Bool {
 fn main() -> u8 {
   card = Card(definition())
   answers = record("y".repeat(1_000_000))
-  is_planned = is_in_time("A plan with a long name", () => {
+  is_planned = is_in_time("A plan with a long name", 1, 1s, _ => {
     card.plan(answers, "A") is :plan(plan)
       and plan.steps.map(step => step.aim) == [Condition.one_of(["DE"])]
   })

@@ -5,6 +5,7 @@ import scorecard {
   Band, Card, Characteristic, Definition, Grade, Range, Record, Score, Section, Value,
 }
 import ../tests/examples/parts { knockout }
+import ./support/timing { is_in_time }
 
 const count = 1000
 const band_count = 50
@@ -47,13 +48,15 @@ fn main() -> u8 {
       record =
         Record.of(checked.bounds(Record()).unanswered, field => (field, Value.number(answer)))
 
-      start = Clock.monotonic()
-      advice = checked.plan(record, "A")
-      size = advice.statement().size + advice.to_json().size
-      took = Clock.monotonic() - start
+      is_planned = is_in_time("Sections of {section_size}, answers of {answer}", 1, 1s, _ => {
+        advice = checked.plan(record, "A")
+        advice is :plan(plan)
+          and plan.steps.size == count
+          and advice.statement().lines().size == count + 5
+          and advice.to_json().count(`"gain"`) == count
+      })
 
-      Console.print("Sections of {section_size}, answers of {answer}: {size} bytes in {took}")
-      if took >= 1s or advice is not :plan(plan) or plan.steps.size != count { return 1 }
+      if not is_planned { return 1 }
     }
   }
 

@@ -2,7 +2,7 @@
 
 import scorecard { Advice, Band, Card, Condition, Definition, Range, Score, Value }
 import ./examples/planning_card { record }
-import ./outputs { cells }
+import ./helpers { cells, expect_same_layout }
 
 // The vendors' card, with a silver audit as good as a gold one, and no knockout but on `country`.
 pub fn definition() -> Definition {
@@ -130,16 +130,16 @@ test "a long text is cut and adds no lines, and is whole in the JSON" {
     == clean_audit(:one_of(["gold", "silver"])).statement().lines().size
 }
 
-fn expect_same_layout(text: Str) {
+fn expect_fits_in_an_aim(text: Str) {
   statement = only_band(:one_of(List.filled(6, copy text))).statement()
+  expect_same_layout(statement, only_band(:one_of(["gold"])).statement())
   expect statement.lines().size == 6 and cells(statement.lines()[3]).last() == "30"
-  expect statement.chars.all(c => c == '\n' or not c.is_unsafe_to_print())
 }
 
-test "no text in an aim adds a line to a plan" (text: Text) { expect_same_layout(text) }
+test "no text in an aim adds a line to a plan" (text: Text) { expect_fits_in_an_aim(text) }
 
-test "nor does any kind of line break" {
-  expect_same_layout(each("\n", "\r", "\u{b}", "\u{c}", "\u{85}", "\u{2028}", "\u{2029}"))
+test "no kind of line break in an aim adds a line to a plan" {
+  expect_fits_in_an_aim(each("\n", "\r", "\u{b}", "\u{c}", "\u{85}", "\u{2028}", "\u{2029}"))
 }
 
 test "a step for a field that only knockouts read has no aim" {

@@ -4,9 +4,9 @@ import random
 import scorecard { Advice, Card, Definition, Range, Step, Value }
 import ./examples/cut_band_card { record }
 import ./examples/parts { knockout }
-import ./outputs { cells }
+import ./helpers { cells }
 import ./plain
-import ./plan_model { random_question }
+import ./random_questions { random_question }
 
 fn only_step(advice: Advice) -> Step {
   :plan(plan) = advice else panic("there's a plan")

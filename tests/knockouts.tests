@@ -1,10 +1,9 @@
 import scorecard { AppliedKnockout, Card, Condition, Knockout, Range, Rating, Reason, Value }
 import ./examples/rating_card
 import ./examples/text_card
+import ./helpers { wordings }
 
 fn rate(changes: [(Text, Value)]) -> Rating { rating_card.card().rate(rating_card.record(changes)) }
-
-fn wording(rating: Rating) -> List<Text> { rating.reasons.map(reason => reason.wording()) }
 
 fn with_knockout(field: Str, when: Condition?, if_missing: Bool = false) -> Card {
   var definition = rating_card.definition()
@@ -28,11 +27,11 @@ test "a knockout decides the grade, and leaves the score alone" {
 test "knockouts come before any loss, and the card's first one decides" {
   changes: List<(Text, Value)> = [("recalls", :number(3.0))]
   expect rate(changes).grade == "C"
-  expect wording(rate(changes)) == ["Three or more recalls", "Recalls"]
+  expect wordings(rate(changes)) == ["Three or more recalls", "Recalls"]
 
   both = rate(changes + [("sanctioned", :flag(true))])
   expect both.grade == "Barred"
-  expect wording(both) == ["Not cleared of sanctions", "Three or more recalls", "Recalls"]
+  expect wordings(both) == ["Not cleared of sanctions", "Three or more recalls", "Recalls"]
 }
 
 test "a knockout's reason has the record's value, and none of its list, however long" {
@@ -76,7 +75,7 @@ test "a missing value knocks out only if the card says so" {
 
   record = rating_card.record([("years", :missing)])
   expect with_knockout("years", :range(Range { below: 1.0 })).rate(record).reasons.is_empty()
-  expect wording(with_knockout("years", none, true).rate(record)) == ["Extra"]
+  expect wordings(with_knockout("years", none, true).rate(record)) == ["Extra"]
 }
 
 test "a knockout can't be dodged with a bad value, or by leaving its field out" {

@@ -3,13 +3,12 @@
 import random
 import scorecard { Card, Knockout, OutOfReach, Rating, Value }
 import ./examples/cut_band_card { record }
-import ./plan_model { Question, random_question }
+import ./helpers { wordings }
+import ./random_questions { Question, random_question }
 
 fn rate(changes: [(Text, Value)]) -> Rating {
   Card(cut_band_card.definition()).rate(record(changes))
 }
-
-fn wordings(rating: Rating) -> List<Text> { rating.reasons.map(reason => reason.wording()) }
 
 test "a loss or a knockout for a missing value says that there's no value" {
   rating = rate([("on_time", :missing), ("country", :missing)])

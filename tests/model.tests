@@ -101,18 +101,9 @@ test "bounds are the least and the most that finishing a record can score" {
 test "a card with the most points that are accepted is still scored exactly" {
   var rng = random.new(4)
   for seed in 0..200 {
-    var scale = 1 << 59
-    loop {
-      var same_card = random.new(seed)
-      card = Card(random_cards.definition(edit same_card, scale)) catch :too_many_points(_) {
-        scale -= scale / 4
-        continue
-      }
-
-      expect_as_modeled(card, random_cards.record(edit rng, card.definition))
-      expect_exact_bounds(edit rng, card)
-      break
-    }
+    card = random_cards.largest_card(seed)
+    expect_as_modeled(card, random_cards.record(edit rng, card.definition))
+    expect_exact_bounds(edit rng, card)
   }
 }
 

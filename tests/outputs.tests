@@ -3,6 +3,7 @@
 import json { Json }
 import random
 import scorecard { Adjustment, Card, Condition, Contribution, Rating, Reason, Record, Score }
+import ./helpers { cells }
 import ./plain
 import ./random_cards
 
@@ -69,16 +70,6 @@ test "adding a text to the knockouts' lists changes nothing that's written" {
 fn last_amount(line: Str) -> Score {
   word = line.trim_suffix(")").words().last() else panic("the line has words")
   Score.read(word) else panic("the line ends with an amount")
-}
-
-// The cells that aren't empty.
-pub fn cells(row: Str) -> List<Text> {
-  var found = List<Text>()
-  for cell in row.split_text("  ") {
-    if not cell.is_blank() { found.push(cell.trim()) }
-  }
-
-  found
 }
 
 fn expect_faithful_row(row: Str, line: Contribution) {

@@ -1,50 +1,12 @@
 // Compares plans with a plain model on random cards, and tries out what they promise.
 
 import random { Rng }
-import scorecard { Advice, Card, Definition, Grade, Plan, Record }
+import scorecard { Card, Plan }
 import tasks
 import ./plain
 import ./plain_plans
 import ./random_cards { pick }
-
-pub data Question { card: Card, record: Record, target: Text, fixed: List<Text> }
-
-pub fn Question.answer(self) -> Advice { @card.plan(@record, @target, @fixed) }
-
-pub fn question(edit rng: Rng, take definition: Definition) -> Question {
-  record = random_cards.record(edit rng, definition)
-  var target =
-    pick(edit rng, definition.grades.map(grade => grade.name) + [definition.lowest_grade])
-
-  // A random cutoff is seldom far off and yet in reach, so most are the best of some real scores.
-  if rng.chance(0.7) {
-    scores = List.filled_by(
-      8,
-      _ => plain.rate(definition, random_cards.record(edit rng, definition)).score,
-    )
-    at_least = scores.sorted()[7]
-    definition.grades.retain(grade => grade.at_least < at_least)
-    definition.grades.insert(0, Grade { name: "Top", at_least })
-    target = "Top"
-  }
-
-  fixed = plain.fields(definition).filter(_ => rng.chance(0.1))
-  Question { card: Card(definition), record, target, fixed }
-}
-
-// Half of the cards have sections of one weight, so that plans often tie.
-pub fn random_question(edit rng: Rng) -> Question {
-  var definition = random_cards.definition(edit rng)
-  if rng.chance(0.5) {
-    for edit section in definition.sections { section.weight = 1 }
-  }
-
-  if rng.chance(0.5) {
-    for edit section in definition.sections { section.cap = none }
-  }
-
-  question(edit rng, definition)
-}
+import ./random_questions { Question, question, random_question }
 
 fn expect_as_modeled(asked: Question) {
   expect asked.answer()
@@ -71,17 +33,7 @@ test "plans agree with the model" {
 test "a card with the most points that are accepted is still planned exactly" {
   var rng = random.new(21)
   for seed in 0..200 {
-    var scale = 1 << 59
-    loop {
-      var same_card = random.new(seed)
-      card = Card(random_cards.definition(edit same_card, scale)) catch :too_many_points(_) {
-        scale -= scale / 4
-        continue
-      }
-
-      expect_as_modeled(question(edit rng, card.definition))
-      break
-    }
+    expect_as_modeled(question(edit rng, random_cards.largest_card(seed).definition))
   }
 }
 

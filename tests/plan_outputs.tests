@@ -4,10 +4,10 @@ import json
 import random
 import scorecard { Advice, Card, Score }
 import ./examples/planning_card { card, record }
-import ./outputs { cells }
+import ./helpers { cells, expect_little_wider, expect_same_layout }
 import ./plain
 import ./plain_plans
-import ./plan_model { Question, random_question }
+import ./random_questions { Question, random_question }
 
 fn barred(fixed: [Text]) -> Advice {
   answers = record([("on_time", :number(45.0)), ("country", :text("KP")), ("defects", :missing)])
@@ -112,23 +112,24 @@ test "an answer reads back from its JSON, and its text has a row for each step" 
   }
 }
 
-fn expect_same_layout(text: Str) {
+// The plan's text for a record whose country is this one, and is banned.
+fn statement_with(country: Str) -> Text {
   var definition = planning_card.definition()
-  definition.knockouts[0].when = :one_of([text])
-  statement = Card(definition).plan(record([("country", :text(text))]), "A").statement()
-  lines = statement.lines()
-  expect lines.size == 6 and lines[3].ends_with("Country not cleared")
+  definition.knockouts[0].when = :one_of([country])
+  Card(definition).plan(record([("country", :text(country))]), "A").statement()
+}
 
-  // A character may be two columns wide.
-  expect lines.all(line => line.char_count() <= 80 + 2 * 80)
-  expect statement.chars.all(c => c == '\n' or not c.is_unsafe_to_print())
+fn expect_fits_in_a_plan(text: Str) {
+  (statement, usual) = (statement_with(text), statement_with("KP"))
+  expect_same_layout(statement, usual)
+  expect_little_wider(statement, usual)
 }
 
 test "no text in a record adds a line to a plan, or much to any line" (text: Text, times: u8) {
-  expect_same_layout(text.repeat(times))
+  expect_fits_in_a_plan(text.repeat(times))
 }
 
-test "nor does a long run of line breaks, or of wide or unseen characters" {
+test "a long run of line breaks, or of wide or unseen characters, doesn't upset a plan's layout" {
   piece = each("\n", "\r", "\u{b}", "\u{85}", "\u{2028}", "\u{2029}", "\u{4e2d}", "\u{200b}")
-  expect_same_layout("x{piece}".repeat(5000))
+  expect_fits_in_a_plan("x{piece}".repeat(5000))
 }

@@ -2,8 +2,8 @@
 
 import random { Rng }
 import scorecard {
-  Band, Characteristic, Condition, Definition, Grade, Kind, Knockout, Range, Record, Score, Section,
-  Weight,
+  Band, Card, Characteristic, Condition, Definition, Grade, Kind, Knockout, Range, Record, Score,
+  Section, Weight,
 }
 import ./plain
 
@@ -99,6 +99,18 @@ pub fn definition(edit rng: Rng, scale: Int = 1) -> Definition {
   }
 
   made
+}
+
+// The seed's card, with about the most points that are accepted.
+pub fn largest_card(seed: Int) -> Card {
+  var scale = 1 << 59
+  loop {
+    var rng = random.new(seed)
+    return Card(definition(edit rng, scale)) catch :too_many_points(_) {
+      scale -= scale / 4
+      continue
+    }
+  }
 }
 
 // Changes one thing at random, which may or may not spoil the definition.

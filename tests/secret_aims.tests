@@ -6,7 +6,7 @@ import ./aims
 import ./examples/planning_card
 import ./plain
 import ./plain_plans
-import ./plan_model { random_question }
+import ./random_questions { random_question }
 
 // A card whose `audit` is "clean" on this condition, or else "findings" for these other texts.
 fn audited(take clean: Condition, take findings: List<Text>) -> Definition {

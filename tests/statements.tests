@@ -1,5 +1,6 @@
 import scorecard { Band, Card }
 import ./examples/rating_card
+import ./helpers { expect_little_wider, expect_same_layout }
 
 // The statement for a record whose text is in a band of its own.
 fn statement_with(text: Str) -> Text {
@@ -57,22 +58,17 @@ test "a text is shown whole up to 80 characters, and a cut is marked" {
   expect statement_with("{longest}x").contains(" {longest}… ")
 }
 
-fn expect_same_layout(text: Str) {
-  usual = statement_with("gold").lines()
-  lines = statement_with(text).lines()
-  expect lines.size == usual.size
-  for at, line in lines {
-    // A character may be two columns wide.
-    expect line.char_count() <= usual[at].char_count() + 2 * 80
-    expect line.words().last() == usual[at].words().last()
-  }
+fn expect_fits_in_a_statement(text: Str) {
+  (statement, usual) = (statement_with(text), statement_with("gold"))
+  expect_same_layout(statement, usual)
+  expect_little_wider(statement, usual)
 }
 
-test "no text in a record adds a line, or much to any line" (text: Text, times: u8) {
-  expect_same_layout(text.repeat(times))
+test "no text in a record adds a line to a statement, or much to any line" (text: Text, times: u8) {
+  expect_fits_in_a_statement(text.repeat(times))
 }
 
-test "nor does a long run of wide, unseen or unprintable characters" {
+test "a long run of wide, unseen or unprintable characters doesn't upset a statement's layout" {
   piece = each("x", " ", "\n", "\t", "\u{2028}", "\u{4e2d}", "\u{301}", "\u{200b}", "\u{1100}")
-  expect_same_layout(piece.repeat(5000))
+  expect_fits_in_a_statement(piece.repeat(5000))
 }
