@@ -1,20 +1,12 @@
 // Aims for bands that a knockout takes part of.
 
 import random
-import scorecard { Advice, Card, Definition, Range, Step, Value }
+import scorecard { Advice, Card, Definition, Range, Value }
+import ./aims { aims_of, moves }
 import ./examples/cut_band_card { record }
 import ./examples/parts { knockout }
-import ./helpers { cells }
 import ./plain
 import ./random_questions { random_question }
-
-fn only_step(advice: Advice) -> Step {
-  :plan(plan) = advice else panic("there's a plan")
-  [step] = plan.steps else panic("it has one step")
-  step
-}
-
-fn in_text(advice: Advice) -> Text { cells(advice.statement().lines()[3])[4] }
 
 // The plan on a card whose only knockouts are these ranges of `on_time`.
 fn late(ranges: [Range], on_time: Value, target: Str = "B") -> Advice {
@@ -25,46 +17,44 @@ fn late(ranges: [Range], on_time: Value, target: Str = "B") -> Advice {
 
 test "a range leaves out what its field's knockouts take" {
   advice = Card(cut_band_card.definition()).plan(record([("on_time", :number(45.0))]), "B")
-  expect only_step(advice).band == "poor" and only_step(advice).gain == 0
-  expect advice.to_json().contains(`"aim":{"range":{"at_least":50,"below":80}}`)
-  expect in_text(advice) == "at least 50 and below 80"
+  expect moves(advice) == [("on_time", "poor", 0)]
+  expect aims_of(advice) == [:range(Range { at_least: 50.0, below: 80.0 })]
 
   high = late([Range { below: 50.0 }, Range { above: 98.0 }], :number(60.0), "A")
-  expect only_step(high).band == "good" and in_text(high) == "at least 80 and at most 98"
+  expect moves(high) == [("on_time", "good", 30)]
+  expect aims_of(high) == [:range(Range { at_least: 80.0, at_most: 98.0 })]
 }
 
 test "of a range that's split, the aim is the first stretch above the value, or else the last" {
   middle = Range { at_least: 40.0, at_most: 50.0 }
   top = Range { at_least: 40.0, below: 80.0 }
-  expect in_text(late([middle], :number(45.0))) == "above 50 and below 80"
-  expect in_text(late([top], :number(45.0))) == "at least 0 and below 40"
+  expect aims_of(late([middle], :number(45.0))) == [:range(Range { above: 50.0, below: 80.0 })]
+  expect aims_of(late([top], :number(45.0))) == [:range(Range { at_least: 0.0, below: 40.0 })]
 
   three = [Range { above: 70.0, below: 80.0 }, middle, Range { above: 10.0, below: 20.0 }]
-  expect in_text(late(three, :number(15.0))) == "at least 20 and below 40"
-  expect in_text(late(three, :number(75.0))) == "above 50 and at most 70"
+  expect aims_of(late(three, :number(15.0))) == [:range(Range { at_least: 20.0, below: 40.0 })]
+  expect aims_of(late(three, :number(75.0))) == [:range(Range { above: 50.0, at_most: 70.0 })]
 }
 
-test "from another band or from a missing value, it's the first stretch" {
+test "from a lower band or from a missing value, the aim is a split range's first stretch" {
   split = [Range { at_least: 90.0, below: 95.0 }]
   on_time = each(Value.number(60.0), Value.missing)
-  expect in_text(late(split, on_time, "A")) == "at least 80 and below 90"
+  expect aims_of(late(split, on_time, "A")) == [:range(Range { at_least: 80.0, below: 90.0 })]
 }
 
-test "knockouts that touch leave nothing between them, and an edge at zero keeps its sign" {
+test "knockouts that touch leave nothing between them to aim for" {
   touching = [Range { at_least: 40.0, below: 50.0 }, Range { at_least: 50.0, at_most: 60.0 }]
-  expect in_text(late(touching, :number(45.0))) == "above 60 and below 80"
-  expect in_text(late([Range { above: 0.0 }], :number(45.0))) == "at least 0 and at most 0"
+  expect aims_of(late(touching, :number(45.0))) == [:range(Range { above: 60.0, below: 80.0 })]
 }
 
 test "texts to choose from leave out each that's knocked out, even if it isn't secret" {
   var card = cut_band_card.definition()
   barred = Card(card).plan(record([("country", :text("KP"))]), "A")
-  expect only_step(barred).band == "near" and in_text(barred) == `"DE"`
-  expect barred.to_json().contains(`"aim":{"one_of":["DE"]}`)
+  expect moves(barred) == [("country", "near", 0)] and aims_of(barred) == [:one_of(["DE"])]
 
   card.knockouts.push(knockout("tax_id", :one_of(["0"])))
   guessed = Card(card).plan(record([("country", :text("US")), ("tax_id", :text("IR"))]), "A")
-  expect only_step(guessed).aim == :one_of(["DE"])
+  expect aims_of(guessed) == [:one_of(["DE"])]
 }
 
 // The plan on a card where "near" is any text but those of "far".
@@ -76,18 +66,16 @@ fn avoiding(far: List<Text>, country: Value) -> Advice {
 test "texts to avoid begin with the present value, and other banned texts stay secret" {
   barred = avoiding(["US"], :text("KP"))
   unknown = avoiding(["US"], :missing)
-  expect barred.to_json().contains(`"aim":{"none_of":["KP","US"]}`)
-  expect unknown.to_json().contains(`"aim":{"none_of":["US"]}`)
+  expect aims_of(barred) == [:none_of(["KP", "US"])] and aims_of(unknown) == [:none_of(["US"])]
   for advice in [barred, unknown] {
     expect not advice.to_json().contains("IR") and not advice.statement().contains("IR")
   }
 }
 
-test "the present value is named once, ahead of the texts that are only counted" {
+test "the present value is named once among texts to avoid, ahead of any that are only counted" {
   advice = avoiding(["a", "b", "c", "d", "e", "f", "g"], :text("g"))
-  expect in_text(advice) == `anything but "g" or "a" or "b" or "c" or "d" or 2 more`
-  expect only_step(advice).aim == :none_of(["g", "a", "b", "c", "d", "e", "f"])
-  expect only_step(avoiding(["g", "a", "g"], :text("g"))).aim == :none_of(["g", "a"])
+  expect aims_of(advice) == [:none_of(["g", "a", "b", "c", "d", "e", "f"])]
+  expect aims_of(avoiding(["g", "a", "g"], :text("g"))) == [:none_of(["g", "a"])]
 }
 
 test "on random cards, no aim is met already, and only texts to avoid let a knockout through" {

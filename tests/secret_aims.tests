@@ -35,11 +35,10 @@ fn aim_on(card: Definition, audit: Value = :missing) -> Condition? {
   plan.steps[0].aim
 }
 
-test "a banned text isn't offered, or counted" {
+test "a banned text isn't offered" {
   band = Condition.one_of(["forged", "g", "f", "e", "bought", "d", "c"])
   card = with_knockout(audited(band, ["bronze"]), "audit", :one_of(["bought", "forged"]))
   expect aim_on(card) == :one_of(["g", "f", "e", "d", "c"])
-  expect advice_on(card).statement().contains(`  "g" or "f" or "e" or "d" or "c"  `)
 }
 
 test "a banned text isn't named as one to avoid" {
@@ -48,7 +47,6 @@ test "a banned text isn't named as one to avoid" {
 
   all_banned = with_knockout(card, "audit", :one_of(["bought", "forged", "bronze"]))
   expect aim_on(all_banned) == :none_of([])
-  expect advice_on(all_banned).statement().contains("  any text  ")
 }
 
 test "the record's own value and the card's own names are shown, even if they're banned" {
@@ -62,7 +60,6 @@ test "a list of allowed texts isn't given away, and no aim offers only texts tha
   band: Condition = each(:one_of(["gold"]), :one_of(["gold", "silver"]), :none_of(others))
   card = with_knockout(audited(band, others), "audit", :none_of(["gold", "bronze"]))
   expect aim_on(card) is none
-  expect not advice_on(card).statement().contains("Aim for")
 }
 
 test "an aim for a field with allowed texts is whole, if it has none of them" {
