@@ -1,17 +1,24 @@
 import scorecard {
-  Advice, Card, Grade, Knockout, OutOfReach, Plan, PlanError, Range, Score, Step, Value,
+  Advice, Card, Condition, Grade, Knockout, OutOfReach, Plan, PlanError, Range, Score, Step, Value,
 }
 import ./examples/planning_card { card, hold, record }
-import ./plain
 
-// A step's aim is its band's whole condition, except that a knockout takes "poor" below 50.
-fn step(field: Str, value: Value, band: Text?, gain: Score, clears: [Text] = []) -> Step {
-  var aim = plain.characteristics(planning_card.definition())
-    .filter(each => each.field == field)
-    .flat_map(each => each.bands)
-    .first_where(each => each.label == band)?.when
-  if band == "poor" { aim = :range(Range { at_least: 50.0, below: 80.0 }) }
-  Step { field, value, band, aim, clears, gain }
+// Where a step takes its field.
+data Move { field: Text, band: Text? = none, aim: Condition? = none }
+
+fn on_time_in(band: Str, aim: Range) -> Move { Move { field: "on_time", band, aim: :range(aim) } }
+
+// A knockout takes the part of this band that's under 50.
+const to_poor = on_time_in("poor", Range { at_least: 50.0, below: 80.0 })
+const to_fair = on_time_in("fair", Range { at_least: 80.0, below: 95.0 })
+const to_good = on_time_in("good", Range { at_least: 95.0, at_most: 100.0 })
+const to_findings = Move { field: "audit", band: "findings", aim: :one_of(["bronze"]) }
+const to_low = Move { field: "defects", band: "low", aim: :range(Range { below: 1.0 }) }
+const new_country = Move { field: "country" }
+const new_partner = Move { field: "partner" }
+
+fn step(move: Move, value: Value, gain: Score, clears: [Text] = []) -> Step {
+  Step { field: move.field, value, band: move.band, aim: move.aim, clears, gain }
 }
 
 // A plan that ends at its target.
@@ -26,45 +33,41 @@ fn out_of_reach(target: Str, highest: Score, knockouts: [Text] = []) -> Advice {
 test "one step is enough, unless its field is fixed or the target is met already" {
   answers = record([("audit", :text("bronze")), ("defects", :number(3.0))])
   expect card().rate(answers).score == 67.5
-  expect card().plan(answers, "A") == plan("A", 92.5, [step("defects", :number(3.0), "low", 25)])
+  expect card().plan(answers, "A") == plan("A", 92.5, [step(to_low, :number(3.0), 25)])
   expect card().plan(answers, "A", ["defects"]) == out_of_reach("A", 75)
   expect card().plan(answers, "B") == plan("B", 67.5, [])
 }
 
 test "a step asks for no better band than is needed" {
   expect card().plan(record([("on_time", :number(60.0))]), "A")
-    == plan("A", 107.5, [step("on_time", :number(60.0), "fair", 37.5)])
+    == plan("A", 107.5, [step(to_fair, :number(60.0), 37.5)])
 }
 
 test "a missing value may be given a band" {
   expect card().plan(record([("on_time", :missing), ("tracking", :flag(false))]), "A")
-    == plan("A", 100, [step("on_time", :missing, "good", 45)])
+    == plan("A", 100, [step(to_good, :missing, 45)])
 }
 
 test "the last step is eased first, as far as the cutoff itself" {
   answers =
     record([("on_time", :number(60.0)), ("tracking", :flag(false)), ("audit", :text("failed"))])
-  expect card().plan(answers, "A") == plan("A", 85, [
-    step("on_time", :number(60.0), "good", 60),
-    step("audit", :text("failed"), "findings", 25),
-  ])
+  expect card().plan(answers, "A")
+    == plan("A", 85, [step(to_good, :number(60.0), 60), step(to_findings, :text("failed"), 25)])
 }
 
 test "under a floor, two steps that gain nothing alone are still found" {
   answers = record([("audit", :text("failed")), ("defects", :number(3.0))])
-  expect card().plan(answers, "A") == plan("A", 92.5, [
-    step("audit", :text("failed"), "findings", 0),
-    step("defects", :number(3.0), "low", 25),
-  ])
+  expect card().plan(answers, "A")
+    == plan("A", 92.5, [step(to_findings, :text("failed"), 0), step(to_low, :number(3.0), 25)])
 }
 
 test "each field that's knocked out gets a step, even if it keeps its band" {
   answers = record([("on_time", :number(45.0)), ("country", :text("KP"))])
-  country = step("country", :text("KP"), none, 0, ["Country not cleared"])
-  on_time = step("on_time", :number(45.0), "poor", 0, ["Chronic lateness"])
+  country = step(new_country, :text("KP"), 0, ["Country not cleared"])
+  on_time = step(to_poor, :number(45.0), 0, ["Chronic lateness"])
   expect card().plan(answers, "B") == plan("B", 70, [country, on_time])
   expect card().plan(answers, "A")
-    == plan("A", 107.5, [country, step("on_time", :number(45.0), "fair", 37.5, on_time.clears)])
+    == plan("A", 107.5, [country, step(to_fair, :number(45.0), 37.5, on_time.clears)])
   expect card().plan(answers, "B", ["country"]) == out_of_reach("B", 115, ["Country not cleared"])
 }
 
@@ -74,7 +77,7 @@ test "no step goes to a band that knockouts close between them, even if that cos
   definition.knockouts.push(hold(Range { at_least: 98.0 }, "Not credible"))
   wary = Card(definition)
   expect wary.plan(record([("on_time", :number(99.0))]), "A")
-    == plan("A", 107.5, [step("on_time", :number(99.0), "fair", -7.5, ["Not credible"])])
+    == plan("A", 107.5, [step(to_fair, :number(99.0), -7.5, ["Not credible"])])
   expect wary.plan(record([("audit", :text("failed"))]), "A", ["audit"]) == out_of_reach("A", 67.5)
 }
 
@@ -107,7 +110,7 @@ test "an unknown target or fixed field is refused by name" {
   expect "{PlanError.unknown_field("contry")}" == "contry is fixed, but the card doesn't use it"
 }
 
-test "a record that can't be rated is refused with the same error" {
+test "plan refuses a record that can't be rated, with the same error as rate" {
   expect card().plan(record([("country", :text(""))]), "A") fails :blank("country")
 
   var unfinished = record([])
@@ -121,7 +124,7 @@ test "a name that several grades share is the lowest of them" {
   answers = record([("on_time", :number(60.0)), ("tracking", :flag(false))])
   expect Card(definition).plan(answers, "A") == plan("A", 40, [])
   expect Card(definition).plan(answers, "B")
-    == plan("B", 77.5, [step("on_time", :number(60.0), "fair", 37.5)])
+    == plan("B", 77.5, [step(to_fair, :number(60.0), 37.5)])
 }
 
 test "the lowest grade is below even a cutoff that every score reaches" {
@@ -138,8 +141,8 @@ test "a knockout that raises the grade has to be cleared too, if a harsher one c
   definition.knockouts.push(strategic_partner())
   answers = record([("country", :text("KP")), ("partner", :flag(true))])
   expect Card(definition).plan(answers, "A") == plan("A", 107.5, [
-    step("country", :text("KP"), none, 0, ["Country not cleared"]),
-    step("partner", :flag(true), none, 0, ["Strategic partner"]),
+    step(new_country, :text("KP"), 0, ["Country not cleared"]),
+    step(new_partner, :flag(true), 0, ["Strategic partner"]),
   ])
   expect Card(definition).plan(answers, "A", ["partner"])
     == out_of_reach("A", 115, ["Strategic partner"])
@@ -152,8 +155,8 @@ test "a step clears every knockout that applies to its field, and is listed by t
   answers = record([("on_time", :number(5.0)), ("country", :missing)])
   wordings: List<Text> = ["Hardly delivers", "Chronic lateness", "Chronic lateness"]
   expect Card(definition).plan(answers, "B") == plan("B", 70, [
-    step("on_time", :number(5.0), "poor", 0, wordings),
-    step("country", :missing, none, 0, ["No value for country"]),
+    step(to_poor, :number(5.0), 0, wordings),
+    step(new_country, :missing, 0, ["No value for country"]),
   ])
   expect Card(definition).plan(answers, "B", ["on_time"]) == out_of_reach("B", 70, wordings)
 }
