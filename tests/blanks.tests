@@ -27,7 +27,7 @@ test "a blank is refused in an unfinished record, and where it's in no band" {
   expect_blank(rating_card.card(), rating_card.record([("audit", :text(""))]), "audit")
 }
 
-test "the refusal names the field, and says what to do" {
+test "the refusal of a blank names the field, and says what to do" {
   expect "{RecordError.blank("country")}"
     == "country is blank, and can be marked as missing if it has no value"
 }
@@ -55,7 +55,7 @@ test "where a number or a flag is expected, a blank is the wrong kind" {
   expect rating_card.card().bounds(answers) fails :wrong_kind(field, kind)
 }
 
-test "it's the wrong kind even if an earlier knockout on its field takes any kind" {
+test "a blank is the wrong kind even if an earlier knockout on its field takes any kind" {
   var definition = text_card.definition()
   definition.knockouts.push(Knockout {
     ..definition.knockouts[1],

@@ -41,6 +41,6 @@ test "a finished record's bounds are its score" {
     == Bounds { lowest: 92.5, highest: 92.5, grades: ["A"], unanswered: [] }
 }
 
-test "a bad value is refused here too" {
+test "a record with a bad value gets no bounds" {
   expect bounds([("on_time", :number(140.0))]) fails :no_band("on_time")
 }
