@@ -100,6 +100,14 @@ test "an aim's range leaves out what its field's knockouts take" {
   expect aims_of(high) == [:range(Range { at_least: 80.0, at_most: 98.0 })]
 }
 
+test "a knockout's edge replaces a band's edges at that end, and the other end keeps both" {
+  var card = cut_band_card.definition()
+  edit poor = card.sections[0].characteristics[0].bands[0]
+  poor.when = :range(Range { at_least: 0.0, above: -1.0, at_most: 90.0, below: 80.0 })
+  advice = Card(card).plan(cut_band_card.record([("on_time", :number(45.0))]), "B")
+  expect aims_of(advice) == [:range(Range { at_least: 50.0, at_most: 90.0, below: 80.0 })]
+}
+
 test "of a range that's split, the aim is the first stretch above the value, or else the last" {
   middle = Range { at_least: 40.0, at_most: 50.0 }
   top = Range { at_least: 40.0, below: 80.0 }
@@ -131,6 +139,12 @@ test "texts to choose from leave out each that's knocked out, even if it isn't s
   guessed =
     Card(card).plan(cut_band_card.record([("country", :text("US")), ("tax_id", :text("IR"))]), "A")
   expect aims_of(guessed) == [:one_of(["DE"])]
+}
+
+test "a text that a band lists twice is in its aim twice" {
+  card = cut_band_card.with_countries(:one_of(["US"]), :one_of(["DE", "KP", "FR", "DE", "IR"]))
+  advice = Card(card).plan(cut_band_card.record([("country", :text("US"))]), "A")
+  expect aims_of(advice) == [:one_of(["DE", "FR", "DE"])]
 }
 
 // The plan on a card where "near" is any text but those of "far".

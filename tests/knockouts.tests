@@ -1,4 +1,9 @@
-import scorecard { AppliedKnockout, Card, Condition, Knockout, Range, Rating, Reason, Value }
+import json
+import scorecard {
+  AppliedKnockout, Card, Condition, Knockout, OutOfReach, Range, Rating, Reason, Record, Value,
+}
+import ./examples/cut_band_card
+import ./examples/parts { knockout }
 import ./examples/rating_card
 import ./examples/text_card
 import ./helpers { wordings }
@@ -110,4 +115,38 @@ test "a misspelled text among those that a knockout lets through is refused" {
 test "a field has one kind of value throughout the card" {
   expect with_knockout("audit", :flag(true)) fails :mixed_kinds("audit")
   expect with_knockout("sanctioned", :one_of(["yes"])) fails :mixed_kinds("sanctioned")
+}
+
+test "a best band that's knocked out still sets the baseline and the bounds, but not a plan" {
+  var definition = cut_band_card.definition()
+  definition.knockouts.push(knockout("on_time", :range(Range { at_least: 80.0 })))
+  card = Card(definition)
+  late = cut_band_card.record([("on_time", :number(60.0))])
+
+  rating = card.rate(late)
+  expect rating.grade == "B" and rating.score == 10
+  expect rating.statement().ends_with("Reasons:\n1. Too many late deliveries (lost 30)\n")
+  expect card.plan(late, "A")
+    == :out_of_reach(OutOfReach { target: "A", knockouts: [], highest: 10 })
+
+  bounds = card.bounds(Record.of_pairs([("country", :text("DE"))]))
+  expect bounds.lowest == 10 and bounds.highest == 40 and bounds.grades == ["F", "A", "B"]
+
+  definition.sections[0].characteristics[0].baseline = 0
+  expect Card(definition).rate(late).reasons.is_empty()
+}
+
+// The grade of a good record with this JSON for its `id`, on which there's one more knockout.
+fn grade_with_id(id: Str, take banned: Condition) -> Text {
+  var definition = cut_band_card.definition()
+  definition.knockouts.push(knockout("id", banned))
+  record = json.decode<Record>(`{"on_time": 90, "country": "DE", "id": ` + id + "}")
+  Card(definition).rate(record).grade
+}
+
+test "a knockout on a very long number catches its neighbor, and one on a text doesn't" {
+  number = Condition.range(Range { at_least: 9007199254740992.0, at_most: 9007199254740992.0 })
+  expect grade_with_id("9007199254740993", number) == "F"
+  expect grade_with_id("9007199254740994", number) == "A"
+  expect grade_with_id(`"9007199254740993"`, :one_of(["9007199254740992"])) == "A"
 }

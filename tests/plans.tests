@@ -1,5 +1,6 @@
 import scorecard {
-  Advice, Card, Condition, Grade, Knockout, OutOfReach, Plan, PlanError, Range, Score, Step, Value,
+  Advice, Band, Card, Characteristic, Condition, Definition, Grade, Knockout, OutOfReach, Plan,
+  PlanError, Range, Record, Score, Section, Step, Value,
 }
 import ./examples/planning_card { card, hold, record }
 
@@ -159,4 +160,28 @@ test "a step clears every knockout that applies to its field, and is listed by t
     step(new_country, :missing, 0, ["No value for country"]),
   ])
   expect Card(definition).plan(answers, "B", ["on_time"]) == out_of_reach("B", 70, wordings)
+}
+
+fn flag_worth(field: Str, points: Int) -> Characteristic {
+  bands: List<Band> = [Band("yes", :flag(true), points), Band("no", :flag(false), 0)]
+  Characteristic { field, reason: "Not so", bands, if_missing: 0 }
+}
+
+// The field and the gain of each step to a score of 10, when `a` and `b` are both false.
+fn gains(take sections: List<Section>) -> List<(Text, Score)> {
+  grades: List<Grade> = [Grade { name: "A", at_least: 10 }]
+  flags = Card(Definition { sections, grades, lowest_grade: "C" })
+  answers = Record.of_pairs([("a", :flag(false)), ("b", :flag(false))])
+  :plan(found) = flags.plan(answers, "A") else panic("there's a plan")
+  found.steps.map(each => (each.field, each.gain))
+}
+
+test "of plans that tie at a cap, the earlier section wins, and then the field that gains more" {
+  (a, b) = (flag_worth("a", 10), flag_worth("b", 15))
+  expect gains([Section { name: "Both", cap: 10, characteristics: [a, b] }]) == [("b", 10)]
+
+  first = Section { name: "First", cap: 10, characteristics: [a] }
+  second = Section { name: "Second", cap: 10, characteristics: [b] }
+  expect gains([first, second]) == [("a", 10)]
+  expect gains([first, Section { ..second, cap: none }]) == [("b", 15)]
 }

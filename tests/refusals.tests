@@ -1,9 +1,55 @@
-// Compares what's refused with the plain model, on random cards and records that have slips.
+// Which of several faults a refusal names, and whether the plain model refuses the same random
+// cards and records.
 
 import random
-import scorecard { Card, RecordError, Value }
+import scorecard { Card, Knockout, PlanError, Range, Record, RecordError, Value }
+import ./examples/cut_band_card
+import ./examples/parts { knockout }
 import ./plain
 import ./random_cards
+
+fn cut_bands() -> Card { Card(cut_band_card.definition()) }
+
+test "a bad value is refused before an unanswered field, and scored fields in the card's order" {
+  expect cut_bands().rate(Record.of_pairs([("country", :text("FR"))])) fails :no_band("country")
+
+  both = cut_band_card.record([("on_time", :number(140.0)), ("country", :text(""))])
+  expect cut_bands().rate(both) fails :no_band("on_time")
+}
+
+test "in fields that only knockouts read, a wrong kind is refused before an earlier blank" {
+  var definition = cut_band_card.definition()
+  definition.knockouts += [
+    Knockout { field: "tax_id", if_missing: true, grade: "F", reason: "No tax number" },
+    knockout("banned", :flag(true)),
+  ]
+  card = Card(definition)
+
+  var record = cut_band_card.record([("tax_id", :text("")), ("banned", :text("yes"))])
+  expect card.rate(record) fails :wrong_kind("banned", :flag)
+  expect card.bounds(record) fails :wrong_kind("banned", :flag)
+
+  record["banned"] = :flag(false)
+  expect card.rate(record) fails :blank("tax_id")
+}
+
+test "plan checks the record, then the target, and then the fixed fields, even with no steps" {
+  (good, bad) = (cut_band_card.record([]), cut_band_card.record([("country", :text("FR"))]))
+  expect cut_bands().plan(bad, "Z", ["y", "x"]) fails RecordError.no_band("country")
+  expect cut_bands().plan(good, "Z", ["y", "x"]) fails PlanError.unknown_target("Z")
+  expect cut_bands().plan(good, "A", ["y", "x"]) fails PlanError.unknown_field("y")
+}
+
+test "a card's bands are checked before its knockouts, and its knockouts before its grades" {
+  var definition = cut_band_card.definition()
+  definition.knockouts[1].when = :one_of(["KP", "FR"])
+  definition.grades[1].at_least = 40
+  expect Card(definition) fails :unusable_knockout("country")
+
+  edit poor = definition.sections[0].characteristics[0].bands[0]
+  poor.when = :range(Range { at_least: 0.0, at_most: 80.0 })
+  expect Card(definition) fails :overlapping_bands("on_time", "poor", "good")
+}
 
 const odd_values: List<Value> = plain.values
   + [F64.nan(), F64.infinity(), -F64.infinity()].map(n => Value.number(n))

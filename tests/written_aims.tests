@@ -36,6 +36,7 @@ test in_text {
   :flag(false)                                     => "no"
   :one_of(["bronze"])                              => `"bronze"`
   :one_of(["gold", "silver"])                      => `"gold" or "silver"`
+  :one_of(["DE", "FR", "DE"])                      => `"DE" or "FR" or "DE"`
   :none_of(["bronze", "failed"])                   => `anything but "bronze" or "failed"`
   :none_of([])                                     => "any text"
 }
@@ -49,6 +50,7 @@ test in_json {
   :flag(true)                                      => `{"flag":true}`
   :one_of(["bronze"])                              => `{"one_of":["bronze"]}`
   :one_of(["gold", "silver"])                      => `{"one_of":["gold","silver"]}`
+  :one_of(["DE", "FR", "DE"])                      => `{"one_of":["DE","FR","DE"]}`
   :none_of(["bronze", "failed"])                   => `{"none_of":["bronze","failed"]}`
   :none_of([])                                     => `{"none_of":[]}`
 }
@@ -87,6 +89,10 @@ test "a step with no aim has none written, and a plan with none has no column fo
 test "a range is written with all of its edges" {
   expect in_text(:range(Range { at_least: -2.0, above: -1.5, at_most: 1000000.0, below: 0.25 }))
     == "at least -2 and above -1.5 and at most 1000000 and below 0.25"
+
+  cut = Condition.range(Range { at_least: 50.0, at_most: 90.0, below: 80.0 })
+  expect in_text(cut) == "at least 50 and at most 90 and below 80"
+  expect in_json(cut) == `{"range":{"at_least":50,"at_most":90,"below":80}}`
 }
 
 test "where a knockout cuts a range at zero, the aim's edge is written with no sign" {
