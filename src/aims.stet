@@ -5,11 +5,11 @@ part lemmas/aims
 
 import ./advice { Step }
 import ./aim_rules
-import ./barred { Barred }
+import ./barred { Barred, is_barred_on }
 import ./card_checks
 import ./conditions { Condition, Range, Value }
 import ./coverage { Coverage }
-import ./definitions { Band, Characteristic, Definition, Knockout }
+import ./definitions { Band, Characteristic, Definition }
 import ./openings { OpenBands }
 import ./plan_rules
 import ./records { Record }
@@ -21,7 +21,7 @@ import ./tallies { Points }
 pub type Aims { secret: Set<Text>, fields: Map<Text, FieldAims> }
 
 // A scored field's outlines, by their bands' labels.
-type FieldAims { barred: Barred, outlines: Map<Text, Outline> }
+type FieldAims { taken: Frozen<Coverage>, outlines: Map<Text, Outline> }
 
 // A band's condition, made ready for any record. Texts to choose from are just those that set off
 // no knockout. `needed` has the secret texts to avoid that can't go unsaid.
@@ -31,14 +31,13 @@ type Outline =
   | one_of(Screened)
   | none_of(avoided: Screened, needed: Set<Text>)
 
-pub fn Aims.new(definition: Definition) -> Aims {
+pub fn Aims.new(definition: Definition, barred: Barred) -> Aims {
   proved require tallies.fields_differ(definition.sections), rules.is_unambiguous(definition)
-  proved require card_checks.has_usable_conditions(definition)
+  proved require card_checks.has_usable_conditions(definition), barred.is_for(definition.knockouts)
   claim never panics
   claim result.are_for(definition)
 
   secret = secrets.of_card(definition)
-  knockouts = openings.by_field(definition.knockouts)
   var fields = Map<Text, FieldAims>()
   for at, section in definition.sections {
     invariant every s in 0..at {
@@ -48,7 +47,7 @@ pub fn Aims.new(definition: Definition) -> Aims {
     }
 
     for each in section.characteristics {
-      fields[each.field] = FieldAims(each, knockouts, secret, proof_only(definition))
+      fields[each.field] = FieldAims(each, barred, secret, proof_only(definition))
     }
   }
 
@@ -57,56 +56,50 @@ pub fn Aims.new(definition: Definition) -> Aims {
 
 fn FieldAims.new(
   characteristic: Characteristic,
-  knockouts: Map<Text, List<Knockout>>,
+  barred: Barred,
   secret: Set<Text>,
   definition: ProofOnly<Definition>,
 ) -> FieldAims {
-  proved require openings.are_grouped(knockouts, definition.knockouts),
-    openings.are_all_grouped(knockouts, definition.knockouts)
-  proved require barred.are_usable(definition.knockouts), are_secrets(secret, definition)
+  proved require barred.is_for(definition.knockouts), are_secrets(secret, definition)
   proved require rules.are_separate(characteristic.bands),
     card_checks.has_usable_bands(characteristic)
   claim never panics
   claim result.are_for(characteristic, definition)
 
   bands = characteristic.bands
-  values = Barred(knockouts.get(characteristic.field) else [])
-  banded = covered_by(bands)
-  prove values.is_for(characteristic.field, definition.knockouts)
+  taken = barred.on(characteristic.field, proof_only(definition.knockouts))
   var outlines = Map<Text, Outline>()
+  outlines.reserve(bands.size)
   for at, band in bands {
     invariant every done in bands[..at] {
       outlines.get(done.label) is some(outline)
-        and outline.is_for(done.when, values, bands, definition)
+        and outline.is_for(done.when, taken, bands, definition)
     }
 
-    outlines[band.label] = Outline(band.when, values, banded, secret)
+    outlines[band.label] = Outline(band.when, characteristic, taken, secret)
   }
 
-  FieldAims { barred: values, outlines }
+  FieldAims { taken, outlines }
 }
 
-fn covered_by(bands: [Band]) -> Coverage {
-  claim never panics
-  claim every text: Text {
-    result.has(:text(text)) == any band in bands { rules.meets(:text(text), band.when) }
-  }
+fn Outline.new(
+  when: Condition,
+  characteristic: Characteristic,
+  taken: Coverage,
+  secret: Set<Text>,
+) -> Outline {
+  proved require card_checks.has_usable_bands(characteristic)
 
-  var covered = Coverage()
-  for band in bands { covered.add(band.when) }
-  covered
-}
-
-fn Outline.new(when: Condition, barred: Barred, banded: Coverage, secret: Set<Text>) -> Outline {
   match when {
     :range(range) => :range(range)
     :flag(flag) => :flag(flag)
-    :one_of(texts) => :one_of(Screened(texts.filter(text => not barred.has_text(text)), secret))
+    :one_of(texts) => :one_of(Screened(texts.filter(text => not taken.has_text(text)), secret))
     :none_of(texts) => {
       // A text to avoid can only go unsaid if it's ruled out anyway, by a knockout or for want of a
-      // band.
+      // band. Only one band of a field can be of this kind, so this is worked out once.
+      banded = coverage.of_bands(characteristic)
       needed = texts.filter(
-        text => secret.has(text) and banded.has_text(text) and not barred.has_text(text)
+        text => secret.has(text) and banded.has_text(text) and not taken.has_text(text)
       )
       :none_of(Screened(texts, secret), Set.of(needed))
     }
@@ -135,11 +128,11 @@ pub fn Aims.of_band(self, field: Text, label: Text, now: Value, known: Set<Text>
 fn FieldAims.of_band(self, label: Text, now: Value, known: Set<Text>) -> Condition? {
   proved require @have(label)
   claim never panics
-  claim @outlines[label].allows(result, @barred, now, known)
+  claim @outlines[label].allows(result, @taken, now, known)
 
   match @outlines[label] {
-    :range(range) => open_stretch(range, @barred, now)
-    :flag(flag) => if @barred.leaves_open(:flag(flag)) { :flag(flag) } else { none }
+    :range(range) => open_stretch(range, @taken, now)
+    :flag(flag) => if @taken.has_all(:flag(flag)) { none } else { :flag(flag) }
     :one_of(allowed) => {
       offered = allowed.shown(known)
       if offered.is_empty() { none } else { :one_of(offered) }
@@ -151,12 +144,12 @@ fn FieldAims.of_band(self, label: Text, now: Value, known: Set<Text>) -> Conditi
 }
 
 // The first stretch above the value, or else the last. For a missing value, it's the first.
-fn open_stretch(range: Range, barred: Barred, now: Value) -> Condition? {
+fn open_stretch(range: Range, taken: Coverage, now: Value) -> Condition? {
   proved require Condition.range(range).is_usable()
   claim never panics
-  claim is_open_part(result, :range(range), barred)
+  claim is_open_part(result, :range(range), taken)
 
-  stretches = barred.open_stretches(range)
+  stretches = taken.gaps_in(range)
   stretch = try (stretches.first_where(each => now is not :number(number) or each.least() > number)
     else stretches.last())
   prove rules.meets(:number(stretch.least()), :range(stretch))

@@ -1,5 +1,5 @@
-// The values that set off any of a field's knockouts, gathered once so that each band needn't be
-// compared with each knockout. A missing value is left out, since no step asks for one.
+// The values that set off any of a field's knockouts, gathered once for a card. A missing value is
+// left out, since no step asks for one.
 
 import ./conditions { Condition, Range, Value }
 import ./coverage { Coverage }
@@ -7,18 +7,21 @@ import ./definitions { Knockout }
 import ./plan_rules
 import ./rules
 
-// The ranges are ascending, with at least one number between each and the next.
-pub type Barred { covered: Coverage, numbers: List<Range> }
-  claim are_ascending(@numbers)
+// `nothing` is for all the fields that have no knockout on a value.
+pub type Barred { fields: Map<Text, Frozen<Coverage>>, nothing: Frozen<Coverage> }
 
-pub spec fn Barred.has(self, value: Value) -> Bool {
-  if value is :number(number) { is_among(number, @numbers) } else { @covered.has(value) }
+pub spec fn Barred.is_for(self, knockouts: [Knockout]) -> Bool {
+  opaque
+  every field: Text {
+    is_barred_on(field, @fields.get(field) else @nothing, knockouts)
+  }
 }
 
-pub spec fn Barred.is_for(self, field: Text, knockouts: [Knockout]) -> Bool {
+// `taken` has just those that set off a knockout on the field.
+pub spec fn is_barred_on(field: Text, taken: Coverage, knockouts: [Knockout]) -> Bool {
   every value: Value {
     if value is not :missing {
-      @has(value) == not plan_rules.is_clear(value, field, knockouts)
+      taken.has(value) == not plan_rules.is_clear(value, field, knockouts)
     }
   }
 }
@@ -29,149 +32,117 @@ pub spec fn are_usable(knockouts: [Knockout]) -> Bool {
   }
 }
 
-spec fn is_among(number: F64, ranges: [Range]) -> Bool {
-  any range in ranges { is_in(number, range) }
-}
-
-spec fn is_in(number: F64, range: Range) -> Bool { rules.meets(:number(number), :range(range)) }
-
-spec fn is_usable(range: Range) -> Bool { Condition.range(range).is_usable() }
-
-spec fn are_ascending(ranges: [Range]) -> Bool {
-  (every range in ranges { is_usable(range) }) and every j in 0..ranges.size {
-    every i in 0..j { ranges[i].least() <= ranges[j].least() }
+// Each value sets off one of the field's knockouts, or is of a kind that one of them refuses.
+pub spec fn has_no_value(field: Text, knockouts: [Knockout]) -> Bool {
+  every value: Value {
+    not plan_rules.is_clear(value, field, knockouts) or any knockout in knockouts {
+      knockout.field == field and not rules.can_test(value, knockout.when)
+    }
   }
 }
 
-// The knockouts have to be those of one field of a Card.
 pub fn Barred.new(knockouts: [Knockout]) -> Barred {
   proved require are_usable(knockouts)
   claim never panics
-  claim every value: Value {
-    result.has(value) == any knockout in knockouts { plan_rules.sets_off(value, knockout) }
-  }
+  claim result.is_for(knockouts)
 
-  var covered = Coverage(), numbers = List<Range>()
-  for at, knockout in knockouts {
-    invariant every range in numbers { is_usable(range) }
-    invariant every value: Value {
-      (if value is :number(number) { is_among(number, numbers) } else { covered.has(value) })
-        == any done in knockouts[..at] { plan_rules.sets_off(value, done) }
-    }
-
-    when = knockout.when else continue
-    covered.add(when)
-    if when is :range(range) { numbers.push(range) }
-  }
-
-  numbers.sort_with((a, b) => a.least() < b.least())
-  Barred { covered, numbers: joined(numbers) }
-}
-
-// Joins the ranges that overlap or touch. They have to be in order of their least numbers.
-fn joined(ranges: [Range]) -> List<Range> {
-  proved require are_ascending(ranges)
-  claim are_ascending(result)
-  claim every number: F64 { is_among(number, result) == is_among(number, ranges) }
-
-  var apart = List<Range>()
-  for at, next in ranges {
-    invariant are_ascending(apart)
-    invariant every range in apart { at > 0 and range.least() <= ranges[at - 1].least() }
-    invariant every number: F64 { is_among(number, apart) == is_among(number, ranges[..at]) }
-
-    if edit apart.last() is some(last)
-        and next.least() <= last.greatest().nextafter(F64.infinity()) {
-      if next.greatest() > last.greatest() {
-        last = Range { ..last, at_most: next.at_most, below: next.below }
+  groups = conditions_by_field(knockouts)
+  var fields = Map<Text, Frozen<Coverage>>()
+  for field, group in groups {
+    invariant every other: Text {
+      if fields.get(other) is some(taken) {
+        is_barred_on(other, taken, knockouts)
+      } else {
+        not groups.has(other) or _rest.has(other)
       }
-    } else {
-      apart.push(next)
-    }
-  }
-
-  apart
-}
-
-pub fn Barred.has_text(self, text: Text) -> Bool {
-  claim result == @has(:text(text))
-
-  @covered.has_text(text)
-}
-
-// Whether some value meets a usable condition and sets off no knockout.
-pub fn Barred.leaves_open(self, when: Condition) -> Bool {
-  claim never panics
-  claim result or every value: Value {
-    if rules.meets(value, when) { @has(value) }
-  }
-
-  claim if when is :flag(flag) { result == not @has(:flag(flag)) }
-
-  range = match when {
-    :range(range) => range
-    else => return not @covered.has_all(when)
-  }
-
-  nearest = @numbers.get(@numbers.partition_point(each => each.greatest() < range.least()))
-  taken = nearest else return true
-  not (taken.least() <= range.least() and range.greatest() <= taken.greatest())
-}
-
-// The stretches of a usable range that set off no knockout, from the lowest up.
-pub fn Barred.open_stretches(self, range: Range) -> List<Range> {
-  proved require is_usable(range)
-  claim never panics
-  claim every stretch in result { is_usable(stretch) }
-  claim every number: F64 {
-    is_among(number, result) == (is_in(number, range) and not @has(:number(number)))
-  }
-
-  claim if every number: F64 { not (is_in(number, range) and @has(:number(number))) } {
-    identical(result, [range])
-  }
-
-  var stretches = List<Range>(), rest = range
-  for at, taken in @numbers {
-    invariant is_usable(rest) and every stretch in stretches { is_usable(stretch) }
-    invariant every number: F64 {
-      (is_among(number, stretches) or is_in(number, rest))
-        == (is_in(number, range) and not is_among(number, @numbers[..at]))
     }
 
-    invariant every number: F64 {
-      if is_among(number, stretches) { at > 0 and number < @numbers[at - 1].least() }
-    }
-
-    invariant (stretches.size == 0 and identical(rest, range))
-      or any number: F64 { is_in(number, range) and is_among(number, @numbers) }
-
-    if taken.greatest() < rest.least() or rest.greatest() < taken.least() { continue }
-    if rest.least() < taken.least() { stretches.push(rest.under(taken)) }
-    if rest.greatest() <= taken.greatest() { return stretches }
-    rest = rest.over(taken)
+    fields[field] = Frozen.of(Coverage(group))
   }
 
-  stretches.push(rest)
-  stretches
+  Barred { fields, nothing: Frozen.of(Coverage([])) }
 }
 
-// Whether a field that no characteristic scores has a value that sets off none of its knockouts.
-pub fn leave_any_value(knockouts: [Knockout]) -> Bool {
+fn conditions_by_field(knockouts: [Knockout]) -> Map<Text, List<read Condition>> {
   proved require are_usable(knockouts)
   claim never panics
-  claim result or every value: Value {
-    if value is not :missing
-        and every knockout in knockouts { rules.can_test(value, knockout.when) } {
-      any knockout in knockouts { plan_rules.sets_off(value, knockout) }
+  claim are_grouped(result, knockouts)
+
+  var groups = Map<Text, List<read Condition>>()
+  for at, knockout in knockouts {
+    invariant are_grouped(groups, knockouts[..at])
+
+    if knockout.when is some(when) { groups.get_or_insert(knockout.field, []).push(when) }
+  }
+
+  groups
+}
+
+spec fn are_grouped(groups: Map<Text, List<read Condition>>, knockouts: [Knockout]) -> Bool {
+  (every field: Text {
+    if groups.get(field) is some(group) {
+      every condition in group {
+        any knockout in knockouts {
+          knockout.field == field and knockout.when is some(when) and identical(when, condition)
+        }
+      }
+    }
+  })
+    and every knockout in knockouts {
+      if knockout.when is some(when) {
+        groups.get(knockout.field) is some(group)
+          and any condition in group { identical(when, condition) }
+      }
+    }
+}
+
+pub fn Barred.on(self, field: Text, knockouts: ProofOnly<[Knockout]>) -> Frozen<Coverage> {
+  proved require @is_for(knockouts)
+  claim never panics
+  claim is_barred_on(field, result, knockouts)
+
+  @fields.get(field) else @nothing
+}
+
+// The fields whose knockouts take every value of the kind that they test.
+pub fn Barred.closed_fields(self, knockouts: ProofOnly<[Knockout]>) -> Set<Text> {
+  proved require @is_for(knockouts)
+  claim never panics
+  claim every field in result { has_no_value(field, knockouts) }
+
+  var closed = Set<Text>()
+  for field, taken in @fields {
+    invariant every done in closed { has_no_value(done, knockouts) }
+
+    if has_whole_kind(taken) {
+      proof whole_kind_leaves_no_value(field, taken, knockouts)
+      closed.add(field)
     }
   }
 
-  barred = Barred(knockouts)
-  when = knockouts.first_where(knockout => knockout.when is not none)?.when else return true
-  match when.kind() {
-    :number => barred.leaves_open(:range(Range {}))
-    :text => barred.leaves_open(:none_of([]))
-    :flag => barred.leaves_open(:flag(true)) or barred.leaves_open(:flag(false))
-  }
+  closed
+}
+
+fn has_whole_kind(taken: Coverage) -> Bool {
+  claim never panics
+  claim if result { is_whole_kind(taken) }
+
+  taken.has_all(:range(Range {}))
+    or taken.has_all(:none_of([]))
+    or (taken.has_all(:flag(true)) and taken.has_all(:flag(false)))
+}
+
+spec fn is_whole_kind(taken: Coverage) -> Bool {
+  (every number: F64 { not number.is_finite() or taken.has(:number(number)) })
+    or (every text: Text { taken.has(:text(text)) })
+    or (taken.has(:flag(true)) and taken.has(:flag(false)))
+}
+
+proof fn whole_kind_leaves_no_value(field: Text, taken: Coverage, knockouts: [Knockout]) {
+  require is_barred_on(field, taken, knockouts), is_whole_kind(taken)
+  claim has_no_value(field, knockouts)
+
+  prove not plan_rules.is_clear(:number(0.0), field, knockouts)
+    or not plan_rules.is_clear(:text(""), field, knockouts)
+    or not plan_rules.is_clear(:flag(true), field, knockouts)
 }

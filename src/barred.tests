@@ -3,7 +3,12 @@ fn knockouts(conditions: [Condition]) -> List<Knockout> {
 }
 
 fn is_open(band: Condition, conditions: [Condition]) -> Bool {
-  Barred(knockouts(conditions)).leaves_open(band)
+  all = knockouts(conditions)
+  not Barred(all).on("x", proof_only(all)).has_all(band)
+}
+
+fn leave_any_value(all: [Knockout]) -> Bool {
+  not Barred(all).closed_fields(proof_only(all)).has("x")
 }
 
 fn between(at_least: F64, at_most: F64) -> Condition { :range(Range { at_least, at_most }) }

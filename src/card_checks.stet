@@ -3,10 +3,9 @@
 import ./barred
 import ./conditions { Condition, Kind }
 import ./coverage { Coverage }
-import ./definitions { Band, Characteristic, Definition, Grade, Knockout, Section }
+import ./definitions { Characteristic, Definition, Grade, Section }
 import ./headroom
 import ./rules
-import ./spans { Span }
 
 pub type CardError =
   | duplicate_section(Text)
@@ -123,7 +122,8 @@ fn check_bands(characteristic: Characteristic) {
 
   field = characteristic.field
   first = characteristic.bands.first() else fail CardError.no_bands(field)
-  var labels = Set<Text>()
+  var labels = Set<Str>()
+  labels.reserve(characteristic.bands.size)
   for at, band in characteristic.bands {
     invariant characteristic.bands[..at].all_distinct(done => done.label)
     invariant every done in characteristic.bands[..at] { labels.has(done.label) }
@@ -136,7 +136,7 @@ fn check_bands(characteristic: Characteristic) {
   }
 
   bands = characteristic.bands
-  if (spans.find_overlap(bands) else coverage.find_overlap(bands)) is some((earlier, later)) {
+  if coverage.find_overlap(characteristic.conditions()) is some((earlier, later)) {
     fail CardError.overlapping_bands(field, bands[earlier].label, bands[later].label)
   }
 }
@@ -152,25 +152,21 @@ fn check_baseline(characteristic: Characteristic) {
   }
 }
 
-// The values that a characteristic has a band for.
-data Banded { covered: Coverage, numbers: List<Span> }
-
 // A knockout that can't apply is a slip that would let the records it's meant for through.
 fn check_knockouts(definition: Definition) {
+  proved require every section in definition.sections {
+    every each in section.characteristics { has_usable_bands(each) }
+  }
+
   claim if succeeds { barred.are_usable(definition.knockouts) }
 
-  var kinds = Map<Text, Kind>(), banded = Map<Text, Banded>()
+  tested = Set.of(definition.knockouts.map(knockout => knockout.field[..]))
+  var kinds = Map<Text, Kind>(), banded = Map<Text, Coverage>()
   for section in definition.sections {
-    for characteristic in section.characteristics {
-      var covered = Coverage()
-      for band in characteristic.bands {
-        kinds[characteristic.field] = band.when.kind()
-        covered.add(band.when)
-      }
-
-      banded[characteristic.field] = Banded {
-        covered,
-        numbers: spans.ascending(characteristic.bands),
+    for each in section.characteristics {
+      if tested.has(each.field) and each.bands.first() is some(band) {
+        kinds[each.field] = band.when.kind()
+        banded[each.field] = coverage.of_bands(each)
       }
     }
   }
@@ -190,13 +186,11 @@ fn check_knockouts(definition: Definition) {
   }
 }
 
-fn is_within_bands(when: Condition, banded: Banded) -> Bool {
-  if when is :range(range) { return spans.any_overlaps(banded.numbers, range) }
-
+fn is_within_bands(when: Condition, banded: Coverage) -> Bool {
   // One misspelled text lets through records that should be knocked out, or the other way round.
-  is_misspelled = when is :one_of(texts) | :none_of(texts)
-    and texts.any(text => not banded.covered.has_text(text))
-  not is_misspelled and banded.covered.overlaps(when)
+  is_misspelled =
+    when is :one_of(texts) | :none_of(texts) and texts.any(text => not banded.has_text(text))
+  not is_misspelled and banded.overlaps(when)
 }
 
 fn check_grades(grades: [Grade]) {

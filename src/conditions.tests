@@ -1,6 +1,4 @@
 import ./coverage { Coverage }
-import ./definitions { Band }
-import ./spans
 
 test "each edge of a range includes or excludes its own number" {
   half_open = Condition.range(Range { at_least: 80.0, below: 95.0 })
@@ -69,19 +67,11 @@ test "is_usable and overlaps agree with a search for a value" {
 
   usable = conditions.filter(condition => condition.is_usable())
   for a in usable {
-    var covered = Coverage()
-    covered.add(a)
+    covered = Coverage([a])
     for b in usable {
       is_shared = values.any(value => a.matches(value) and b.matches(value))
-      bands = [Band("a", a, 0), Band("b", b, 0)]
       expected: (Size, Size)? = if is_shared { (0, 1) } else { none }
-      expect (spans.find_overlap(bands) else coverage.find_overlap(bands)) == expected
-
-      if b is :range(range) {
-        expect spans.any_overlaps(spans.ascending(bands[..1]), range) == is_shared
-      } else {
-        expect covered.overlaps(b) == is_shared
-      }
+      expect coverage.find_overlap([a, b]) == expected and covered.overlaps(b) == is_shared
     }
   }
 }

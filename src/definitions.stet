@@ -59,6 +59,11 @@ pub data Definition is Json {
   lowest_grade: Text,
 }
 
+// The bands' conditions. They're borrowed, since they may have long lists.
+internal fn Characteristic.conditions(self) -> List<read Condition> {
+  @bands.map(band => band.when)
+}
+
 internal fn Characteristic.best_band_points(self) -> Int {
   @bands.map(band => band.points).max() else panic("a characteristic has a band")
 }

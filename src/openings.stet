@@ -1,6 +1,6 @@
 // Where a step may move each field.
 
-import ./barred { Barred }
+import ./barred { Barred, has_no_value }
 import ./conditions { Value }
 import ./definitions { Band, Characteristic, Definition, Knockout, Section }
 import ./plan_rules
@@ -53,8 +53,8 @@ pub spec fn leave_none_out(open: OpenBands, definition: Definition, fixed: Set<T
   }
 }
 
-// Where steps may go if nothing is fixed. `closed` has the fields that only knockouts read, and on
-// which every value sets one off.
+// Where steps may go if nothing is fixed. `closed` has the fields on which every value sets off a
+// knockout.
 pub type Openings { open: OpenBands, closed: Set<Text> }
 
 pub spec fn Openings.are_for(self, definition: Definition) -> Bool {
@@ -66,12 +66,11 @@ pub spec fn Openings.are_for(self, definition: Definition) -> Bool {
     and every field in @closed { has_no_value(field, definition.knockouts) }
 }
 
-pub fn Openings.new(definition: Definition) -> Openings {
-  proved require tallies.fields_differ(definition.sections), barred.are_usable(definition.knockouts)
+pub fn Openings.new(definition: Definition, barred: Barred) -> Openings {
+  proved require tallies.fields_differ(definition.sections), barred.is_for(definition.knockouts)
   claim never panics
   claim result.are_for(definition)
 
-  knockouts = by_field(definition.knockouts)
   var open = OpenBands()
   for at, section in definition.sections {
     invariant every field: Text {
@@ -87,18 +86,11 @@ pub fn Openings.new(definition: Definition) -> Openings {
     }
 
     for each in section.characteristics {
-      open[each.field] = Frozen.of(bands_of(each, knockouts, proof_only(definition)))
+      open[each.field] = Frozen.of(bands_of(each, barred, proof_only(definition.knockouts)))
     }
   }
 
-  var closed = Set<Text>()
-  for field, group in knockouts {
-    invariant every done in closed { has_no_value(done, definition.knockouts) }
-
-    if not open.has(field) and not barred.leave_any_value(group) { closed.add(field) }
-  }
-
-  Openings { open, closed }
+  Openings { open, closed: barred.closed_fields(proof_only(definition.knockouts)) }
 }
 
 pub fn Openings.open_bands(self, fixed: Set<Text>, definition: ProofOnly<Definition>) -> OpenBands {
@@ -140,39 +132,15 @@ spec fn are_right(bands: [Band], characteristic: Characteristic, knockouts: [Kno
 
 fn bands_of(
   characteristic: Characteristic,
-  knockouts: Map<Text, List<Knockout>>,
-  definition: ProofOnly<Definition>,
+  barred: Barred,
+  knockouts: ProofOnly<[Knockout]>,
 ) -> List<Band> {
-  proved require are_grouped(knockouts, definition.knockouts),
-    barred.are_usable(definition.knockouts)
+  proved require barred.is_for(knockouts)
   claim never panics
-  claim are_right(result, characteristic, definition.knockouts)
+  claim are_right(result, characteristic, knockouts)
 
-  values = Barred(knockouts.get(characteristic.field) else [])
-  characteristic.bands.filter(band => values.leaves_open(band.when))
-}
-
-pub spec fn are_grouped(groups: Map<Text, List<Knockout>>, knockouts: [Knockout]) -> Bool {
-  every field: Text {
-    if groups.get(field) is some(group) {
-      every each in group {
-        each.field == field and any knockout in knockouts { identical(knockout, each) }
-      }
-    }
-  }
-}
-
-pub spec fn are_all_grouped(groups: Map<Text, List<Knockout>>, knockouts: [Knockout]) -> Bool {
-  every knockout in knockouts {
-    groups.get(knockout.field) is some(group) and any each in group { identical(knockout, each) }
-  }
-}
-
-pub fn by_field(knockouts: [Knockout]) -> Map<Text, List<Knockout>> {
-  claim never panics
-  claim are_grouped(result, knockouts) and are_all_grouped(result, knockouts)
-
-  knockouts.group_by(knockout => knockout.field)
+  taken = barred.on(characteristic.field, knockouts)
+  characteristic.bands.filter(band => not taken.has_all(band.when))
 }
 
 // No step is possible on the field, as far as `open` and the knockouts say.
@@ -184,14 +152,6 @@ pub spec fn is_stuck(
 ) -> Bool {
   if open.get(field) is some(bands) { return bands.size == 0 }
   fixed.has(field) or has_no_value(field, knockouts)
-}
-
-spec fn has_no_value(field: Text, knockouts: [Knockout]) -> Bool {
-  every value: Value {
-    not plan_rules.is_clear(value, field, knockouts) or any knockout in knockouts {
-      knockout.field == field and not rules.can_test(value, knockout.when)
-    }
-  }
 }
 
 // Those of the fields that no step can move.

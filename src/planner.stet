@@ -5,10 +5,11 @@ part lemmas/planner
 import ./advice { Advice, OutOfReach, Plan, PlanError, Step }
 import ./aim_rules
 import ./aims { Aims }
+import ./barred { Barred }
 import ./card_checks
 import ./climbs
 import ./conditions { Condition }
-import ./definitions { Characteristic, Definition, Knockout, Score, Section }
+import ./definitions { Definition, Knockout, Score, Section }
 import ./headroom
 import ./lists { Lists }
 import ./openings { OpenBands, Openings }
@@ -39,7 +40,8 @@ pub fn Planner.new(definition: Definition) -> Planner {
   claim never panics
   claim result.is_for(definition)
 
-  Planner { openings: Openings(definition), aims: Aims(definition) }
+  barred = Barred(definition.knockouts)
+  Planner { openings: Openings(definition, barred), aims: Aims(definition, barred) }
 }
 
 // `rating` is the record's own.

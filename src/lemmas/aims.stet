@@ -28,18 +28,18 @@ pub spec fn are_known(known: Set<Text>, definition: Definition, record: Record) 
 
 spec fn FieldAims.are_for(self, characteristic: Characteristic, definition: Definition) -> Bool {
   opaque
-  @barred.is_for(characteristic.field, definition.knockouts)
+  is_barred_on(characteristic.field, @taken, definition.knockouts)
     and every band in characteristic.bands {
       band.when.is_usable()
         and @outlines.get(band.label) is some(outline)
-        and outline.is_for(band.when, @barred, characteristic.bands, definition)
+        and outline.is_for(band.when, @taken, characteristic.bands, definition)
     }
 }
 
 spec fn Outline.is_for(
   self,
   when: Condition,
-  barred: Barred,
+  taken: Coverage,
   bands: [Band],
   definition: Definition,
 ) -> Bool {
@@ -48,7 +48,7 @@ spec fn Outline.is_for(
     :range(range) => identical(when, :range(range))
     :flag(flag) => identical(when, :flag(flag))
     :one_of(allowed) => when is :one_of(texts)
-      and allowed.texts == texts.filter(text => not barred.has(:text(text)))
+      and allowed.texts == texts.filter(text => not taken.has(:text(text)))
       and hides_secrets(allowed, definition)
     :none_of(avoided, needed) => when is :none_of(texts)
       and avoided.texts == texts
@@ -57,7 +57,7 @@ spec fn Outline.is_for(
         needed.has(text)
           == (texts.has(text)
             and aim_rules.is_card_secret(text, definition)
-            and not barred.has(:text(text))
+            and not taken.has(:text(text))
             and any band in bands { rules.meets(:text(text), band.when) })
       }
   }
@@ -99,20 +99,20 @@ pub proof fn open_bands_are_covered(aims: Aims, open: OpenBands, definition: Def
 }
 
 // The aim for a range or a flag is some of it that isn't barred, and all of it if none is.
-spec fn is_open_part(aim: Condition?, when: Condition, barred: Barred) -> Bool {
+spec fn is_open_part(aim: Condition?, when: Condition, taken: Coverage) -> Bool {
   opaque
-  (if every value: Value { not (rules.meets(value, when) and barred.has(value)) } {
+  (if every value: Value { not (rules.meets(value, when) and taken.has(value)) } {
     identical(aim, some(when))
   })
     and if aim is some(given) {
       given is :range(_) | :flag(_)
         and (any value: Value { rules.meets(value, given) })
         and every value: Value {
-          if rules.meets(value, given) { rules.meets(value, when) and not barred.has(value) }
+          if rules.meets(value, given) { rules.meets(value, when) and not taken.has(value) }
         }
     } else {
       every value: Value {
-        if rules.meets(value, when) { barred.has(value) }
+        if rules.meets(value, when) { taken.has(value) }
       }
     }
 }
@@ -121,14 +121,14 @@ spec fn is_open_part(aim: Condition?, when: Condition, barred: Barred) -> Bool {
 spec fn Outline.allows(
   self,
   aim: Condition?,
-  barred: Barred,
+  taken: Coverage,
   now: Value,
   known: Set<Text>,
 ) -> Bool {
   opaque
   match self {
-    :range(range) => is_open_part(aim, :range(range), barred)
-    :flag(flag) => is_open_part(aim, :flag(flag), barred)
+    :range(range) => is_open_part(aim, :range(range), taken)
+    :flag(flag) => is_open_part(aim, :flag(flag), taken)
     :one_of(allowed) => if aim is some(given) {
       given is :one_of(offered) and offered == allowed.visible(known) and offered.size > 0
     } else {
@@ -152,7 +152,7 @@ pub spec fn Aims.allow(
   opaque
   @fields.get(field) is some(own)
     and own.outlines.get(label) is some(outline)
-    and outline.allows(aim, own.barred, now, known)
+    and outline.allows(aim, own.taken, now, known)
 }
 
 // The step's band earns the field's points, and its aim is one that's allowed, if it has a band.
@@ -238,15 +238,16 @@ proof fn allowed_aim_is_right(
   require own.are_for(characteristic, definition), are_known(known, definition, record)
   require any each in characteristic.bands { identical(each, band) }
   require own.outlines.get(band.label) is some(outline)
-    and outline.allows(aim, own.barred, now, known)
+    and outline.allows(aim, own.taken, now, known)
   require record.get(characteristic.field) is some(value) and identical(value, now)
   require rules.is_used(characteristic.field, definition)
   require not (rules.meets(now, band.when)
     and plan_rules.is_clear(now, characteristic.field, definition.knockouts))
   claim aim_rules.is_aim_for(aim, band.when, characteristic, definition, record)
 
-  prove own.barred.is_for(characteristic.field, definition.knockouts) and band.when.is_usable()
-  prove own.outlines[band.label].is_for(band.when, own.barred, characteristic.bands, definition)
+  prove is_barred_on(characteristic.field, own.taken, definition.knockouts)
+    and band.when.is_usable()
+  prove own.outlines[band.label].is_for(band.when, own.taken, characteristic.bands, definition)
   prove if now is :text(text) { aim_rules.is_own_value(text, definition, record) }
 
   match own.outlines[band.label] {
