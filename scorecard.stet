@@ -11,7 +11,7 @@ import ./src/card_checks
 import ./src/conditions
 import ./src/definitions
 import ./src/headroom
-import ./src/lists { Lists }
+import ./src/card_index { CardIndex }
 import ./src/plan_rules
 import ./src/planner { Planner }
 import ./src/ratings
@@ -54,7 +54,7 @@ pub type PlanError = advice.PlanError
 
 // A definition that has been checked, and can't be changed. The rest is worked out from it once, so
 // that no call has to go through its lists.
-pub type Card { pub readonly definition: Definition, lists: Lists, planner: Planner }
+pub type Card { pub readonly definition: Definition, lists: CardIndex, planner: Planner }
   claim rules.is_well_formed(@definition)
   claim rules.is_unambiguous(@definition)
   claim headroom.scores_fit(@definition.sections)
@@ -70,7 +70,7 @@ pub fn Card.new(take definition: Definition) -> Card fails CardError {
 
   card_checks.check_definition(definition)
   proof tallies.distinct_fields_differ(definition.sections)
-  lists = Lists(definition)
+  lists = CardIndex(definition)
   planner = Planner(definition)
   Card { definition, lists, planner }
 }
@@ -113,7 +113,7 @@ pub fn Card.rate(self, record: Record) -> Rating fails RecordError {
   }
 
   claim if succeeds {
-    rules.lists_losses(
+    rules.are_same_losses(
       rules.losses_among(result.reasons),
       rules.losses(@definition.sections, record),
     )
@@ -159,7 +159,7 @@ pub fn Card.bounds(self, record: Record) -> Bounds fails RecordError {
   claim if succeeds { result.grades.all_distinct(name => name) }
 
   claim if succeeds {
-    rules.lists_unanswered(result.unanswered, @definition, record)
+    rules.are_the_unanswered(result.unanswered, @definition, record)
   }
 
   records.check_values(@definition, @lists, record)

@@ -118,17 +118,17 @@ pub fn Aims.known_to(self, record: Record, definition: Definition) -> Set<Text> 
 // The aim for a step from the value `now` to the band with this label, or none if all that could be
 // said would mislead.
 pub fn Aims.of_band(self, field: Text, label: Text, now: Value, known: Set<Text>) -> Condition? {
-  proved require @have(field, label)
+  proved require @has_outline(field, label)
   claim never panics
-  claim @allow(result, field, label, now, known)
+  claim @outline_may_give(result, field, label, now, known)
 
   @fields[field].of_band(label, now, known)
 }
 
 fn FieldAims.of_band(self, label: Text, now: Value, known: Set<Text>) -> Condition? {
-  proved require @have(label)
+  proved require @has_outline(label)
   claim never panics
-  claim @outlines[label].allows(result, @taken, now, known)
+  claim @outlines[label].may_give(result, @taken, now, known)
 
   match @outlines[label] {
     :range(range) => open_stretch(range, @taken, now)

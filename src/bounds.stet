@@ -3,7 +3,7 @@
 import json { Json }
 import ./definitions { Characteristic, Definition, Score, Section }
 import ./headroom
-import ./lists { Lists }
+import ./card_index { CardIndex }
 import ./records { Record }
 import ./rules
 
@@ -18,7 +18,7 @@ pub data Bounds is Json {
 }
 
 // The record's values have to be checked.
-pub fn of_record(definition: Definition, lists: Lists, record: Record) -> Bounds {
+pub fn of_record(definition: Definition, lists: CardIndex, record: Record) -> Bounds {
   proved require lists.are_for(definition)
   proved require rules.is_well_formed(definition), headroom.scores_fit(definition.sections)
   proved require rules.has_valid_values(definition, record)
@@ -39,7 +39,7 @@ type Assumption = worst | best
 
 fn score_with(
   definition: Definition,
-  lists: Lists,
+  lists: CardIndex,
   record: Record,
   assumption: Assumption,
 ) -> Score {
@@ -64,7 +64,7 @@ fn score_with(
 
 fn section_score_with(
   section: Section,
-  lists: Lists,
+  lists: CardIndex,
   record: Record,
   assumption: Assumption,
 ) -> Score {
@@ -86,7 +86,7 @@ fn section_score_with(
 
 fn points_with(
   characteristic: Characteristic,
-  lists: Lists,
+  lists: CardIndex,
   record: Record,
   assumption: Assumption,
 ) -> Int {
@@ -110,7 +110,7 @@ fn points_with(
 
 fn possible_grades(
   definition: Definition,
-  lists: Lists,
+  lists: CardIndex,
   record: Record,
   lowest: Score,
   highest: Score,

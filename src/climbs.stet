@@ -121,8 +121,8 @@ pub fn fewest_fields(tally: Tally, open: OpenBands, cutoff: Score) -> List<Text>
     gainers.push(gainers_in(section, tally, open))
   }
 
-  climbs = ladders_of(tally, gainers, open)
-  counts = ladders.fewest_steps(climbs, cutoff)
+  section_ladders = ladders_of(tally, gainers, open)
+  counts = ladders.fewest_steps(section_ladders, cutoff)
 
   prove every at in 0..gainers.size { can_gain(gainers[at], tally.points, open) } by {
     gainers_are_own(gainers[at], tally.sections[at], tally.points, open)
@@ -130,13 +130,17 @@ pub fn fewest_fields(tally: Tally, open: OpenBands, cutoff: Score) -> List<Text>
 
   fields = first_of_each(gainers, counts, open)
 
-  proof rungs_are_reached(tally.sections, tally.points, open, gainers, climbs, counts, fields)
+  proof rungs_are_reached(
+    tally.sections, tally.points, open, gainers, section_ladders, counts, fields,
+  )
   prove every picked: List<Text> {
     if score_if(picked, tally.sections, tally.points, open) >= cutoff.units {
       counts.sum() <= picked.size
     }
   } by {
-    none_picks_fewer(tally.sections, tally.points, open, gainers, climbs, cutoff, counts, picked)
+    none_picks_fewer(
+      tally.sections, tally.points, open, gainers, section_ladders, cutoff, counts, picked,
+    )
   }
 
   fields
@@ -214,14 +218,15 @@ fn ladders_of(tally: Tally, gainers: [List<Text>], open: OpenBands) -> List<Ladd
   claim are_ladders(result, gainers, tally.sections, tally.points, open)
     and ladders.can_add_up(result)
 
-  var climber = copy tally, climbs = List<Ladder>()
+  var climber = copy tally, section_ladders = List<Ladder>()
   for at, fields in gainers {
-    invariant identical(climber.sections, tally.sections) and climbs.size == at
+    invariant identical(climber.sections, tally.sections) and section_ladders.size == at
     invariant every s in 0..at {
-      is_ladder(climbs[s], gainers[s], tally.sections[s], tally.points, open) and climbs[s].size > 0
+      is_ladder(section_ladders[s], gainers[s], tally.sections[s], tally.points, open)
+        and section_ladders[s].size > 0
     }
 
-    invariant climbs.sum(ladders.extent) <= tally.sections[..at].sum(headroom.room)
+    invariant section_ladders.sum(ladders.extent) <= tally.sections[..at].sum(headroom.room)
     invariant every s in at..gainers.size {
       every each in tally.sections[s].characteristics {
         climber.points.get(each.field) == tally.points.get(each.field)
@@ -229,10 +234,10 @@ fn ladders_of(tally: Tally, gainers: [List<Text>], open: OpenBands) -> List<Ladd
     }
 
     proof gainers_are_own(fields, tally.sections[at], tally.points, open)
-    climbs.push(climb(edit climber, at, fields, open, proof_only(tally.points)))
+    section_ladders.push(climb(edit climber, at, fields, open, proof_only(tally.points)))
   }
 
-  climbs
+  section_ladders
 }
 
 // Moves a section's fields in turn, and returns what it scores on the way.

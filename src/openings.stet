@@ -61,7 +61,7 @@ pub spec fn Openings.are_for(self, definition: Definition) -> Bool {
   opaque
   are_own_bands(@open, definition.sections)
     and (every section in definition.sections {
-      every each in section.characteristics { is_listed(@open, each, definition.knockouts) }
+      every each in section.characteristics { has_right_bands(@open, each, definition.knockouts) }
     })
     and every field in @closed { has_no_value(field, definition.knockouts) }
 }
@@ -81,7 +81,7 @@ pub fn Openings.new(definition: Definition, barred: Barred) -> Openings {
 
     invariant every s in 0..at {
       every done in definition.sections[s].characteristics {
-        is_listed(open, done, definition.knockouts)
+        has_right_bands(open, done, definition.knockouts)
       }
     }
 
@@ -119,7 +119,11 @@ pub fn Openings.open_bands(self, fixed: Set<Text>, definition: ProofOnly<Definit
   open
 }
 
-spec fn is_listed(open: OpenBands, characteristic: Characteristic, knockouts: [Knockout]) -> Bool {
+spec fn has_right_bands(
+  open: OpenBands,
+  characteristic: Characteristic,
+  knockouts: [Knockout],
+) -> Bool {
   open.get(characteristic.field) is some(bands) and are_right(bands, characteristic, knockouts)
 }
 

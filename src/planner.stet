@@ -11,7 +11,7 @@ import ./climbs
 import ./conditions { Condition }
 import ./definitions { Definition, Knockout, Score, Section }
 import ./headroom
-import ./lists { Lists }
+import ./card_index { CardIndex }
 import ./openings { OpenBands, Openings }
 import ./plan_rules
 import ./ratings { Rating }
@@ -48,7 +48,7 @@ pub fn Planner.new(definition: Definition) -> Planner {
 pub fn Planner.advise(
   self,
   definition: Definition,
-  lists: Lists,
+  lists: CardIndex,
   record: Record,
   rating: Rating,
   target: Text,
@@ -101,7 +101,7 @@ fn check_fields(definition: Definition, fixed: [Text]) {
 fn Planner.search(
   self,
   definition: Definition,
-  lists: Lists,
+  lists: CardIndex,
   record: Record,
   target: Text,
   cutoff: Score,
@@ -116,7 +116,7 @@ fn Planner.search(
   kept = Set.of(fixed)
   open = @openings.open_bands(kept, proof_only(definition))
   knockouts = reasons.applied_knockouts(definition.knockouts, lists, record)
-  applied = by_field(knockouts)
+  applied = applied_by_field(knockouts)
   forced = applied.keys()
   prove are_forced(forced, definition.knockouts, record)
   stuck = @openings.stuck_fields(forced, open, kept, proof_only(definition))
@@ -162,10 +162,10 @@ fn Planner.search(
     )
   }
 
-  proof aims.open_bands_are_covered(@aims, open, definition)
+  proof aims.open_bands_have_outlines(@aims, open, definition)
   steps = steps_between(now, after, fields, open, applied, @aims, known, record)
   prove every step in steps { aim_rules.has_right_aim(step, definition, record) } by {
-    aims.fitting_aim_is_right(@aims, step, open, after.points, known, definition, record)
+    aims.step_has_right_aim(@aims, step, open, after.points, known, definition, record)
   }
 
   plan = Plan { target, steps, score: after.score, grade: definition.grade_for(after.score) }
@@ -175,7 +175,7 @@ fn Planner.search(
   :plan(plan)
 }
 
-fn by_field(knockouts: [AppliedKnockout]) -> Applied {
+fn applied_by_field(knockouts: [AppliedKnockout]) -> Applied {
   claim never panics
   claim every field: Text {
     result.has(field) == any knockout in knockouts { knockout.field == field }
@@ -247,7 +247,7 @@ fn steps_between(
     identical(now.sections, after.sections)
   proved require has_moved(after.points, fields, now.points, open),
     every field in fields { record.has(field) }
-  proved require aiming.cover(open)
+  proved require aiming.has_outline_for_each(open)
   proved require every section in after.sections {
     every each in section.characteristics {
       rules.are_separate(each.bands) and now.points.get(each.field) == rules.earned(each, record)
@@ -259,7 +259,7 @@ fn steps_between(
     step.field == fields[at] and identical(step.value, record[fields[at]])
   }
 
-  claim every step in result { aiming.fit(step, open, after.points, known) }
+  claim every step in result { aiming.step_follows_outline(step, open, after.points, known) }
   claim plan_rules.has_exact_gains(result, after.sections, record)
   claim plan_rules.score_after(after.sections, record, result) == after.score.units
 

@@ -4,7 +4,7 @@ import json { Json }
 import ./conditions { Value }
 import ./definitions { Characteristic, Definition, Score, Section }
 import ./headroom
-import ./lists { Lists }
+import ./card_index { CardIndex }
 import ./reasons { Loss, Reason }
 import ./records { Record }
 import ./rules
@@ -67,7 +67,7 @@ pub fn Rating.to_json(self) -> Text {
 }
 
 // The record has to be finished, and its values checked.
-pub fn rate(definition: Definition, lists: Lists, record: Record) -> Rating {
+pub fn rate(definition: Definition, lists: CardIndex, record: Record) -> Rating {
   proved require lists.are_for(definition)
   proved require rules.is_well_formed(definition), headroom.scores_fit(definition.sections)
   proved require rules.is_finished(definition, record), rules.has_valid_values(definition, record)
@@ -76,7 +76,7 @@ pub fn rate(definition: Definition, lists: Lists, record: Record) -> Rating {
   claim identical(result.contributions.map(rules.line), rules.lines(definition.sections, record))
   claim result.adjustments.map(rules.adjustment_line)
     == rules.adjustments(definition.sections, record)
-  claim rules.lists_losses(
+  claim rules.are_same_losses(
     rules.losses_among(result.reasons),
     rules.losses(definition.sections, record),
   )
@@ -142,7 +142,7 @@ pub fn rate(definition: Definition, lists: Lists, record: Record) -> Rating {
 fn contribution(
   section: Section,
   characteristic: Characteristic,
-  lists: Lists,
+  lists: CardIndex,
   record: Record,
 ) -> Contribution {
   proved require lists.have_bands(characteristic)

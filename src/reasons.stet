@@ -4,7 +4,7 @@ import json { Json }
 import ./conditions { Value }
 import ./definitions { Characteristic, Knockout, Score, Section }
 import ./headroom
-import ./lists { Lists }
+import ./card_index { CardIndex }
 import ./records { Record }
 import ./rules
 
@@ -29,7 +29,7 @@ pub fn Reason.wording(self) -> Text {
 // The knockouts that apply to the record, in the card's order.
 pub fn applied_knockouts(
   knockouts: [Knockout],
-  lists: Lists,
+  lists: CardIndex,
   record: Record,
 ) -> List<AppliedKnockout> {
   proved require lists.have_knockouts(knockouts)
@@ -135,7 +135,7 @@ fn shortfall(characteristic: Characteristic, points: Int) -> Int {
 // Puts the knockouts first, and then the largest loss. Equal losses stay in the card's order.
 pub fn rank(knockouts: [AppliedKnockout], take losses: List<Loss>) -> List<Reason> {
   claim identical(rules.knockouts_among(result), knockouts)
-  claim rules.lists_losses(
+  claim rules.are_same_losses(
     rules.losses_among(result),
     (old losses).map(loss => rules.loss_line(loss)),
   )
@@ -162,7 +162,7 @@ proof fn sorting_keeps_losses(sorted: [Loss], losses: [Loss]) {
 
   spec listed = sorted.map(loss => rules.loss_line(loss))
   spec due = losses.map(loss => rules.loss_line(loss))
-  claim rules.lists_losses(listed, due)
+  claim rules.are_same_losses(listed, due)
 }
 
 pub spec fn may_precede(first: Reason, second: Reason) -> Bool {

@@ -2,7 +2,7 @@
 
 import ./conditions { Kind, Value }
 import ./definitions { Characteristic, Definition }
-import ./lists { Lists }
+import ./card_index { CardIndex }
 import ./rules
 
 // A value for each field that has been answered. Fields that the card doesn't use are ignored.
@@ -31,7 +31,7 @@ RecordError is Shown {
 // The fields that the card uses and the record doesn't have: those that earn points first.
 pub fn unanswered(definition: Definition, record: Record) -> List<Text> {
   claim result.is_empty() == rules.is_finished(definition, record)
-  claim rules.lists_unanswered(result, definition, record)
+  claim rules.are_the_unanswered(result, definition, record)
 
   var fields = Set<Text>()
   for at, section in definition.sections {
@@ -80,7 +80,7 @@ pub fn used_fields(definition: Definition) -> List<Text> {
   unanswered(definition, Record())
 }
 
-pub fn check_values(definition: Definition, lists: Lists, record: Record) {
+pub fn check_values(definition: Definition, lists: CardIndex, record: Record) {
   proved require lists.are_for(definition)
   claim succeeds == rules.has_valid_values(definition, record)
 
@@ -179,7 +179,7 @@ fn is_blank(field: Str, record: Record) -> Bool {
 }
 
 // Those of the blank fields whose text none of their own bands or knockouts lists.
-fn unlisted_blanks(definition: Definition, lists: Lists, record: Record) -> Set<Text> {
+fn unlisted_blanks(definition: Definition, lists: CardIndex, record: Record) -> Set<Text> {
   proved require lists.are_for(definition)
   claim never panics
   claim every field: Text {
@@ -234,7 +234,7 @@ fn unlisted_blanks(definition: Definition, lists: Lists, record: Record) -> Set<
 
 fn check_can_score(
   characteristic: Characteristic,
-  lists: Lists,
+  lists: CardIndex,
   value: Value,
   is_unlisted_blank: Bool,
 ) {

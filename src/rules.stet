@@ -284,7 +284,7 @@ pub spec fn knockouts_among(reasons: [Reason]) -> [AppliedKnockout] {
 }
 
 // Whether `listed` has each of `due` once and nothing else, with equal losses in the same order.
-pub spec fn lists_losses(listed: [LossLine], due: [LossLine]) -> Bool {
+pub spec fn are_same_losses(listed: [LossLine], due: [LossLine]) -> Bool {
   opaque
   is_permutation(listed, due) and every j in 0..listed.size {
     every i in 0..j {
@@ -303,7 +303,7 @@ pub spec fn is_used(field: Text, definition: Definition) -> Bool {
 }
 
 // Whether `fields` has each field that the card uses and the record lacks, once, and no others.
-pub spec fn lists_unanswered(fields: [Text], definition: Definition, record: Record) -> Bool {
+pub spec fn are_the_unanswered(fields: [Text], definition: Definition, record: Record) -> Bool {
   fields.all_distinct(field => field) and every field: Text {
     fields.has(field) == (is_used(field, definition) and not record.has(field))
   }

@@ -4,7 +4,7 @@ part lemmas/tallies
 
 import ./definitions { Score, Section }
 import ./headroom
-import ./lists { Lists }
+import ./card_index { CardIndex }
 import ./records { Record }
 import ./rules
 
@@ -62,7 +62,7 @@ pub spec fn fields_differ(sections: [Section]) -> Bool {
 }
 
 // The record has to be finished, and its values checked.
-pub fn Tally.new(sections: [Section], lists: Lists, record: Record) -> Tally {
+pub fn Tally.new(sections: [Section], lists: CardIndex, record: Record) -> Tally {
   proved require headroom.scores_fit(sections),
     fields_differ(sections),
     lists.have_sections(sections)

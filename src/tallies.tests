@@ -13,7 +13,7 @@ test "a tally keeps each section within its cap and floor as its points change" 
   ]
 
   record = Record.of_pairs([("a", Value.flag(true)), ("b", :missing), ("c", :flag(false))])
-  lists = Lists(Definition { sections, grades: [], lowest_grade: "C" })
+  lists = CardIndex(Definition { sections, grades: [], lowest_grade: "C" })
   var tally = Tally(sections, lists, record)
   expect tally.score == 16.5 and tally.score_with("b", 10) == 18
 

@@ -69,31 +69,33 @@ spec fn hides_secrets(screened: Screened, definition: Definition) -> Bool {
   }
 }
 
-spec fn FieldAims.have(self, label: Text) -> Bool {
+// The band with this label has an outline that `of_band` can work from.
+spec fn FieldAims.has_outline(self, label: Text) -> Bool {
   @outlines.get(label) is some(outline)
     and if outline is :range(range) { Condition.range(range).is_usable() }
 }
 
-pub spec fn Aims.have(self, field: Text, label: Text) -> Bool {
+pub spec fn Aims.has_outline(self, field: Text, label: Text) -> Bool {
   opaque
-  @fields.get(field) is some(own) and own.have(label)
+  @fields.get(field) is some(own) and own.has_outline(label)
 }
 
-pub spec fn Aims.cover(self, open: OpenBands) -> Bool {
+// Each band that a step may move to has an outline.
+pub spec fn Aims.has_outline_for_each(self, open: OpenBands) -> Bool {
   every field: Text {
     if open.get(field) is some(bands) {
-      every band in bands { @have(field, band.label) }
+      every band in bands { @has_outline(field, band.label) }
     }
   }
 }
 
-pub proof fn open_bands_are_covered(aims: Aims, open: OpenBands, definition: Definition) {
+pub proof fn open_bands_have_outlines(aims: Aims, open: OpenBands, definition: Definition) {
   require aims.are_for(definition), openings.are_own_bands(open, definition.sections)
-  claim aims.cover(open)
+  claim aims.has_outline_for_each(open)
 
   prove every section in definition.sections {
     every each in section.characteristics {
-      every band in each.bands { aims.have(each.field, band.label) }
+      every band in each.bands { aims.has_outline(each.field, band.label) }
     }
   }
 }
@@ -117,8 +119,8 @@ spec fn is_open_part(aim: Condition?, when: Condition, taken: Coverage) -> Bool 
     }
 }
 
-// What `of_band` may answer.
-spec fn Outline.allows(
+// The aim is one that `of_band` may answer from this outline.
+spec fn Outline.may_give(
   self,
   aim: Condition?,
   taken: Coverage,
@@ -141,7 +143,8 @@ spec fn Outline.allows(
   }
 }
 
-pub spec fn Aims.allow(
+// The outline of the field's band with this label may give the aim.
+pub spec fn Aims.outline_may_give(
   self,
   aim: Condition?,
   field: Text,
@@ -152,17 +155,24 @@ pub spec fn Aims.allow(
   opaque
   @fields.get(field) is some(own)
     and own.outlines.get(label) is some(outline)
-    and outline.allows(aim, own.taken, now, known)
+    and outline.may_give(aim, own.taken, now, known)
 }
 
-// The step's band earns the field's points, and its aim is one that's allowed, if it has a band.
-pub spec fn Aims.fit(self, step: Step, open: OpenBands, points: Points, known: Set<Text>) -> Bool {
+// The step's band earns the field's points, and that band's outline may give its aim. A step with
+// no band has no aim.
+pub spec fn Aims.step_follows_outline(
+  self,
+  step: Step,
+  open: OpenBands,
+  points: Points,
+  known: Set<Text>,
+) -> Bool {
   opaque
   bands = open.get(step.field) else return step.band is none and step.aim is none
   any band in bands {
     step.band == band.label
       and points.get(step.field) == band.points
-      and @allow(step.aim, step.field, band.label, step.value, known)
+      and @outline_may_give(step.aim, step.field, band.label, step.value, known)
   }
 }
 
@@ -183,7 +193,7 @@ pub spec fn has_to_change(
     }
 }
 
-pub proof fn fitting_aim_is_right(
+pub proof fn step_has_right_aim(
   aims: Aims,
   step: Step,
   open: OpenBands,
@@ -192,7 +202,7 @@ pub proof fn fitting_aim_is_right(
   definition: Definition,
   record: Record,
 ) {
-  require aims.are_for(definition), aims.fit(step, open, points, known)
+  require aims.are_for(definition), aims.step_follows_outline(step, open, points, known)
   require are_known(known, definition, record), rules.is_unambiguous(definition)
   require openings.are_own_bands(open, definition.sections)
   require record.get(step.field) is some(now) and identical(now, step.value)
@@ -204,7 +214,7 @@ pub proof fn fitting_aim_is_right(
       every band in each.bands {
         if each.field == step.field
             and points.get(step.field) == band.points
-            and aims.allow(step.aim, step.field, band.label, step.value, known) {
+            and aims.outline_may_give(step.aim, step.field, band.label, step.value, known) {
           aim_rules.is_aim_for(step.aim, band.when, each, definition, record)
         }
       }
@@ -212,7 +222,7 @@ pub proof fn fitting_aim_is_right(
   } by {
     prove rules.are_separate(each.bands)
     prove if rules.meets(step.value, band.when) { rules.earned(each, record) == band.points }
-    allowed_aim_is_right(
+    outline_gives_right_aim(
       aims.fields[each.field],
       step.aim,
       band,
@@ -225,7 +235,7 @@ pub proof fn fitting_aim_is_right(
   }
 }
 
-proof fn allowed_aim_is_right(
+proof fn outline_gives_right_aim(
   own: FieldAims,
   aim: Condition?,
   band: Band,
@@ -238,7 +248,7 @@ proof fn allowed_aim_is_right(
   require own.are_for(characteristic, definition), are_known(known, definition, record)
   require any each in characteristic.bands { identical(each, band) }
   require own.outlines.get(band.label) is some(outline)
-    and outline.allows(aim, own.taken, now, known)
+    and outline.may_give(aim, own.taken, now, known)
   require record.get(characteristic.field) is some(value) and identical(value, now)
   require rules.is_used(characteristic.field, definition)
   require not (rules.meets(now, band.when)

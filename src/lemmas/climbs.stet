@@ -38,16 +38,18 @@ spec fn is_ladder(
 }
 
 spec fn are_ladders(
-  climbs: [Ladder],
+  section_ladders: [Ladder],
   gainers: [List<Text>],
   sections: [Section],
   points: Points,
   open: OpenBands,
 ) -> Bool {
-  climbs.size == sections.size and gainers.size == sections.size and every at, section in sections {
-    are_gainers(gainers[at], section, points, open)
-      and is_ladder(climbs[at], gainers[at], section, points, open)
-  }
+  section_ladders.size == sections.size
+    and gainers.size == sections.size
+    and every at, section in sections {
+      are_gainers(gainers[at], section, points, open)
+        and is_ladder(section_ladders[at], gainers[at], section, points, open)
+    }
 }
 
 proof fn gainers_are_own(fields: [Text], section: Section, points: Points, open: OpenBands) {
@@ -62,20 +64,21 @@ proof fn rungs_are_reached(
   points: Points,
   open: OpenBands,
   gainers: [List<Text>],
-  climbs: [Ladder],
+  section_ladders: [Ladder],
   counts: [Int],
   fields: [Text],
 ) {
-  require headroom.scores_fit(sections), are_ladders(climbs, gainers, sections, points, open)
-  require ladders.are_rungs(climbs, counts)
+  require headroom.scores_fit(sections),
+    are_ladders(section_ladders, gainers, sections, points, open)
+  require ladders.are_rungs(section_ladders, counts)
   require every at, count in counts {
     every field in gainers[at][..count] { fields.has(field) }
   }
 
-  claim ladders.score_at(climbs, counts) <= score_if(fields, sections, points, open)
+  claim ladders.score_at(section_ladders, counts) <= score_if(fields, sections, points, open)
 
   prove every at, section in sections {
-    climbs[at][counts[at]].units
+    section_ladders[at][counts[at]].units
       <= tallies.units_for(section, total_if(fields, section, points, open))
   } by {
     section_is_no_worse(section, points, open, gainers[at][..counts[at]], fields)
@@ -83,23 +86,27 @@ proof fn rungs_are_reached(
 }
 
 proof fn compare_rungs(
-  climbs: [Ladder],
+  section_ladders: [Ladder],
   counts: [Int],
   sections: [Section],
   units: fn(Section) -> Int,
 ) {
-  require climbs.size == sections.size, ladders.are_rungs(climbs, counts)
-  claim if every at, section in sections { climbs[at][counts[at]].units <= units(section) } {
-    ladders.score_at(climbs, counts) <= sections.sum(units)
+  require section_ladders.size == sections.size, ladders.are_rungs(section_ladders, counts)
+  claim if every at, section in sections {
+    section_ladders[at][counts[at]].units <= units(section)
+  } {
+    ladders.score_at(section_ladders, counts) <= sections.sum(units)
   }
 
-  claim if every at, section in sections { climbs[at][counts[at]].units >= units(section) } {
-    ladders.score_at(climbs, counts) >= sections.sum(units)
+  claim if every at, section in sections {
+    section_ladders[at][counts[at]].units >= units(section)
+  } {
+    ladders.score_at(section_ladders, counts) >= sections.sum(units)
   }
 
   if sections.size > 0 {
     last = sections.size - 1
-    compare_rungs(climbs[..last], counts[..last], sections[..last], units)
+    compare_rungs(section_ladders[..last], counts[..last], sections[..last], units)
   }
 }
 
@@ -117,21 +124,21 @@ proof fn none_picks_fewer(
   points: Points,
   open: OpenBands,
   gainers: [List<Text>],
-  climbs: [Ladder],
+  section_ladders: [Ladder],
   cutoff: Score,
   fewest: [Int],
   picked: [Text],
 ) {
   require headroom.scores_fit(sections), tallies.fields_differ(sections)
-  require are_ladders(climbs, gainers, sections, points, open)
-  require ladders.needs_at_least(climbs, cutoff, fewest.sum())
+  require are_ladders(section_ladders, gainers, sections, points, open)
+  require ladders.needs_at_least(section_ladders, cutoff, fewest.sum())
   require score_if(picked, sections, points, open) >= cutoff.units
   claim fewest.sum() <= picked.size
 
   counts = sections.map(section => picked_in(picked, section, points, open))
   prove every at, section in sections {
-    0 <= counts[at] < climbs[at].size
-      and climbs[at][counts[at]].units
+    0 <= counts[at] < section_ladders[at].size
+      and section_ladders[at][counts[at]].units
         >= tallies.units_for(section, total_if(picked, section, points, open))
   } by {
     best_are_no_worse(section, points, open, gainers[at], picked)
@@ -143,7 +150,7 @@ proof fn none_picks_fewer(
   }
 
   compare_rungs(
-    climbs,
+    section_ladders,
     counts,
     sections,
     section => tallies.units_for(section, total_if(picked, section, points, open)),

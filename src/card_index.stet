@@ -48,19 +48,19 @@ fn Sorted.matches(self, when: Condition, value: Value) -> Bool {
 }
 
 // There's an entry for each band of each scored field, and for each knockout, in the card's order.
-pub type Lists { bands: Map<Text, List<Sorted>>, knockouts: List<Sorted> }
+pub type CardIndex { bands: Map<Text, List<Sorted>>, knockouts: List<Sorted> }
 
-pub spec fn Lists.are_for(self, definition: Definition) -> Bool {
+pub spec fn CardIndex.are_for(self, definition: Definition) -> Bool {
   @have_sections(definition.sections) and @have_knockouts(definition.knockouts)
 }
 
-pub spec fn Lists.have_sections(self, sections: [Section]) -> Bool {
+pub spec fn CardIndex.have_sections(self, sections: [Section]) -> Bool {
   every section in sections {
     every each in section.characteristics { @have_bands(each) }
   }
 }
 
-pub spec fn Lists.have_bands(self, characteristic: Characteristic) -> Bool {
+pub spec fn CardIndex.have_bands(self, characteristic: Characteristic) -> Bool {
   opaque
   @bands.get(characteristic.field) is some(sorted) and are_for_bands(sorted, characteristic)
 }
@@ -71,13 +71,13 @@ spec fn are_for_bands(sorted: [Sorted], characteristic: Characteristic) -> Bool 
     and every at, band in characteristic.bands { sorted[at].is_for(band.when) }
 }
 
-pub spec fn Lists.have_knockouts(self, knockouts: [Knockout]) -> Bool {
+pub spec fn CardIndex.have_knockouts(self, knockouts: [Knockout]) -> Bool {
   opaque
   @knockouts.size == knockouts.size
     and every at, knockout in knockouts { @knockouts[at].is_for(knockout.when) }
 }
 
-pub fn Lists.new(definition: Definition) -> Lists {
+pub fn CardIndex.new(definition: Definition) -> CardIndex {
   proved require tallies.fields_differ(definition.sections)
   claim never panics
   claim result.are_for(definition)
@@ -93,7 +93,7 @@ pub fn Lists.new(definition: Definition) -> Lists {
     for each in section.characteristics { bands[each.field] = sorted_bands(each) }
   }
 
-  Lists { bands, knockouts: definition.knockouts.map(knockout => Sorted(knockout.when)) }
+  CardIndex { bands, knockouts: definition.knockouts.map(knockout => Sorted(knockout.when)) }
 }
 
 fn sorted_bands(characteristic: Characteristic) -> List<Sorted> {
@@ -103,7 +103,7 @@ fn sorted_bands(characteristic: Characteristic) -> List<Sorted> {
 }
 
 // The position of the value's band.
-pub fn Lists.find_band(self, characteristic: Characteristic, value: Value) -> Size? {
+pub fn CardIndex.find_band(self, characteristic: Characteristic, value: Value) -> Size? {
   proved require @have_bands(characteristic)
   claim never panics
   claim result == characteristic.bands.find_where(band => rules.meets(value, band.when))
@@ -121,7 +121,7 @@ pub fn Lists.find_band(self, characteristic: Characteristic, value: Value) -> Si
 }
 
 // Returns none for a value that's in no band.
-pub fn Lists.points_for(self, characteristic: Characteristic, value: Value) -> Int? {
+pub fn CardIndex.points_for(self, characteristic: Characteristic, value: Value) -> Int? {
   proved require @have_bands(characteristic)
   claim never panics
   claim result == rules.points(characteristic, value)
@@ -131,7 +131,7 @@ pub fn Lists.points_for(self, characteristic: Characteristic, value: Value) -> I
 }
 
 // Whether the value is one of some band's own texts, be that to match it or to leave it out.
-pub fn Lists.bands_list(self, characteristic: Characteristic, value: Value) -> Bool {
+pub fn CardIndex.bands_list(self, characteristic: Characteristic, value: Value) -> Bool {
   proved require @have_bands(characteristic)
   claim never panics
   claim result == any band in characteristic.bands { rules.lists(band.when, value) }
@@ -140,7 +140,7 @@ pub fn Lists.bands_list(self, characteristic: Characteristic, value: Value) -> B
 }
 
 // The same for the knockout at a position.
-pub fn Lists.knockout_lists(
+pub fn CardIndex.knockout_lists(
   self,
   knockouts: ProofOnly<[Knockout]>,
   at: Size,
@@ -154,7 +154,7 @@ pub fn Lists.knockout_lists(
 }
 
 // Whether the record has an answer that the knockout at a position applies to.
-pub fn Lists.knocks_out(self, knockouts: [Knockout], at: Size, record: Record) -> Bool {
+pub fn CardIndex.knocks_out(self, knockouts: [Knockout], at: Size, record: Record) -> Bool {
   proved require @have_knockouts(knockouts), at < knockouts.size
   claim never panics
   claim result == rules.knocks_out(knockouts[at], record)
