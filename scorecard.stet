@@ -8,10 +8,10 @@ import json
 import ./src/advice
 import ./src/bounds
 import ./src/card_checks
+import ./src/card_index { CardIndex, IndexedCard }
 import ./src/conditions
 import ./src/definitions
 import ./src/headroom
-import ./src/card_index { CardIndex }
 import ./src/plan_rules
 import ./src/planner { Planner }
 import ./src/ratings
@@ -54,11 +54,12 @@ pub type PlanError = advice.PlanError
 
 // A definition that has been checked, and can't be changed. The rest is worked out from it once, so
 // that no call has to go through its lists.
-pub type Card { pub readonly definition: Definition, lists: CardIndex, planner: Planner }
+pub type Card { pub readonly definition: Definition, index: CardIndex, planner: Planner }
   claim rules.is_well_formed(@definition)
   claim rules.is_unambiguous(@definition)
   claim headroom.scores_fit(@definition.sections)
-  claim @lists.are_for(@definition) and @planner.is_for(@definition)
+  claim card_checks.has_usable_conditions(@definition)
+  claim @index.is_for(@definition) and @planner.is_for(@definition)
 
 pub Card is Equal {
   fn equals(self, other: Card) -> Bool { @definition == other.definition }
@@ -70,10 +71,12 @@ pub fn Card.new(take definition: Definition) -> Card fails CardError {
 
   card_checks.check_definition(definition)
   proof tallies.distinct_fields_differ(definition.sections)
-  lists = CardIndex(definition)
+  index = CardIndex(definition)
   planner = Planner(definition)
-  Card { definition, lists, planner }
+  Card { definition, index, planner }
 }
+
+fn Card.indexed(self) -> IndexedCard { IndexedCard(@definition, @index) }
 
 // Reads a Definition. An unknown name is refused, so that a misspelled cap isn't dropped.
 pub fn Card.from_json(text: [u8]) -> Card fails json.Error | CardError {
@@ -123,9 +126,9 @@ pub fn Card.rate(self, record: Record) -> Rating fails RecordError {
     rules.follows_first_knockout(result, @definition.knockouts, record)
   }
 
-  records.check_values(@definition, @lists, record)
+  records.check_values(@indexed(), record)
   if records.unanswered(@definition, record).first() is some(field) { fail :unanswered(field) }
-  ratings.rate(@definition, @lists, record)
+  ratings.rate(@indexed(), record)
 }
 
 // Says what the score and the grade could be, once the record's unanswered fields are filled in.
@@ -162,8 +165,8 @@ pub fn Card.bounds(self, record: Record) -> Bounds fails RecordError {
     rules.are_the_unanswered(result.unanswered, @definition, record)
   }
 
-  records.check_values(@definition, @lists, record)
-  bounds.of_record(@definition, @lists, record)
+  records.check_values(@indexed(), record)
+  bounds.of_record(@indexed(), record)
 }
 
 // Gives the fewest steps that bring a finished record to the target grade, and leave the `fixed`
@@ -189,7 +192,7 @@ pub fn Card.plan(self, record: Record, target: Text, fixed: [Text] = []) -> Advi
     }
   }
 
-  @planner.advise(@definition, @lists, record, @rate(record), target, fixed)
+  @planner.advise(@indexed(), record, @rate(record), target, fixed)
 }
 
 // Returns the record with every unanswered field marked as missing.

@@ -1,9 +1,9 @@
 // Says what's already known about a record that has unanswered fields.
 
 import json { Json }
-import ./definitions { Characteristic, Definition, Score, Section }
+import ./card_index { IndexedCard }
+import ./definitions { Characteristic, Score, Section }
 import ./headroom
-import ./card_index { CardIndex }
 import ./records { Record }
 import ./rules
 
@@ -18,18 +18,16 @@ pub data Bounds is Json {
 }
 
 // The record's values have to be checked.
-pub fn of_record(definition: Definition, lists: CardIndex, record: Record) -> Bounds {
-  proved require lists.are_for(definition)
-  proved require rules.is_well_formed(definition), headroom.scores_fit(definition.sections)
-  proved require rules.has_valid_values(definition, record)
+pub fn of_record(card: IndexedCard, record: Record) -> Bounds {
+  proved require rules.has_valid_values(card.definition, record)
 
-  lowest = score_with(definition, lists, record, :worst)
-  highest = score_with(definition, lists, record, :best)
+  lowest = score_with(card, record, :worst)
+  highest = score_with(card, record, :best)
   Bounds {
     lowest,
     highest,
-    grades: possible_grades(definition, lists, record, lowest, highest),
-    unanswered: records.unanswered(definition, record),
+    grades: possible_grades(card, record, lowest, highest),
+    unanswered: records.unanswered(card.definition, record),
   }
 }
 
@@ -37,26 +35,19 @@ pub fn of_record(definition: Definition, lists: CardIndex, record: Record) -> Bo
 // order, so the extreme answers give the extreme scores.
 type Assumption = worst | best
 
-fn score_with(
-  definition: Definition,
-  lists: CardIndex,
-  record: Record,
-  assumption: Assumption,
-) -> Score {
-  proved require lists.are_for(definition)
-  proved require rules.is_well_formed(definition), headroom.scores_fit(definition.sections)
-  proved require rules.has_valid_values(definition, record)
+fn score_with(card: IndexedCard, record: Record, assumption: Assumption) -> Score {
+  proved require rules.has_valid_values(card.definition, record)
   claim never panics
-  claim result.units == definition.sections.sum(
+  claim result.units == card.definition.sections.sum(
     section => rules.section_extreme(section, record, assumption == :best)
   )
 
   var score: Score = 0
-  for at, section in definition.sections {
-    invariant headroom.is_within(score.units, definition.sections[..at].sum(headroom.room))
+  for at, section in card.definition.sections {
+    invariant headroom.is_within(score.units, card.definition.sections[..at].sum(headroom.room))
 
     proof headroom.extreme_fits(section, record, assumption == :best)
-    score += section_score_with(section, lists, record, assumption)
+    score += section_score_with(section, card, record, assumption)
   }
 
   score
@@ -64,11 +55,11 @@ fn score_with(
 
 fn section_score_with(
   section: Section,
-  lists: CardIndex,
+  card: IndexedCard,
   record: Record,
   assumption: Assumption,
 ) -> Score {
-  proved require every each in section.characteristics { lists.have_bands(each) }
+  proved require every each in section.characteristics { card.has_bands(each) }
   proved require headroom.section_fits(section)
   proved require every each in section.characteristics {
     if record.get(each.field) is some(value) { rules.points(each, value) is not none }
@@ -78,7 +69,7 @@ fn section_score_with(
   claim result.units == rules.section_extreme(section, record, assumption == :best)
 
   proof headroom.extreme_fits(section, record, assumption == :best)
-  earned = section.characteristics.sum(each => points_with(each, lists, record, assumption))
+  earned = section.characteristics.sum(each => points_with(each, card, record, assumption))
   prove earned
     == section.characteristics.sum(each => rules.extreme(each, record, assumption == :best))
   section.weight * section.capped(earned)
@@ -86,11 +77,11 @@ fn section_score_with(
 
 fn points_with(
   characteristic: Characteristic,
-  lists: CardIndex,
+  card: IndexedCard,
   record: Record,
   assumption: Assumption,
 ) -> Int {
-  proved require lists.have_bands(characteristic), characteristic.bands.size > 0
+  proved require card.has_bands(characteristic), characteristic.bands.size > 0
   proved require if record.get(characteristic.field) is some(given) {
     rules.points(characteristic, given) is not none
   }
@@ -99,7 +90,7 @@ fn points_with(
   claim result == rules.extreme(characteristic, record, assumption == :best)
 
   if record.get(characteristic.field) is some(value) {
-    return lists.points_for(characteristic, value) else panic("the value has a band")
+    return card.points_for(characteristic, value) else panic("the value has a band")
   }
 
   match assumption {
@@ -108,24 +99,20 @@ fn points_with(
   }
 }
 
-fn possible_grades(
-  definition: Definition,
-  lists: CardIndex,
-  record: Record,
-  lowest: Score,
-  highest: Score,
-) -> List<Text> {
-  proved require lists.have_knockouts(definition.knockouts)
+fn possible_grades(card: IndexedCard, record: Record, lowest: Score, highest: Score) -> List<Text> {
+  spec definition = card.definition
+
   claim rules.has_forced_grades(result, definition.knockouts, record)
   claim if rules.none_knocks_out(definition.knockouts, record) {
     rules.has_earned_grades(result, definition, lowest, highest)
   }
 
   claim every name in result { rules.is_open(name, definition, record, lowest, highest) }
+
   claim result.all_distinct(name => name)
 
   var grades = Set<Text>()
-  for at, knockout in definition.knockouts {
+  for at, knockout in card.definition.knockouts {
     invariant rules.none_knocks_out(definition.knockouts[..at], record)
     invariant every done in definition.knockouts[..at] {
       record.has(done.field) or grades.has(done.grade)
@@ -133,19 +120,20 @@ fn possible_grades(
 
     if not record.has(knockout.field) {
       grades.add(knockout.grade)
-    } else if lists.knocks_out(definition.knockouts, at, record) {
+    } else if card.knocks_out(at, record) {
       // Nothing after this knockout can decide the grade.
       grades.add(knockout.grade)
       return grades.keys()
     }
   }
 
-  for at, grade in definition.grades {
+  for at, grade in card.definition.grades {
     invariant every knockout in definition.knockouts {
       record.has(knockout.field) or grades.has(knockout.grade)
     }
 
     invariant every name in grades { rules.is_open(name, definition, record, lowest, highest) }
+
     invariant every done in definition.grades[..at] {
       if lowest < done.at_least <= highest { grades.has(done.name) }
     }
@@ -153,6 +141,6 @@ fn possible_grades(
     if lowest < grade.at_least <= highest { grades.add(grade.name) }
   }
 
-  grades.add(definition.grade_for(lowest))
+  grades.add(card.definition.grade_for(lowest))
   grades.keys()
 }

@@ -55,14 +55,16 @@ pub spec fn has_usable_bands(characteristic: Characteristic) -> Bool {
   every band in characteristic.bands { band.when.is_usable() }
 }
 
-pub fn check_definition(definition: Definition) {
-  claim if succeeds {
-    rules.is_well_formed(definition) and rules.is_unambiguous(definition)
-  }
+// What the rest of the package relies on in a definition.
+pub spec fn is_checked(definition: Definition) -> Bool {
+  rules.is_well_formed(definition)
+    and rules.is_unambiguous(definition)
+    and headroom.scores_fit(definition.sections)
+    and has_usable_conditions(definition)
+}
 
-  claim if succeeds {
-    headroom.scores_fit(definition.sections) and has_usable_conditions(definition)
-  }
+pub fn check_definition(definition: Definition) {
+  claim if succeeds { is_checked(definition) }
 
   var names = Set<Text>(), fields = Set<Text>()
   for at, section in definition.sections {

@@ -2,8 +2,9 @@
 // card is made, so that no call has to go through one. They aren't Sets, since a record's text may
 // be very long, and would be hashed again for each of them.
 
+import ./card_checks
 import ./conditions { Condition, Value }
-import ./definitions { Characteristic, Definition, Knockout, Section }
+import ./definitions { Characteristic, Definition, Knockout }
 import ./records { Record }
 import ./rules
 import ./tallies
@@ -50,17 +51,13 @@ fn Sorted.matches(self, when: Condition, value: Value) -> Bool {
 // There's an entry for each band of each scored field, and for each knockout, in the card's order.
 pub type CardIndex { bands: Map<Text, List<Sorted>>, knockouts: List<Sorted> }
 
-pub spec fn CardIndex.are_for(self, definition: Definition) -> Bool {
-  @have_sections(definition.sections) and @have_knockouts(definition.knockouts)
-}
-
-pub spec fn CardIndex.have_sections(self, sections: [Section]) -> Bool {
-  every section in sections {
-    every each in section.characteristics { @have_bands(each) }
+pub spec fn CardIndex.is_for(self, definition: Definition) -> Bool {
+  @has_knockouts(definition.knockouts) and every section in definition.sections {
+    every each in section.characteristics { @has_bands(each) }
   }
 }
 
-pub spec fn CardIndex.have_bands(self, characteristic: Characteristic) -> Bool {
+spec fn CardIndex.has_bands(self, characteristic: Characteristic) -> Bool {
   opaque
   @bands.get(characteristic.field) is some(sorted) and are_for_bands(sorted, characteristic)
 }
@@ -71,7 +68,7 @@ spec fn are_for_bands(sorted: [Sorted], characteristic: Characteristic) -> Bool 
     and every at, band in characteristic.bands { sorted[at].is_for(band.when) }
 }
 
-pub spec fn CardIndex.have_knockouts(self, knockouts: [Knockout]) -> Bool {
+spec fn CardIndex.has_knockouts(self, knockouts: [Knockout]) -> Bool {
   opaque
   @knockouts.size == knockouts.size
     and every at, knockout in knockouts { @knockouts[at].is_for(knockout.when) }
@@ -80,7 +77,7 @@ pub spec fn CardIndex.have_knockouts(self, knockouts: [Knockout]) -> Bool {
 pub fn CardIndex.new(definition: Definition) -> CardIndex {
   proved require tallies.fields_differ(definition.sections)
   claim never panics
-  claim result.are_for(definition)
+  claim result.is_for(definition)
 
   var bands = Map<Text, List<Sorted>>()
   for at, section in definition.sections {
@@ -102,9 +99,27 @@ fn sorted_bands(characteristic: Characteristic) -> List<Sorted> {
   characteristic.bands.map(band => Sorted(band.when))
 }
 
+// A checked definition together with its index, which is all that the scoring code needs of a Card.
+// It borrows both, since a Card has to keep its definition as a field of its own.
+pub type IndexedCard { pub readonly definition: read Definition, index: read CardIndex }
+  claim card_checks.is_checked(@definition) and @index.is_for(@definition)
+
+pub fn IndexedCard.new(definition: Definition, index: CardIndex) -> IndexedCard {
+  proved require card_checks.is_checked(definition), index.is_for(definition)
+  claim never panics
+  claim identical(result.definition, definition)
+
+  IndexedCard { definition, index }
+}
+
+// This holds for each of the card's own characteristics.
+pub spec fn IndexedCard.has_bands(self, characteristic: Characteristic) -> Bool {
+  @index.has_bands(characteristic)
+}
+
 // The position of the value's band.
-pub fn CardIndex.find_band(self, characteristic: Characteristic, value: Value) -> Size? {
-  proved require @have_bands(characteristic)
+pub fn IndexedCard.find_band(self, characteristic: Characteristic, value: Value) -> Size? {
+  proved require @has_bands(characteristic)
   claim never panics
   claim result == characteristic.bands.find_where(band => rules.meets(value, band.when))
 
@@ -112,7 +127,7 @@ pub fn CardIndex.find_band(self, characteristic: Characteristic, value: Value) -
     return characteristic.bands.find_where(band => band.when.matches(value))
   }
 
-  sorted = @bands[characteristic.field]
+  sorted = @index.bands[characteristic.field]
   for at, band in characteristic.bands {
     if sorted[at].matches(band.when, value) { return at }
   }
@@ -121,8 +136,8 @@ pub fn CardIndex.find_band(self, characteristic: Characteristic, value: Value) -
 }
 
 // Returns none for a value that's in no band.
-pub fn CardIndex.points_for(self, characteristic: Characteristic, value: Value) -> Int? {
-  proved require @have_bands(characteristic)
+pub fn IndexedCard.points_for(self, characteristic: Characteristic, value: Value) -> Int? {
+  proved require @has_bands(characteristic)
   claim never panics
   claim result == rules.points(characteristic, value)
 
@@ -131,36 +146,31 @@ pub fn CardIndex.points_for(self, characteristic: Characteristic, value: Value) 
 }
 
 // Whether the value is one of some band's own texts, be that to match it or to leave it out.
-pub fn CardIndex.bands_list(self, characteristic: Characteristic, value: Value) -> Bool {
-  proved require @have_bands(characteristic)
+pub fn IndexedCard.bands_list(self, characteristic: Characteristic, value: Value) -> Bool {
+  proved require @has_bands(characteristic)
   claim never panics
   claim result == any band in characteristic.bands { rules.lists(band.when, value) }
 
-  @bands[characteristic.field].any(sorted => sorted.has(value))
+  @index.bands[characteristic.field].any(sorted => sorted.has(value))
 }
 
 // The same for the knockout at a position.
-pub fn CardIndex.knockout_lists(
-  self,
-  knockouts: ProofOnly<[Knockout]>,
-  at: Size,
-  value: Value,
-) -> Bool {
-  proved require @have_knockouts(knockouts), at < knockouts.size
+pub fn IndexedCard.knockout_lists(self, at: Size, value: Value) -> Bool {
+  proved require at < @definition.knockouts.size
   claim never panics
-  claim result == (knockouts[at].when is some(when) and rules.lists(when, value))
+  claim result == (@definition.knockouts[at].when is some(when) and rules.lists(when, value))
 
-  @knockouts[at].has(value)
+  @index.knockouts[at].has(value)
 }
 
 // Whether the record has an answer that the knockout at a position applies to.
-pub fn CardIndex.knocks_out(self, knockouts: [Knockout], at: Size, record: Record) -> Bool {
-  proved require @have_knockouts(knockouts), at < knockouts.size
+pub fn IndexedCard.knocks_out(self, at: Size, record: Record) -> Bool {
+  proved require at < @definition.knockouts.size
   claim never panics
-  claim result == rules.knocks_out(knockouts[at], record)
+  claim result == rules.knocks_out(@definition.knockouts[at], record)
 
-  knockout = knockouts[at]
+  knockout = @definition.knockouts[at]
   value = record.get(knockout.field) else return false
   if value is :missing { return knockout.if_missing }
-  knockout.when is some(when) and @knockouts[at].matches(when, value)
+  knockout.when is some(when) and @index.knockouts[at].matches(when, value)
 }

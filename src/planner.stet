@@ -7,11 +7,11 @@ import ./aim_rules
 import ./aims { Aims }
 import ./barred { Barred }
 import ./card_checks
+import ./card_index { IndexedCard }
 import ./climbs
 import ./conditions { Condition }
 import ./definitions { Definition, Knockout, Score, Section }
 import ./headroom
-import ./card_index { CardIndex }
 import ./openings { OpenBands, Openings }
 import ./plan_rules
 import ./ratings { Rating }
@@ -47,39 +47,38 @@ pub fn Planner.new(definition: Definition) -> Planner {
 // `rating` is the record's own.
 pub fn Planner.advise(
   self,
-  definition: Definition,
-  lists: CardIndex,
+  card: IndexedCard,
   record: Record,
   rating: Rating,
   target: Text,
   fixed: [Text],
 ) -> Advice {
-  proved require can_plan(definition, record), @is_for(definition), lists.are_for(definition)
-  proved require rating.score.units == rules.score_units(definition.sections, record)
+  proved require can_plan(card.definition, record), @is_for(card.definition)
+  proved require rating.score.units == rules.score_units(card.definition.sections, record)
   claim never panics
   claim succeeds
-    == (plan_rules.is_earnable(target, definition)
-      and every field in fixed { rules.is_used(field, definition) })
+    == (plan_rules.is_earnable(target, card.definition)
+      and every field in fixed { rules.is_used(field, card.definition) })
   claim if succeeds {
-    if plan_rules.is_at_least(rating.grade, target, definition) {
+    if plan_rules.is_at_least(rating.grade, target, card.definition) {
       result is :plan(plan)
         and plan.steps.size == 0
         and plan.target == target
         and plan.score == rating.score
         and plan.grade == rating.grade
     } else {
-      plan_rules.is_right(result, definition, record, target, fixed)
+      plan_rules.is_right(result, card.definition, record, target, fixed)
     }
   }
 
-  rank = rank_of(definition, target) else fail PlanError.unknown_target(target)
-  check_fields(definition, fixed)
-  if rank_of(definition, rating.grade) is some(reached) and reached <= rank {
+  rank = rank_of(card.definition, target) else fail PlanError.unknown_target(target)
+  check_fields(card.definition, fixed)
+  if rank_of(card.definition, rating.grade) is some(reached) and reached <= rank {
     return :plan(Plan { target, steps: [], score: rating.score, grade: rating.grade })
   }
 
-  cutoff = definition.grades.get(rank)?.at_least else no_cutoff
-  @search(definition, lists, record, target, cutoff, fixed)
+  cutoff = card.definition.grades.get(rank)?.at_least else no_cutoff
+  @search(card, record, target, cutoff, fixed)
 }
 
 // How many grades are above the lowest one with this name, or none if points can't earn it.
@@ -100,38 +99,37 @@ fn check_fields(definition: Definition, fixed: [Text]) {
 
 fn Planner.search(
   self,
-  definition: Definition,
-  lists: CardIndex,
+  card: IndexedCard,
   record: Record,
   target: Text,
   cutoff: Score,
   fixed: [Text],
 ) -> Advice {
-  proved require @is_for(definition), lists.are_for(definition)
-  proved require can_plan(definition, record), is_cutoff(cutoff, target, definition)
+  proved require @is_for(card.definition)
+  proved require can_plan(card.definition, record), is_cutoff(cutoff, target, card.definition)
   claim never panics
-  claim plan_rules.is_right(result, definition, record, target, fixed)
+  claim plan_rules.is_right(result, card.definition, record, target, fixed)
 
-  proof tallies.distinct_fields_differ(definition.sections)
+  proof tallies.distinct_fields_differ(card.definition.sections)
   kept = Set.of(fixed)
-  open = @openings.open_bands(kept, proof_only(definition))
-  knockouts = reasons.applied_knockouts(definition.knockouts, lists, record)
+  open = @openings.open_bands(kept, proof_only(card.definition))
+  knockouts = reasons.applied_knockouts(card, record)
   applied = applied_by_field(knockouts)
   forced = applied.keys()
-  prove are_forced(forced, definition.knockouts, record)
-  stuck = @openings.stuck_fields(forced, open, kept, proof_only(definition))
+  prove are_forced(forced, card.definition.knockouts, record)
+  stuck = @openings.stuck_fields(forced, open, kept, proof_only(card.definition))
 
-  now = Tally(definition.sections, lists, record)
+  now = Tally(card, record)
   var after = copy now
   climbs.move_to_best(edit after, forced, open)
   spec start = after.points
-  prove is_start(start, definition.sections, record, forced, open)
+  prove is_start(start, card.definition.sections, record, forced, open)
 
   highest = climbs.highest(after, open)
   if not stuck.is_empty() or highest < cutoff {
     prove if not stuck.is_empty() { stuck.has(stuck.keys()[0]) }
     proof there_is_no_way(
-      definition, record, target, cutoff, fixed, kept, open, forced, start, highest,
+      card.definition, record, target, cutoff, fixed, kept, open, forced, start, highest,
     )
     wordings = knockouts.filter(each => stuck.has(each.field)).map(each => each.reason)
     return :out_of_reach(OutOfReach { target, knockouts: wordings, highest })
@@ -139,39 +137,41 @@ fn Planner.search(
 
   others = climbs.fewest_fields(after, open, cutoff)
   climbs.move_to_best(edit after, others, open)
-  proof climbs.gains_are_made(definition.sections, others, start, after.points, open)
+  proof climbs.gains_are_made(card.definition.sections, others, start, after.points, open)
   prove every other: Record {
-    if plan_rules.is_way_to(target, other, definition, record, fixed) {
+    if plan_rules.is_way_to(target, other, card.definition, record, fixed) {
       plan_rules.changes(record, other) >= forced.size + others.size
     }
   } by {
-    way_is_bounded(definition, record, other, target, cutoff, fixed, kept, open, forced, start)
+    way_is_bounded(card.definition, record, other, target, cutoff, fixed, kept, open, forced, start)
   }
 
   proof fields_are_allowed(
-    definition, record, kept, open, forced, others, now.points, start, after.points,
+    card.definition, record, kept, open, forced, others, now.points, start, after.points,
   )
   spec first = forced
   spec rest = others
   fields = forced + others
   ease(edit after, fields, now, open, cutoff)
-  known = @aims.known_to(record, definition)
-  prove every field in fields { aims.has_to_change(field, after.points, definition, record) } by {
+  known = @aims.known_to(record, card.definition)
+  prove every field in fields {
+    aims.has_to_change(field, after.points, card.definition, record)
+  } by {
     step_is_needed(
-      definition, record, cutoff, open, first, rest, now.points, start, after.points, field,
+      card.definition, record, cutoff, open, first, rest, now.points, start, after.points, field,
     )
   }
 
-  proof aims.open_bands_have_outlines(@aims, open, definition)
+  proof aims.open_bands_have_outlines(@aims, open, card.definition)
   steps = steps_between(now, after, fields, open, applied, @aims, known, record)
-  prove every step in steps { aim_rules.has_right_aim(step, definition, record) } by {
-    aims.step_has_right_aim(@aims, step, open, after.points, known, definition, record)
+  prove every step in steps { aim_rules.has_right_aim(step, card.definition, record) } by {
+    aims.step_has_right_aim(@aims, step, open, after.points, known, card.definition, record)
   }
 
-  plan = Plan { target, steps, score: after.score, grade: definition.grade_for(after.score) }
+  plan = Plan { target, steps, score: after.score, grade: card.definition.grade_for(after.score) }
   prove plan_rules.are_allowed(plan.steps, record, fixed)
   prove every field in fields { plan_rules.has_step(plan.steps, field) }
-  prove plan_rules.earns_its_target(plan, definition, record)
+  prove plan_rules.earns_its_target(plan, card.definition, record)
   :plan(plan)
 }
 

@@ -1,10 +1,10 @@
 // Scores a finished record, and keeps the lines that add up to its score.
 
 import json { Json }
+import ./card_index { IndexedCard }
 import ./conditions { Value }
-import ./definitions { Characteristic, Definition, Score, Section }
+import ./definitions { Characteristic, Score, Section }
 import ./headroom
-import ./card_index { CardIndex }
 import ./reasons { Loss, Reason }
 import ./records { Record }
 import ./rules
@@ -67,49 +67,41 @@ pub fn Rating.to_json(self) -> Text {
 }
 
 // The record has to be finished, and its values checked.
-pub fn rate(definition: Definition, lists: CardIndex, record: Record) -> Rating {
-  proved require lists.are_for(definition)
-  proved require rules.is_well_formed(definition), headroom.scores_fit(definition.sections)
-  proved require rules.is_finished(definition, record), rules.has_valid_values(definition, record)
+pub fn rate(card: IndexedCard, record: Record) -> Rating {
+  spec sections = card.definition.sections
+
+  proved require rules.is_finished(card.definition, record),
+    rules.has_valid_values(card.definition, record)
   claim never panics
-  claim result.score.units == rules.score_units(definition.sections, record)
-  claim identical(result.contributions.map(rules.line), rules.lines(definition.sections, record))
-  claim result.adjustments.map(rules.adjustment_line)
-    == rules.adjustments(definition.sections, record)
-  claim rules.are_same_losses(
-    rules.losses_among(result.reasons),
-    rules.losses(definition.sections, record),
-  )
+  claim result.score.units == rules.score_units(sections, record)
+  claim identical(result.contributions.map(rules.line), rules.lines(sections, record))
+  claim result.adjustments.map(rules.adjustment_line) == rules.adjustments(sections, record)
+  claim rules.are_same_losses(rules.losses_among(result.reasons), rules.losses(sections, record))
   claim identical(
     rules.knockouts_among(result.reasons).map(rules.knockout_line),
-    rules.applied_knockouts(definition.knockouts, record),
+    rules.applied_knockouts(card.definition.knockouts, record),
   )
-  claim result.grade_by_points == rules.grade_by_points(definition, result.score.units)
-  claim rules.follows_first_knockout(result, definition.knockouts, record)
+  claim result.grade_by_points == rules.grade_by_points(card.definition, result.score.units)
+  claim rules.follows_first_knockout(result, card.definition.knockouts, record)
 
   var score: Score = 0, contributions = List<Contribution>(), adjustments = List<Adjustment>()
   var losses = List<Loss>()
-  for at, section in definition.sections {
-    invariant score.units == rules.score_units(definition.sections[..at], record)
+  for at, section in card.definition.sections {
+    invariant score.units == rules.score_units(sections[..at], record)
     invariant score
       == contributions.sum(line => line.weighted) + adjustments.sum(line => line.weighted)
-    invariant identical(
-      contributions.map(rules.line),
-      rules.lines(definition.sections[..at], record),
-    )
-    invariant adjustments.map(rules.adjustment_line)
-      == rules.adjustments(definition.sections[..at], record)
-    invariant losses.map(loss => rules.loss_line(loss))
-      == rules.losses(definition.sections[..at], record)
+    invariant identical(contributions.map(rules.line), rules.lines(sections[..at], record))
+    invariant adjustments.map(rules.adjustment_line) == rules.adjustments(sections[..at], record)
+    invariant losses.map(loss => rules.loss_line(loss)) == rules.losses(sections[..at], record)
     invariant every loss in losses { loss.lost > 0 }
-    invariant headroom.is_within(score.units, definition.sections[..at].sum(headroom.room))
+    invariant headroom.is_within(score.units, sections[..at].sum(headroom.room))
 
     proof headroom.earned_fits(section, record)
-    lines = section.characteristics.map(each => contribution(section, each, lists, record))
+    lines = section.characteristics.map(each => contribution(section, each, card, record))
     points = lines.map(line => line.points)
     proof headroom.total_fits(section, record, points)
     proof sum_scaled(lines, section.weight.units, line => line.points, line => line.weighted.units)
-    prove definition.sections[..at + 1].sum(headroom.room) <= definition.sections.sum(headroom.room)
+    prove sections[..at + 1].sum(headroom.room) <= sections.sum(headroom.room)
 
     earned = points.sum()
     counted = section.capped(earned)
@@ -127,8 +119,8 @@ pub fn rate(definition: Definition, lists: CardIndex, record: Record) -> Rating 
     }
   }
 
-  knockouts = reasons.applied_knockouts(definition.knockouts, lists, record)
-  grade_by_points = definition.grade_for(score)
+  knockouts = reasons.applied_knockouts(card, record)
+  grade_by_points = card.definition.grade_for(score)
   Rating {
     score,
     grade: knockouts.first()?.grade else grade_by_points,
@@ -142,10 +134,10 @@ pub fn rate(definition: Definition, lists: CardIndex, record: Record) -> Rating 
 fn contribution(
   section: Section,
   characteristic: Characteristic,
-  lists: CardIndex,
+  card: IndexedCard,
   record: Record,
 ) -> Contribution {
-  proved require lists.have_bands(characteristic)
+  proved require card.has_bands(characteristic)
   proved require headroom.section_fits(section),
     headroom.reach(characteristic) <= headroom.section_reach(section)
   proved require record.get(characteristic.field) is some(given)
@@ -154,12 +146,12 @@ fn contribution(
   claim identical(rules.line(result), rules.line_for(section, characteristic, record))
 
   value = record.get(characteristic.field) else panic("the record is finished")
-  points = lists.points_for(characteristic, value) else panic("the value has a band")
+  points = card.points_for(characteristic, value) else panic("the value has a band")
   Contribution {
     section: section.name,
     field: characteristic.field,
     value,
-    band: lists.find_band(characteristic, value).map(at => characteristic.bands[at].label),
+    band: card.find_band(characteristic, value).map(at => characteristic.bands[at].label),
     points,
     weighted: section.weight * points,
   }

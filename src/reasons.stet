@@ -1,10 +1,10 @@
 // Works out where points were lost, and ranks the reasons for a grade.
 
 import json { Json }
+import ./card_index { IndexedCard }
 import ./conditions { Value }
 import ./definitions { Characteristic, Knockout, Score, Section }
 import ./headroom
-import ./card_index { CardIndex }
 import ./records { Record }
 import ./rules
 
@@ -27,12 +27,9 @@ pub fn Reason.wording(self) -> Text {
 }
 
 // The knockouts that apply to the record, in the card's order.
-pub fn applied_knockouts(
-  knockouts: [Knockout],
-  lists: CardIndex,
-  record: Record,
-) -> List<AppliedKnockout> {
-  proved require lists.have_knockouts(knockouts)
+pub fn applied_knockouts(card: IndexedCard, record: Record) -> List<AppliedKnockout> {
+  spec knockouts = card.definition.knockouts
+
   claim never panics
   claim identical(result.map(rules.knockout_line), rules.applied_knockouts(knockouts, record))
   claim if knockouts.find_where(knockout => rules.knocks_out(knockout, record)) is some(at) {
@@ -49,7 +46,7 @@ pub fn applied_knockouts(
   }
 
   var applied = List<AppliedKnockout>()
-  for at, knockout in knockouts {
+  for at, knockout in card.definition.knockouts {
     invariant identical(
       applied.map(rules.knockout_line),
       rules.applied_knockouts(knockouts[..at], record),
@@ -59,7 +56,7 @@ pub fn applied_knockouts(
         == any done in knockouts[..at] { done.field == field and rules.knocks_out(done, record) }
     }
 
-    if lists.knocks_out(knockouts, at, record) { applied.push(as_applied(knockout, record)) }
+    if card.knocks_out(at, record) { applied.push(as_applied(knockout, record)) }
   }
 
   applied

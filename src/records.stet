@@ -1,8 +1,8 @@
 // Records, and the checks that one has to pass before it's scored.
 
+import ./card_index { IndexedCard }
 import ./conditions { Kind, Value }
 import ./definitions { Characteristic, Definition }
-import ./card_index { CardIndex }
 import ./rules
 
 // A value for each field that has been answered. Fields that the card doesn't use are ignored.
@@ -80,13 +80,12 @@ pub fn used_fields(definition: Definition) -> List<Text> {
   unanswered(definition, Record())
 }
 
-pub fn check_values(definition: Definition, lists: CardIndex, record: Record) {
-  proved require lists.are_for(definition)
-  claim succeeds == rules.has_valid_values(definition, record)
+pub fn check_values(card: IndexedCard, record: Record) {
+  claim succeeds == rules.has_valid_values(card.definition, record)
 
-  blanks = unlisted_blanks(definition, lists, record)
-  for at, section in definition.sections {
-    invariant every done in definition.sections[..at] {
+  blanks = unlisted_blanks(card, record)
+  for at, section in card.definition.sections {
+    invariant every done in card.definition.sections[..at] {
       every each in done.characteristics {
         if record.get(each.field) is some(value) {
           rules.points(each, value) is not none and not blanks.has(each.field)
@@ -102,15 +101,15 @@ pub fn check_values(definition: Definition, lists: CardIndex, record: Record) {
       }
 
       if record.get(characteristic.field) is some(value) {
-        check_can_score(characteristic, lists, value, blanks.has(characteristic.field))
+        check_can_score(characteristic, card, value, blanks.has(characteristic.field))
       }
     }
   }
 
   // Otherwise the text "true" would get past a knockout on a flag, and a NaN past one on a missing
   // value.
-  for at, knockout in definition.knockouts {
-    invariant every done in definition.knockouts[..at] {
+  for at, knockout in card.definition.knockouts {
+    invariant every done in card.definition.knockouts[..at] {
       if record.get(done.field) is some(value) { rules.can_test(value, done.when) }
     }
 
@@ -121,8 +120,8 @@ pub fn check_values(definition: Definition, lists: CardIndex, record: Record) {
   }
 
   // This comes last, since a later knockout on the same field may expect a number or a flag.
-  for at, knockout in definition.knockouts {
-    invariant every done in definition.knockouts[..at] { not blanks.has(done.field) }
+  for at, knockout in card.definition.knockouts {
+    invariant every done in card.definition.knockouts[..at] { not blanks.has(done.field) }
 
     if blanks.has(knockout.field) { fail RecordError.blank(knockout.field) }
   }
@@ -179,20 +178,20 @@ fn is_blank(field: Str, record: Record) -> Bool {
 }
 
 // Those of the blank fields whose text none of their own bands or knockouts lists.
-fn unlisted_blanks(definition: Definition, lists: CardIndex, record: Record) -> Set<Text> {
-  proved require lists.are_for(definition)
+fn unlisted_blanks(card: IndexedCard, record: Record) -> Set<Text> {
   claim never panics
   claim every field: Text {
     result.has(field)
-      == (rules.is_used(field, definition) and rules.is_unlisted_blank(field, definition, record))
+      == (rules.is_used(field, card.definition)
+        and rules.is_unlisted_blank(field, card.definition, record))
   }
 
-  var blanks = blank_fields(definition, record)
+  var blanks = blank_fields(card.definition, record)
   spec all = blanks
-  for at, section in definition.sections {
+  for at, section in card.definition.sections {
     invariant every other: Text {
       blanks.has(other)
-        == (all.has(other) and not any done in definition.sections[..at] {
+        == (all.has(other) and not any done in card.definition.sections[..at] {
           rules.section_lists(done, other, record)
         })
     }
@@ -207,24 +206,23 @@ fn unlisted_blanks(definition: Definition, lists: CardIndex, record: Record) -> 
       }
 
       field = characteristic.field
-      if blanks.has(field) and lists.bands_list(characteristic, record[field]) {
+      if blanks.has(field) and card.bands_list(characteristic, record[field]) {
         _ = blanks.swap_remove(field)
       }
     }
   }
 
   spec unbanded = blanks
-  for at, knockout in definition.knockouts {
+  for at, knockout in card.definition.knockouts {
     invariant every other: Text {
       blanks.has(other)
-        == (unbanded.has(other) and not any done in definition.knockouts[..at] {
+        == (unbanded.has(other) and not any done in card.definition.knockouts[..at] {
           rules.knockout_lists(done, other, record)
         })
     }
 
     field = knockout.field
-    if blanks.has(field)
-        and lists.knockout_lists(proof_only(definition.knockouts), at, record[field]) {
+    if blanks.has(field) and card.knockout_lists(at, record[field]) {
       _ = blanks.swap_remove(field)
     }
   }
@@ -234,14 +232,14 @@ fn unlisted_blanks(definition: Definition, lists: CardIndex, record: Record) -> 
 
 fn check_can_score(
   characteristic: Characteristic,
-  lists: CardIndex,
+  card: IndexedCard,
   value: Value,
   is_unlisted_blank: Bool,
 ) {
-  proved require lists.have_bands(characteristic)
+  proved require card.has_bands(characteristic)
   claim succeeds == (not is_unlisted_blank and rules.points(characteristic, value) is not none)
 
-  if not is_unlisted_blank and lists.points_for(characteristic, value) is not none { return }
+  if not is_unlisted_blank and card.points_for(characteristic, value) is not none { return }
 
   // Any band will do for the kind, since a card's check has made them all the same.
   if characteristic.bands.first() is some(band) {

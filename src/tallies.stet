@@ -2,9 +2,9 @@
 
 part lemmas/tallies
 
+import ./card_index { IndexedCard }
 import ./definitions { Score, Section }
 import ./headroom
-import ./card_index { CardIndex }
 import ./records { Record }
 import ./rules
 
@@ -62,25 +62,24 @@ pub spec fn fields_differ(sections: [Section]) -> Bool {
 }
 
 // The record has to be finished, and its values checked.
-pub fn Tally.new(sections: [Section], lists: CardIndex, record: Record) -> Tally {
-  proved require headroom.scores_fit(sections),
-    fields_differ(sections),
-    lists.have_sections(sections)
-  proved require every section in sections {
+pub fn Tally.new(card: IndexedCard, record: Record) -> Tally {
+  proved require every section in card.definition.sections {
     every each in section.characteristics {
       record.get(each.field) is some(value) and rules.points(each, value) is not none
     }
   }
 
   claim never panics
-  claim identical(result.sections, sections)
-  claim result.score.units == rules.score_units(sections, record)
-  claim every section in sections {
+  claim identical(result.sections, card.definition.sections)
+  claim result.score.units == rules.score_units(card.definition.sections, record)
+  claim every section in card.definition.sections {
     every each in section.characteristics {
       result.points.get(each.field) == rules.earned(each, record)
     }
   }
 
+  sections = card.definition.sections
+  proof distinct_fields_differ(sections)
   var section_of = Map<Text, Size>(), points = Points(), totals = List<Int>()
   var score: Score = 0
   for at, section in sections {
@@ -97,7 +96,7 @@ pub fn Tally.new(sections: [Section], lists: CardIndex, record: Record) -> Tally
     }
 
     earned = section.characteristics.map(each => {
-      lists.points_for(each, record[each.field]) else panic("the value has a band")
+      card.points_for(each, record[each.field]) else panic("the value has a band")
     })
 
     for index, each in section.characteristics {

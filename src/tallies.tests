@@ -1,3 +1,4 @@
+import ./card_index { CardIndex }
 import ./conditions { Value }
 import ./definitions { Band, Characteristic, Definition }
 
@@ -13,8 +14,9 @@ test "a tally keeps each section within its cap and floor as its points change" 
   ]
 
   record = Record.of_pairs([("a", Value.flag(true)), ("b", :missing), ("c", :flag(false))])
-  lists = CardIndex(Definition { sections, grades: [], lowest_grade: "C" })
-  var tally = Tally(sections, lists, record)
+  definition = Definition { sections, grades: [], lowest_grade: "C" }
+  index = CardIndex(definition)
+  var tally = Tally(IndexedCard(definition, index), record)
   expect tally.score == 16.5 and tally.score_with("b", 10) == 18
 
   tally.set("b", 10)
