@@ -127,7 +127,7 @@ pub fn Card.rate(self, record: Record) -> Rating fails RecordError {
   }
 
   records.check_values(@indexed(), record)
-  if records.unanswered(@definition, record).first() is some(field) { fail :unanswered(field) }
+  if records.unanswered(@indexed(), record).first() is some(field) { fail :unanswered(field) }
   ratings.rate(@indexed(), record)
 }
 
@@ -208,7 +208,7 @@ pub fn Card.finish(self, take record: Record) -> Record {
     }
   }
 
-  unanswered = records.unanswered(@definition, record)
+  unanswered = records.unanswered(@indexed(), record)
   for at, field in unanswered {
     invariant every other: Text {
       if unanswered[..at].has(other) {

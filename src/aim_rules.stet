@@ -8,12 +8,8 @@ import ./plan_rules
 import ./records { Record }
 import ./rules
 
-pub spec fn lists(condition: Condition, text: Text) -> Bool {
-  condition is :one_of(texts) | :none_of(texts) and texts.has(text)
-}
-
 pub spec fn is_on_a_list(text: Text, knockouts: [Knockout]) -> Bool {
-  any knockout in knockouts { knockout.when is some(when) and lists(when, text) }
+  any knockout in knockouts { knockout.when is some(when) and rules.lists_text(when, text) }
 }
 
 pub spec fn is_of_characteristic(text: Text, each: Characteristic) -> Bool {
@@ -51,7 +47,7 @@ pub spec fn is_secret(text: Text, definition: Definition, record: Record) -> Boo
 
 pub spec fn has_no_secret(condition: Condition, definition: Definition, record: Record) -> Bool {
   every text: Text {
-    if lists(condition, text) { not is_secret(text, definition, record) }
+    if rules.lists_text(condition, text) { not is_secret(text, definition, record) }
   }
 }
 

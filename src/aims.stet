@@ -7,6 +7,7 @@ import ./advice { Step }
 import ./aim_rules
 import ./barred { Barred, is_barred_on }
 import ./card_checks
+import ./card_index { IndexedCard }
 import ./conditions { Condition, Range, Value }
 import ./coverage { Coverage }
 import ./definitions { Band, Characteristic, Definition }
@@ -107,12 +108,12 @@ fn Outline.new(
 }
 
 // The card's secrets that are the record's own values, and so may be shown to it.
-pub fn Aims.known_to(self, record: Record, definition: Definition) -> Set<Text> {
-  proved require @are_for(definition)
+pub fn Aims.known_to(self, record: Record, card: IndexedCard) -> Set<Text> {
+  proved require @are_for(card.definition)
   claim never panics
-  claim are_known(result, definition, record)
+  claim are_known(result, card.definition, record)
 
-  secrets.held_by(record, @secret, definition)
+  secrets.held_by(record, @secret, card)
 }
 
 // The aim for a step from the value `now` to the band with this label, or none if all that could be

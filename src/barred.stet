@@ -48,6 +48,7 @@ pub fn Barred.new(knockouts: [Knockout]) -> Barred {
 
   groups = conditions_by_field(knockouts)
   var fields = Map<Text, Frozen<Coverage>>()
+  fields.reserve(groups.size)
   for field, group in groups {
     invariant every other: Text {
       if fields.get(other) is some(taken) {
@@ -63,12 +64,12 @@ pub fn Barred.new(knockouts: [Knockout]) -> Barred {
   Barred { fields, nothing: Frozen.of(Coverage([])) }
 }
 
-fn conditions_by_field(knockouts: [Knockout]) -> Map<Text, List<read Condition>> {
+fn conditions_by_field(knockouts: [Knockout]) -> Map<Str, List<read Condition>> {
   proved require are_usable(knockouts)
   claim never panics
   claim are_grouped(result, knockouts)
 
-  var groups = Map<Text, List<read Condition>>()
+  var groups = Map<Str, List<read Condition>>()
   for at, knockout in knockouts {
     invariant are_grouped(groups, knockouts[..at])
 
@@ -78,7 +79,7 @@ fn conditions_by_field(knockouts: [Knockout]) -> Map<Text, List<read Condition>>
   groups
 }
 
-spec fn are_grouped(groups: Map<Text, List<read Condition>>, knockouts: [Knockout]) -> Bool {
+spec fn are_grouped(groups: Map<Str, List<read Condition>>, knockouts: [Knockout]) -> Bool {
   (every field: Text {
     if groups.get(field) is some(group) {
       every condition in group {

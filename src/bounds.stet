@@ -27,7 +27,7 @@ pub fn of_record(card: IndexedCard, record: Record) -> Bounds {
     lowest,
     highest,
     grades: possible_grades(card, record, lowest, highest),
-    unanswered: records.unanswered(card.definition, record),
+    unanswered: records.unanswered(card, record),
   }
 }
 

@@ -50,9 +50,12 @@ pub spec fn has_usable_conditions(definition: Definition) -> Bool {
   }
 }
 
+// There's a band, and all of them are usable and of one kind.
 pub spec fn has_usable_bands(characteristic: Characteristic) -> Bool {
   opaque
-  every band in characteristic.bands { band.when.is_usable() }
+  characteristic.bands.first() is some(first) and every band in characteristic.bands {
+    band.when.is_usable() and band.when.kind() == first.when.kind()
+  }
 }
 
 // What the rest of the package relies on in a definition.
@@ -129,7 +132,9 @@ fn check_bands(characteristic: Characteristic) {
   for at, band in characteristic.bands {
     invariant characteristic.bands[..at].all_distinct(done => done.label)
     invariant every done in characteristic.bands[..at] { labels.has(done.label) }
-    invariant every done in characteristic.bands[..at] { done.when.is_usable() }
+    invariant every done in characteristic.bands[..at] {
+      done.when.is_usable() and done.when.kind() == first.when.kind()
+    }
 
     if not band.when.is_usable() { fail CardError.unusable_band(field, band.label) }
     if band.when.kind() != first.when.kind() { fail CardError.mixed_kinds(field) }
@@ -162,17 +167,15 @@ fn check_knockouts(definition: Definition) {
 
   claim if succeeds { barred.are_usable(definition.knockouts) }
 
-  tested = Set.of(definition.knockouts.map(knockout => knockout.field[..]))
-  var kinds = Map<Text, Kind>(), banded = Map<Text, Coverage>()
+  var scored = Map<Str, read Characteristic>()
   for section in definition.sections {
-    for each in section.characteristics {
-      if tested.has(each.field) and each.bands.first() is some(band) {
-        kinds[each.field] = band.when.kind()
-        banded[each.field] = coverage.of_bands(each)
-      }
-    }
+    invariant every _, done in scored { has_usable_bands(done) }
+
+    for each in section.characteristics { scored[each.field] = each }
   }
 
+  // These are filled in for a field when a knockout first needs them.
+  var kinds = Map<Str, Kind>(), banded = Map<Str, Coverage>()
   for knockout in definition.knockouts {
     field = knockout.field
     when = knockout.when else {
@@ -181,8 +184,14 @@ fn check_knockouts(definition: Definition) {
     }
 
     if not when.is_usable() { fail CardError.unusable_knockout(field) }
-    if kinds.get_or_insert(field, when.kind()) != when.kind() { fail CardError.mixed_kinds(field) }
-    if banded.get(field) is some(values) and not is_within_bands(when, values) {
+    characteristic = scored.get(field)
+    kind = characteristic?.kind() else kinds.get_or_insert(field, when.kind())
+    if when.kind() != kind { fail CardError.mixed_kinds(field) }
+    if characteristic is some(own)
+        and not is_within_bands(
+          when,
+          banded.get_or_insert_by(field, () => coverage.of_bands(own)),
+        ) {
       fail CardError.unusable_knockout(field)
     }
   }

@@ -8,6 +8,7 @@ import ./definitions { Characteristic, Definition, Knockout }
 import ./records { Record }
 import ./rules
 import ./tallies
+import ./used_fields { UsedFields }
 
 // The texts that one condition lists, if any.
 type Sorted { texts: List<Text> }
@@ -23,7 +24,7 @@ fn Sorted.new(when: Condition?) -> Sorted {
 
 spec fn Sorted.is_for(self, when: Condition?) -> Bool {
   every text: Text {
-    @texts.has(text) == (when is some(given) and rules.lists(given, some(:text(text))))
+    @texts.has(text) == (when is some(given) and rules.lists_text(given, text))
   }
 }
 
@@ -48,13 +49,20 @@ fn Sorted.matches(self, when: Condition, value: Value) -> Bool {
   }
 }
 
-// There's an entry for each band of each scored field, and for each knockout, in the card's order.
-pub type CardIndex { bands: Map<Text, List<Sorted>>, knockouts: List<Sorted> }
+pub type CardIndex {
+  // There's an entry for each band of each scored field, and for each knockout, in the card's
+  // order.
+  bands: Map<Text, List<Sorted>>,
+  knockouts: List<Sorted>,
+  fields: UsedFields,
+}
 
 pub spec fn CardIndex.is_for(self, definition: Definition) -> Bool {
-  @has_knockouts(definition.knockouts) and every section in definition.sections {
-    every each in section.characteristics { @has_bands(each) }
-  }
+  @fields.are_for(definition)
+    and @has_knockouts(definition.knockouts)
+    and every section in definition.sections {
+      every each in section.characteristics { @has_bands(each) }
+    }
 }
 
 spec fn CardIndex.has_bands(self, characteristic: Characteristic) -> Bool {
@@ -90,7 +98,8 @@ pub fn CardIndex.new(definition: Definition) -> CardIndex {
     for each in section.characteristics { bands[each.field] = sorted_bands(each) }
   }
 
-  CardIndex { bands, knockouts: definition.knockouts.map(knockout => Sorted(knockout.when)) }
+  knockouts = definition.knockouts.map(knockout => Sorted(knockout.when))
+  CardIndex { bands, knockouts, fields: UsedFields(definition) }
 }
 
 fn sorted_bands(characteristic: Characteristic) -> List<Sorted> {
@@ -110,6 +119,13 @@ pub fn IndexedCard.new(definition: Definition, index: CardIndex) -> IndexedCard 
   claim identical(result.definition, definition)
 
   IndexedCard { definition, index }
+}
+
+pub fn IndexedCard.fields(self) -> read UsedFields {
+  claim never panics
+  claim result.are_for(@definition)
+
+  @index.fields
 }
 
 // This holds for each of the card's own characteristics.
@@ -143,24 +159,6 @@ pub fn IndexedCard.points_for(self, characteristic: Characteristic, value: Value
 
   if value is :missing { return characteristic.if_missing }
   characteristic.bands[try @find_band(characteristic, value)].points
-}
-
-// Whether the value is one of some band's own texts, be that to match it or to leave it out.
-pub fn IndexedCard.bands_list(self, characteristic: Characteristic, value: Value) -> Bool {
-  proved require @has_bands(characteristic)
-  claim never panics
-  claim result == any band in characteristic.bands { rules.lists(band.when, value) }
-
-  @index.bands[characteristic.field].any(sorted => sorted.has(value))
-}
-
-// The same for the knockout at a position.
-pub fn IndexedCard.knockout_lists(self, at: Size, value: Value) -> Bool {
-  proved require at < @definition.knockouts.size
-  claim never panics
-  claim result == (@definition.knockouts[at].when is some(when) and rules.lists(when, value))
-
-  @index.knockouts[at].has(value)
 }
 
 // Whether the record has an answer that the knockout at a position applies to.

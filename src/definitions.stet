@@ -1,7 +1,7 @@
 // A card as its author writes it. None of this is checked until it's made into a Card.
 
 import json { Json }
-import ./conditions { Condition }
+import ./conditions { Condition, Kind }
 import ./rules
 
 // Whole points times a weight, which is exact, so nothing is ever rounded.
@@ -63,6 +63,9 @@ pub data Definition is Json {
 internal fn Characteristic.conditions(self) -> List<read Condition> {
   @bands.map(band => band.when)
 }
+
+// Any band will do, since a card's check has made them all the same.
+internal fn Characteristic.kind(self) -> Kind { @bands[0].when.kind() }
 
 internal fn Characteristic.best_band_points(self) -> Int {
   @bands.map(band => band.points).max() else panic("a characteristic has a band")

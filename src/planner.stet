@@ -72,7 +72,7 @@ pub fn Planner.advise(
   }
 
   rank = rank_of(card.definition, target) else fail PlanError.unknown_target(target)
-  check_fields(card.definition, fixed)
+  check_fields(card, fixed)
   if rank_of(card.definition, rating.grade) is some(reached) and reached <= rank {
     return :plan(Plan { target, steps: [], score: rating.score, grade: rating.grade })
   }
@@ -87,12 +87,11 @@ fn rank_of(definition: Definition, name: Text) -> Size? {
   definition.grades.find_last_where(grade => grade.name == name)
 }
 
-fn check_fields(definition: Definition, fixed: [Text]) {
+fn check_fields(card: IndexedCard, fixed: [Text]) {
   claim never panics
-  claim succeeds == every field in fixed { rules.is_used(field, definition) }
+  claim succeeds == every field in fixed { rules.is_used(field, card.definition) }
 
-  used = Set.of(records.used_fields(definition))
-  if fixed.first_where(field => not used.has(field)) is some(field) {
+  if fixed.first_where(field => not card.fields().all.has(field)) is some(field) {
     fail PlanError.unknown_field(field)
   }
 }
@@ -153,7 +152,7 @@ fn Planner.search(
   spec rest = others
   fields = forced + others
   ease(edit after, fields, now, open, cutoff)
-  known = @aims.known_to(record, card.definition)
+  known = @aims.known_to(record, card)
   prove every field in fields {
     aims.has_to_change(field, after.points, card.definition, record)
   } by {

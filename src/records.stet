@@ -1,8 +1,9 @@
 // Records, and the checks that one has to pass before it's scored.
 
+import ./card_checks
 import ./card_index { IndexedCard }
 import ./conditions { Kind, Value }
-import ./definitions { Characteristic, Definition }
+import ./definitions { Characteristic, Definition, Knockout }
 import ./rules
 
 // A value for each field that has been answered. Fields that the card doesn't use are ignored.
@@ -29,226 +30,78 @@ RecordError is Shown {
 }
 
 // The fields that the card uses and the record doesn't have: those that earn points first.
-pub fn unanswered(definition: Definition, record: Record) -> List<Text> {
-  claim result.is_empty() == rules.is_finished(definition, record)
-  claim rules.are_the_unanswered(result, definition, record)
+pub fn unanswered(card: IndexedCard, record: Record) -> List<Text> {
+  claim result.is_empty() == rules.is_finished(card.definition, record)
+  claim rules.are_the_unanswered(result, card.definition, record)
 
-  var fields = Set<Text>()
-  for at, section in definition.sections {
-    invariant every field: Text {
-      fields.has(field)
-        == (not record.has(field)
-          and any done in definition.sections[..at] { rules.is_scored_in(field, done) })
+  all = card.fields().all
+  var fields = List<Text>()
+  for field in all {
+    invariant fields.all_distinct(each => each) and every other: Text {
+      fields.has(other) == (all.has(other) and not _rest.has(other) and not record.has(other))
     }
 
-    for index, characteristic in section.characteristics {
-      invariant every field: Text {
-        fields.has(field)
-          == (not record.has(field)
-            and ((any done in definition.sections[..at] { rules.is_scored_in(field, done) })
-              or any done in section.characteristics[..index] { done.field == field }))
-      }
-
-      if not record.has(characteristic.field) { fields.add(characteristic.field) }
-    }
+    if not record.has(field) { fields.push(field) }
   }
 
-  spec scored = fields
-  for at, knockout in definition.knockouts {
-    invariant every field: Text {
-      fields.has(field)
-        == (scored.has(field)
-          or (not record.has(field)
-            and any done in definition.knockouts[..at] { done.field == field }))
-    }
-
-    if not record.has(knockout.field) { fields.add(knockout.field) }
-  }
-
-  prove every field: Text {
-    fields.has(field) == (rules.is_used(field, definition) and not record.has(field))
-  }
-
-  fields.keys()
+  fields
 }
 
-// Each field that the card uses, once. An empty record leaves them all unanswered.
-pub fn used_fields(definition: Definition) -> List<Text> {
-  claim never panics
-  claim every field: Text { result.has(field) == rules.is_used(field, definition) }
-
-  unanswered(definition, Record())
-}
-
+// The first fault wins, in the order of these three loops. An unanswered field has none.
 pub fn check_values(card: IndexedCard, record: Record) {
   claim succeeds == rules.has_valid_values(card.definition, record)
 
-  blanks = unlisted_blanks(card, record)
   for at, section in card.definition.sections {
     invariant every done in card.definition.sections[..at] {
-      every each in done.characteristics {
-        if record.get(each.field) is some(value) {
-          rules.points(each, value) is not none and not blanks.has(each.field)
-        }
-      }
+      every each in done.characteristics { can_score(each, record, card.definition) }
     }
 
-    for index, characteristic in section.characteristics {
-      invariant every each in section.characteristics[..index] {
-        if record.get(each.field) is some(value) {
-          rules.points(each, value) is not none and not blanks.has(each.field)
-        }
+    for index, each in section.characteristics {
+      invariant every done in section.characteristics[..index] {
+        can_score(done, record, card.definition)
       }
 
-      if record.get(characteristic.field) is some(value) {
-        check_can_score(characteristic, card, value, blanks.has(characteristic.field))
-      }
+      if record.get(each.field) is some(value) { check_scored(card, each, value) }
     }
   }
 
-  // Otherwise the text "true" would get past a knockout on a flag, and a NaN past one on a missing
-  // value.
-  for at, knockout in card.definition.knockouts {
-    invariant every done in card.definition.knockouts[..at] {
-      if record.get(done.field) is some(value) { rules.can_test(value, done.when) }
-    }
-
-    if record.get(knockout.field) is some(value) {
-      if knockout.when is some(when) { check_kind(knockout.field, value, when.kind()) }
-      check_finite(knockout.field, value)
-    }
+  for knockout in card.definition.knockouts {
+    if record.get(knockout.field) is some(value) { check_tested(knockout, value) }
   }
 
-  // This comes last, since a later knockout on the same field may expect a number or a flag.
-  for at, knockout in card.definition.knockouts {
-    invariant every done in card.definition.knockouts[..at] { not blanks.has(done.field) }
-
-    if blanks.has(knockout.field) { fail RecordError.blank(knockout.field) }
+  // This comes last, since a blank is the wrong kind if any knockout expects a number or a flag.
+  for field in card.fields().unscored {
+    if record.get(field) is some(value) { check_not_blank(card, field, value) }
   }
 }
 
-// The fields that the card uses and that hold a blank.
-fn blank_fields(definition: Definition, record: Record) -> Set<Text> {
-  claim every field: Text {
-    result.has(field) == (rules.is_used(field, definition) and rules.is_blank(field, record))
+spec fn can_score(characteristic: Characteristic, record: Record, definition: Definition) -> Bool {
+  if record.get(characteristic.field) is some(value) {
+    rules.points(characteristic, value) is not none
+      and not rules.is_unlisted_blank(characteristic.field, value, definition)
   }
-
-  var blanks = Set<Text>()
-  for at, section in definition.sections {
-    invariant every field: Text {
-      blanks.has(field)
-        == (rules.is_blank(field, record)
-          and any done in definition.sections[..at] { rules.is_scored_in(field, done) })
-    }
-
-    spec before = blanks
-    for index, characteristic in section.characteristics {
-      invariant every field: Text {
-        blanks.has(field)
-          == (before.has(field)
-            or (rules.is_blank(field, record)
-              and any done in section.characteristics[..index] { done.field == field }))
-      }
-
-      if is_blank(characteristic.field, record) { blanks.add(characteristic.field) }
-    }
-  }
-
-  // Thousands of knockouts may share a field, and its text may start with a long run of spaces.
-  var seen = Set<Text>()
-  spec scored = blanks
-  for at, knockout in definition.knockouts {
-    invariant every field: Text {
-      seen.has(field) == any done in definition.knockouts[..at] { done.field == field }
-    }
-
-    invariant every field: Text {
-      blanks.has(field)
-        == (scored.has(field) or (seen.has(field) and rules.is_blank(field, record)))
-    }
-
-    if seen.add(knockout.field) and is_blank(knockout.field, record) { blanks.add(knockout.field) }
-  }
-
-  blanks
 }
 
-fn is_blank(field: Str, record: Record) -> Bool {
-  record.get(field) is some(:text(text)) and text.is_blank()
+fn check_scored(card: IndexedCard, characteristic: Characteristic, value: Value) {
+  proved require card.has_bands(characteristic), card_checks.has_usable_bands(characteristic)
+  claim succeeds
+    == (rules.points(characteristic, value) is not none
+      and not rules.is_unlisted_blank(characteristic.field, value, card.definition))
+
+  field = characteristic.field
+  check_kind(field, value, characteristic.kind())
+  check_finite(field, value)
+  check_not_blank(card, field, value)
+  if card.points_for(characteristic, value) is none { fail RecordError.no_band(field) }
 }
 
-// Those of the blank fields whose text none of their own bands or knockouts lists.
-fn unlisted_blanks(card: IndexedCard, record: Record) -> Set<Text> {
-  claim never panics
-  claim every field: Text {
-    result.has(field)
-      == (rules.is_used(field, card.definition)
-        and rules.is_unlisted_blank(field, card.definition, record))
-  }
+// Otherwise the text "true" would get past a knockout on a flag, and a NaN past one on a missing
+// value.
+fn check_tested(knockout: Knockout, value: Value) {
+  claim succeeds == rules.can_test(value, knockout.when)
 
-  var blanks = blank_fields(card.definition, record)
-  spec all = blanks
-  for at, section in card.definition.sections {
-    invariant every other: Text {
-      blanks.has(other)
-        == (all.has(other) and not any done in card.definition.sections[..at] {
-          rules.section_lists(done, other, record)
-        })
-    }
-
-    spec before = blanks
-    for index, characteristic in section.characteristics {
-      invariant every other: Text {
-        blanks.has(other)
-          == (before.has(other) and not any done in section.characteristics[..index] {
-            rules.bands_list(done, other, record)
-          })
-      }
-
-      field = characteristic.field
-      if blanks.has(field) and card.bands_list(characteristic, record[field]) {
-        _ = blanks.swap_remove(field)
-      }
-    }
-  }
-
-  spec unbanded = blanks
-  for at, knockout in card.definition.knockouts {
-    invariant every other: Text {
-      blanks.has(other)
-        == (unbanded.has(other) and not any done in card.definition.knockouts[..at] {
-          rules.knockout_lists(done, other, record)
-        })
-    }
-
-    field = knockout.field
-    if blanks.has(field) and card.knockout_lists(at, record[field]) {
-      _ = blanks.swap_remove(field)
-    }
-  }
-
-  blanks
-}
-
-fn check_can_score(
-  characteristic: Characteristic,
-  card: IndexedCard,
-  value: Value,
-  is_unlisted_blank: Bool,
-) {
-  proved require card.has_bands(characteristic)
-  claim succeeds == (not is_unlisted_blank and rules.points(characteristic, value) is not none)
-
-  if not is_unlisted_blank and card.points_for(characteristic, value) is not none { return }
-
-  // Any band will do for the kind, since a card's check has made them all the same.
-  if characteristic.bands.first() is some(band) {
-    check_kind(characteristic.field, value, band.when.kind())
-  }
-
-  check_finite(characteristic.field, value)
-  if is_unlisted_blank { fail RecordError.blank(characteristic.field) }
-  fail RecordError.no_band(characteristic.field)
+  if knockout.when is some(when) { check_kind(knockout.field, value, when.kind()) }
+  check_finite(knockout.field, value)
 }
 
 fn check_kind(field: Str, value: Value, expected: Kind) {
@@ -259,4 +112,13 @@ fn check_kind(field: Str, value: Value, expected: Kind) {
 
 fn check_finite(field: Str, value: Value) {
   if value is :number(number) and not number.is_finite() { fail RecordError.not_finite(field) }
+}
+
+fn check_not_blank(card: IndexedCard, field: Text, value: Value) {
+  claim fails == rules.is_unlisted_blank(field, value, card.definition)
+
+  if value is :text(text)
+      and card.fields().is_unlisted_blank(field, text, proof_only(card.definition)) {
+    fail RecordError.blank(field)
+  }
 }

@@ -297,9 +297,12 @@ pub spec fn is_scored_in(field: Text, section: Section) -> Bool {
   any each in section.characteristics { each.field == field }
 }
 
+pub spec fn is_scored(field: Text, definition: Definition) -> Bool {
+  any section in definition.sections { is_scored_in(field, section) }
+}
+
 pub spec fn is_used(field: Text, definition: Definition) -> Bool {
-  (any section in definition.sections { is_scored_in(field, section) })
-    or any knockout in definition.knockouts { knockout.field == field }
+  is_scored(field, definition) or any knockout in definition.knockouts { knockout.field == field }
 }
 
 // Whether `fields` has each field that the card uses and the record lacks, once, and no others.
@@ -330,38 +333,37 @@ pub spec fn has_valid_values(definition: Definition, record: Record) -> Bool {
       if record.get(knockout.field) is some(value) { can_test(value, knockout.when) }
     })
     and every field: Text {
-      if is_used(field, definition) { not is_unlisted_blank(field, definition, record) }
+      if is_used(field, definition) and record.get(field) is some(value) {
+        not is_unlisted_blank(field, value, definition)
+      }
     }
 }
 
-pub spec fn is_unlisted_blank(field: Text, definition: Definition, record: Record) -> Bool {
-  is_blank(field, record)
-    and not (any section in definition.sections { section_lists(section, field, record) })
-    and not any knockout in definition.knockouts { knockout_lists(knockout, field, record) }
+pub spec fn is_unlisted_blank(field: Text, value: Value, definition: Definition) -> Bool {
+  value is :text(text) and text.is_blank() and not is_listed_on(field, text, definition)
 }
 
-pub spec fn is_blank(field: Text, record: Record) -> Bool {
-  record.get(field) is some(:text(text)) and text.is_blank()
+// A band or a knockout on the field lists the text.
+pub spec fn is_listed_on(field: Text, text: Text, definition: Definition) -> Bool {
+  (any section in definition.sections { is_listed_by_bands(field, text, section.characteristics) })
+    or is_listed_by_knockouts(field, text, definition.knockouts)
 }
 
-// These say whether a part of the card is on `field`, and lists the record's text for it.
-pub spec fn section_lists(section: Section, field: Text, record: Record) -> Bool {
-  any each in section.characteristics { bands_list(each, field, record) }
+pub spec fn is_listed_by_bands(field: Text, text: Text, characteristics: [Characteristic]) -> Bool {
+  any each in characteristics {
+    each.field == field and any band in each.bands { lists_text(band.when, text) }
+  }
 }
 
-pub spec fn bands_list(characteristic: Characteristic, field: Text, record: Record) -> Bool {
-  characteristic.field == field
-    and any band in characteristic.bands { lists(band.when, record.get(field)) }
+pub spec fn is_listed_by_knockouts(field: Text, text: Text, knockouts: [Knockout]) -> Bool {
+  any knockout in knockouts {
+    knockout.field == field and knockout.when is some(when) and lists_text(when, text)
+  }
 }
 
-pub spec fn knockout_lists(knockout: Knockout, field: Text, record: Record) -> Bool {
-  knockout.field == field and knockout.when is some(when) and lists(when, record.get(field))
-}
-
-pub spec fn lists(condition: Condition, value: Value?) -> Bool {
-  value is some(:text(text))
-    and ((condition is :one_of(listed) and listed.has(text))
-      or (condition is :none_of(excluded) and excluded.has(text)))
+// The text is one of the condition's own, be that to match it or to leave it out.
+pub spec fn lists_text(condition: Condition, text: Text) -> Bool {
+  condition is :one_of(texts) | :none_of(texts) and texts.has(text)
 }
 
 pub spec fn can_test(value: Value, condition: Condition?) -> Bool {

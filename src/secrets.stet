@@ -1,6 +1,7 @@
 // The texts that a plan mustn't show, since they would give away part of a knockout's list.
 
 import ./aim_rules
+import ./card_index { IndexedCard }
 import ./definitions { Definition, Knockout, Section }
 import ./records { Record }
 
@@ -85,19 +86,20 @@ fn spare_section(edit secret: Set<Text>, section: Section) {
 // Those of the secrets that are the record's own values. Only the fields that the card uses count,
 // or a record could try out guesses in all the others. Each is read once, since its text may be
 // long, and thousands of knockouts may share it.
-pub fn held_by(record: Record, secret: Set<Text>, definition: Definition) -> Set<Text> {
+pub fn held_by(record: Record, secret: Set<Text>, card: IndexedCard) -> Set<Text> {
   claim never panics
   claim every text: Text {
-    result.has(text) == (secret.has(text) and aim_rules.is_own_value(text, definition, record))
+    result.has(text) == (secret.has(text) and aim_rules.is_own_value(text, card.definition, record))
   }
 
+  fields = card.fields().all
   var held = Set<Text>()
-  fields = records.used_fields(definition)
-  for at, field in fields {
+  for field in fields {
     invariant every text: Text {
       held.has(text)
-        == (secret.has(text)
-          and any done in fields[..at] { record.get(done) is some(:text(value)) and text == value })
+        == (secret.has(text) and any done in fields {
+          not _rest.has(done) and record.get(done) is some(:text(value)) and text == value
+        })
     }
 
     if record.get(field) is some(:text(text)) and secret.has(text) { held.add(text) }

@@ -1,3 +1,4 @@
+import ./card_index { CardIndex }
 import ./conditions { Condition }
 import ./definitions { Band, Characteristic, Grade, Knockout, Section }
 
@@ -17,8 +18,9 @@ fn definition(take when: Condition) -> Definition {
 
 fn secret_among(texts: [Text], record: Record = Record()) -> List<Text> {
   when: Condition = each(:one_of(texts), :none_of(texts))
-  secret = of_card(definition(when))
-  secret.difference(held_by(record, secret, definition(when))).keys().sorted()
+  listing = definition(when)
+  (secret, index) = (of_card(listing), CardIndex(listing))
+  secret.difference(held_by(record, secret, IndexedCard(listing, index))).keys().sorted()
 }
 
 test "a text that's banned or allowed is secret, even if a band has it, or it's part of a wording" {
