@@ -583,6 +583,7 @@ pub proof fn aim_leads_to_its_band(
     any line in rating.contributions { line.field == step.field and line.band == step.band }
   }
 
+  steps_have_right_aims(card, record, target, fixed)
   definition = card.definition
   if card.rate(after) returns rating and aim_rules.has_right_aim(step, definition, record) {
     prove every section in definition.sections {
@@ -614,6 +615,8 @@ pub proof fn aim_gives_no_list_away(card: Card, record: Record, target: Text, fi
       }
     }
   }
+
+  steps_have_right_aims(card, record, target, fixed)
 }
 
 // Nobody is told to aim for the value that they already have.
@@ -627,6 +630,8 @@ pub proof fn aim_asks_for_a_change(card: Card, record: Record, target: Text, fix
       }
     }
   }
+
+  steps_have_right_aims(card, record, target, fixed)
 }
 
 // Nobody is knocked out for a value that meets their aim, unless it's one of texts to avoid.
@@ -649,5 +654,15 @@ pub proof fn aim_sets_off_no_knockout(
     every knockout in card.definition.knockouts {
       knockout.field != step.field or not rules.knocks_out(knockout, after)
     }
+  }
+
+  steps_have_right_aims(card, record, target, fixed)
+}
+
+proof fn steps_have_right_aims(card: Card, record: Record, target: Text, fixed: List<Text>) {
+  claim if card.rate(record) returns _
+      and card.plan(record, target, fixed) returns answer
+      and answer is :plan(plan) {
+    every step in plan.steps { aim_rules.has_right_aim(step, card.definition, record) }
   }
 }

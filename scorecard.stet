@@ -176,20 +176,11 @@ pub fn Card.plan(self, record: Record, target: Text, fixed: [Text] = []) -> Advi
   claim never panics
   claim succeeds
     == (plan_rules.can_rate(@definition, record)
-      and plan_rules.is_earnable(target, @definition)
-      and every field in fixed { rules.is_used(field, @definition) })
+      and plan_rules.can_ask_for(target, fixed, @definition))
 
   // proved.stet shows from this that any values which make the steps get what was promised.
   claim if succeeds and @rate(record) returns rating {
-    if plan_rules.is_at_least(rating.grade, target, @definition) {
-      result is :plan(plan)
-        and plan.steps.size == 0
-        and plan.target == target
-        and plan.score == rating.score
-        and plan.grade == rating.grade
-    } else {
-      plan_rules.is_right(result, @definition, record, target, fixed)
-    }
+    plan_rules.is_right(result, rating, @definition, record, target, fixed)
   }
 
   @planner.advise(@indexed(), record, @rate(record), target, fixed)

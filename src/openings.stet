@@ -40,7 +40,7 @@ spec fn are_enough(bands: [Band], characteristic: Characteristic, knockouts: [Kn
 }
 
 // A fixed field has no bands, and any other has enough.
-pub spec fn leave_none_out(open: OpenBands, definition: Definition, fixed: Set<Text>) -> Bool {
+pub spec fn leave_none_out(open: OpenBands, definition: Definition, fixed: [Text]) -> Bool {
   every section in definition.sections {
     every each in section.characteristics {
       open.get(each.field) is some(bands)
@@ -93,21 +93,17 @@ pub fn Openings.new(definition: Definition, barred: Barred) -> Openings {
   Openings { open, closed: barred.closed_fields(proof_only(definition.knockouts)) }
 }
 
-pub fn Openings.open_bands(self, fixed: Set<Text>, definition: ProofOnly<Definition>) -> OpenBands {
+pub fn Openings.open_bands(self, fixed: [Text], definition: ProofOnly<Definition>) -> OpenBands {
   proved require @are_for(definition)
   claim never panics
   claim are_own_bands(result, definition.sections) and leave_none_out(result, definition, fixed)
 
   var open = copy @open
-  for field in fixed {
+  for at, field in fixed {
     invariant every other: Text {
       if @open.get(other) is some(all) {
         open.get(other) is some(bands)
-          and if fixed.has(other) and not _rest.has(other) {
-            bands.size == 0
-          } else {
-            identical(bands, all)
-          }
+          and if fixed[..at].has(other) { bands.size == 0 } else { identical(bands, all) }
       } else {
         not open.has(other)
       }
@@ -148,12 +144,7 @@ fn bands_of(
 }
 
 // No step is possible on the field, as far as `open` and the knockouts say.
-pub spec fn is_stuck(
-  field: Text,
-  open: OpenBands,
-  knockouts: [Knockout],
-  fixed: Set<Text>,
-) -> Bool {
+pub spec fn is_stuck(field: Text, open: OpenBands, knockouts: [Knockout], fixed: [Text]) -> Bool {
   if open.get(field) is some(bands) { return bands.size == 0 }
   fixed.has(field) or has_no_value(field, knockouts)
 }
@@ -163,7 +154,7 @@ pub fn Openings.stuck_fields(
   self,
   fields: [Text],
   open: OpenBands,
-  fixed: Set<Text>,
+  fixed: [Text],
   definition: ProofOnly<Definition>,
 ) -> Set<Text> {
   proved require @are_for(definition)
@@ -177,9 +168,10 @@ pub fn Openings.stuck_fields(
       or if open.get(field) is some(bands) { bands.size > 0 } else { not fixed.has(field) }
   }
 
+  fixed_set = Set.of(fixed)
   Set.of(fields.filter(field => {
     if open.get(field) is some(bands) { return bands.is_empty() }
-    fixed.has(field) or @closed.has(field)
+    fixed_set.has(field) or @closed.has(field)
   }))
 }
 

@@ -5,6 +5,7 @@ import ./advice { Advice, Plan, Step }
 import ./aim_rules
 import ./conditions { Value }
 import ./definitions { Characteristic, Definition, Knockout, Section }
+import ./ratings { Rating }
 import ./records { Record }
 import ./rules
 
@@ -148,7 +149,7 @@ pub spec fn changes(record: Record, other: Record) -> Int {
 }
 
 // What's true of the answer for a record whose grade is below its target.
-pub spec fn is_right(
+pub spec fn is_right_from_below(
   answer: Advice,
   definition: Definition,
   record: Record,
@@ -170,5 +171,30 @@ pub spec fn is_right(
     :out_of_reach(_) => every other: Record {
       not is_way_to(target, other, definition, record, fixed)
     }
+  }
+}
+
+// Points can earn the target, and the card uses each fixed field.
+pub spec fn can_ask_for(target: Text, fixed: [Text], definition: Definition) -> Bool {
+  is_earnable(target, definition) and every field in fixed { rules.is_used(field, definition) }
+}
+
+// What's true of the answer for a record with this rating.
+pub spec fn is_right(
+  answer: Advice,
+  rating: Rating,
+  definition: Definition,
+  record: Record,
+  target: Text,
+  fixed: [Text],
+) -> Bool {
+  if is_at_least(rating.grade, target, definition) {
+    answer is :plan(plan)
+      and plan.steps.size == 0
+      and plan.target == target
+      and plan.score == rating.score
+      and plan.grade == rating.grade
+  } else {
+    is_right_from_below(answer, definition, record, target, fixed)
   }
 }

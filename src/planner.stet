@@ -30,6 +30,19 @@ const no_cutoff = Score.units(Int.min_value())
 // lists.
 pub type Planner { openings: Openings, aims: Aims }
 
+// A record that's below its target. A score earns the target just if it reaches the cutoff.
+type Request {
+  card: IndexedCard,
+  record: read Record,
+  target: read Text,
+  cutoff: Score,
+  fixed: [Text],
+}
+  claim can_plan(@card.definition, @record) and is_cutoff(@cutoff, @target, @card.definition)
+
+// A plan that's being worked out. `after` is what `now` becomes once each of the fields has a step.
+type Draft { open: OpenBands, fields: List<Text>, now: Tally, after: Tally }
+
 pub spec fn Planner.is_for(self, definition: Definition) -> Bool {
   @openings.are_for(definition) and @aims.are_for(definition)
 }
@@ -56,19 +69,9 @@ pub fn Planner.advise(
   proved require can_plan(card.definition, record), @is_for(card.definition)
   proved require rating.score.units == rules.score_units(card.definition.sections, record)
   claim never panics
-  claim succeeds
-    == (plan_rules.is_earnable(target, card.definition)
-      and every field in fixed { rules.is_used(field, card.definition) })
+  claim succeeds == plan_rules.can_ask_for(target, fixed, card.definition)
   claim if succeeds {
-    if plan_rules.is_at_least(rating.grade, target, card.definition) {
-      result is :plan(plan)
-        and plan.steps.size == 0
-        and plan.target == target
-        and plan.score == rating.score
-        and plan.grade == rating.grade
-    } else {
-      plan_rules.is_right(result, card.definition, record, target, fixed)
-    }
+    plan_rules.is_right(result, rating, card.definition, record, target, fixed)
   }
 
   rank = rank_of(card.definition, target) else fail PlanError.unknown_target(target)
@@ -78,7 +81,7 @@ pub fn Planner.advise(
   }
 
   cutoff = card.definition.grades.get(rank)?.at_least else no_cutoff
-  @search(card, record, target, cutoff, fixed)
+  @search(Request { card, record, target, cutoff, fixed })
 }
 
 // How many grades are above the lowest one with this name, or none if points can't earn it.
@@ -96,82 +99,19 @@ fn check_fields(card: IndexedCard, fixed: [Text]) {
   }
 }
 
-fn Planner.search(
-  self,
-  card: IndexedCard,
-  record: Record,
-  target: Text,
-  cutoff: Score,
-  fixed: [Text],
-) -> Advice {
-  proved require @is_for(card.definition)
-  proved require can_plan(card.definition, record), is_cutoff(cutoff, target, card.definition)
+fn Planner.search(self, request: Request) -> Advice {
+  proved require @is_for(request.card.definition)
   claim never panics
-  claim plan_rules.is_right(result, card.definition, record, target, fixed)
+  claim request.is_answered_by(result)
 
-  proof tallies.distinct_fields_differ(card.definition.sections)
-  kept = Set.of(fixed)
-  open = @openings.open_bands(kept, proof_only(card.definition))
-  knockouts = reasons.applied_knockouts(card, record)
+  knockouts = reasons.applied_knockouts(request.card, request.record)
   applied = applied_by_field(knockouts)
-  forced = applied.keys()
-  prove are_forced(forced, card.definition.knockouts, record)
-  stuck = @openings.stuck_fields(forced, open, kept, proof_only(card.definition))
+  var draft = @move_forced_fields(request, applied.keys())
+  if @out_of_reach(request, draft, knockouts) is some(answer) { return :out_of_reach(answer) }
 
-  now = Tally(card, record)
-  var after = copy now
-  climbs.move_to_best(edit after, forced, open)
-  spec start = after.points
-  prove is_start(start, card.definition.sections, record, forced, open)
-
-  highest = climbs.highest(after, open)
-  if not stuck.is_empty() or highest < cutoff {
-    prove if not stuck.is_empty() { stuck.has(stuck.keys()[0]) }
-    proof there_is_no_way(
-      card.definition, record, target, cutoff, fixed, kept, open, forced, start, highest,
-    )
-    wordings = knockouts.filter(each => stuck.has(each.field)).map(each => each.reason)
-    return :out_of_reach(OutOfReach { target, knockouts: wordings, highest })
-  }
-
-  others = climbs.fewest_fields(after, open, cutoff)
-  climbs.move_to_best(edit after, others, open)
-  proof climbs.gains_are_made(card.definition.sections, others, start, after.points, open)
-  prove every other: Record {
-    if plan_rules.is_way_to(target, other, card.definition, record, fixed) {
-      plan_rules.changes(record, other) >= forced.size + others.size
-    }
-  } by {
-    way_is_bounded(card.definition, record, other, target, cutoff, fixed, kept, open, forced, start)
-  }
-
-  proof fields_are_allowed(
-    card.definition, record, kept, open, forced, others, now.points, start, after.points,
-  )
-  spec first = forced
-  spec rest = others
-  fields = forced + others
-  ease(edit after, fields, now, open, cutoff)
-  known = @aims.known_to(record, card)
-  prove every field in fields {
-    aims.has_to_change(field, after.points, card.definition, record)
-  } by {
-    step_is_needed(
-      card.definition, record, cutoff, open, first, rest, now.points, start, after.points, field,
-    )
-  }
-
-  proof aims.open_bands_have_outlines(@aims, open, card.definition)
-  steps = steps_between(now, after, fields, open, applied, @aims, known, record)
-  prove every step in steps { aim_rules.has_right_aim(step, card.definition, record) } by {
-    aims.step_has_right_aim(@aims, step, open, after.points, known, card.definition, record)
-  }
-
-  plan = Plan { target, steps, score: after.score, grade: card.definition.grade_for(after.score) }
-  prove plan_rules.are_allowed(plan.steps, record, fixed)
-  prove every field in fields { plan_rules.has_step(plan.steps, field) }
-  prove plan_rules.earns_its_target(plan, card.definition, record)
-  :plan(plan)
+  draft.add_fewest_fields(request)
+  draft.ease(request.cutoff)
+  :plan(@finish(request, draft, applied))
 }
 
 fn applied_by_field(knockouts: [AppliedKnockout]) -> Applied {
@@ -183,17 +123,71 @@ fn applied_by_field(knockouts: [AppliedKnockout]) -> Applied {
   knockouts.group_by(knockout => knockout.field)
 }
 
-// Asks no more of each step than the cutoff needs, from the last step to the first.
-fn ease(edit after: Tally, fields: [Text], now: Tally, open: OpenBands, cutoff: Score) {
-  proved require openings.are_own_bands(open, after.sections),
-    identical(now.sections, after.sections)
-  proved require after.score >= cutoff, has_moved(after.points, fields, now.points, open)
-  claim never panics
-  claim identical(after.sections, now.sections)
-  claim after.score >= cutoff and has_moved(after.points, fields, now.points, open)
+// The first draft, with each field that's knocked out in its best open band.
+fn Planner.move_forced_fields(self, request: Request, take forced: List<Text>) -> Draft {
+  from request
 
-  for field in reverse fields {
-    if least_needed(field, after, now, open, cutoff) is some(points) { after.set(field, points) }
+  proved require @is_for(request.card.definition)
+  proved require are_forced(forced, request.card.definition.knockouts, request.record)
+  claim never panics
+  claim result.is_first_for(request)
+
+  open = @openings.open_bands(request.fixed, proof_only(request.card.definition))
+  now = Tally(request.card, request.record)
+  var after = copy now
+  climbs.move_to_best(edit after, forced, open)
+  Draft { open, fields: forced, now, after }
+}
+
+// The answer if a knockout can't be cleared, or if even the highest score is too low.
+fn Planner.out_of_reach(
+  self,
+  request: Request,
+  draft: Draft,
+  knockouts: [AppliedKnockout],
+) -> OutOfReach? {
+  proved require @is_for(request.card.definition), draft.is_first_for(request)
+  claim never panics
+  claim if result is none { draft.can_move_all(request) } else { request.has_no_way() }
+
+  stuck = @openings.stuck_fields(
+    draft.fields,
+    draft.open,
+    request.fixed,
+    proof_only(request.card.definition),
+  )
+  highest = climbs.highest(draft.after, draft.open)
+  if stuck.is_empty() and highest >= request.cutoff { return none }
+
+  prove if not stuck.is_empty() { stuck.has(stuck.keys()[0]) }
+  proof there_is_no_way(request, draft, highest)
+  wordings = knockouts.filter(each => stuck.has(each.field)).map(each => each.reason)
+  OutOfReach { target: request.target, knockouts: wordings, highest }
+}
+
+// Moves as few other fields to their best open bands as will reach the cutoff.
+fn Draft.add_fewest_fields(edit self, request: Request) {
+  proved require @is_first_for(request), @can_move_all(request)
+  claim never panics
+  claim @is_for(request) and @reaches(request.cutoff)
+  claim are_right_fields(@fields, @now.points, @open, request)
+
+  others = climbs.fewest_fields(@after, @open, request.cutoff)
+  climbs.move_to_best(edit @after, others, @open)
+  proof fewest_fields_are_right(request, old self, others, @after.points)
+  @fields.append(others)
+}
+
+// Asks no more of each step than the cutoff needs, from the last step to the first.
+fn Draft.ease(edit self, cutoff: Score) {
+  proved require @reaches(cutoff)
+  claim never panics
+  claim @reaches(cutoff) and identical(self, Draft { ..old self, after: @after })
+
+  for field in reverse @fields {
+    if least_needed(field, @after, @now, @open, cutoff) is some(points) {
+      @after.set(field, points)
+    }
   }
 }
 
@@ -228,6 +222,29 @@ fn least_needed(field: Text, after: Tally, now: Tally, open: OpenBands, cutoff: 
   }
 
   least
+}
+
+fn Planner.finish(self, request: Request, take draft: Draft, applied: Applied) -> Plan {
+  proved require @is_for(request.card.definition),
+    draft.is_for(request),
+    draft.reaches(request.cutoff)
+  proved require are_right_fields(draft.fields, draft.now.points, draft.open, request)
+  claim never panics
+  claim request.is_answered_by(:plan(result))
+
+  (definition, record) = (request.card.definition, request.record)
+  Draft { open, fields, now, after } = take draft
+  known = @aims.known_to(record, request.card)
+  proof aims.open_bands_have_outlines(@aims, open, definition)
+  steps = steps_between(now, after, fields, open, applied, @aims, known, record)
+  prove every step in steps { aim_rules.has_right_aim(step, definition, record) } by {
+    aims.step_has_right_aim(@aims, step, open, after.points, known, definition, record)
+  }
+
+  prove plan_rules.are_allowed(steps, record, request.fixed)
+  prove every field in fields { plan_rules.has_step(steps, field) }
+  grade = definition.grade_for(after.score)
+  Plan { target: request.target, steps, score: after.score, grade }
 }
 
 // A step for each of the fields, which takes its points from those in `now` to those in `after`.

@@ -43,10 +43,122 @@ spec fn is_start(
   }
 }
 
+spec fn Request.is_answered_by(self, answer: Advice) -> Bool {
+  plan_rules.is_right_from_below(answer, @card.definition, @record, @target, @fixed)
+}
+
+spec fn Request.is_met_by(self, other: Record) -> Bool {
+  plan_rules.is_way_to(@target, other, @card.definition, @record, @fixed)
+}
+
+spec fn Request.has_no_way(self) -> Bool {
+  every other: Record { not @is_met_by(other) }
+}
+
+// The draft has the request's open bands, and starts from its record's points.
+spec fn Draft.is_for(self, request: Request) -> Bool {
+  definition = request.card.definition
+  openings.are_own_bands(@open, definition.sections)
+    and openings.leave_none_out(@open, definition, request.fixed)
+    and identical(@now.sections, definition.sections)
+    and identical(@after.sections, definition.sections)
+    and follows(@now.points, definition.sections, request.record, [])
+}
+
+// Just the forced fields are moved, each to its best open band if it has one.
+spec fn Draft.is_first_for(self, request: Request) -> Bool {
+  definition = request.card.definition
+  @is_for(request)
+    and are_forced(@fields, definition.knockouts, request.record)
+    and is_start(@after.points, definition.sections, request.record, @fields, @open)
+    and every field: Text {
+      @after.points.get(field) == climbs.moved(field, @fields, @now.points, @open)
+    }
+}
+
+spec fn Draft.can_move_all(self, request: Request) -> Bool {
+  every field in @fields {
+    if @open.get(field) is some(bands) { bands.size > 0 } else { not request.fixed.has(field) }
+  }
+}
+
+// The fields are in open bands, and that reaches the cutoff.
+spec fn Draft.reaches(self, cutoff: Score) -> Bool {
+  openings.are_own_bands(@open, @after.sections)
+    and identical(@now.sections, @after.sections)
+    and has_moved(@after.points, @fields, @now.points, @open)
+    and @after.score >= cutoff
+}
+
+// The fields may all have steps, and include the forced ones. No way to the target changes fewer,
+// and however they're eased, each still has to change.
+spec fn are_right_fields(fields: [Text], now: Points, open: OpenBands, request: Request) -> Bool {
+  opaque
+  definition = request.card.definition
+  record = request.record
+  fields.all_distinct(field => field)
+    and (every field in fields { record.has(field) and not request.fixed.has(field) })
+    and (every knockout in definition.knockouts {
+      if rules.knocks_out(knockout, record) { fields.has(knockout.field) }
+    })
+    and (every other: Record {
+      if request.is_met_by(other) { plan_rules.changes(record, other) >= fields.size }
+    })
+    and every eased: Points {
+      if has_moved(eased, fields, now, open)
+          and tallies.score_of(definition.sections, eased) >= request.cutoff.units {
+        every field in fields { aims.has_to_change(field, eased, definition, record) }
+      }
+    }
+}
+
+proof fn fewest_fields_are_right(request: Request, first: Draft, others: [Text], after: Points) {
+  spec definition = request.card.definition
+  spec start = first.after.points
+  spec open = first.open
+
+  require first.is_first_for(request), first.can_move_all(request)
+  require others.all_distinct(field => field), climbs.can_gain(others, start, open)
+  require climbs.score_if(others, definition.sections, start, open) >= request.cutoff.units
+  require every picked: List<Text> {
+    if climbs.score_if(picked, definition.sections, start, open) >= request.cutoff.units {
+      others.size <= picked.size
+    }
+  }
+
+  require every field: Text { after.get(field) == climbs.moved(field, others, start, open) }
+
+  spec fields = first.fields + others
+  claim are_right_fields(fields, first.now.points, open, request)
+  claim has_moved(after, fields, first.now.points, open)
+  claim tallies.score_of(definition.sections, after) >= request.cutoff.units
+
+  (record, cutoff, fixed) = (request.record, request.cutoff, request.fixed)
+  (forced, now) = (first.fields, first.now.points)
+  climbs.gains_are_made(definition.sections, others, start, after, open)
+  fields_are_allowed(definition, record, fixed, open, forced, others, now, start, after)
+  prove every other: Record {
+    if request.is_met_by(other) { plan_rules.changes(record, other) >= fields.size }
+  } by {
+    way_is_bounded(request, first, other)
+  }
+
+  prove every eased: Points {
+    every field in fields {
+      if has_moved(eased, fields, now, open)
+          and tallies.score_of(definition.sections, eased) >= cutoff.units {
+        aims.has_to_change(field, eased, definition, record)
+      }
+    }
+  } by {
+    step_is_needed(definition, record, cutoff, open, forced, others, now, start, eased, field)
+  }
+}
+
 proof fn fields_are_allowed(
   definition: Definition,
   record: Record,
-  fixed: Set<Text>,
+  fixed: [Text],
   open: OpenBands,
   forced: [Text],
   others: [Text],
@@ -72,49 +184,39 @@ proof fn fields_are_allowed(
 
 // Any way to the target changes each forced field, and scores no more than if the other fields that
 // it changes made their gains.
-proof fn way_is_bounded(
-  definition: Definition,
-  record: Record,
-  other: Record,
-  target: Text,
-  cutoff: Score,
-  fixed: [Text],
-  kept: Set<Text>,
-  open: OpenBands,
-  forced: [Text],
-  start: Points,
-) {
-  require can_plan(definition, record), is_cutoff(cutoff, target, definition)
-  require plan_rules.is_way_to(target, other, definition, record, fixed)
-  require every field in kept { fixed.has(field) }
-  require openings.leave_none_out(open, definition, kept),
-    openings.are_own_bands(open, definition.sections)
-  require are_forced(forced, definition.knockouts, record),
-    is_start(start, definition.sections, record, forced, open)
+proof fn way_is_bounded(request: Request, first: Draft, other: Record) {
+  spec definition = request.card.definition
+  spec record = request.record
+  spec fixed = request.fixed
+  spec open = first.open
+  spec forced = first.fields
+  spec start = first.after.points
+
+  require first.is_first_for(request), request.is_met_by(other)
 
   spec picked = record.keys()
     .filter(field => plan_rules.differs(field, record, other) and not forced.has(field))
   claim every field in forced {
-    not openings.is_stuck(field, open, definition.knockouts, kept)
+    not openings.is_stuck(field, open, definition.knockouts, fixed)
   }
 
-  claim climbs.score_if(picked, definition.sections, start, open) >= cutoff.units
+  claim climbs.score_if(picked, definition.sections, start, open) >= request.cutoff.units
   claim plan_rules.changes(record, other) >= forced.size + picked.size
 
   sections = definition.sections
   prove every field in forced {
     record.has(field)
       and plan_rules.differs(field, record, other)
-      and not openings.is_stuck(field, open, definition.knockouts, kept)
+      and not openings.is_stuck(field, open, definition.knockouts, fixed)
   } by {
-    forced_field_moves(definition, record, other, kept, open, field)
+    forced_field_moves(definition, record, other, fixed, open, field)
   }
 
   prove every section in sections {
     section.weight.units * rules.section_points(section, other)
       <= tallies.units_for(section, climbs.total_if(picked, section, start, open))
   } by {
-    section_is_bounded(definition, record, other, kept, open, forced, picked, start, section)
+    section_is_bounded(definition, record, other, fixed, open, forced, picked, start, section)
   }
 
   score_fits(sections, other)
@@ -130,7 +232,7 @@ spec fn only_steps_apart(
   definition: Definition,
   record: Record,
   other: Record,
-  fixed: Set<Text>,
+  fixed: [Text],
 ) -> Bool {
   plan_rules.can_rate(definition, other)
     and rules.none_knocks_out(definition.knockouts, other)
@@ -145,7 +247,7 @@ proof fn forced_field_moves(
   definition: Definition,
   record: Record,
   other: Record,
-  fixed: Set<Text>,
+  fixed: [Text],
   open: OpenBands,
   field: Text,
 ) {
@@ -164,7 +266,7 @@ proof fn section_is_bounded(
   definition: Definition,
   record: Record,
   other: Record,
-  fixed: Set<Text>,
+  fixed: [Text],
   open: OpenBands,
   forced: [Text],
   picked: [Text],
@@ -200,38 +302,25 @@ proof fn section_is_bounded(
   }
 }
 
-proof fn there_is_no_way(
-  definition: Definition,
-  record: Record,
-  target: Text,
-  cutoff: Score,
-  fixed: [Text],
-  kept: Set<Text>,
-  open: OpenBands,
-  forced: [Text],
-  start: Points,
-  highest: Score,
-) {
-  require can_plan(definition, record), is_cutoff(cutoff, target, definition)
-  require every field in kept { fixed.has(field) }
-  require openings.leave_none_out(open, definition, kept),
-    openings.are_own_bands(open, definition.sections)
-  require are_forced(forced, definition.knockouts, record),
-    is_start(start, definition.sections, record, forced, open)
+proof fn there_is_no_way(request: Request, first: Draft, highest: Score) {
+  spec definition = request.card.definition
+  spec start = first.after.points
+
+  require first.is_first_for(request)
   require every picked: List<Text> {
-    climbs.score_if(picked, definition.sections, start, open) <= highest.units
+    climbs.score_if(picked, definition.sections, start, first.open) <= highest.units
   }
 
-  require highest < cutoff
-    or any field in forced { openings.is_stuck(field, open, definition.knockouts, kept) }
-  claim every other: Record {
-    not plan_rules.is_way_to(target, other, definition, record, fixed)
+  require highest < request.cutoff or any field in first.fields {
+    openings.is_stuck(field, first.open, definition.knockouts, request.fixed)
   }
+
+  claim request.has_no_way()
 
   prove every other: Record {
-    if plan_rules.is_way_to(target, other, definition, record, fixed) { false }
+    if request.is_met_by(other) { false }
   } by {
-    way_is_bounded(definition, record, other, target, cutoff, fixed, kept, open, forced, start)
+    way_is_bounded(request, first, other)
   }
 }
 
