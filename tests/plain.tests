@@ -1,4 +1,5 @@
-// A plain model of the package, written from its README. It calls none of the package's code.
+// A plain model of the package, written from README.md and NOTES.md. It calls none of the
+// package's code.
 
 import scorecard {
   Adjustment, AppliedKnockout, Band, Characteristic, Condition, Contribution, Definition, Knockout,

@@ -1,4 +1,4 @@
-// A plain model of plans, written from the rules in the README. It tries every set of steps on real
+// A plain model of plans, written from the rules in NOTES.md. It tries every set of steps on real
 // values, and calls none of the package's code.
 
 import scorecard {
