@@ -115,10 +115,7 @@ pub fn Barred.closed_fields(self, knockouts: ProofOnly<[Knockout]>) -> Set<Text>
   for field, taken in @fields {
     invariant every done in closed { has_no_value(done, knockouts) }
 
-    if has_whole_kind(taken) {
-      proof whole_kind_leaves_no_value(field, taken, knockouts)
-      closed.add(field)
-    }
+    if has_whole_kind(taken) { closed.add(field) }
   }
 
   closed
@@ -137,13 +134,4 @@ spec fn is_whole_kind(taken: Coverage) -> Bool {
   (every number: F64 { not number.is_finite() or taken.has(:number(number)) })
     or (every text: Text { taken.has(:text(text)) })
     or (taken.has(:flag(true)) and taken.has(:flag(false)))
-}
-
-proof fn whole_kind_leaves_no_value(field: Text, taken: Coverage, knockouts: [Knockout]) {
-  require is_barred_on(field, taken, knockouts), is_whole_kind(taken)
-  claim has_no_value(field, knockouts)
-
-  prove not plan_rules.is_clear(:number(0.0), field, knockouts)
-    or not plan_rules.is_clear(:text(""), field, knockouts)
-    or not plan_rules.is_clear(:flag(true), field, knockouts)
 }

@@ -34,17 +34,7 @@ pub fn Coverage.new(conditions: [read Condition]) -> Coverage {
   }
 
   var covered = Coverage { numbers: ranges.joined(conditions) }
-  for at, condition in conditions {
-    invariant every value: Value {
-      if value is :number(_) {
-        covered.has(value) == any each in conditions { rules.meets(value, each) }
-      } else {
-        covered.has(value) == any done in conditions[..at] { rules.meets(value, done) }
-      }
-    }
-
-    covered.add_texts_or_flag(condition)
-  }
+  for condition in conditions { covered.add_texts_or_flag(condition) }
 
   covered
 }

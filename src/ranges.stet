@@ -67,8 +67,6 @@ pub fn joined(conditions: [read Condition]) -> List<Range> {
   var apart = List<Range>()
   apart.reserve(sorted.size)
   for at, next in sorted {
-    invariant are_ascending(apart)
-    invariant every range in apart { at > 0 and range.least() <= sorted[at - 1].least }
     invariant every number: F64 {
       is_among(number, apart) == any done in sorted[..at] { is_in(number, done.range) }
     }

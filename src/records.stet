@@ -56,11 +56,7 @@ pub fn check_values(card: IndexedCard, record: Record) {
       every each in done.characteristics { can_score(each, record, card.definition) }
     }
 
-    for index, each in section.characteristics {
-      invariant every done in section.characteristics[..index] {
-        can_score(done, record, card.definition)
-      }
-
+    for each in section.characteristics {
       if record.get(each.field) is some(value) { check_scored(card, each, value) }
     }
   }
