@@ -187,13 +187,10 @@ fn check_knockouts(definition: Definition) {
     characteristic = scored.get(field)
     kind = characteristic?.kind() else kinds.get_or_insert(field, when.kind())
     if when.kind() != kind { fail CardError.mixed_kinds(field) }
-    if characteristic is some(own)
-        and not is_within_bands(
-          when,
-          banded.get_or_insert_by(field, () => coverage.of_bands(own)),
-        ) {
-      fail CardError.unusable_knockout(field)
-    }
+
+    own = characteristic else continue
+    values = banded.get_or_insert_by(field, () => coverage.of_bands(own))
+    if not is_within_bands(when, values) { fail CardError.unusable_knockout(field) }
   }
 }
 

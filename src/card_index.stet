@@ -1,6 +1,6 @@
-// Finds a record's values in a card's bands and knockouts. Their lists are sorted once, when the
-// card is made, so that no call has to go through one. They aren't Sets, since a record's text may
-// be very long, and would be hashed again for each of them.
+// An index of a card's texts and fields, for finding a record's values in its bands and knockouts.
+// Their lists are sorted once, when the card is made, so that no call has to go through one. They
+// aren't Sets, since a record's text may be very long, and would be hashed again for each of them.
 
 import ./card_checks
 import ./conditions { Condition, Value }

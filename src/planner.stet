@@ -111,7 +111,7 @@ fn Planner.search(self, request: Request) -> Advice {
 
   draft.add_fewest_fields(request)
   draft.ease(request.cutoff)
-  :plan(@finish(request, draft, applied))
+  :plan(@plan_from(request, draft, applied))
 }
 
 fn applied_by_field(knockouts: [AppliedKnockout]) -> Applied {
@@ -224,7 +224,8 @@ fn least_needed(field: Text, after: Tally, now: Tally, open: OpenBands, cutoff: 
   least
 }
 
-fn Planner.finish(self, request: Request, take draft: Draft, applied: Applied) -> Plan {
+// The plan that makes a finished draft's moves, with their aims and gains.
+fn Planner.plan_from(self, request: Request, take draft: Draft, applied: Applied) -> Plan {
   proved require @is_for(request.card.definition),
     draft.is_for(request),
     draft.reaches(request.cutoff)
