@@ -21,13 +21,14 @@ pub spec fn are_ascending(ranges: [Range]) -> Bool {
   }
 }
 
-// The range of the condition at a position. Its least number is kept, for the sort to read.
-data Placed { at: Size, least: F64, range: read Range }
+// The range of the condition at a position. Its ends are kept, since they're compared often.
+data Placed { at: Size, least: F64, greatest: F64, range: read Range }
 
 spec fn Placed.is_from(self, conditions: [read Condition]) -> Bool {
   @at < conditions.size
     and identical(conditions[@at], :range(@range))
     and identical(@least, @range.least())
+    and identical(@greatest, @range.greatest())
 }
 
 // From the lowest up, with ties in the conditions' order.
@@ -46,8 +47,11 @@ fn ascending(conditions: [read Condition]) -> List<Placed> {
   }
 
   var found = List<Placed>()
+  found.reserve(conditions.count(condition => condition is :range(_)))
   for at, condition in conditions {
-    if condition is :range(range) { found.push(Placed { at, least: range.least(), range }) }
+    if condition is :range(range) {
+      found.push(Placed { at, least: range.least(), greatest: range.greatest(), range })
+    }
   }
 
   found.sort_with((a, b) => a.least < b.least)
@@ -111,14 +115,12 @@ pub fn find_overlap(conditions: [read Condition]) -> (Size, Size)? {
   sorted = ascending(conditions)
   for next in 1..sorted.size {
     invariant every j in 0..min(next, sorted.size) {
-      every i in 0..j { sorted[i].range.greatest() < sorted[j].least }
+      every i in 0..j { sorted[i].greatest < sorted[j].least }
     }
 
     lower = sorted[next - 1]
     upper = sorted[next]
-    if lower.range.greatest() >= upper.least {
-      return (min(lower.at, upper.at), max(lower.at, upper.at))
-    }
+    if lower.greatest >= upper.least { return (min(lower.at, upper.at), max(lower.at, upper.at)) }
   }
 
   none
