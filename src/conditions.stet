@@ -63,7 +63,7 @@ pub fn Condition.kind(self) -> Kind {
   }
 }
 
-// This goes through the whole of a list. A card's calls use lists.stet, which doesn't.
+// This goes through the whole of a list. A card's calls use card_index.stet, which doesn't.
 pub fn Condition.matches(self, value: Value) -> Bool {
   claim result == rules.meets(value, self)
 
