@@ -21,14 +21,14 @@ pub spec fn are_ascending(ranges: [Range]) -> Bool {
   }
 }
 
-// The range of the condition at a position. Its ends are kept, since they're compared often.
-data Placed { at: Size, least: F64, greatest: F64, range: read Range }
+// The ends of the range at a position among the conditions. It sorts faster than the range would.
+data Placed { at: Size, least: F64, greatest: F64 }
 
 spec fn Placed.is_from(self, conditions: [read Condition]) -> Bool {
   @at < conditions.size
-    and identical(conditions[@at], :range(@range))
-    and identical(@least, @range.least())
-    and identical(@greatest, @range.greatest())
+    and conditions[@at] is :range(range)
+    and identical(@least, range.least())
+    and identical(@greatest, range.greatest())
 }
 
 // From the lowest up, with ties in the conditions' order.
@@ -50,7 +50,7 @@ fn ascending(conditions: [read Condition]) -> List<Placed> {
   found.reserve(conditions.count(condition => condition is :range(_)))
   for at, condition in conditions {
     if condition is :range(range) {
-      found.push(Placed { at, least: range.least(), greatest: range.greatest(), range })
+      found.push(Placed { at, least: range.least(), greatest: range.greatest() })
     }
   }
 
@@ -72,10 +72,12 @@ pub fn joined(conditions: [read Condition]) -> List<Range> {
   apart.reserve(sorted.size)
   for at, next in sorted {
     invariant every number: F64 {
-      is_among(number, apart) == any done in sorted[..at] { is_in(number, done.range) }
+      is_among(number, apart)
+        == any done in sorted[..at] { rules.meets(:number(number), conditions[done.at]) }
     }
 
-    add_highest(edit apart, next.range)
+    :range(range) = conditions[next.at] else panic("only ranges are placed")
+    add_highest(edit apart, range)
   }
 
   apart
